@@ -1,0 +1,148 @@
+// The plan that the manager edits and saves.
+import json { Json }
+import ./cage { Cage, CageId, Density, Letter, liters }
+import ./current { Current, Name }
+import ./geometry { Point }
+import ./grid { Grid, Pen }
+import ./mooring { Lease, Mooring }
+
+// These limits keep the map quick enough to follow a drag.
+pub const max_cages = 120
+pub const max_currents = 8
+
+// A wake fades as it mixes with the sea around it. `halvings` is how many times it loses half of
+// its strength in 100 m.
+pub table Mixing | label: Str                     | halvings: F64 {
+  off            | "None: wakes never fade"       | 0.0
+  weak           | "Weak: half gone in 200 m"     | 0.5
+  moderate       | "Moderate: half gone in 100 m" | 1.0
+  strong         | "Strong: half gone in 50 m"    | 2.0
+}
+
+pub Mixing is Json
+
+// There's always a current, so every cage has a worst one.
+pub type Currents = List<Current> where 1 <= it.size <= max_currents
+
+pub type Misfit = outside_lease(Letter) | overlaps(Letter) | too_many_cages | no_room
+
+pub type Farm {
+  pub name: Name,
+  pub currents: Currents,
+  pub max_density: Density = 15,
+  pub mixing: Mixing = :moderate,
+  pub readonly lease: Lease,
+  pub readonly grids: Map<Letter, Grid> = Map(),
+}
+  claim every _, grid in @grids { @lease.holds(grid.mooring) }
+  // allow(slow-guard): there are only 26 letters.
+  claim every a, first in @grids {
+    every b, second in @grids { a == b or are_apart(first.mooring, second.mooring) }
+  }
+  claim @grids.values().sum(grid => grid.pens.size) <= max_cages
+
+pub Farm is Json
+
+fn are_apart(a: Mooring, b: Mooring) -> Bool { not a.overlaps(b) and not b.overlaps(a) }
+
+pub fn Farm.new(take name: Name, lease: Lease, take currents: Currents) -> Farm {
+  Farm { name, lease, currents }
+}
+
+pub fn Farm.fish(self) -> Int { @grids.values().sum(grid => grid.fish()) }
+
+pub fn Farm.pen(self, id: CageId) -> Pen? { (try @grids.get(id.grid)).pens.get(id.index) }
+
+// The grams of fish that a cage may hold. A kilogram in a cubic meter is a gram in a liter.
+pub fn Farm.capacity(self, id: CageId) -> Int {
+  grid = @grids.get(id.grid) else return 0
+  liters(grid.mooring.diameter, grid.mooring.depth) * @max_density
+}
+
+// Every cage, in the order of their names.
+pub fn Farm.cages(self) -> List<Cage> {
+  var cages = List<Cage>()
+  for letter, grid in @grids {
+    for index, pen in grid.pens {
+      cages.push(Cage {
+        id: CageId { grid: letter, index },
+        center: grid.mooring.cage_center(index),
+        diameter: grid.mooring.diameter,
+        depth: grid.mooring.depth,
+        net: pen.net,
+        stock: pen.stock,
+      })
+    }
+  }
+
+  cages.sorted_by(cage => cage.id.grid)
+}
+
+pub fn Farm.set_pen(edit self, id: CageId, pen: Pen) {
+  if edit @grids.get(id.grid) is some(grid) and id.index < grid.pens.size {
+    grid.pens[id.index] = pen
+  }
+}
+
+// Moves, turns or reshapes the grid that has this letter, or adds it if there's none.
+pub fn Farm.moor(edit self, letter: Letter, mooring: Mooring) {
+  claim if fails { identical(self, old self) } else { @grids.get(letter)?.mooring == mooring }
+
+  if not @lease.holds(mooring) { fail Misfit.outside_lease(letter) }
+  for other, grid in @grids {
+    if other != letter and not are_apart(grid.mooring, mooring) { fail Misfit.overlaps(other) }
+  }
+
+  moored = @grids.get(letter)?.remoored(mooring) else Grid.empty(mooring)
+  added = moored.pens.size - (@grids.get(letter)?.pens.size else 0)
+  if @grids.values().sum(grid => grid.pens.size) + added > max_cages { fail Misfit.too_many_cages }
+  @grids[letter] = moored
+}
+
+// Adds a grid of empty cages, as near to the middle as there's room, and returns its letter.
+pub fn Farm.add_grid(edit self) -> Letter {
+  letter = @free_letter() else fail Misfit.no_room
+  cage_count = @cages().size
+  if cage_count == max_cages { fail Misfit.too_many_cages }
+
+  six = Mooring { east: 0, north: 0 }
+  for shape in [six, Mooring { ..six, rows: 1, columns: 1 }] {
+    if cage_count + shape.rows * shape.columns > max_cages { continue }
+    @moor(letter, @find_room(shape) else continue)
+    return letter
+  }
+
+  fail Misfit.no_room
+}
+
+fn Farm.free_letter(self) -> Letter? {
+  for char in "ABCDEFGHIJKLMNOPQRSTUVWXYZ".chars {
+    letter = try Letter.of(char)
+    if not @grids.has(letter) { return letter }
+  }
+
+  none
+}
+
+fn Farm.find_room(self, shape: Mooring) -> Mooring? {
+  var free = List<Mooring>()
+  for east in 0..=@lease.width by 10 {
+    for north in 0..=@lease.height by 10 {
+      mooring = @lease.place(shape, Point { x: F64(east), y: F64(north) })
+      is_clear = @grids.all((_, grid) => are_apart(grid.mooring, mooring))
+      if is_clear and @lease.holds(mooring) { free.push(mooring) }
+    }
+  }
+
+  free.min_by(it => (it.east - @lease.width / 2).pow(2) + (it.north - @lease.height / 2).pow(2))
+}
+
+pub fn Farm.remove_grid(edit self, letter: Letter) { @grids.retain((other, _) => other != letter) }
+
+pub fn Farm.set_lease(edit self, lease: Lease) {
+  for letter, grid in @grids {
+    if not lease.holds(grid.mooring) { fail Misfit.outside_lease(letter) }
+  }
+
+  @lease = lease
+}

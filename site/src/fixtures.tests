@@ -1,0 +1,34 @@
+// Small farms, whose figures can be worked out by hand.
+import ./cage { CageId }
+import ./current { Current }
+import ./farm { Farm }
+import ./grid { Pen }
+import ./mooring { Lease, Mooring }
+import ./stock { FishCount, Stock }
+
+pub const eastward = Current {
+  name: "Eastward",
+  toward: 90,
+  speed: 2.0,
+  temperature: 20.0,
+  saturation: 80,
+}
+
+pub const westward = Current { ..eastward, name: "Westward", toward: 270, speed: 4.0 }
+
+// Three cages from west to east, which each hold 47.1 t.
+pub const row_of_three = Mooring { east: 100, north: 100, rows: 1, columns: 3, diameter: 20 }
+
+pub fn a(number: Int) -> CageId { CageId { grid: 'A', index: number - 1 } }
+pub fn b(number: Int) -> CageId { CageId { grid: 'B', index: number - 1 } }
+
+pub fn pen_of(fish: FishCount) -> Pen { Pen { stock: Stock { fish, mean_grams: 300 } } }
+
+pub fn row_farm(fish: [Int]) -> Farm {
+  var farm = Farm("Test farm", Lease { width: 300, height: 200 }, [eastward, westward])
+  farm.mixing = :off
+  farm.moor('A', row_of_three)
+  for index, count in fish { farm.set_pen(a(index + 1), pen_of(count)) }
+
+  farm
+}
