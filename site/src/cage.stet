@@ -23,9 +23,9 @@ pub data Cage {
 }
 
 pub fn Cage.radius(self) -> F64 { F64(@diameter) / 2.0 }
-pub fn Cage.liters(self) -> Int { liters(@diameter, @depth) }
+pub fn Cage.liters(self) -> Int { net_volume(@diameter, @depth) }
 
-// A net is a cylinder, and π/4 is 0.785398.
-pub fn liters(diameter: Diameter, depth: Depth) -> Int {
+// The liters in a net. It is a cylinder, and π/4 is 0.785398.
+pub fn net_volume(diameter: Diameter, depth: Depth) -> Int {
   diameter * diameter * depth * 785_398 / 1000
 }

@@ -1,6 +1,6 @@
 // The plan that the manager edits and saves.
 import json { Json }
-import ./cage { Cage, CageId, Density, Letter, liters }
+import ./cage { Cage, CageId, Density, Letter, net_volume }
 import ./current { Current, Name }
 import ./geometry { Point }
 import ./grid { Grid, Pen }
@@ -56,7 +56,7 @@ pub fn Farm.pen(self, id: CageId) -> Pen? { (try @grids.get(id.grid)).pens.get(i
 // The grams of fish that a cage may hold. A kilogram in a cubic meter is a gram in a liter.
 pub fn Farm.capacity(self, id: CageId) -> Int {
   grid = @grids.get(id.grid) else return 0
-  liters(grid.mooring.diameter, grid.mooring.depth) * @max_density
+  net_volume(grid.mooring.diameter, grid.mooring.depth) * @max_density
 }
 
 // Every cage, in the order of their names.

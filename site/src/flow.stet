@@ -1,0 +1,79 @@
+// Sends a strip of water through the site. It runs straight, slows at each wall of net, loses the
+// oxygen that the fish breathe while it's among them, and recovers in open water.
+import ./cage { Cage, CageId }
+import ./current { Current }
+import ./farm { Mixing }
+import ./geometry { Point }
+
+// A current in the model's units. `speed` is in m/s, and `supply` in mg/L.
+pub data Flow { ahead: Point, speed: F64, supply: F64, celsius: F64, mixing: Mixing }
+
+pub fn Flow.new(current: Current, mixing: Mixing) -> Flow {
+  Flow {
+    ahead: Point.toward(current.toward),
+    speed: current.meters_a_second(),
+    supply: current.supply(),
+    celsius: current.celsius(),
+    mixing,
+  }
+}
+
+// How far downstream a point is, and how far to the right.
+pub fn Flow.along(self, point: Point) -> F64 { point.dot(@ahead) }
+pub fn Flow.across(self, point: Point) -> F64 { point.dot(@ahead.turned_right()) }
+
+// Whether some of the water that reaches `cage` goes through `other` first.
+pub fn Flow.is_upstream(self, other: Cage, cage: Cage) -> Bool {
+  sideways = (@across(other.center) - @across(cage.center)).abs()
+  @along(other.center) < @along(cage.center) and sideways < other.radius() + cage.radius()
+}
+
+// A cage as the water meets it. `uptake` is the mg/L that its fish take each second.
+pub data Obstacle { id: CageId, along: F64, across: F64, radius: F64, passes: F64, uptake: F64 }
+
+pub fn Flow.obstacle(self, cage: Cage) -> Obstacle {
+  Obstacle {
+    id: cage.id,
+    along: @along(cage.center),
+    across: @across(cage.center),
+    radius: cage.radius(),
+    passes: cage.net.passes,
+    uptake: cage.stock.breath(@celsius) / 3600.0 / F64(cage.liters()),
+  }
+}
+
+// These cages, in the order that the water meets them.
+pub fn Flow.obstacles(self, cages: [Cage]) -> List<Obstacle> {
+  cages.map(cage => @obstacle(cage)).sorted_by(obstacle => obstacle.along)
+}
+
+// Where a strip enters this cage and where it leaves, or none if it misses.
+pub fn Obstacle.chord(self, across: F64) -> (F64, F64)? {
+  offset = across - @across
+  if offset.abs() >= @radius { return none }
+  half = (@radius * @radius - offset * offset).sqrt()
+  (@along - half, @along + half)
+}
+
+// The water in a strip. `pace` is its share of the open sea's speed, and `lost` is the mg/L of
+// oxygen that it's missing.
+pub data Water { pace: F64 = 1.0, lost: F64 = 0.0 }
+
+// Carries the water through open sea, and returns the share of its wake that's left.
+pub fn Water.drift(edit self, flow: Flow, meters: F64) -> ignorable F64 {
+  left = (-flow.mixing.halvings * meters / 100.0).exp2()
+  @pace = 1.0 - left + @pace * left
+  @lost *= left
+  left
+}
+
+// Carries the water through a cage, and returns the mg/L that the fish take. Slow water stays with
+// them for longer, and so loses more, but never more than it has.
+pub fn Water.cross(edit self, flow: Flow, obstacle: Obstacle, meters: F64) -> ignorable F64 {
+  @pace *= obstacle.passes
+  seconds = meters / (flow.speed * @pace)
+  taken = min(obstacle.uptake * seconds, flow.supply - @lost)
+  @lost += taken
+  @pace *= obstacle.passes
+  taken
+}

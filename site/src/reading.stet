@@ -1,0 +1,96 @@
+// The oxygen in one cage under one current, and who has taken the rest.
+import ./cage { Cage, CageId }
+import ./flow { Flow, Obstacle, Water }
+
+const strips_per_cage = 24
+
+// Hundredths of a mg/L. Ratings compare these, so they always agree with the figures that are
+// shown.
+pub type Oxygen = Int where 0 <= it <= 2000
+
+pub fn to_oxygen(milligrams: F64) -> Oxygen { (milligrams * 100.0).round().to_int_clamped(0, 2000) }
+
+// The mg/L that the water is missing because of the fish in one cage.
+pub data Loss { cage: CageId, amount: F64 }
+
+// Each figure is an average over the cage. `losses` has each cage upstream, in the order that the
+// water meets them, and then the cage itself.
+pub data Reading { oxygen: Oxygen, pace: F64, losses: List<Loss> }
+
+pub fn Reading.of(cage: Cage, cages: [Cage], flow: Flow) -> Reading {
+  measure(cage, cages.filter(other => flow.is_upstream(other, cage)), flow)
+}
+
+// A cage that isn't upstream might as well not be there, whatever its fish, its net and its size.
+pub proof fn only_upstream_matters(
+  cage: Cage,
+  before: [Cage],
+  other: Cage,
+  after: [Cage],
+  flow: Flow,
+  with_other: [Cage],
+  without: [Cage],
+) {
+  require not flow.is_upstream(other, cage)
+  require identical(with_other, before + [other] + after) and identical(without, before + after)
+
+  claim if Reading.of(cage, without, flow) returns reading {
+    identical(Reading.of(cage, with_other, flow), reading)
+  }
+}
+
+// Water never runs backward, so two cages can't each take the other's oxygen.
+pub proof fn upstream_is_one_way(a: Cage, b: Cage, flow: Flow) {
+  claim not (flow.is_upstream(a, b) and flow.is_upstream(b, a))
+}
+
+// Each cage has its own strips, which just cover it. With one set for the whole site, a cage's
+// figure would jump about as it was moved across them.
+fn measure(cage: Cage, upstream: [Cage], flow: Flow) -> Reading {
+  target = flow.obstacle(cage)
+  course = flow.obstacles(upstream) + [target]
+  strips = List.filled_by(strips_per_cage, i => {
+    offset = F64(2 * i + 1 - strips_per_cage) / F64(strips_per_cage)
+    send_strip(flow, course, target.across + offset * target.radius)
+  })
+
+  losses = List.filled_by(course.size, i => {
+    Loss { cage: course[i].id, amount: average(strips, strip => strip.taken[i]) }
+  })
+
+  Reading {
+    oxygen: to_oxygen(flow.supply - losses.sum(loss => loss.amount)),
+    pace: average(strips, strip => strip.pace),
+    losses,
+  }
+}
+
+// A strip halfway through the last cage of its course. `meters` is its length in that cage, and
+// `taken` is what it's missing because of each cage.
+type Strip { meters: F64 = 0.0, pace: F64 = 1.0, taken: List<F64> }
+
+fn send_strip(flow: Flow, course: [Obstacle], across: F64) -> Strip {
+  var strip = Strip { taken: List.filled(course.size, 0.0) }
+  var water = Water {}
+  var last_exit: F64? = none
+  for i, obstacle in course {
+    (entry, exit) = obstacle.chord(across) else continue
+    left = water.drift(flow, entry - (last_exit else entry))
+    for edit amount in strip.taken { amount *= left }
+
+    strip.meters = exit - entry
+    strip.pace = water.pace * obstacle.passes
+    is_last = i == course.size - 1
+    strip.taken[i] =
+      water.cross(flow, obstacle, if is_last { strip.meters / 2.0 } else { strip.meters })
+    last_exit = exit
+  }
+
+  strip
+}
+
+// A strip through the middle of a cage has more of its fish than one at the edge, so it counts
+// more.
+fn average(strips: [Strip], value: fn(Strip) -> F64) -> F64 {
+  strips.sum(strip => value(strip) * strip.meters) / strips.sum(strip => strip.meters)
+}
