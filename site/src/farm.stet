@@ -5,6 +5,7 @@ import ./current { Current, Name }
 import ./geometry { Point }
 import ./grid { Grid, Pen }
 import ./mooring { Lease, Mooring }
+import ./stock { Stock }
 
 // These limits keep the map quick enough to follow a drag.
 pub const max_cages = 120
@@ -79,6 +80,14 @@ pub fn Farm.cages(self) -> List<Cage> {
 }
 
 pub fn Farm.set_pen(edit self, id: CageId, pen: Pen) {
+  claim if old @pen(id) is some(replaced) {
+    head_count(self) == head_count(old self) - replaced.stock.fish + pen.stock.fish
+  }
+
+  claim if old @pen(id) is not none { @pen(id) == pen }
+  claim every other: CageId { other == id or @pen(other) == (old self).pen(other) }
+  claim every other: CageId { @capacity(other) == (old self).capacity(other) }
+
   if edit @grids.get(id.grid) is some(grid) and id.index < grid.pens.size {
     grid.pens[id.index] = pen
   }
@@ -145,4 +154,51 @@ pub fn Farm.set_lease(edit self, lease: Lease) {
   }
 
   @lease = lease
+}
+
+// Two cages that exchange all of their fish. One of them may be empty.
+pub data Swap { first: CageId, second: CageId }
+
+pub fn Farm.stock_in(self, id: CageId) -> Stock? { @pen(id)?.stock }
+
+// Returns false, and moves nothing, unless each stock fits in the other's cage.
+pub fn Farm.swap_stocks(edit self, swap: Swap) -> Bool {
+  claim result == (old @fits(swap.first, swap.second) and old @fits(swap.second, swap.first))
+  claim if not result { identical(self, old self) }
+  claim if result {
+    @stock_in(swap.first) == old @stock_in(swap.second)
+      and @stock_in(swap.second) == old @stock_in(swap.first)
+  }
+
+  claim every id: CageId {
+    id == swap.first or id == swap.second or @pen(id) == (old self).pen(id)
+  }
+
+  claim is_safe_restocking(old self, self)
+
+  if not @fits(swap.first, swap.second) or not @fits(swap.second, swap.first) { return false }
+  first = @pen(swap.first) else return false
+  second = @pen(swap.second) else return false
+  @set_pen(swap.first, Pen { ..first, stock: second.stock })
+  @set_pen(swap.second, Pen { ..second, stock: first.stock })
+  true
+}
+
+fn Farm.fits(self, from: CageId, to: CageId) -> Bool {
+  @stock_in(from) is some(moved) and moved.grams() <= @capacity(to)
+}
+
+pub spec fn head_count(farm: Farm) -> Int {
+  farm.grids.values().sum(grid => grid.pens.sum(pen => pen.stock.fish))
+}
+
+// No fish is gained or lost, and each cage whose stock has changed is within its capacity.
+pub spec fn is_safe_restocking(before: Farm, after: Farm) -> Bool {
+  head_count(after) == head_count(before)
+    and (every id: CageId { after.capacity(id) == before.capacity(id) })
+    and every id: CageId {
+      after.stock_in(id) == before.stock_in(id)
+        or (after.stock_in(id) is some(moved)
+          and moved.fish * moved.mean_grams <= after.capacity(id))
+    }
 }

@@ -58,3 +58,22 @@ test "a saved farm reads back, unless it has been edited to break a rule" {
   expect json.try_decode<Farm>(saved.replace(`"east":100`, `"east":10`)) is none
   expect json.try_decode<Farm>(saved.replace(`"rows":1`, `"rows":2`)) is none
 }
+
+test "a swap moves whole stocks, and leaves the nets where they are" {
+  var farm = row_farm([0, 5, 6])
+  fry = Stock { fish: 9000, mean_grams: 20 }
+  farm.set_pen(a(1), Pen { net: :fouled, stock: fry })
+  expect farm.swap_stocks(Swap { first: a(1), second: a(3) })
+  expect farm.pen(a(1)) == Pen { ..pen_of(6), net: :fouled }
+  expect farm.pen(a(3)) == Pen { stock: fry }
+}
+
+test "a swap is refused if a stock is one fish too heavy for its new cage" {
+  var farm = row_farm([39_270])
+  farm.moor('B', Mooring { ..row_of_three, north: 30, diameter: 10 })  // Each holds 11,780,970 g.
+  swap = each(Swap { first: a(1), second: b(1) }, Swap { first: b(1), second: a(1) })
+  expect not farm.swap_stocks(swap)
+  farm.set_pen(a(1), pen_of(39_269))
+  expect farm.swap_stocks(swap)
+  expect not farm.swap_stocks(Swap { first: b(1), second: b(4) })
+}
