@@ -161,22 +161,17 @@ pub data Swap { first: CageId, second: CageId }
 
 pub fn Farm.stock_in(self, id: CageId) -> Stock? { @pen(id)?.stock }
 
+pub fn Farm.can_swap(self, swap: Swap) -> Bool {
+  @fits(swap.first, swap.second) and @fits(swap.second, swap.first)
+}
+
 // Returns false, and moves nothing, unless each stock fits in the other's cage.
 pub fn Farm.swap_stocks(edit self, swap: Swap) -> Bool {
-  claim result == (old @fits(swap.first, swap.second) and old @fits(swap.second, swap.first))
-  claim if not result { identical(self, old self) }
-  claim if result {
-    @stock_in(swap.first) == old @stock_in(swap.second)
-      and @stock_in(swap.second) == old @stock_in(swap.first)
-  }
-
-  claim every id: CageId {
-    id == swap.first or id == swap.second or @pen(id) == (old self).pen(id)
-  }
-
+  claim result == old @can_swap(swap)
+  claim if result { moves_whole_stocks(old self, swap, self) } else { identical(self, old self) }
   claim is_safe_restocking(old self, self)
 
-  if not @fits(swap.first, swap.second) or not @fits(swap.second, swap.first) { return false }
+  if not @can_swap(swap) { return false }
   first = @pen(swap.first) else return false
   second = @pen(swap.second) else return false
   @set_pen(swap.first, Pen { ..first, stock: second.stock })
@@ -200,5 +195,14 @@ pub spec fn is_safe_restocking(before: Farm, after: Farm) -> Bool {
       after.stock_in(id) == before.stock_in(id)
         or (after.stock_in(id) is some(moved)
           and moved.fish * moved.mean_grams <= after.capacity(id))
+    }
+}
+
+// Each of the two cages has just the stock that the other had, and no other cage has changed.
+pub spec fn moves_whole_stocks(before: Farm, swap: Swap, after: Farm) -> Bool {
+  after.stock_in(swap.first) == before.stock_in(swap.second)
+    and after.stock_in(swap.second) == before.stock_in(swap.first)
+    and every id: CageId {
+      id == swap.first or id == swap.second or after.pen(id) == before.pen(id)
     }
 }

@@ -10,6 +10,8 @@ pub type Oxygen = Int where 0 <= it <= 2000
 
 pub fn to_oxygen(milligrams: F64) -> Oxygen { (milligrams * 100.0).round().to_int_clamped(0, 2000) }
 
+pub fn to_milligrams(oxygen: Oxygen) -> F64 { F64(oxygen) / 100.0 }
+
 // The mg/L that the water is missing because of the fish in one cage.
 pub data Loss { cage: CageId, amount: F64 }
 
