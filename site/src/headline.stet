@@ -1,0 +1,47 @@
+// The state of the whole farm, in two lines.
+import ./plan
+import ./survey { worst_off }
+import ./wording { oxygen_text, tonnes_text }
+
+pub view Headline() {
+  live stocked = plan.verdicts.count(verdict => verdict.has_fish())
+  live at_risk = plan.verdicts.count(verdict => verdict.is_at_risk())
+  live fish_at_risk = plan.verdicts.filter(it => it.is_at_risk()).sum(it => it.cage.stock.fish)
+
+  <div class="headline">
+    <hgroup>
+      if worst_off(plan.verdicts) is some(lowest) {
+        <h2>
+          match @at_risk {
+            0 => "No cage runs short of oxygen"
+            1 => "1 cage of {@stocked} runs short of oxygen"
+            else => "{@at_risk} cages of {@stocked} run short of oxygen"
+          }
+        </h2>
+        <p>
+          "The lowest is {lowest.cage.id.name()}, with {oxygen_text(lowest.oxygen())} mg/L "
+          "in {plan.farm.currents[lowest.worst].name}."
+        </p>
+      } else {
+        <h2>"There are no fish yet"</h2>
+        <p>
+          if plan.verdicts.is_empty() {
+            "Add a grid of cages to begin."
+          } else {
+            "Choose a cage, and enter its stock."
+          }
+        </p>
+      }
+    </hgroup>
+    <dl class="totals">
+      <div><dt>"Fish"</dt><dd>{plan.farm.fish().with_commas()}</dd></div>
+      <div>
+        <dt>"Biomass"</dt><dd>{tonnes_text(plan.verdicts.sum(it => it.cage.stock.grams()))}</dd>
+      </div>
+      <div>
+        <dt>"Fish under 4 mg/L"</dt>
+        <dd class.danger={@at_risk > 0}>{@fish_at_risk.with_commas()}</dd>
+      </div>
+    </dl>
+  </div>
+}

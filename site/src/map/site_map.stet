@@ -1,0 +1,56 @@
+// The lease from above, with north at the top.
+import ../mooring { Lease }
+import ../plan
+import ../survey { Rating }
+import ./cage_mark { CageMark }
+import ./frame { Frame }
+
+pub view SiteMap() {
+  live shown = Frame.around(plan.farm.lease)
+
+  <figure class="map">
+    <svg
+      id="sea"
+      viewBox="{@shown.left()} {@shown.top()} {@shown.width} {@shown.height}"
+      role="group"
+      aria-label="The lease and its cages"
+    >
+      <Boundary lease={plan.farm.lease} unit={@shown.unit()}/>
+      for verdict in plan.verdicts key verdict.cage.id.name() {
+        <CageMark verdict={verdict} worst={plan.farm.currents[verdict.worst]}/>
+      }
+    </svg>
+    <Legend/>
+  </figure>
+}
+
+view Boundary(lease: Lease, unit: F64) {
+  live bar = [200, 100, 50, 20].first_where(meters => F64(meters) < 160.0 * unit) else 10
+
+  <g class="boundary">
+    <rect y={-lease.height} width={lease.width} height={lease.height}/>
+    <text transform="translate(0 {-lease.height}) scale({unit})" y="-12">
+      "Lease {lease.width} × {lease.height} m"
+    </text>
+    <text transform="translate({lease.width} 0) scale({unit})" x="-26" y="25">"↑ N"</text>
+    <g transform="scale({unit})">
+      <path d="M 0 16 v 7 h {F64(@bar) / unit} v -7"/>
+      <text x={F64(@bar) / unit + 8.0} y="25">"{@bar} m"</text>
+    </g>
+  </g>
+}
+
+view Legend() {
+  <figcaption>
+    <div>
+      <strong>"Cages: oxygen in their worst current, mg/L"</strong>
+      <ul class="key">
+        for rating in Rating.all.reversed() {
+          <li class="rated-{rating.name}">
+            "{rating.label} " <span class="muted">{rating.range}</span>
+          </li>
+        }
+      </ul>
+    </div>
+  </figcaption>
+}

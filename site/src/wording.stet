@@ -1,0 +1,11 @@
+// How figures are written, wherever they're shown.
+import ./reading { Oxygen }
+
+pub fn oxygen_text(oxygen: Int) -> Text { (F64(oxygen) / 100.0).to_fixed(2) }
+
+// This rounds down, so that 4.96 doesn't read as 5.0 on a cage that isn't rated Good.
+pub fn short_oxygen_text(oxygen: Oxygen) -> Text { "{oxygen / 100}.{oxygen / 10 % 10}" }
+
+pub fn tonnes_text(grams: Int) -> Text { "{(F64(grams) / 1e6).to_fixed(1)} t" }
+
+expect oxygen_text(405) == "4.05" and short_oxygen_text(496) == "4.9"

@@ -1,0 +1,40 @@
+.app { min-height: 100dvh; background: var(--sidebar) }
+
+.top-bar {
+  display: flex;
+  align-items: center;
+  gap: 4px;
+  padding: 8px 20px;
+  border-bottom: 1px solid var(--border);
+  background: var(--card);
+}
+.top-bar h1 { display: flex; align-items: center; gap: 8px; margin: 0; font-size: 1.05rem }
+.top-bar h1 svg { flex: none; width: 24px; height: 24px; color: var(--primary-text) }
+.farm-name { flex: 1; margin-left: 12px; color: var(--muted-foreground) }
+
+main {
+  display: grid;
+  grid-template-columns: minmax(0, 1fr) 390px;
+  align-items: start;
+  gap: 20px;
+  max-width: 1560px;
+  margin: 0 auto;
+  padding: 16px 20px 40px;
+  overflow-wrap: break-word;
+}
+.overview { display: grid; grid-template-columns: minmax(0, 1fr); gap: 12px }
+
+.headline { display: flex; flex-wrap: wrap; align-items: center; gap: 8px 24px }
+.headline hgroup { flex: 1 1 20rem; min-width: 0 }
+.headline h2 { margin: 0; font-size: 1.4rem }
+.headline p { margin: 0; color: var(--muted-foreground) }
+.totals { display: flex; gap: 24px; margin: 0 }
+.totals dt { font-size: 0.75rem; color: var(--muted-foreground) }
+.totals dd { margin: 0; font-size: 1.1rem; font-weight: 600; font-variant-numeric: tabular-nums }
+
+@media (max-width: 960px) {
+  main { grid-template-columns: minmax(0, 1fr); padding-inline: 12px }
+  .top-bar { padding-inline: 12px }
+  .top-bar h1 { flex: 1; font-size: 0.9rem }
+  .farm-name { display: none }
+}

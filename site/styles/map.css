@@ -1,0 +1,46 @@
+.map {
+  margin: 0;
+  overflow: hidden;
+  border: 1px solid var(--border);
+  border-radius: 12px;
+  background: var(--card);
+  print-color-adjust: exact;
+}
+#sea { display: block; width: 100%; background: var(--sea); user-select: none }
+
+.boundary rect, .boundary path { fill: none; stroke: #b9dcee; vector-effect: non-scaling-stroke }
+.boundary rect { stroke-dasharray: 10 4 2 4; stroke-width: 1.5 }
+.boundary text { fill: #e2f2fa; font-size: 14px }
+
+.cage text { fill: var(--on-rating); text-anchor: middle }
+.cage-name { font-size: 4.8px; font-weight: 500 }
+.cage-level { font-size: 8px; font-weight: 700 }
+.cage.vacant { --rating: #082c4299; --on-rating: #e2f2fa }
+.collar { fill: var(--rating); stroke: #fff; stroke-width: 0.8 }
+.net-fouled, .net-clogged { stroke: #3d3310; stroke-width: 1.6; stroke-dasharray: 1.57 }
+.net-clogged { stroke-dasharray: 2.6 0.54 }
+.worst-arrow { fill: #fff; stroke: var(--deep-sea); stroke-width: 0.5; stroke-linejoin: round }
+
+.map figcaption {
+  display: flex;
+  flex-wrap: wrap;
+  justify-content: space-between;
+  gap: 8px 24px;
+  margin: 0;
+  padding: 10px 14px;
+  color: var(--foreground);
+  font-size: 0.78rem;
+}
+.key { display: flex; flex-wrap: wrap; gap: 2px 14px; margin: 4px 0 0; padding: 0; list-style: none }
+.key li { margin: 0 }
+.key li::before {
+  content: "";
+  display: inline-block;
+  width: 12px;
+  height: 12px;
+  margin-right: 5px;
+  border: 1px solid #0004;
+  border-radius: 50%;
+  background: var(--rating);
+  vertical-align: -1px;
+}
