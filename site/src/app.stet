@@ -1,4 +1,5 @@
 import icons { Icon }
+import ./current_picker { CurrentPicker }
 import ./headline { Headline }
 import ./map/site_map { SiteMap }
 import ./plan
@@ -12,6 +13,7 @@ view Page() {
     <main>
       <section class="overview" aria-label="Site plan">
         <Headline/>
+        <CurrentPicker/>
         <SiteMap/>
       </section>
     </main>

@@ -28,3 +28,21 @@ test "empty cages have no rating" {
   expect tab.is_visible("There are no fish yet")
   expect tab.count(css(".cage.vacant")) == 3 and map_levels(tab).is_empty()
 }
+
+test "the wake lies downstream in the chosen current, and the ratings don't change with it" {
+  tab = open_farm(row_farm([100_000, 100_000, 200_000]))
+  expect tab.texts(css(".worst-for")) == ["Worst for 2 cages", "Worst for 1 cage"]
+  first = tab.bounding_box(css("[data-cage=A1] .collar"))
+  eastward = tab.bounding_box(css(".wake"))
+  expect eastward.x.is_near(first.x, 5.0) and eastward.width > 10.0 * first.width
+  expect eastward.y.is_near(first.y, 5.0) and eastward.height.is_near(first.height, 5.0)
+
+  tab.click(css(".current-picker strong", text: "Westward"))
+  last = tab.bounding_box(css("[data-cage=A3] .collar"))
+  westward = tab.bounding_box(css(".wake"))
+  expect westward.x < first.x and (westward.x + westward.width).is_near(last.x + last.width, 5.0)
+  expect map_levels(tab) == ["4.7", "4.9", "3.8"]
+
+  // The middle strip has lost 0.62 + 0.38 + 0.47 mg/L, which is shade 24 of 40.
+  expect tab.attribute(css(".wake path:last-child"), "stroke") == "rgb(166 86 171)"
+}

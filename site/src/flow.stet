@@ -67,13 +67,14 @@ pub fn Water.drift(edit self, flow: Flow, meters: F64) -> ignorable F64 {
   left
 }
 
-// Carries the water through a cage, and returns the mg/L that the fish take. Slow water stays with
+// Carries the water through one wall of a cage's net.
+pub fn Water.pass_net(edit self, obstacle: Obstacle) { @pace *= obstacle.passes }
+
+// Carries the water among a cage's fish, and returns the mg/L that they take. Slow water stays with
 // them for longer, and so loses more, but never more than it has.
-pub fn Water.cross(edit self, flow: Flow, obstacle: Obstacle, meters: F64) -> ignorable F64 {
-  @pace *= obstacle.passes
+pub fn Water.pass_fish(edit self, flow: Flow, obstacle: Obstacle, meters: F64) -> ignorable F64 {
   seconds = meters / (flow.speed * @pace)
   taken = min(obstacle.uptake * seconds, flow.supply - @lost)
   @lost += taken
-  @pace *= obstacle.passes
   taken
 }

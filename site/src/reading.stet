@@ -80,11 +80,12 @@ fn send_strip(flow: Flow, course: [Obstacle], across: F64) -> Strip {
     left = water.drift(flow, entry - (last_exit else entry))
     for edit amount in strip.taken { amount *= left }
 
+    water.pass_net(obstacle)
     strip.meters = exit - entry
-    strip.pace = water.pace * obstacle.passes
-    is_last = i == course.size - 1
-    strip.taken[i] =
-      water.cross(flow, obstacle, if is_last { strip.meters / 2.0 } else { strip.meters })
+    strip.pace = water.pace
+    share = if i == course.size - 1 { 0.5 } else { 1.0 }
+    strip.taken[i] = water.pass_fish(flow, obstacle, strip.meters * share)
+    water.pass_net(obstacle)
     last_exit = exit
   }
 

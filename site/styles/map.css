@@ -44,3 +44,41 @@
   background: var(--rating);
   vertical-align: -1px;
 }
+
+.water { fill: none; stroke-linecap: square; pointer-events: none }
+
+/* An em is a tenth of the map's width here, whatever the size of the lease. */
+.streaks path {
+  stroke: #fff;
+  stroke-opacity: 0.3;
+  stroke-width: 0.014em;
+  stroke-linecap: round;
+  stroke-dasharray: 0.12em 0.58em;
+  animation: drift linear infinite;
+}
+@keyframes drift { to { stroke-dashoffset: -0.7em } }
+@media (prefers-reduced-motion: reduce) { .streaks { display: none } }
+
+.sea-key { display: block; width: 256px; margin-top: 4px }
+.sea-key text { fill: var(--muted-foreground); font-size: 11px; text-anchor: middle }
+
+.current-picker { display: grid; grid-template-columns: repeat(auto-fill, minmax(172px, 1fr)); gap: 8px }
+.current-picker button {
+  display: flex;
+  align-items: center;
+  justify-content: start;
+  gap: 8px;
+  padding: 6px 8px;
+  border: 1px solid var(--border);
+  border-radius: 10px;
+  background: var(--card);
+  line-height: 1.25;
+}
+.current-picker button[aria-pressed="true"] { border-color: var(--ring); background: var(--selected) }
+.current-picker span { display: grid; min-width: 0 }
+.current-picker strong { overflow: hidden; text-overflow: ellipsis; white-space: nowrap }
+.current-picker small { font-size: 0.72rem; color: var(--muted-foreground) }
+
+.current-arrow { flex: none; width: 26px; height: 26px }
+.current-arrow circle { fill: var(--sea) }
+.current-arrow path { fill: none; stroke: #fff; stroke-width: 2; stroke-linecap: round; stroke-linejoin: round }

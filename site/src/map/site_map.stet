@@ -1,9 +1,11 @@
 // The lease from above, with north at the top.
 import ../mooring { Lease }
 import ../plan
+import ../selection
 import ../survey { Rating }
 import ./cage_mark { CageMark }
 import ./frame { Frame }
+import ./sea { Sea, SeaKey }
 
 pub view SiteMap() {
   live shown = Frame.around(plan.farm.lease)
@@ -15,6 +17,7 @@ pub view SiteMap() {
       role="group"
       aria-label="The lease and its cages"
     >
+      <Sea farm={plan.farm} current={selection.current} shown={@shown}/>
       <Boundary lease={plan.farm.lease} unit={@shown.unit()}/>
       for verdict in plan.verdicts key verdict.cage.id.name() {
         <CageMark verdict={verdict} worst={plan.farm.currents[verdict.worst]}/>
@@ -43,7 +46,7 @@ view Boundary(lease: Lease, unit: F64) {
 view Legend() {
   <figcaption>
     <div>
-      <strong>"Cages: oxygen in their worst current, mg/L"</strong>
+      <strong>"Cages: oxygen in their worst current (the arrow), mg/L"</strong>
       <ul class="key">
         for rating in Rating.all.reversed() {
           <li class="rated-{rating.name}">
@@ -51,6 +54,10 @@ view Legend() {
           </li>
         }
       </ul>
+    </div>
+    <div>
+      <strong>"Water: oxygen used up in {selection.current.name}, mg/L"</strong>
+      <SeaKey/>
     </div>
   </figcaption>
 }
