@@ -1,21 +1,21 @@
-import icons { Icon }
+import widgets/tooltips
 import ./current_picker { CurrentPicker }
 import ./headline { Headline }
 import ./map/site_map { SiteMap }
-import ./plan
+import ./panels/swaps_panel { SwapsPanel }
+import ./top_bar { TopBar }
 
 view Page() {
   <div class="app">
-    <header class="top-bar">
-      <h1><Icon name={icons.fish}/>"Fish Cage Oxygen Planner"</h1>
-      <span class="farm-name">{plan.farm.name}</span>
-    </header>
+    <TopBar/>
     <main>
       <section class="overview" aria-label="Site plan">
         <Headline/>
         <CurrentPicker/>
         <SiteMap/>
       </section>
+      <aside class="side-panel"><div class="panel"><SwapsPanel/></div></aside>
     </main>
+    <tooltips.Tooltips/>
   </div>
 }

@@ -82,3 +82,9 @@
 .current-arrow { flex: none; width: 26px; height: 26px }
 .current-arrow circle { fill: var(--sea) }
 .current-arrow path { fill: none; stroke: #fff; stroke-width: 2; stroke-linecap: round; stroke-linejoin: round }
+
+.swap-arc { pointer-events: none }
+.swap-arc path { fill: none; stroke: #fff; stroke-width: 1.5; stroke-linecap: round; vector-effect: non-scaling-stroke }
+.swap-arc .casing { stroke: var(--deep-sea); stroke-width: 4; stroke-opacity: 0.6 }
+.swap-arc circle { fill: var(--deep-sea); stroke: #fff; stroke-width: 1.5 }
+.swap-arc text { fill: #fff; font-size: 15px; font-weight: 700; text-anchor: middle }

@@ -6,6 +6,7 @@ import ../survey { Rating }
 import ./cage_mark { CageMark }
 import ./frame { Frame }
 import ./sea { Sea, SeaKey }
+import ./swap_arcs { SwapArcs }
 
 pub view SiteMap() {
   live shown = Frame.around(plan.farm.lease)
@@ -22,6 +23,7 @@ pub view SiteMap() {
       for verdict in plan.verdicts key verdict.cage.id.name() {
         <CageMark verdict={verdict} worst={plan.farm.currents[verdict.worst]}/>
       }
+      <SwapArcs unit={@shown.unit()}/>
     </svg>
     <Legend/>
   </figure>

@@ -1,0 +1,69 @@
+// The suggested swaps, and what each would do.
+import icons { Icon }
+import ../advice { Step }
+import ../cage { CageId }
+import ../farm { Farm }
+import ../level { Level }
+import ../plan
+import ../survey { rate_cages, worst_off }
+import ../wording { tonnes_text }
+
+pub view SwapsPanel() {
+  live lowest = worst_off(plan.verdicts)
+
+  <h2>"Suggested swaps"</h2>
+  if not plan.suggestions.is_empty() {
+    <p class="muted">"Each moves whole stocks, into cages that can hold them."</p>
+    <ol class="swaps">
+      for index, step in plan.suggestions key index { <SwapCard number={index + 1} step={step}/> }
+    </ol>
+  } else if @lowest is none {
+    <p class="empty">"There are no fish to swap yet."</p>
+  } else if @lowest?.rating() == :good {
+    <p class="empty">
+      <Icon name={icons.circle_check}/>"Every stocked cage is Good, so no swap is needed."
+    </p>
+  } else {
+    <p class="empty">
+      "No worthwhile swap was found. Try turning a grid across the current, or cleaning its nets."
+    </p>
+  }
+}
+
+view SwapCard(number: Int, step: Step) {
+  live verdicts = rate_cages(step.after)
+  live at_risk = @verdicts.count(verdict => verdict.is_at_risk())
+
+  <li>
+    <header>
+      <span class="swap-number">{number}</span>
+      <h3>"{step.swap.first.name()} ⇄ {step.swap.second.name()}"</h3>
+      // The next suggestion takes this one's place, and a double click mustn't make that too.
+      <button
+        class="small"
+        class.primary={number == 1}
+        on.click={if event.click_count <= 1 { plan.save(step.after) }}
+      >
+        if number == 1 { "Make swap 1" } else { "Make swaps 1–{number}" }
+      </button>
+    </header>
+    <Move after={step.after} from={step.swap.first} to={step.swap.second}/>
+    <Move after={step.after} from={step.swap.second} to={step.swap.first}/>
+    if worst_off(@verdicts) is some(lowest) {
+      <p class="outcome">
+        "Then the lowest is "
+        <Level oxygen={lowest.oxygen()}/>
+        ", with {@at_risk.with_noun("cage", "cages")} short."
+      </p>
+    }
+  </li>
+}
+
+view Move(after: Farm, from: CageId, to: CageId) {
+  if after.stock_in(to) is some(stock) and stock.fish > 0 {
+    <p class="move">
+      <span>"{stock.fish.with_commas()} fish, {from.name()} to {to.name()}: "</span>
+      <span>"{tonnes_text(stock.grams())} of {tonnes_text(after.capacity(to))}"</span>
+    </p>
+  }
+}

@@ -1,0 +1,59 @@
+import test_tabs { css, open_tab }
+import ../fixtures { b, pen_of, row_farm, row_of_three }
+import ../mooring { Mooring }
+import ../page_helpers { map_levels, open_farm }
+
+with test_tabs
+
+test "a swap does what its card says, and can be undone" {
+  var farm = row_farm([100_000, 150_000, 100_000])
+  farm.moor('B', Mooring { ..row_of_three, north: 30, columns: 1, depth: 12 })
+  farm.set_pen(b(1), pen_of(10_000))
+  tab = open_farm(farm)
+  expect tab.texts(css(".swaps h3")) == ["A2 ⇄ B1"]
+  expect tab.texts(css(".move span"))
+    == ["150,000 fish, A2 to B1:", "45.0 t of 56.5 t", "10,000 fish, B1 to A2:", "3.0 t of 47.1 t"]
+  expect tab.attribute(css(".swap-arc .casing"), "d") == "M 105.1 -91.4 Q 121 -65 105.1 -38.6"
+
+  // A3 is left with 5.768 - 0.524 - 0.065 - 0.400.
+  expect tab.texts(css(".outcome")) == ["Then the lowest is 4.78, with 0 cages short."]
+  tab.click("Make swap 1")
+  expect tab.is_visible("The lowest is A3, with 4.78 mg/L in Eastward.")
+  expect tab.texts(css(".totals dd")) == ["360,000", "108.0 t", "0"]
+  tab.click("Undo")
+  expect tab.is_visible("The lowest is A3, with 3.87 mg/L in Eastward.")
+  tab.click("Redo")
+  tab.reload()
+  expect map_levels(tab)[2] == "4.7"
+}
+
+test "several swaps are one step, and give what the last of them promised" {
+  tab = open_tab("/")
+  promised = tab.texts(css(".outcome .level"))[1]
+  tab.click("Make swaps 1–2")
+  expect tab.has_text(css(".headline p"), "with {promised} mg/L")
+  expect tab.texts(css(".totals dd"))[0] == "2,230,000"
+  tab.click("Undo")
+  expect tab.is_disabled("Undo")
+}
+
+test "a double click makes one swap" {
+  tab = open_tab("/")
+  tab.double_click("Make swap 1")
+  tab.click("Undo")
+  expect tab.is_disabled("Undo")
+}
+
+test "Undo can't erase another tab's work" {
+  (first, second) = (open_tab("/"), open_tab("/"))
+  first.click("Make swap 1")
+  second.click("Make swap 1")
+  expect map_levels(first) == map_levels(second)
+  expect first.is_disabled("Undo") and second.is_enabled("Undo")
+}
+
+test "the panel says why it has no swaps" {
+  (fish, reason) =
+    each((0, "no fish"), (1000, "no swap is needed"), (150_000, "No worthwhile swap"))
+  expect open_farm(row_farm([fish, fish, fish])).has_text(css(".panel .empty"), reason)
+}
