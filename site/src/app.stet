@@ -2,7 +2,7 @@ import widgets/tooltips
 import ./current_picker { CurrentPicker }
 import ./headline { Headline }
 import ./map/site_map { SiteMap }
-import ./panels/swaps_panel { SwapsPanel }
+import ./panels/side_panel { SidePanel }
 import ./top_bar { TopBar }
 
 view Page() {
@@ -14,7 +14,7 @@ view Page() {
         <CurrentPicker/>
         <SiteMap/>
       </section>
-      <aside class="side-panel"><div class="panel"><SwapsPanel/></div></aside>
+      <SidePanel/>
     </main>
     <tooltips.Tooltips/>
   </div>

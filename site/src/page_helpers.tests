@@ -12,3 +12,9 @@ pub fn open_farm(farm: Farm) -> BrowserTab {
 
 // The figure on each stocked cage of the map.
 pub fn map_levels(tab: BrowserTab) -> List<Text> { tab.texts(css(".cage-level")) }
+
+// Types in a field, and then leaves it.
+pub fn enter(tab: BrowserTab, field: Str, text: Str) {
+  tab.type(field, text)
+  tab.press("tab")
+}

@@ -24,6 +24,12 @@ pub fn save(changed: Farm) {
   @saved.set(changed)
 }
 
+pub fn change<E>(make_change: fn(edit Farm) fails E) fails E {
+  var changed = copy @saved.value
+  make_change(edit changed)
+  save(changed)
+}
+
 pub fn step_back() {
   var restored = copy @saved.value
   if @history.undo(edit restored) { @saved.set(restored) }

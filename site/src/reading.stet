@@ -97,3 +97,18 @@ fn send_strip(flow: Flow, course: [Obstacle], across: F64) -> Strip {
 fn average(strips: [Strip], value: fn(Strip) -> F64) -> F64 {
   strips.sum(strip => value(strip) * strip.meters) / strips.sum(strip => strip.meters)
 }
+
+pub data BudgetLine { cage: CageId, taken: Int, left: Oxygen }
+
+// What's left after each loss. It's those that are rounded, so that the lines add up exactly.
+pub fn Reading.budget(self, supply: F64) -> List<BudgetLine> {
+  var lines = List<BudgetLine>(), lost = 0.0
+  for loss in @losses {
+    before = to_oxygen(supply - lost)
+    lost += loss.amount
+    left = to_oxygen(supply - lost)
+    lines.push(BudgetLine { cage: loss.cage, taken: before - left, left })
+  }
+
+  lines
+}

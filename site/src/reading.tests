@@ -113,3 +113,11 @@ test "readings match a walk through the site" (
 
   expect (F64(levels(farm, current)[2]) / 100.0).is_near(seen.sum() / F64(seen.size), 0.04)
 }
+
+test "a budget adds up, and no cage adds oxygen" (fish: [u16; 3], current: Current) {
+  for reading in read_all(row_farm(fish.map(count => Int(count) * 5)), current) {
+    lines = reading.budget(current.supply())
+    expect to_oxygen(current.supply()) - lines.sum(line => line.taken) == reading.oxygen
+    expect lines.all(line => line.taken >= 0)
+  }
+}

@@ -1,11 +1,38 @@
 // What the person is looking at. Undo or another tab can remove any of it, so each choice is
 // checked against the farm as it's read.
+import ./cage { CageId }
 import ./plan
 import ./survey { worst_off }
 
+pub table Panel | label: Str {
+  swaps         | "Swaps"
+  cage          | "Cage"
+}
+
+pub var panel = Panel.swaps
 var chosen_current: Size = worst_off(plan.verdicts)?.worst else 0
+var chosen_cage: CageId? = worst_off(plan.verdicts)?.cage.id
 
 pub live current_index: Size = min(@chosen_current, plan.farm.currents.size - 1)
 pub live current = plan.farm.currents[@current_index]
 
+// This is none only if there are no cages.
+pub live verdict =
+  plan.verdicts.min_by(it => (it.cage.id != @chosen_cage, it.cage.id.grid != @chosen_cage?.grid))
+
+// The cages that the water meets on its way to the one that's open, which comes last.
+pub live course: List<CageId> = if @panel == :cage and @verdict is some(open) {
+  open.readings[@current_index].losses.map(loss => loss.cage)
+} else {
+  []
+}
+
+pub fn show_panel(chosen: Panel) { @panel = chosen }
 pub fn show_current(index: Size) { @chosen_current = index }
+
+// Opens a cage, and puts its worst current on the map.
+pub fn show_cage(id: CageId) {
+  @panel = :cage
+  @chosen_cage = id
+  @chosen_current = @verdict?.worst else 0
+}

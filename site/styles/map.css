@@ -88,3 +88,9 @@
 .swap-arc .casing { stroke: var(--deep-sea); stroke-width: 4; stroke-opacity: 0.6 }
 .swap-arc circle { fill: var(--deep-sea); stroke: #fff; stroke-width: 1.5 }
 .swap-arc text { fill: #fff; font-size: 15px; font-weight: 700; text-anchor: middle }
+
+.cage { outline: none; cursor: pointer }
+.halo { fill: none; stroke: none; stroke-width: 2.5; vector-effect: non-scaling-stroke }
+.cage.upstream .halo { stroke: #fff; stroke-width: 1.5; stroke-dasharray: 3 3 }
+.cage:is(.chosen, :hover) .halo { stroke: #fff }
+.cage:focus-visible .halo { stroke: #6ff0ff; stroke-width: 4; stroke-dasharray: none }

@@ -24,3 +24,26 @@
   text-align: center;
 }
 .move { display: flex; justify-content: space-between; gap: 8px; color: var(--muted-foreground); font-size: 0.82rem }
+
+.side-panel [role="tablist"] { margin: 0; padding: 4px 16px 0 }
+
+.fields { display: grid; grid-template-columns: repeat(2, minmax(0, 1fr)); gap: 10px }
+.fields.three { grid-template-columns: repeat(3, minmax(0, 1fr)) }
+.fields :is(label, .input, input, select) { width: 100%; min-width: 0 }
+.unit { flex: none; font-weight: 400 }
+
+.load { display: flex; align-items: center; gap: 10px; white-space: nowrap }
+.load progress { flex: 1; min-width: 0 }
+
+.readings button { display: flex; align-items: center; gap: 8px; width: 100%; padding: 5px 8px; border-radius: 8px }
+.readings button[aria-pressed="true"] { background: var(--selected) }
+.readings .current-arrow { width: 20px; height: 20px }
+.reading-name { flex: 1; min-width: 0; white-space: normal }
+
+.budget li { display: grid; grid-template-columns: 6em minmax(0, 1fr) 3em; align-items: center; gap: 8px; padding: 1px 0 }
+.budget li:is(:first-child, :last-child) { font-weight: 600 }
+.budget span:last-child { font-variant-numeric: tabular-nums; text-align: end }
+.budget svg { width: 100%; height: 13px }
+.budget .left { fill: #2f8fc0 }
+.budget .taken { fill: #d65ca8 }
+.budget li:not(:first-child, :last-child) .left { opacity: 0.25 }

@@ -16,11 +16,14 @@ pub view CageMark(verdict: Verdict, worst: Current, ...g) {
   <g
     class="cage rated-{verdict.rating().name}"
     class.vacant={not verdict.has_fish()}
+    role="button"
+    tabindex="0"
     data-cage={@name}
     aria-label="Cage {@name}: {@summary}"
     transform="translate({coordinates(verdict.cage.center)}) scale({verdict.cage.radius() / 10.0})"
     ...
   >
+    <circle class="halo" r="12.2"/>
     <circle class="collar net-{verdict.cage.net.name}" r="10"/>
     <text class="cage-name" y="-2.6">{@name}</text>
     if verdict.has_fish() {

@@ -21,9 +21,18 @@ pub view SiteMap() {
       <Sea farm={plan.farm} current={selection.current} shown={@shown}/>
       <Boundary lease={plan.farm.lease} unit={@shown.unit()}/>
       for verdict in plan.verdicts key verdict.cage.id.name() {
-        <CageMark verdict={verdict} worst={plan.farm.currents[verdict.worst]}/>
+        id = verdict.cage.id
+        <CageMark
+          verdict={verdict}
+          worst={plan.farm.currents[verdict.worst]}
+          class.chosen={selection.course.last() == id}
+          class.upstream={selection.course.has(id) and selection.course.last() != id}
+          on.click={selection.show_cage(id)}
+          on.keydown.enter={selection.show_cage(id)}
+          on.keydown.space.prevent={selection.show_cage(id)}
+        />
       }
-      <SwapArcs unit={@shown.unit()}/>
+      if selection.panel == :swaps { <SwapArcs unit={@shown.unit()}/> }
     </svg>
     <Legend/>
   </figure>

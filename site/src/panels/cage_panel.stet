@@ -1,0 +1,128 @@
+// One cage's stock, and its oxygen in each current.
+import icons { Icon }
+import ../cage { Cage, CageId }
+import ../current_picker { CurrentArrow }
+import ../grid { Net, Pen }
+import ../level { Level }
+import ../plan
+import ../selection
+import ../survey { Verdict }
+import ../wording { tonnes_text }
+import ./budget_chart { BudgetChart }
+import ./field { Field }
+
+pub view CagePanel() {
+  if selection.verdict is some(verdict) {
+    <header>
+      <h2>"Cage {verdict.cage.id.name()}: {verdict.label()}"</h2>
+      <button
+        class="small icon"
+        aria-label="Previous cage"
+        data-tip="Previous cage"
+        on.click={show_neighbor(verdict.cage.id, -1)}
+      >
+        <Icon name={icons.chevron_left}/>
+      </button>
+      <button
+        class="small icon"
+        aria-label="Next cage"
+        data-tip="Next cage"
+        on.click={show_neighbor(verdict.cage.id, 1)}
+      >
+        <Icon name={icons.chevron_right}/>
+      </button>
+    </header>
+    <StockFields key={verdict.cage.id.name()} cage={verdict.cage}/>
+    <Readings verdict={verdict}/>
+    <BudgetChart reading={verdict.readings[selection.current_index]} current={selection.current}/>
+  } else {
+    <p class="empty">"There are no cages yet. Add a grid first."</p>
+  }
+}
+
+fn show_neighbor(id: CageId, offset: Int) {
+  index = plan.verdicts.find_where(verdict => verdict.cage.id == id) else return
+  selection.show_cage(plan.verdicts[(index + offset).floor_mod(plan.verdicts.size)].cage.id)
+}
+
+fn change_pen(id: CageId, make_change: fn(edit Pen)) {
+  var pen = plan.farm.pen(id) else return
+  make_change(edit pen)
+  plan.change(farm => farm.set_pen(id, pen))
+}
+
+view StockFields(cage: Cage) {
+  live capacity = plan.farm.capacity(cage.id)
+  live is_over = cage.stock.grams() > @capacity
+  live vacant = plan.verdicts.filter(it => it.cage.id.grid == cage.id.grid and not it.has_fish())
+
+  fn fill_vacant() {
+    plan.change(farm => {
+      for other in @vacant {
+        farm.set_pen(other.cage.id, Pen { net: other.cage.net, stock: cage.stock })
+      }
+    })
+  }
+
+  <div class="fields three">
+    <Field label="Fish">
+      <input
+        inputmode="numeric"
+        value={cage.stock.fish}
+        on.change={change_pen(cage.id, pen => pen.stock.fish = value)}
+      />
+    </Field>
+    <Field label="Mean weight" unit="g">
+      <input
+        inputmode="numeric"
+        value={cage.stock.mean_grams}
+        on.change={change_pen(cage.id, pen => pen.stock.mean_grams = value)}
+      />
+    </Field>
+    <label>
+      "Net"
+      <select value={cage.net} on.change={change_pen(cage.id, pen => pen.net = value)}>
+        for net in Net.all { <option value={net.name}>{net.label}</option> }
+      </select>
+    </label>
+  </div>
+  <div class="load" class.danger={@is_over}>
+    <progress
+      aria-label="Capacity used"
+      max={@capacity}
+      value={min(cage.stock.grams(), @capacity)}
+    ></progress>
+    <span>
+      "{tonnes_text(cage.stock.grams())} of {tonnes_text(@capacity)}"
+      if @is_over { ": over capacity" }
+    </span>
+  </div>
+  if cage.stock.fish > 0 and not @vacant.is_empty() {
+    <button class="small" on.click={fill_vacant()}>
+      "Stock {@vacant.size.with_noun("empty cage", "empty cages")} of grid {cage.id.grid} like this"
+    </button>
+  }
+}
+
+view Readings(verdict: Verdict) {
+  <section>
+    <h3>"Oxygen in each current, mg/L"</h3>
+    <ul class="readings">
+      for index, listed in plan.farm.currents key index {
+        <li>
+          <button
+            class="plain"
+            aria-pressed={index == selection.current_index}
+            on.click={selection.show_current(index)}
+          >
+            <CurrentArrow toward={listed.toward}/>
+            <span class="reading-name">
+              "{listed.name} " if index == verdict.worst { <strong>"(worst)"</strong> }
+            </span>
+            <Level oxygen={verdict.readings[index].oxygen}/>
+          </button>
+        </li>
+      }
+    </ul>
+  </section>
+}

@@ -1,0 +1,60 @@
+import test_tabs { BrowserTab, css }
+import ../fixtures { row_farm }
+import ../page_helpers { enter, map_levels, open_farm }
+
+with test_tabs
+
+fn open_cage(fish: [Int], name: Str) -> BrowserTab {
+  tab = open_farm(row_farm(fish))
+  tab.press_in(css("[data-cage={name}]"), "enter")
+  tab
+}
+
+test "a cage shows its worst current, and who takes its oxygen" {
+  tab = open_cage([100_000, 100_000, 200_000], "A1")
+  expect tab.is_visible("Cage A1: Watch")
+  expect tab.texts(css(".readings span")) == ["Eastward", "5.51", "Westward (worst)", "4.72"]
+  expect tab.texts(css(".budget span")).join(" ")
+    == "Open sea 5.77 Cage A3 −0.53 Cage A2 −0.32 Its own fish −0.20 In the cage 4.72"
+  expect tab.attribute(css(".budget li:nth-child(3) .taken"), "x") == "492"
+  expect tab.is_visible("Nets slow the water from 4.0 to 2.4 cm/s.")
+
+  tab.click(css(".reading-name", text: "Eastward"))
+  expect tab.texts(css(".budget span")).join(" ")
+    == "Open sea 5.77 Its own fish −0.26 In the cage 5.51"
+  expect tab.is_visible("Cage A1: Watch")
+}
+
+test "a stock is entered, and flagged if it's too heavy" {
+  tab = open_cage([], "A2")
+  enter(tab, "Fish", "100000")
+  enter(tab, "Mean weight", "300")
+  expect tab.texts(css(".load span")) == ["30.0 t of 47.1 t"] and map_levels(tab) == ["5.4"]
+  tab.type("Net", "Clogged")
+  expect map_levels(tab) == ["5.3"]
+  enter(tab, "Mean weight", "480")
+  expect tab.texts(css(".load span")) == ["48.0 t of 47.1 t: over capacity"]
+}
+
+test "a count that makes no sense is turned down" {
+  tab = open_cage([100_000], "A1")
+  enter(tab, "Fish", each("-5", "many", "2.5", "", "99999999999999999999"))
+  expect tab.value("Fish") == "100000" and tab.is_disabled("Undo")
+}
+
+test "a count that's still being typed stays with its own cage" {
+  tab = open_cage([100_000, 50_000], "A1")
+  tab.type("Fish", "7")
+  tab.click("Next cage")
+  expect tab.value("Fish") == "50000"
+  tab.click("Previous cage")
+  expect tab.value("Fish") == "7"
+  tab.click("Previous cage")
+  expect tab.is_visible("Cage A3: Empty")
+}
+
+test "a stock is copied only to the empty cages" {
+  tab = open_cage([100_000, 50_000], "A1")
+  tab.click("Stock 1 empty cage of grid A like this")
+  expect tab.texts(css(".totals dd"))[0] == "250,000"
+}

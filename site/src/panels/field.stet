@@ -1,0 +1,7 @@
+// A label and a unit round an input.
+pub view Field(label: Str, unit: Str = "", children: view()) {
+  <label>
+    {label}
+    <span class="input">children() <span class="muted unit" aria-hidden="true">{unit}</span></span>
+  </label>
+}
