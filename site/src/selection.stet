@@ -1,6 +1,7 @@
 // What the person is looking at. Undo or another tab can remove any of it, so each choice is
 // checked against the farm as it's read.
 import ./cage { CageId }
+import ./farm { Swap }
 import ./plan
 import ./survey { worst_off }
 
@@ -12,6 +13,7 @@ pub table Panel | label: Str {
 pub var panel = Panel.swaps
 var chosen_current: Size = worst_off(plan.verdicts)?.worst else 0
 var chosen_cage: CageId? = worst_off(plan.verdicts)?.cage.id
+var chosen_swap: Swap? = none
 
 pub live current_index: Size = min(@chosen_current, plan.farm.currents.size - 1)
 pub live current = plan.farm.currents[@current_index]
@@ -27,6 +29,14 @@ pub live course: List<CageId> = if @panel == :cage and @verdict is some(open) {
   []
 }
 
+// The suggestion that's drawn on the map, which is the first until another is pointed at.
+pub live swap: Swap? = if @panel == :swaps {
+  plan.suggestions.map(step => step.swap).min_by(it => it != @chosen_swap)
+} else {
+  none
+}
+
+pub fn show_swap(chosen: Swap) { @chosen_swap = chosen }
 pub fn show_panel(chosen: Panel) { @panel = chosen }
 pub fn show_current(index: Size) { @chosen_current = index }
 

@@ -83,11 +83,7 @@
 .current-arrow circle { fill: var(--sea) }
 .current-arrow path { fill: none; stroke: #fff; stroke-width: 2; stroke-linecap: round; stroke-linejoin: round }
 
-.swap-arc { pointer-events: none }
-.swap-arc path { fill: none; stroke: #fff; stroke-width: 1.5; stroke-linecap: round; vector-effect: non-scaling-stroke }
-.swap-arc .casing { stroke: var(--deep-sea); stroke-width: 4; stroke-opacity: 0.6 }
-.swap-arc circle { fill: var(--deep-sea); stroke: #fff; stroke-width: 1.5 }
-.swap-arc text { fill: #fff; font-size: 15px; font-weight: 700; text-anchor: middle }
+.swap-arc * { fill: none; stroke: #6ff0ff; stroke-width: 2.5; vector-effect: non-scaling-stroke; pointer-events: none }
 
 .cage { outline: none; cursor: pointer }
 .halo { fill: none; stroke: none; stroke-width: 2.5; vector-effect: non-scaling-stroke }

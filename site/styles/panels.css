@@ -12,6 +12,7 @@
 
 .swaps { display: grid; gap: 8px }
 .swaps li { display: grid; gap: 2px; padding: 10px 12px; border: 1px solid var(--border); border-radius: 10px }
+.swaps .on-map { border-color: var(--ring); background: var(--selected) }
 .swaps header { margin-bottom: 4px }
 .swaps h3 { font-size: 1rem }
 .swap-number {

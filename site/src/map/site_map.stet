@@ -6,7 +6,7 @@ import ../survey { Rating }
 import ./cage_mark { CageMark }
 import ./frame { Frame }
 import ./sea { Sea, SeaKey }
-import ./swap_arcs { SwapArcs }
+import ./swap_arc { SwapArc }
 
 pub view SiteMap() {
   live shown = Frame.around(plan.farm.lease)
@@ -20,6 +20,7 @@ pub view SiteMap() {
     >
       <Sea farm={plan.farm} current={selection.current} shown={@shown}/>
       <Boundary lease={plan.farm.lease} unit={@shown.unit()}/>
+      if selection.swap is some(swap) { <SwapArc swap={swap}/> }
       for verdict in plan.verdicts key verdict.cage.id.name() {
         id = verdict.cage.id
         <CageMark
@@ -32,7 +33,6 @@ pub view SiteMap() {
           on.keydown.space.prevent={selection.show_cage(id)}
         />
       }
-      if selection.panel == :swaps { <SwapArcs unit={@shown.unit()}/> }
     </svg>
     <Legend/>
   </figure>

@@ -5,6 +5,7 @@ import ../cage { CageId }
 import ../farm { Farm }
 import ../level { Level }
 import ../plan
+import ../selection
 import ../survey { rate_cages, worst_off }
 import ../wording { tonnes_text }
 
@@ -13,7 +14,9 @@ pub view SwapsPanel() {
 
   <h2>"Suggested swaps"</h2>
   if not plan.suggestions.is_empty() {
-    <p class="muted">"Each moves whole stocks, into cages that can hold them."</p>
+    <p class="muted">
+      "Each moves whole stocks, into cages that can hold them. Point at one to see it on the map."
+    </p>
     <ol class="swaps">
       for index, step in plan.suggestions key index { <SwapCard number={index + 1} step={step}/> }
     </ol>
@@ -34,7 +37,11 @@ view SwapCard(number: Int, step: Step) {
   live verdicts = rate_cages(step.after)
   live at_risk = @verdicts.count(verdict => verdict.is_at_risk())
 
-  <li>
+  <li
+    class.on-map={selection.swap == step.swap}
+    on.pointerenter={selection.show_swap(step.swap)}
+    on.focusin={selection.show_swap(step.swap)}
+  >
     <header>
       <span class="swap-number">{number}</span>
       <h3>"{step.swap.first.name()} ⇄ {step.swap.second.name()}"</h3>

@@ -1,7 +1,10 @@
 import test_tabs { css, open_tab }
+import ../cage { CageId }
 import ../fixtures { b, pen_of, row_farm, row_of_three }
+import ../map/frame { coordinates }
 import ../mooring { Mooring }
 import ../page_helpers { map_levels, open_farm }
+import ../sample { sample_farm }
 
 with test_tabs
 
@@ -13,7 +16,7 @@ test "a swap does what its card says, and can be undone" {
   expect tab.texts(css(".swaps h3")) == ["A2 ⇄ B1"]
   expect tab.texts(css(".move span"))
     == ["150,000 fish, A2 to B1:", "45.0 t of 56.5 t", "10,000 fish, B1 to A2:", "3.0 t of 47.1 t"]
-  expect tab.attribute(css(".swap-arc .casing"), "d") == "M 105.1 -91.4 Q 121 -65 105.1 -38.6"
+  expect tab.attribute(css(".swap-arc path"), "d") == "M 106.4 -89.3 Q 121 -65 106.4 -40.7"
 
   // A3 is left with 5.768 - 0.524 - 0.065 - 0.400.
   expect tab.texts(css(".outcome")) == ["Then the lowest is 4.78, with 0 cages short."]
@@ -35,6 +38,17 @@ test "several swaps are one step, and give what the last of them promised" {
   expect tab.texts(css(".totals dd"))[0] == "2,230,000"
   tab.click("Undo")
   expect tab.is_disabled("Undo")
+}
+
+test "the map shows the swap that's pointed at" {
+  tab = open_tab("/")
+  tab.hover(css(".swaps h3", text: "A9 ⇄ B6"))
+  expect tab.attribute(css(".swap-arc circle:last-child"), "transform")
+    == "translate({center_of(b(6))})"
+}
+
+fn center_of(id: CageId) -> Text {
+  coordinates(sample_farm.cages().first_where(it => it.id == id)?.center else panic("no such cage"))
 }
 
 test "a double click makes one swap" {
