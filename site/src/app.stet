@@ -1,3 +1,4 @@
+import widgets/toasts
 import widgets/tooltips
 import ./current_picker { CurrentPicker }
 import ./headline { Headline }
@@ -16,6 +17,7 @@ view Page() {
       </section>
       <SidePanel/>
     </main>
+    <toasts.ToastList/>
     <tooltips.Tooltips/>
   </div>
 }

@@ -18,3 +18,9 @@ pub fn enter(tab: BrowserTab, field: Str, text: Str) {
   tab.type(field, text)
   tab.press("tab")
 }
+
+// Where a cage is drawn, as its x and its y, which points south.
+pub fn place_of(tab: BrowserTab, name: Str) -> Text {
+  transform = tab.attribute(css("[data-cage={name}]"), "transform") else ""
+  transform.replace("translate(", "").cut(')').0
+}

@@ -1,6 +1,6 @@
 // What the person is looking at. Undo or another tab can remove any of it, so each choice is
 // checked against the farm as it's read.
-import ./cage { CageId }
+import ./cage { CageId, Letter }
 import ./farm { Swap }
 import ./plan
 import ./survey { worst_off }
@@ -8,6 +8,7 @@ import ./survey { worst_off }
 pub table Panel | label: Str {
   swaps         | "Swaps"
   cage          | "Cage"
+  grid          | "Grid"
 }
 
 pub var panel = Panel.swaps
@@ -21,6 +22,8 @@ pub live current = plan.farm.currents[@current_index]
 // This is none only if there are no cages.
 pub live verdict =
   plan.verdicts.min_by(it => (it.cage.id != @chosen_cage, it.cage.id.grid != @chosen_cage?.grid))
+
+pub live letter: Letter? = @verdict?.cage.id.grid
 
 // The cages that the water meets on its way to the one that's open, which comes last.
 pub live course: List<CageId> = if @panel == :cage and @verdict is some(open) {
@@ -39,6 +42,11 @@ pub live swap: Swap? = if @panel == :swaps {
 pub fn show_swap(chosen: Swap) { @chosen_swap = chosen }
 pub fn show_panel(chosen: Panel) { @panel = chosen }
 pub fn show_current(index: Size) { @chosen_current = index }
+
+pub fn show_grid(grid: Letter) {
+  @panel = :grid
+  if @letter != grid { @chosen_cage = CageId { grid, index: 0 } }
+}
 
 // Opens a cage, and puts its worst current on the map.
 pub fn show_cage(id: CageId) {

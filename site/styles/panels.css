@@ -48,3 +48,4 @@
 .budget .left { fill: #2f8fc0 }
 .budget .taken { fill: #d65ca8 }
 .budget li:not(:first-child, :last-child) .left { opacity: 0.25 }
+.panel .segmented { flex-wrap: wrap; justify-self: start }

@@ -1,6 +1,7 @@
 import widgets/tabs
 import ../selection { Panel }
 import ./cage_panel { CagePanel }
+import ./grid_panel { GridPanel }
 import ./swaps_panel { SwapsPanel }
 
 pub view SidePanel() {
@@ -18,6 +19,7 @@ pub view SidePanel() {
       match selection.panel {
         :swaps => <SwapsPanel/>
         :cage => <CagePanel/>
+        :grid => <GridPanel/>
       }
     </tabs.Panel>
   </aside>

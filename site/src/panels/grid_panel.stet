@@ -1,0 +1,104 @@
+// One grid's place and shape.
+import icons { Icon }
+import ../cage { Letter }
+import ../layout { change_mooring }
+import ../mooring { Mooring }
+import ../plan
+import ../selection
+import ./field { Field }
+
+pub view GridPanel() {
+  <header>
+    <h2>
+      if selection.letter is some(letter) { "Grid {letter}" } else { "No grids yet" }
+    </h2>
+    <button class="small" class.primary={selection.letter is none} on.click={layout.add_grid()}>
+      <Icon name={icons.plus}/>"Add grid"
+    </button>
+    if selection.letter is some(letter) {
+      <button
+        class="small icon"
+        aria-label="Remove grid {letter}"
+        data-tip="Remove grid"
+        on.click={if event.click_count <= 1 { layout.remove_grid(letter) }}
+      >
+        <Icon name={icons.trash}/>
+      </button>
+    }
+  </header>
+  if plan.farm.grids.size > 1 {
+    <div class="segmented" role="group" aria-label="Grids">
+      for other in plan.farm.grids.keys().sorted() key "{other}" {
+        <button aria-pressed={other == selection.letter} on.click={selection.show_grid(other)}>
+          "{other}"
+        </button>
+      }
+    </div>
+  }
+  if selection.letter is some(letter) and plan.farm.grids.get(letter) is some(grid) {
+    <MooringFields key="{letter}" letter={letter} shape={grid.mooring}/>
+  } else {
+    <p class="empty">"A grid is a set of cages that are moored together in rows."</p>
+  }
+}
+
+view MooringFields(letter: Letter, shape: Mooring) {
+  <div class="fields three">
+    <Field label="From west edge" unit="m">
+      <input
+        inputmode="numeric"
+        value={shape.east}
+        on.change={change_mooring(letter, it => it.east = value)}
+      />
+    </Field>
+    <Field label="From south edge" unit="m">
+      <input
+        inputmode="numeric"
+        value={shape.north}
+        on.change={change_mooring(letter, it => it.north = value)}
+      />
+    </Field>
+    <Field label="Heading" unit="°">
+      <input
+        inputmode="numeric"
+        value={shape.heading}
+        on.change={change_mooring(letter, it => it.heading = value)}
+      />
+    </Field>
+    <Field label="Rows">
+      <input
+        inputmode="numeric"
+        value={shape.rows}
+        on.change={change_mooring(letter, it => it.rows = value)}
+      />
+    </Field>
+    <Field label="Cages in a row">
+      <input
+        inputmode="numeric"
+        value={shape.columns}
+        on.change={change_mooring(letter, it => it.columns = value)}
+      />
+    </Field>
+    <Field label="Gap" unit="m">
+      <input
+        inputmode="numeric"
+        value={shape.gap}
+        on.change={change_mooring(letter, it => it.gap = value)}
+      />
+    </Field>
+    <Field label="Diameter" unit="m">
+      <input
+        inputmode="numeric"
+        value={shape.diameter}
+        on.change={change_mooring(letter, it => it.diameter = value)}
+      />
+    </Field>
+    <Field label="Net depth" unit="m">
+      <input
+        inputmode="numeric"
+        value={shape.depth}
+        on.change={change_mooring(letter, it => it.depth = value)}
+      />
+    </Field>
+  </div>
+}

@@ -1,0 +1,60 @@
+import test_tabs { BrowserTab, css }
+import ../fixtures { row_farm }
+import ../page_helpers { enter, map_levels, open_farm, place_of }
+
+with test_tabs
+
+fn open_grid() -> BrowserTab {
+  tab = open_farm(row_farm([100_000, 100_000, 200_000]))
+  tab.click("Grid")
+  tab
+}
+
+test "turning a row across the current gives each cage fresh water" {
+  tab = open_grid()
+  enter(tab, "Heading", "0")
+  expect map_levels(tab) == ["5.5", "5.5", "5.2"]
+  enter(tab, "Net depth", "20")
+  expect map_levels(tab) == ["5.6", "5.6", "5.5"]
+}
+
+test "each field changes its own measurement" {
+  tab = open_grid()
+  enter(tab, "From west edge", "150")
+  enter(tab, "From south edge", "80")
+  enter(tab, "Rows", "2")
+  enter(tab, "Gap", "20")
+  enter(tab, "Diameter", "30")
+  expect tab.attribute(css("[data-cage=A6]"), "transform") == "translate(200 -55) scale(1.5)"
+}
+
+test "a grid is kept inside the lease" {
+  tab = open_grid()
+  enter(tab, "From west edge", "0")
+  expect tab.value("From west edge") == "45" and place_of(tab, "A1") == "15 -100"
+  enter(tab, "Cages in a row", "10")
+  enter(tab, "Gap", "11")
+  expect tab.is_visible("Grid A wouldn't fit in the lease.") and tab.value("Gap") == "10"
+}
+
+test "shortening a row says how many fish went with its cages" {
+  tab = open_grid()
+  enter(tab, "Cages in a row", "2")
+  expect tab.is_visible("200,000 fish were removed with their cages. Undo brings them back.")
+  tab.click("Undo")
+  expect map_levels(tab) == ["4.7", "4.9", "3.8"]
+}
+
+test "grids are added clear of each other, and can all be removed" {
+  tab = open_grid()
+  tab.click("Add grid")
+  expect tab.count(css(".cage")) == 9
+  enter(tab, "From west edge", "100")
+  enter(tab, "From south edge", "100")
+  expect tab.is_visible("That would run into grid A.")
+  tab.double_click("Remove grid B")
+  tab.click("Remove grid A")
+  expect tab.is_visible("Add a grid of cages to begin.")
+  tab.click("Cage")
+  expect tab.is_visible("There are no cages yet. Add a grid first.")
+}
