@@ -6,7 +6,7 @@
   background: var(--card);
   print-color-adjust: exact;
 }
-#sea { display: block; width: 100%; background: var(--sea); user-select: none }
+#sea { display: block; width: 100%; background: var(--sea); user-select: none; touch-action: none }
 
 .boundary rect, .boundary path { fill: none; stroke: #b9dcee; vector-effect: non-scaling-stroke }
 .boundary rect { stroke-dasharray: 10 4 2 4; stroke-width: 1.5 }
@@ -90,3 +90,13 @@
 .cage.upstream .halo { stroke: #fff; stroke-width: 1.5; stroke-dasharray: 3 3 }
 .cage:is(.chosen, :hover) .halo { stroke: #fff }
 .cage:focus-visible .halo { stroke: #6ff0ff; stroke-width: 4; stroke-dasharray: none }
+
+.mooring { cursor: grab }
+.ropes rect, .blocked rect { vector-effect: non-scaling-stroke }
+.ropes { fill: #fff; fill-opacity: 0.04; stroke: #fff; stroke-opacity: 0.2 }
+.mooring:is(.chosen, :hover) .ropes { fill-opacity: 0.1; stroke-opacity: 0.6 }
+.blocked { fill: #ff4d4d55; stroke: #ffb3b3; pointer-events: none }
+
+.handle { outline: none; fill: var(--deep-sea); stroke: #fff; stroke-width: 1.5 }
+.handle path { fill: none; stroke-width: 2; stroke-linecap: round; stroke-linejoin: round }
+.handle:is(:hover, :focus-visible) { stroke: #6ff0ff; stroke-width: 3 }

@@ -1,10 +1,12 @@
 // The lease from above, with north at the top.
+import extra/zoomable { Zoomable }
 import ../mooring { Lease }
 import ../plan
 import ../selection
 import ../survey { Rating }
-import ./cage_mark { CageMark }
+import ./drag
 import ./frame { Frame }
+import ./grid_mark { GridMark, Ropes }
 import ./sea { Sea, SeaKey }
 import ./swap_arc { SwapArc }
 
@@ -12,28 +14,22 @@ pub view SiteMap() {
   live shown = Frame.around(plan.farm.lease)
 
   <figure class="map">
-    <svg
-      id="sea"
-      viewBox="{@shown.left()} {@shown.top()} {@shown.width} {@shown.height}"
-      role="group"
-      aria-label="The lease and its cages"
-    >
-      <Sea farm={plan.farm} current={selection.current} shown={@shown}/>
-      <Boundary lease={plan.farm.lease} unit={@shown.unit()}/>
-      if selection.swap is some(swap) { <SwapArc swap={swap}/> }
-      for verdict in plan.verdicts key verdict.cage.id.name() {
-        id = verdict.cage.id
-        <CageMark
-          verdict={verdict}
-          worst={plan.farm.currents[verdict.worst]}
-          class.chosen={selection.course.last() == id}
-          class.upstream={selection.course.has(id) and selection.course.last() != id}
-          on.click={selection.show_cage(id)}
-          on.keydown.enter={selection.show_cage(id)}
-          on.keydown.space.prevent={selection.show_cage(id)}
-        />
-      }
-    </svg>
+    <Zoomable label="Map" most={6.0}>
+      <svg
+        id="sea"
+        viewBox="{@shown.left()} {@shown.top()} {@shown.width} {@shown.height}"
+        role="group"
+        aria-label="The lease and its cages"
+      >
+        <Sea farm={plan.farm} current={selection.current} shown={@shown}/>
+        <Boundary lease={plan.farm.lease} unit={@shown.unit()}/>
+        if selection.swap is some(swap) { <SwapArc swap={swap}/> }
+        for letter, grid in plan.farm.grids key "{letter}" {
+          <GridMark letter={letter} shape={grid.mooring} unit={@shown.unit()}/>
+        }
+        if drag.blocked is some(wanted) { <Ropes shape={wanted} class="blocked"/> }
+      </svg>
+    </Zoomable>
     <Legend/>
   </figure>
 }
