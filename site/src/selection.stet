@@ -9,6 +9,8 @@ pub table Panel | label: Str {
   swaps         | "Swaps"
   cage          | "Cage"
   grid          | "Grid"
+  currents      | "Currents"
+  site          | "Site"
 }
 
 pub var panel = Panel.swaps

@@ -1,7 +1,9 @@
 import widgets/tabs
 import ../selection { Panel }
 import ./cage_panel { CagePanel }
+import ./current_panel { CurrentPanel }
 import ./grid_panel { GridPanel }
+import ./site_panel { SitePanel }
 import ./swaps_panel { SwapsPanel }
 
 pub view SidePanel() {
@@ -20,6 +22,8 @@ pub view SidePanel() {
         :swaps => <SwapsPanel/>
         :cage => <CagePanel/>
         :grid => <GridPanel/>
+        :currents => <CurrentPanel/>
+        :site => <SitePanel/>
       }
     </tabs.Panel>
   </aside>

@@ -1,0 +1,90 @@
+// Edits the current that's on the map.
+import icons { Icon }
+import ../current { Current }
+import ../farm { max_currents }
+import ../plan
+import ../reading { to_oxygen }
+import ../sample { new_current }
+import ../selection
+import ../wording { oxygen_text }
+import ./field { Field }
+
+pub view CurrentPanel() {
+  live count = plan.farm.currents.size
+
+  <header>
+    <h2>"Current {selection.current_index + 1} of {@count}"</h2>
+    <button class="small" disabled={@count == max_currents} on.click={add_current()}>
+      <Icon name={icons.plus}/>"Add current"
+    </button>
+    <button
+      class="small icon"
+      aria-label="Remove current"
+      data-tip="Remove current"
+      disabled={@count == 1}
+      on.click={if event.click_count <= 1 { remove_current() }}
+    >
+      <Icon name={icons.trash}/>
+    </button>
+  </header>
+  <p class="muted">
+    "List up to {max_currents} typical currents, and pick one above the map to edit it. "
+    "Include the warm, still days: a cage is only rated against what's listed."
+  </p>
+  <CurrentFields
+    key={selection.current_index}
+    index={selection.current_index}
+    shown={selection.current}
+  />
+}
+
+fn add_current() {
+  var number = plan.farm.currents.size + 1
+  while plan.farm.currents.any(listed => listed.name == "Current {number}") { number += 1 }
+
+  plan.change(it => it.currents.push(Current { ..new_current, name: "Current {number}" }))
+  selection.show_current(plan.farm.currents.size - 1)
+}
+
+fn remove_current() {
+  plan.change(it => { _ = it.currents.remove(selection.current_index) })
+}
+
+view CurrentFields(index: Size, shown: Current) {
+  <label>
+    "Name"
+    <input value={shown.name} on.change={plan.change(it => it.currents[index].name = copy value)}/>
+  </label>
+  <div class="fields">
+    <Field label="Flows toward" unit="°">
+      <input
+        inputmode="numeric"
+        value={shown.toward}
+        on.change={plan.change(it => it.currents[index].toward = value)}
+      />
+    </Field>
+    <Field label="Speed" unit="cm/s">
+      <input
+        inputmode="decimal"
+        value={shown.speed}
+        on.change={plan.change(it => it.currents[index].speed = value)}
+      />
+    </Field>
+    <Field label="Water temperature" unit="°C">
+      <input
+        inputmode="decimal"
+        value={shown.temperature}
+        on.change={plan.change(it => it.currents[index].temperature = value)}
+      />
+    </Field>
+    <Field label="Oxygen saturation" unit="%">
+      <input
+        inputmode="numeric"
+        value={shown.saturation}
+        on.change={plan.change(it => it.currents[index].saturation = value)}
+      />
+    </Field>
+  </div>
+  <p>"This water reaches the site with {oxygen_text(to_oxygen(shown.supply()))} mg/L of oxygen."</p>
+  <p class="muted">"A bearing is where the water goes: 0° is north, and 90° is east."</p>
+}
