@@ -69,7 +69,11 @@ pub fn rate_cages(farm: Farm) -> List<Verdict> {
   }
 
   cages = farm.cages()
-  cages.map(cage => Verdict(cage, read_each_current(cage, cages, farm)))
+  cages.map(cage => Verdict.of(cage, cages, farm))
+}
+
+pub fn Verdict.of(cage: Cage, cages: [Cage], farm: Farm) -> Verdict {
+  Verdict(cage, read_each_current(cage, cages, farm))
 }
 
 fn read_each_current(cage: Cage, cages: [Cage], farm: Farm) -> List<Reading> {

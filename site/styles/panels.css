@@ -49,3 +49,13 @@
 .budget .taken { fill: #d65ca8 }
 .budget li:not(:first-child, :last-child) .left { opacity: 0.25 }
 .panel .segmented { flex-wrap: wrap; justify-self: start }
+
+.dial { justify-self: center; width: 250px }
+.dial text { font-size: 11.5px; font-weight: 600; text-anchor: middle; dominant-baseline: central }
+.dial .point { fill: var(--muted-foreground) }
+.needle { fill: var(--primary-text) }
+.wedge { cursor: pointer }
+.wedge path { fill: var(--rating); stroke: var(--card); stroke-width: 1.5 }
+.wedge text { fill: var(--on-rating) }
+.wedge:hover { filter: brightness(0.92) }
+.wedge.no-room { --rating: var(--muted); --on-rating: var(--muted-foreground); cursor: not-allowed }

@@ -6,6 +6,7 @@ import ../mooring { Mooring }
 import ../plan
 import ../selection
 import ./field { Field }
+import ./heading_chart { HeadingChart }
 
 pub view GridPanel() {
   <header>
@@ -37,6 +38,7 @@ pub view GridPanel() {
   }
   if selection.letter is some(letter) and plan.farm.grids.get(letter) is some(grid) {
     <MooringFields key="{letter}" letter={letter} shape={grid.mooring}/>
+    <HeadingChart letter={letter} heading={grid.mooring.heading}/>
   } else {
     <p class="empty">"A grid is a set of cages that are moored together in rows."</p>
   }

@@ -58,3 +58,19 @@ test "grids are added clear of each other, and can all be removed" {
   tab.click("Cage")
   expect tab.is_visible("There are no cages yet. Add a grid first.")
 }
+
+test "the dial shows what each heading would give, and turns the grid to it" {
+  tab = open_grid()
+  levels = tab.texts(css(".wedge text"))
+  expect [levels[0], levels[6], levels[12], levels[18]] == ["5.2", "3.8", "5.2", "3.6"]
+  tab.click("Turn to 270°")
+  expect tab.is_visible("The lowest is A1, with 3.67 mg/L in Eastward.")
+  tab.click("Best on the dial: 0°, with 5.24 mg/L")
+  expect map_levels(tab) == ["5.5", "5.5", "5.2"]
+}
+
+test "the dial leaves out the headings that have no room" {
+  tab = open_grid()
+  enter(tab, "Cages in a row", "10")
+  expect tab.count(css(".no-room")) == 14  // It fits within 30° of east or west.
+}
