@@ -19,8 +19,9 @@ pub fn try_headings(farm: Farm, letter: Letter) -> List<Trial> {
   })
 }
 
-fn lowest_at(take turned: Farm, letter: Letter, heading: Bearing) -> Oxygen? {
-  start = try turned.grids.get(letter)?.mooring
+fn lowest_at(farm: Farm, letter: Letter, heading: Bearing) -> Oxygen? {
+  var turned = copy farm
+  start = try farm.grids.get(letter)?.mooring
   turned.moor(letter, turned.lease.tuck_in(Mooring { ..start, heading })) catch _ { return none }
   cages = turned.cages()
   own = cages.filter(it => it.id.grid == letter)

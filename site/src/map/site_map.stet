@@ -42,7 +42,9 @@ view Boundary(lease: Lease, unit: F64) {
     <text transform="translate(0 {-lease.height}) scale({unit})" y="-12">
       "Lease {lease.width} × {lease.height} m"
     </text>
-    <text transform="translate({lease.width} 0) scale({unit})" x="-26" y="25">"↑ N"</text>
+    <text transform="translate({lease.width} {-lease.height}) scale({unit})" x="-26" y="-12">
+      "↑ N"
+    </text>
     <g transform="scale({unit})">
       <path d="M 0 16 v 7 h {F64(@bar) / unit} v -7"/>
       <text x={F64(@bar) / unit + 8.0} y="25">"{@bar} m"</text>

@@ -46,14 +46,14 @@ pub view GridPanel() {
 
 view MooringFields(letter: Letter, shape: Mooring) {
   <div class="fields three">
-    <Field label="From west edge" unit="m">
+    <Field label="Center, east" unit="m">
       <input
         inputmode="numeric"
         value={shape.east}
         on.change={change_mooring(letter, it => it.east = value)}
       />
     </Field>
-    <Field label="From south edge" unit="m">
+    <Field label="Center, north" unit="m">
       <input
         inputmode="numeric"
         value={shape.north}

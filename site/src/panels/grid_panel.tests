@@ -20,8 +20,8 @@ test "turning a row across the current gives each cage fresh water" {
 
 test "each field changes its own measurement" {
   tab = open_grid()
-  enter(tab, "From west edge", "150")
-  enter(tab, "From south edge", "80")
+  enter(tab, "Center, east", "150")
+  enter(tab, "Center, north", "80")
   enter(tab, "Rows", "2")
   enter(tab, "Gap", "20")
   enter(tab, "Diameter", "30")
@@ -30,8 +30,8 @@ test "each field changes its own measurement" {
 
 test "a grid is kept inside the lease" {
   tab = open_grid()
-  enter(tab, "From west edge", "0")
-  expect tab.value("From west edge") == "45" and place_of(tab, "A1") == "15 -100"
+  enter(tab, "Center, east", "0")
+  expect tab.value("Center, east") == "45" and place_of(tab, "A1") == "15 -100"
   enter(tab, "Cages in a row", "10")
   enter(tab, "Gap", "11")
   expect tab.is_visible("Grid A wouldn't fit in the lease.") and tab.value("Gap") == "10"
@@ -49,8 +49,8 @@ test "grids are added clear of each other, and can all be removed" {
   tab = open_grid()
   tab.click("Add grid")
   expect tab.count(css(".cage")) == 9
-  enter(tab, "From west edge", "100")
-  enter(tab, "From south edge", "100")
+  enter(tab, "Center, east", "100")
+  enter(tab, "Center, north", "100")
   expect tab.is_visible("That would run into grid A.")
   tab.double_click("Remove grid B")
   tab.click("Remove grid A")

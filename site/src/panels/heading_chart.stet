@@ -53,7 +53,10 @@ view Wedge(trial: Trial, on.choose) {
       class="wedge rated-{rate(lowest).name}"
       role="button"
       aria-label="Turn to {trial.heading}°"
+      tabindex="0"
       on.click={on.choose()}
+      on.keydown.enter={on.choose()}
+      on.keydown.space.prevent={on.choose()}
     >
       <path d={wedge} transform="rotate({trial.heading})"/>
       <text transform={@label_place}>{short_oxygen_text(lowest)}</text>
