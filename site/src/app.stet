@@ -1,5 +1,6 @@
 import widgets/toasts
 import widgets/tooltips
+import ./cage_table { CageTable }
 import ./current_picker { CurrentPicker }
 import ./headline { Headline }
 import ./map/drag
@@ -17,6 +18,7 @@ view Page() {
         <SiteMap/>
       </section>
       <SidePanel/>
+      <CageTable/>
     </main>
     <toasts.ToastList/>
     <tooltips.Tooltips/>

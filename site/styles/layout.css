@@ -32,6 +32,15 @@ main {
 .totals dt { font-size: 0.75rem; color: var(--muted-foreground) }
 .totals dd { margin: 0; font-size: 1.1rem; font-weight: 600; font-variant-numeric: tabular-nums }
 
+.cage-table {
+  grid-column: 1 / -1;
+  padding: 16px;
+  border: 1px solid var(--border);
+  border-radius: 12px;
+  background: var(--card);
+}
+.cage-table h2 { margin: 0 0 8px; font-size: 1.15rem }
+
 @media (max-width: 960px) {
   main { grid-template-columns: minmax(0, 1fr); padding-inline: 12px }
   .top-bar { padding-inline: 12px }

@@ -1,0 +1,90 @@
+// Every cage, with its worst current.
+import fields
+import extra/data_table { column }
+import ./farm { Farm }
+import ./plan
+import ./selection
+import ./survey { Rating, Verdict }
+import ./wording { oxygen_text, tonnes_text }
+
+data CageRow {
+  name: Text,
+  rating: Rating?,
+  oxygen: Int,
+  worst_current: Text,
+  upstream: Text,
+  fish: Int,
+  grams: Int,
+  percent_full: Int,
+}
+
+pub CageRow is fields.Fields
+
+fn row_of(verdict: Verdict, owner: Farm) -> CageRow {
+  stock = verdict.cage.stock
+  course = verdict.readings[verdict.worst].losses.map(loss => loss.cage.name())
+  CageRow {
+    name: verdict.cage.id.name(),
+    rating: if verdict.has_fish() { verdict.rating() } else { none },
+    oxygen: verdict.oxygen(),
+    worst_current: owner.currents[verdict.worst].name,
+    upstream: if course.size == 1 { "Open sea" } else { course[..course.size - 1].join(", ") },
+    fish: stock.fish,
+    grams: stock.grams(),
+    // This rounds up, so that a cage that's just over capacity doesn't read as 100%.
+    percent_full: (stock.grams() * 100).ceil_div(owner.capacity(verdict.cage.id)),
+  }
+}
+
+fn open_cage(name: Str) {
+  verdict = plan.verdicts.first_where(it => it.cage.id.name() == name) else return
+  selection.show_cage(verdict.cage.id)
+  Window.scroll_into_view("side-panel")
+}
+
+pub view CageTable() {
+  live columns = [
+    column("name", "Cage no."),
+    column("rating", "Rating", cell_class: "card-top"),
+    column("oxygen", "Oxygen, mg/L"),
+    column("worst_current", "Worst current"),
+    column("upstream", "Water from", sortable: false, cell_class: "wrap"),
+    column("fish", "Head count", cell_class: "wide-only"),
+    column("grams", "Biomass", cell_class: "wide-only"),
+    column("percent_full", "Of capacity"),
+  ]
+  live rows = plan.verdicts.map(verdict => row_of(verdict, plan.farm))
+  live table = data_table.table(@rows, row => row.name, @columns, default_sort: "rating,oxygen")
+
+  <section class="cage-table">
+    <h2>"Each cage's worst current"</h2>
+    <data_table.Table table={@table} label="Cages" empty="There are no cages yet.">
+      view cell(row, field) {
+        match field {
+          "name" => <button
+            class="link"
+            aria-label="Open cage {row.name}"
+            on.click={open_cage(row.name)}
+          >
+            {row.name}
+          </button>
+          "rating" => <RatingBadge rating={row.rating}/>
+          "oxygen" => "{oxygen_text(row.oxygen)}"
+          "fish" => "{row.fish.with_commas()}"
+          "grams" => "{tonnes_text(row.grams)}"
+          "percent_full" => <span class.danger={row.percent_full > 100}>"{row.percent_full}%"</span>
+          else => "{@table.cell_text(row, field)}"
+        }
+      }
+    </data_table.Table>
+    <data_table.Footer table={@table}/>
+  </section>
+}
+
+view RatingBadge(rating: Rating?) {
+  if rating is some(given) {
+    <span class="level rated-{given.name}">{given.label}</span>
+  } else {
+    <span class="muted">"Empty"</span>
+  }
+}

@@ -1,0 +1,20 @@
+import test_tabs { css }
+import ./fixtures { row_farm }
+import ./page_helpers { open_farm }
+
+with test_tabs
+
+test "the table names each cage's worst current, with the lowest cage first" {
+  tab = open_farm(row_farm([100_000, 100_000, 200_000]))
+  cells = tab.texts(css("tbody :is(td, th)"))
+  expect cells[..8] == ["A3", "Low", "3.80", "Eastward", "A1, A2", "200,000", "60.0 t", "128%"]
+  expect cells[8..16] == ["A1", "Watch", "4.72", "Westward", "A3, A2", "100,000", "30.0 t", "64%"]
+  expect cells[16..] == ["A2", "Watch", "4.92", "Eastward", "A1", "100,000", "30.0 t", "64%"]
+  tab.click("Open cage A2")
+  expect tab.is_visible("Cage A2: Watch")
+}
+
+test "empty cages come last, even if their water is worse" {
+  cells = open_farm(row_farm([100_000])).texts(css("tbody :is(td, th)"))
+  expect cells[..2] == ["A1", "Good"] and cells[8..10] == ["A2", "Empty"]
+}
