@@ -1,3 +1,4 @@
+import widgets/dialog
 import widgets/toasts
 import widgets/tooltips
 import ./cage_table { CageTable }
@@ -6,6 +7,7 @@ import ./headline { Headline }
 import ./map/drag
 import ./map/site_map { SiteMap }
 import ./panels/side_panel { SidePanel }
+import ./plan
 import ./top_bar { TopBar }
 
 view Page() {
@@ -13,6 +15,11 @@ view Page() {
     <TopBar/>
     <main>
       <section class="overview" aria-label="Site plan">
+        if plan.is_unreadable {
+          <p class="alert warning">
+            "Your saved plan couldn't be read, so this is the sample farm."
+          </p>
+        }
         <Headline/>
         <CurrentPicker/>
         <SiteMap/>
@@ -20,6 +27,7 @@ view Page() {
       <SidePanel/>
       <CageTable/>
     </main>
+    <dialog.ConfirmDialog/>
     <toasts.ToastList/>
     <tooltips.Tooltips/>
   </div>

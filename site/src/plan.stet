@@ -23,6 +23,7 @@ pub live saved_farm = @saved.value
 pub live farm = @draft else @saved_farm
 pub live verdicts = rate_cages(@farm)
 pub live suggestions = suggest_swaps(@saved.value)
+pub live is_unreadable = @saved.is_unreadable
 pub live can_undo = @history.can_undo()
 pub live can_redo = @history.can_redo()
 

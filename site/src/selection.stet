@@ -13,7 +13,7 @@ pub table Panel | label: Str {
   site          | "Site"
 }
 
-pub var panel = Panel.swaps
+pub var panel = first_panel()
 var chosen_current: Size = worst_off(plan.verdicts)?.worst else 0
 var chosen_cage: CageId? = worst_off(plan.verdicts)?.cage.id
 var chosen_swap: Swap? = none
@@ -55,4 +55,14 @@ pub fn show_cage(id: CageId) {
   @panel = :cage
   @chosen_cage = id
   @chosen_current = @verdict?.worst else 0
+}
+
+// Looks at a newly opened farm as the page does when it loads.
+pub fn start_over() {
+  if worst_off(plan.verdicts) is some(lowest) { show_cage(lowest.cage.id) }
+  @panel = first_panel()
+}
+
+fn first_panel() -> Panel {
+  if plan.verdicts.is_empty() { :grid } else { :swaps }
 }

@@ -1,4 +1,5 @@
 import icons { Icon }
+import ./farm_menu { FarmMenu }
 import ./plan
 
 pub view TopBar() {
@@ -23,5 +24,6 @@ pub view TopBar() {
     >
       <Icon name={icons.redo_2}/>
     </button>
+    <FarmMenu/>
   </header>
 }
