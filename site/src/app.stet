@@ -4,14 +4,14 @@ import widgets/tooltips
 import ./cage_table { CageTable }
 import ./current_picker { CurrentPicker }
 import ./headline { Headline }
-import ./map/drag
+import ./help { HelpDialog }
 import ./map/site_map { SiteMap }
 import ./panels/side_panel { SidePanel }
 import ./plan
 import ./top_bar { TopBar }
 
 view Page() {
-  <div class="app" on.keydown.escape={drag.cancel()}>
+  <div class="app" on.keydown={help.hear_key(event)}>
     <TopBar/>
     <main>
       <section class="overview" aria-label="Site plan">
@@ -27,6 +27,7 @@ view Page() {
       <SidePanel/>
       <CageTable/>
     </main>
+    <HelpDialog/>
     <dialog.ConfirmDialog/>
     <toasts.ToastList/>
     <tooltips.Tooltips/>

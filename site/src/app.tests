@@ -46,3 +46,28 @@ test "the wake lies downstream in the chosen current, and the ratings don't chan
   // The middle strip has lost 0.62 + 0.38 + 0.47 mg/L, which is shade 24 of 40.
   expect tab.attribute(css(".wake path:last-child"), "stroke") == "rgb(166 86 171)"
 }
+
+test "keys undo, redo and open the help" {
+  tab = open_tab("/")
+  tab.click("Make swap 1")
+  tab.press("ctrl+z")
+  expect tab.is_disabled("Undo")
+  tab.press("ctrl+shift+z")
+  expect tab.is_disabled("Redo")
+  tab.press("?")
+  expect tab.has_text(css("dialog"), "90% if it's clean, 80% if it's fouled, 65% if it's clogged")
+}
+
+test "every panel fits a phone" {
+  tab = open_tab("/")
+  tab.resize(360, 740)
+  for panel in ["Swaps", "Cage", "Grid", "Currents", "Site"] {
+    tab.click(panel)
+    expect not tab.overflows_horizontally(css("html"))
+  }
+}
+
+test "random use doesn't break the page" {
+  set_time_limit(120s)
+  open_tab("/").run_random_steps(80)
+}

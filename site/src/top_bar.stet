@@ -1,5 +1,6 @@
 import icons { Icon }
 import ./farm_menu { FarmMenu }
+import ./help
 import ./plan
 
 pub view TopBar() {
@@ -25,5 +26,6 @@ pub view TopBar() {
       <Icon name={icons.redo_2}/>
     </button>
     <FarmMenu/>
+    <button class="ghost" on.click={help.open()}>"How it works"</button>
   </header>
 }

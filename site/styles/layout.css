@@ -47,3 +47,18 @@ main {
   .top-bar h1 { flex: 1; font-size: 0.9rem }
   .farm-name { display: none }
 }
+
+@media (max-width: 560px) {
+  .top-bar { flex-wrap: wrap }
+  .top-bar h1 { flex-basis: 100%; font-size: 1.05rem }
+}
+
+dialog.help { width: 40rem; max-width: calc(100vw - 2rem) }
+dialog.help h2 { margin: 0 }
+
+@media print {
+  main { display: block }
+  .side-panel, .top-bar button, .map button, .map-hint { display: none }
+  .farm-name { display: block }
+  .cage-table { margin-top: 16px }
+}

@@ -62,7 +62,7 @@
 .sea-key { display: block; width: 256px; margin-top: 4px }
 .sea-key text { fill: var(--muted-foreground); font-size: 11px; text-anchor: middle }
 
-.current-picker { display: grid; grid-template-columns: repeat(auto-fill, minmax(172px, 1fr)); gap: 8px }
+.current-picker { display: grid; grid-template-columns: repeat(auto-fill, minmax(min(172px, 45%), 1fr)); gap: 8px }
 .current-picker button {
   display: flex;
   align-items: center;
@@ -100,3 +100,5 @@
 .handle { outline: none; fill: var(--deep-sea); stroke: #fff; stroke-width: 1.5 }
 .handle path { fill: none; stroke-width: 2; stroke-linecap: round; stroke-linejoin: round }
 .handle:is(:hover, :focus-visible) { stroke: #6ff0ff; stroke-width: 3 }
+
+.map-hint { margin: 0; padding: 3px 14px; background: var(--deep-sea); color: #cfe7f3; font-size: 0.78rem; text-align: center }

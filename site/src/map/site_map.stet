@@ -30,6 +30,9 @@ pub view SiteMap() {
         if drag.blocked is some(wanted) { <Ropes shape={wanted} class="blocked"/> }
       </svg>
     </Zoomable>
+    <p class="map-hint">
+      "Drag a grid to move it, or its round handle to turn it. Click a cage to open it."
+    </p>
     <Legend/>
   </figure>
 }
