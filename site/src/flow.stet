@@ -70,11 +70,15 @@ pub fn Water.drift(edit self, flow: Flow, meters: F64) -> ignorable F64 {
 // Carries the water through one wall of a cage's net.
 pub fn Water.pass_net(edit self, obstacle: Obstacle) { @pace *= obstacle.passes }
 
-// Carries the water among a cage's fish, and returns the mg/L that they take. Slow water stays with
-// them for longer, and so loses more, but never more than it has.
+// Carries the water among a cage's fish, and returns the mg/L that they've taken from it, on
+// average along the way. Slow water stays with them for longer, and so loses more, but never more
+// than it has.
 pub fn Water.pass_fish(edit self, flow: Flow, obstacle: Obstacle, meters: F64) -> ignorable F64 {
-  seconds = meters / (flow.speed * @pace)
-  taken = min(obstacle.uptake * seconds, flow.supply - @lost)
+  wanted = obstacle.uptake * meters / (flow.speed * @pace)
+  taken = min(wanted, max(0.0, flow.supply - @lost))
   @lost += taken
-  taken
+
+  // The loss grows evenly until the oxygen runs out, and is complete for the rest of the way.
+  share_with_oxygen = if taken < wanted { taken / wanted } else { 1.0 }
+  taken * (1.0 - share_with_oxygen / 2.0)
 }

@@ -67,7 +67,7 @@ fn measure(cage: Cage, upstream: [Cage], flow: Flow) -> Reading {
   }
 }
 
-// A strip halfway through the last cage of its course. `meters` is its length in that cage, and
+// A strip inside the last cage of its course. `meters` is its length in that cage, and
 // `taken` is what it's missing because of each cage.
 type Strip { meters: F64 = 0.0, pace: F64 = 1.0, taken: List<F64> }
 
@@ -83,8 +83,9 @@ fn send_strip(flow: Flow, course: [Obstacle], across: F64) -> Strip {
     water.pass_net(obstacle)
     strip.meters = exit - entry
     strip.pace = water.pace
-    share = if i == course.size - 1 { 0.5 } else { 1.0 }
-    strip.taken[i] = water.pass_fish(flow, obstacle, strip.meters * share)
+    lost_before = water.lost
+    lost_on_average = water.pass_fish(flow, obstacle, strip.meters)
+    strip.taken[i] = if i == course.size - 1 { lost_on_average } else { water.lost - lost_before }
     water.pass_net(obstacle)
     last_exit = exit
   }

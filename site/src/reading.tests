@@ -55,6 +55,15 @@ test "fish can't take more oxygen than the water has" {
   expect last.losses.sum(loss => loss.amount).is_near(eastward.supply(), 0.0001)
 }
 
+test "water that runs out partway across a cage still counts for the part before" {
+  var farm = row_farm([])
+  for i, fish in [40_000, 93_334, 96_266] {
+    farm.set_pen(a(i + 1), Pen { ..pen_of(fish), net: :clogged })
+  }
+
+  expect levels(farm, eastward)[2] == 196  // Halfway across, it has only 1.91.
+}
+
 // A slow model that knows nothing of chords or of what's upstream. It walks a parcel of water
 // across the whole site in short steps, and returns its oxygen at each step inside `target`.
 fn walk(

@@ -20,6 +20,15 @@ var hold: Hold? = none
 // Where the pointer would put the grid, if it can't go there.
 pub var blocked: Mooring? = none
 
+live letters = plan.saved_farm.grids.keys()
+
+// A grid that's removed while it's held, as by Undo, never hears the pointer let go.
+task end_orphaned_drag {
+  restart on @letters
+
+  cancel()
+}
+
 pub fn grab(letter: Letter, grip: Grip, event: PointerEvent) {
   if event.button != 0 or @hold is not none { return }
   @hold = Hold { letter, grip, pointer: event.id, origin: pixel_of(event) }

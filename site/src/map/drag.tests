@@ -95,3 +95,17 @@ test "the arrow keys move and turn a grid" {
   tab.press("enter")
   expect place_of(tab, "A2") == "95 -105" and tab.value("Heading") == "95"
 }
+
+test "a grid that's removed while it's held doesn't stick to the pointer when it comes back" {
+  tab = open_site()
+  tab.click("Grid")
+  tab.click("Remove grid A")
+  tab.click("Undo")
+  point(tab, 100.0, 100.0)
+  tab.pointer_down()
+  tab.press("ctrl+shift+z")
+  tab.pointer_up()
+  tab.press("ctrl+z")
+  point(tab, 130.0, 100.0)
+  expect place_of(tab, "A2") == "100 -100"
+}
