@@ -33,13 +33,16 @@ main {
 .totals dd { margin: 0; font-size: 1.1rem; font-weight: 600; font-variant-numeric: tabular-nums }
 
 .cage-table {
+  display: grid;
+  grid-template-columns: minmax(0, 1fr);
+  gap: 10px;
   grid-column: 1 / -1;
   padding: 16px;
   border: 1px solid var(--border);
   border-radius: 12px;
   background: var(--card);
 }
-.cage-table h2 { margin: 0 0 8px; font-size: 1.15rem }
+.cage-table h2 { margin: 0; font-size: 1.15rem }
 
 @media (max-width: 960px) {
   main { grid-template-columns: minmax(0, 1fr); padding-inline: 12px }

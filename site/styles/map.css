@@ -102,3 +102,9 @@
 .handle:is(:hover, :focus-visible) { stroke: #6ff0ff; stroke-width: 3 }
 
 .map-hint { margin: 0; padding: 3px 14px; background: var(--deep-sea); color: #cfe7f3; font-size: 0.78rem; text-align: center }
+
+/* A small map needs larger labels, and has no room for zoom buttons that do nothing. */
+@media (max-width: 560px) {
+  .boundary text { font-size: 26px }
+  .map button:is(:disabled, [aria-disabled="true"]) { display: none }
+}
