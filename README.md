@@ -33,7 +33,7 @@ Its constants are round planning figures that **haven't been checked against a r
 | Rating | By the cage's average in mg/L: Good from 5, Watch from 4, Low from 3, and Critical below. "Short" is under 4. The map rounds down |
 | Capacity | A weight: the net's volume times the stocking limit. A heavier stock can be entered, since fish outgrow cages, and is flagged |
 
-It leaves out eddies, water that goes round or under a net, and dead slack water: a current is at least 0.5 cm/s. The lease is a rectangle, and a plan has up to 120 cages and 8 currents. If two currents are equally bad, the first is named. Reshaping a grid keeps each stock in its row and column, but renumbers the cages.
+It leaves out eddies, water that goes round or under a net, and dead slack water: a current is at least 0.5 cm/s. The lease is a rectangle, and a plan has up to 120 cages and 8 currents. At that size, finding swaps pauses the page for about a second. If two currents are equally bad, the first is named. Reshaping a grid keeps each stock in its row and column, but renumbers the cages.
 
 Swaps are chosen one at a time, to cut the sum of the squares of each stocked cage's shortfall from 5 mg/L. That may not reach the best possible arrangement, and a swap may cost a better-off cage some oxygen.
 
