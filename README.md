@@ -17,6 +17,8 @@ It opens on an invented farm. For your own, choose **Plan → Start an empty far
 - **Currents** edits the current that's chosen above the map. That choice changes the water that's drawn, and never a rating.
 - **Swaps** lists up to five swaps, in order. The list is worked out afresh after every change.
 
+A field takes numbers as English or Greek writes them: 120,000 or 120.000, and 3.5 or 3,5. If it can't use an entry, it says why and goes back to its value.
+
 The browser keeps one plan, which can be downloaded, opened and printed. Undo lasts until a reload, or until another tab changes the plan.
 
 ## The model
@@ -54,6 +56,6 @@ These are only tested.
 
 ## The code
 
-In site/src, the rules have no vars or views. The plan is in current, stock, geometry, mooring, grid, cage and farm. The model is in flow, reading and survey, and the searches are in forecast, advice and turning. plan and selection have the state, layout changes it, and map/, panels/ and the rest draw it.
+In site/src, the rules have no vars or views. The plan is in current, stock, geometry, mooring, grid, cage and farm. The model is in flow, reading and survey, and the searches are in forecast, advice and turning. entry reads what's typed, plan and selection have the state, layout changes it, and map/, panels/ and the rest draw it.
 
 It uses Stet's look, data_table, zoomable, undo, uploads, icons, dialog, toasts, tabs, menus, tooltips and shortcuts. It leaves out extra/panes, since the page scrolls as a whole and the side panel goes under the map on a phone.

@@ -65,20 +65,19 @@ view StockFields(cage: Cage) {
   }
 
   <div class="fields three">
-    <Field label="Fish">
-      <input
-        inputmode="numeric"
-        value={cage.stock.fish}
-        on.change={change_pen(cage.id, pen => pen.stock.fish = value)}
-      />
-    </Field>
-    <Field label="Mean weight" unit="g">
-      <input
-        inputmode="numeric"
-        value={cage.stock.mean_grams}
-        on.change={change_pen(cage.id, pen => pen.stock.mean_grams = value)}
-      />
-    </Field>
+    <Field
+      label="Fish"
+      inputmode="numeric"
+      shown={cage.stock.fish}
+      on.enter={change_pen(cage.id, pen => pen.stock.fish = value)}
+    />
+    <Field
+      label="Mean weight"
+      unit="g"
+      inputmode="numeric"
+      shown={cage.stock.mean_grams}
+      on.enter={change_pen(cage.id, pen => pen.stock.mean_grams = value)}
+    />
     <label>
       "Net"
       <select value={cage.net} on.change={change_pen(cage.id, pen => pen.net = value)}>

@@ -51,39 +51,40 @@ fn remove_current() {
 }
 
 view CurrentFields(index: Size, shown: Current) {
-  <label>
-    "Name"
-    <input value={shown.name} on.change={plan.change(it => it.currents[index].name = copy value)}/>
-  </label>
+  <Field
+    label="Name"
+    shown={shown.name}
+    on.enter={plan.change(it => it.currents[index].name = copy value)}
+  />
   <div class="fields">
-    <Field label="Flows toward" unit="°">
-      <input
-        inputmode="numeric"
-        value={shown.toward}
-        on.change={plan.change(it => it.currents[index].toward = value)}
-      />
-    </Field>
-    <Field label="Speed" unit="cm/s">
-      <input
-        inputmode="decimal"
-        value={shown.speed}
-        on.change={plan.change(it => it.currents[index].speed = value)}
-      />
-    </Field>
-    <Field label="Water temperature" unit="°C">
-      <input
-        inputmode="decimal"
-        value={shown.temperature}
-        on.change={plan.change(it => it.currents[index].temperature = value)}
-      />
-    </Field>
-    <Field label="Oxygen saturation" unit="%">
-      <input
-        inputmode="numeric"
-        value={shown.saturation}
-        on.change={plan.change(it => it.currents[index].saturation = value)}
-      />
-    </Field>
+    <Field
+      label="Flows toward"
+      unit="°"
+      inputmode="numeric"
+      shown={shown.toward}
+      on.enter={plan.change(it => it.currents[index].toward = value)}
+    />
+    <Field
+      label="Speed"
+      unit="cm/s"
+      inputmode="decimal"
+      shown={shown.speed}
+      on.enter={plan.change(it => it.currents[index].speed = value)}
+    />
+    <Field
+      label="Water temperature"
+      unit="°C"
+      inputmode="decimal"
+      shown={shown.temperature}
+      on.enter={plan.change(it => it.currents[index].temperature = value)}
+    />
+    <Field
+      label="Oxygen saturation"
+      unit="%"
+      inputmode="numeric"
+      shown={shown.saturation}
+      on.enter={plan.change(it => it.currents[index].saturation = value)}
+    />
   </div>
   <p>"This water reaches the site with {oxygen_text(to_oxygen(shown.supply()))} mg/L of oxygen."</p>
   <p class="muted">"A bearing is where the water goes: 0° is north, and 90° is east."</p>

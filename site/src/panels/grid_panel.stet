@@ -46,61 +46,59 @@ pub view GridPanel() {
 
 view MooringFields(letter: Letter, shape: Mooring) {
   <div class="fields three">
-    <Field label="Center, east" unit="m">
-      <input
-        inputmode="numeric"
-        value={shape.east}
-        on.change={change_mooring(letter, it => it.east = value)}
-      />
-    </Field>
-    <Field label="Center, north" unit="m">
-      <input
-        inputmode="numeric"
-        value={shape.north}
-        on.change={change_mooring(letter, it => it.north = value)}
-      />
-    </Field>
-    <Field label="Heading" unit="°">
-      <input
-        inputmode="numeric"
-        value={shape.heading}
-        on.change={change_mooring(letter, it => it.heading = value)}
-      />
-    </Field>
-    <Field label="Rows">
-      <input
-        inputmode="numeric"
-        value={shape.rows}
-        on.change={change_mooring(letter, it => it.rows = value)}
-      />
-    </Field>
-    <Field label="Cages in a row">
-      <input
-        inputmode="numeric"
-        value={shape.columns}
-        on.change={change_mooring(letter, it => it.columns = value)}
-      />
-    </Field>
-    <Field label="Gap" unit="m">
-      <input
-        inputmode="numeric"
-        value={shape.gap}
-        on.change={change_mooring(letter, it => it.gap = value)}
-      />
-    </Field>
-    <Field label="Diameter" unit="m">
-      <input
-        inputmode="numeric"
-        value={shape.diameter}
-        on.change={change_mooring(letter, it => it.diameter = value)}
-      />
-    </Field>
-    <Field label="Net depth" unit="m">
-      <input
-        inputmode="numeric"
-        value={shape.depth}
-        on.change={change_mooring(letter, it => it.depth = value)}
-      />
-    </Field>
+    <Field
+      label="Center, east"
+      unit="m"
+      inputmode="numeric"
+      shown={shape.east}
+      on.enter={change_mooring(letter, it => it.east = value)}
+    />
+    <Field
+      label="Center, north"
+      unit="m"
+      inputmode="numeric"
+      shown={shape.north}
+      on.enter={change_mooring(letter, it => it.north = value)}
+    />
+    <Field
+      label="Heading"
+      unit="°"
+      inputmode="numeric"
+      shown={shape.heading}
+      on.enter={change_mooring(letter, it => it.heading = value)}
+    />
+    <Field
+      label="Rows"
+      inputmode="numeric"
+      shown={shape.rows}
+      on.enter={change_mooring(letter, it => it.rows = value)}
+    />
+    <Field
+      label="Cages in a row"
+      inputmode="numeric"
+      shown={shape.columns}
+      on.enter={change_mooring(letter, it => it.columns = value)}
+    />
+    <Field
+      label="Gap"
+      unit="m"
+      inputmode="numeric"
+      shown={shape.gap}
+      on.enter={change_mooring(letter, it => it.gap = value)}
+    />
+    <Field
+      label="Diameter"
+      unit="m"
+      inputmode="numeric"
+      shown={shape.diameter}
+      on.enter={change_mooring(letter, it => it.diameter = value)}
+    />
+    <Field
+      label="Net depth"
+      unit="m"
+      inputmode="numeric"
+      shown={shape.depth}
+      on.enter={change_mooring(letter, it => it.depth = value)}
+    />
   </div>
 }

@@ -9,34 +9,35 @@ pub view SitePanel() {
   live lease = plan.farm.lease
 
   <h2>"Lease and limits"</h2>
-  <label>
-    "Farm name"
-    <input value={plan.farm.name} on.change={plan.change(it => it.name = copy value)}/>
-  </label>
+  <Field
+    label="Farm name"
+    shown={plan.farm.name}
+    on.enter={plan.change(it => it.name = copy value)}
+  />
   <div class="fields">
-    <Field label="West to east" unit="m">
-      <input
-        inputmode="numeric"
-        value={@lease.width}
-        on.change={set_lease(Lease { ..@lease, width: value })}
-      />
-    </Field>
-    <Field label="South to north" unit="m">
-      <input
-        inputmode="numeric"
-        value={@lease.height}
-        on.change={set_lease(Lease { ..@lease, height: value })}
-      />
-    </Field>
+    <Field
+      label="West to east"
+      unit="m"
+      inputmode="numeric"
+      shown={@lease.width}
+      on.enter={set_lease(Lease { ..@lease, width: value })}
+    />
+    <Field
+      label="South to north"
+      unit="m"
+      inputmode="numeric"
+      shown={@lease.height}
+      on.enter={set_lease(Lease { ..@lease, height: value })}
+    />
   </div>
   <section>
-    <Field label="Stocking limit" unit="kg/m³">
-      <input
-        inputmode="numeric"
-        value={plan.farm.max_density}
-        on.change={plan.change(it => it.max_density = value)}
-      />
-    </Field>
+    <Field
+      label="Stocking limit"
+      unit="kg/m³"
+      inputmode="numeric"
+      shown={plan.farm.max_density}
+      on.enter={plan.change(it => it.max_density = value)}
+    />
     <p class="muted">"A cage's capacity is its volume times this limit."</p>
   </section>
   <section>

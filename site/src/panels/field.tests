@@ -1,0 +1,70 @@
+import test_tabs { BrowserTab, css, wait }
+import ../fixtures { row_farm }
+import ../page_helpers { enter, open_farm }
+
+with test_tabs
+
+// Each is a panel, one of its fields, the nearest entries that are too low and too high, and what
+// the page says to them.
+const limits = [
+  ("Cage", "Fish", "-1", "2000001", "Enter from 0 to 2,000,000 fish."),
+  ("Cage", "Mean weight", "0", "5001", "Enter a weight from 1 to 5,000 g."),
+  ("Grid", "Center, east", "-1", "1001", "Enter a distance from 0 to 1,000 m."),
+  ("Grid", "Center, north", "-1", "1001", "Enter a distance from 0 to 1,000 m."),
+  ("Grid", "Heading", "-1", "360", "Enter a bearing from 0 to 359."),
+  ("Grid", "Rows", "0", "5", "Enter from 1 to 4 rows."),
+  ("Grid", "Cages in a row", "0", "11", "Enter from 1 to 10 cages."),
+  ("Grid", "Gap", "1", "61", "Enter a gap from 2 to 60 m."),
+  ("Grid", "Diameter", "9", "51", "Enter a diameter from 10 to 50 m."),
+  ("Grid", "Net depth", "3", "26", "Enter a depth from 4 to 25 m."),
+  ("Currents", "Flows toward", "-1", "360", "Enter a bearing from 0 to 359."),
+  ("Currents", "Speed", "0.4", "100.1", "Enter a speed from 0.5 to 100."),
+  ("Currents", "Water temperature", "7.9", "34.1", "Enter a temperature from 8 to 34."),
+  ("Currents", "Oxygen saturation", "29", "131", "Enter a percentage from 30 to 130."),
+  ("Site", "West to east", "49", "1001", "Enter a length from 50 to 1,000 m."),
+  ("Site", "South to north", "49", "1001", "Enter a length from 50 to 1,000 m."),
+  ("Site", "Stocking limit", "4", "41", "Enter a limit from 5 to 40."),
+]
+
+const mistakes = [
+  ("Currents", "Speed", "0", "Enter a speed from 0.5 to 100."),
+  ("Currents", "Speed", "fast", "Enter a number with at most one decimal place."),
+  ("Currents", "Name", "  ", "This can't be left blank."),
+  ("Cage", "Fish", "3000000", "Enter from 0 to 2,000,000 fish."),
+  ("Cage", "Fish", "99999999999999999999", "That's far too large."),
+  ("Cage", "Fish", "2.5", "Enter a whole number."),
+  ("Cage", "Fish", "", "This can't be left blank."),
+  ("Site", "Farm name", "A name that runs on for just one too many", "Use 1 to 40 characters."),
+]
+
+fn expect_refusal(tab: BrowserTab, panel: Str, label: Str, text: Str, reason: Str) {
+  tab.click(panel)
+  before = tab.value(label)
+  enter(tab, label, text)
+  expect tab.is_visible("{label}: {reason}") and tab.count(css("#notices")) == 0
+  expect tab.value(label) == before and tab.is_disabled("Undo")
+
+  // The toast goes, so it can't be mistaken for the next one.
+  wait(6s)
+  expect not tab.is_visible("{label}: {reason}")
+}
+
+test "a figure that's out of range is refused with its range" {
+  tab = open_farm(row_farm([100_000]))
+  for (panel, label, low, high, reason) in limits {
+    for text in [low, high] { expect_refusal(tab, panel, label, text, reason) }
+  }
+}
+
+test "other mistakes are explained too" {
+  tab = open_farm(row_farm([100_000]))
+  for (panel, label, text, reason) in mistakes { expect_refusal(tab, panel, label, text, reason) }
+}
+
+test "the reason shows even if the field is left for another panel" {
+  tab = open_farm(row_farm([]))
+  tab.click("Currents")
+  tab.type("Speed", "0")
+  tab.click("Site")
+  expect tab.is_visible("Speed: Enter a speed from 0.5 to 100.")
+}
