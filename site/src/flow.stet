@@ -28,6 +28,26 @@ pub fn Flow.is_upstream(self, other: Cage, cage: Cage) -> Bool {
   @along(other.center) < @along(cage.center) and sideways < other.radius() + cage.radius()
 }
 
+// What "upstream" means, from the cages' own figures, so that a slip in the code above can't change
+// it. To within a millimeter, a cage is upstream if the water comes to it first, however far off,
+// and the two overlap when they're seen along the current.
+pub proof fn upstream_means_in_the_wake(other: Cage, cage: Cage, flow: Flow) {
+  require is_within(other.center, 2000.0) and is_within(cage.center, 2000.0)
+  require is_within(flow.ahead, 1.0)
+
+  spec east = cage.center.x - other.center.x
+  spec north = cage.center.y - other.center.y
+  spec behind = east * flow.ahead.x + north * flow.ahead.y
+  spec aside = (east * flow.ahead.y - north * flow.ahead.x).abs()
+  spec overlap = F64(other.diameter + cage.diameter) / 2.0 - aside
+  claim if behind > 0.001 and overlap > 0.001 { flow.is_upstream(other, cage) }
+  claim if flow.is_upstream(other, cage) { behind > -0.001 and overlap > -0.001 }
+}
+
+spec fn is_within(point: Point, limit: F64) -> Bool {
+  point.x.abs() <= limit and point.y.abs() <= limit
+}
+
 // A cage as the water meets it. `uptake` is the mg/L that its fish take each second.
 pub data Obstacle { id: CageId, along: F64, across: F64, radius: F64, passes: F64, uptake: F64 }
 
@@ -44,6 +64,13 @@ pub fn Flow.obstacle(self, cage: Cage) -> Obstacle {
 
 // These cages, in the order that the water meets them.
 pub fn Flow.obstacles(self, cages: [Cage]) -> List<Obstacle> {
+  claim result.size == cages.size
+  claim every cage in cages {
+    any obstacle in result { obstacle.id == cage.id }
+  }
+
+  claim every i in 1..result.size { not (result[i].along < result[i - 1].along) }
+
   cages.map(cage => @obstacle(cage)).sorted_by(obstacle => obstacle.along)
 }
 

@@ -20,6 +20,15 @@ pub data Loss { cage: CageId, amount: F64 }
 pub data Reading { oxygen: Oxygen, pace: F64, losses: List<Loss> }
 
 pub fn Reading.of(cage: Cage, cages: [Cage], flow: Flow) -> Reading {
+  // It has a loss for each cage upstream, however far off, and for no other but itself.
+  claim result.losses.size == cages.count(other => flow.is_upstream(other, cage)) + 1
+  claim result.losses.last()?.cage == cage.id
+  claim every other in cages {
+    if flow.is_upstream(other, cage) {
+      any loss in result.losses { loss.cage == other.id }
+    }
+  }
+
   measure(cage, cages.filter(other => flow.is_upstream(other, cage)), flow)
 }
 
@@ -49,6 +58,11 @@ pub proof fn upstream_is_one_way(a: Cage, b: Cage, flow: Flow) {
 // Each cage has its own strips, which just cover it. With one set for the whole site, a cage's
 // figure would jump about as it was moved across them.
 fn measure(cage: Cage, upstream: [Cage], flow: Flow) -> Reading {
+  claim result.losses.size == upstream.size + 1 and result.losses.last()?.cage == cage.id
+  claim every other in upstream {
+    any loss in result.losses { loss.cage == other.id }
+  }
+
   target = flow.obstacle(cage)
   course = flow.obstacles(upstream) + [target]
   strips = List.filled_by(strips_per_cage, i => {
