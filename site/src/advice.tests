@@ -1,9 +1,8 @@
-import ./current { Bearing, Current }
+import ./current { Bearing }
 import ./farm { Mixing }
-import ./fixtures { a, b, eastward, pen_of, row_farm, row_of_three, westward }
-import ./grid { Net, Pen }
+import ./fixtures { a, b, mixed_farm, row_farm, row_of_three }
+import ./grid { Net }
 import ./mooring { Mooring }
-import ./stock { Stock }
 import ./survey { worst_off }
 
 fn swaps_for(farm: Farm) -> List<Swap> { suggest_swaps(farm).map(step => step.swap) }
@@ -24,21 +23,6 @@ test "a stock moves out of a crowded row, but only to a cage that can hold it" {
   expect swaps_for(farm).first() == Swap { first: a(2), second: b(1) }
   farm.moor('B', Mooring { ..aside, depth: 6 })
   expect swaps_for(farm).all(swap => swap.second != b(1))
-}
-
-// Some of these cages are empty and some overstocked, and those of grid B are smaller.
-fn mixed_farm(pens: [(u8, u8, Net)], toward: Bearing, mixing: Mixing) -> Farm {
-  var farm = row_farm([])
-  farm.mixing = mixing
-  farm.currents = [eastward, Current { ..westward, toward }]
-  farm.moor('B', Mooring { ..row_of_three, east: 180, north: 70, diameter: 16 })
-  for i, cage in farm.cages() {
-    (thousands, extra_grams, net) = pens[i]
-    stock = Stock { fish: Int(thousands) * 1000, mean_grams: 100 + Int(extra_grams) }
-    farm.set_pen(cage.id, Pen { net, stock })
-  }
-
-  farm
 }
 
 test "no swap lowers the worst cage's oxygen, or moves a stock again" (
@@ -66,8 +50,9 @@ fn shortfall(farm: Farm) -> F64 {
 test "the first swap is as good as any that a full search finds" (
   pens: [(u8, u8); 6],
   toward: Bearing,
+  mixing: Mixing,
 ) {
-  farm = mixed_farm(pens.map(pen => (pen.0 / 2, pen.1, Net.clean)), toward, :moderate)
+  farm = mixed_farm(pens.map(pen => (pen.0 / 2, pen.1, Net.clean)), toward, mixing)
   suggested = shortfall(suggest_swaps(farm).first()?.after else farm)
   cages = farm.cages()
   for j, second in cages {

@@ -1,8 +1,8 @@
 // Small farms, whose figures can be worked out by hand.
 import ./cage { CageId }
-import ./current { Current }
-import ./farm { Farm }
-import ./grid { Pen }
+import ./current { Bearing, Current }
+import ./farm { Farm, Mixing }
+import ./grid { Net, Pen }
 import ./mooring { Lease, Mooring }
 import ./stock { FishCount, Stock }
 
@@ -29,6 +29,21 @@ pub fn row_farm(fish: [Int]) -> Farm {
   farm.mixing = :off
   farm.moor('A', row_of_three)
   for index, count in fish { farm.set_pen(a(index + 1), pen_of(count)) }
+
+  farm
+}
+
+// Some of these cages are empty and some overstocked, and those of grid B are smaller.
+pub fn mixed_farm(pens: [(u8, u8, Net)], toward: Bearing, mixing: Mixing) -> Farm {
+  var farm = row_farm([])
+  farm.mixing = mixing
+  farm.currents = [eastward, Current { ..westward, toward }]
+  farm.moor('B', Mooring { ..row_of_three, east: 180, north: 70, diameter: 16 })
+  for i, cage in farm.cages() {
+    (thousands, extra_grams, net) = pens[i]
+    stock = Stock { fish: Int(thousands) * 1000, mean_grams: 100 + Int(extra_grams) }
+    farm.set_pen(cage.id, Pen { net, stock })
+  }
 
   farm
 }
