@@ -50,12 +50,25 @@ pub fn Farm.new(take name: Name, lease: Lease, take currents: Currents) -> Farm 
   Farm { name, lease, currents }
 }
 
-pub fn Farm.fish(self) -> Int { @grids.values().sum(grid => grid.fish()) }
+pub fn Farm.fish(self) -> Int {
+  claim result == head_count(self)
+
+  @grids.values().sum(grid => grid.fish())
+}
 
 pub fn Farm.pen(self, id: CageId) -> Pen? { (try @grids.get(id.grid)).pens.get(id.index) }
 
 // The grams of fish that a cage may hold. A kilogram in a cubic meter is a gram in a liter.
 pub fn Farm.capacity(self, id: CageId) -> Int {
+  // It's never more than the net holds at the stocking limit, and is at most a kilogram less.
+  // π is between 3.14159265 and 3.14159266.
+  claim if @grids.get(id.grid) is some(grid) {
+    spec shape = grid.mooring
+    spec grams_over_pi = shape.diameter * shape.diameter * shape.depth * 250 * @max_density
+    result * 100_000_000 <= grams_over_pi * 314_159_265
+      and (result + 1000) * 100_000_000 >= grams_over_pi * 314_159_266
+  }
+
   grid = @grids.get(id.grid) else return 0
   net_volume(grid.mooring.diameter, grid.mooring.depth) * @max_density
 }
@@ -87,6 +100,7 @@ pub fn Farm.set_pen(edit self, id: CageId, pen: Pen) {
   claim if old @pen(id) is not none { @pen(id) == pen }
   claim every other: CageId { other == id or @pen(other) == (old self).pen(other) }
   claim every other: CageId { @capacity(other) == (old self).capacity(other) }
+  claim is_same_site(old self, self)
 
   if edit @grids.get(id.grid) is some(grid) and id.index < grid.pens.size {
     grid.pens[id.index] = pen
@@ -162,6 +176,12 @@ pub data Swap { first: CageId, second: CageId }
 pub fn Farm.stock_in(self, id: CageId) -> Stock? { @pen(id)?.stock }
 
 pub fn Farm.can_swap(self, swap: Swap) -> Bool {
+  claim result
+    == (@stock_in(swap.first) is some(first)
+      and @stock_in(swap.second) is some(second)
+      and first.fish * first.mean_grams <= @capacity(swap.second)
+      and second.fish * second.mean_grams <= @capacity(swap.first))
+
   @fits(swap.first, swap.second) and @fits(swap.second, swap.first)
 }
 
@@ -198,9 +218,24 @@ pub spec fn is_safe_restocking(before: Farm, after: Farm) -> Bool {
     }
 }
 
-// Each of the two cages has just the stock that the other had, and no other cage has changed.
+// The two farms differ only in what's entered for their cages.
+spec fn is_same_site(before: Farm, after: Farm) -> Bool {
+  after.name == before.name
+    and after.currents == before.currents
+    and after.lease == before.lease
+    and after.max_density == before.max_density
+    and after.mixing == before.mixing
+    and every letter: Letter {
+      after.grids.get(letter)?.mooring == before.grids.get(letter)?.mooring
+    }
+}
+
+// Each of the two cages has just the stock that the other had, and nothing else has changed.
 pub spec fn moves_whole_stocks(before: Farm, swap: Swap, after: Farm) -> Bool {
-  after.stock_in(swap.first) == before.stock_in(swap.second)
+  is_same_site(before, after)
+    and after.pen(swap.first)?.net == before.pen(swap.first)?.net
+    and after.pen(swap.second)?.net == before.pen(swap.second)?.net
+    and after.stock_in(swap.first) == before.stock_in(swap.second)
     and after.stock_in(swap.second) == before.stock_in(swap.first)
     and every id: CageId {
       id == swap.first or id == swap.second or after.pen(id) == before.pen(id)
