@@ -75,9 +75,27 @@ pub fn Farm.capacity(self, id: CageId) -> Int {
 
 // Every cage, in the order of their names.
 pub fn Farm.cages(self) -> List<Cage> {
+  // Each is listed just once, with its own net, fish, size and place.
+  claim every cage in result { @has_cage(cage) }
+  claim every id: CageId {
+    result.count(cage => cage.id == id) == if @pen(id) is none { 0 } else { 1 }
+  }
+
   var cages = List<Cage>()
   for letter, grid in @grids {
+    invariant every id: CageId {
+      cages.count(cage => cage.id == id)
+        == if @pen(id) is none or _rest.has(id.grid) { 0 } else { 1 }
+    }
+
+    spec earlier = cages
     for index, pen in grid.pens {
+      invariant every id: CageId {
+        cages.count(cage => cage.id == id)
+          == earlier.count(cage => cage.id == id)
+            + if id.grid == letter and id.index < index { 1 } else { 0 }
+      }
+
       cages.push(Cage {
         id: CageId { grid: letter, index },
         center: grid.mooring.cage_center(index),
@@ -90,6 +108,14 @@ pub fn Farm.cages(self) -> List<Cage> {
   }
 
   cages.sorted_by(cage => cage.id.grid)
+}
+
+spec fn Farm.has_cage(self, cage: Cage) -> Bool {
+  @pen(cage.id) == Pen { net: cage.net, stock: cage.stock }
+    and @grids.get(cage.id.grid) is some(grid)
+    and cage.diameter == grid.mooring.diameter
+    and cage.depth == grid.mooring.depth
+    and identical(cage.center, grid.mooring.cage_center(cage.id.index))
 }
 
 pub fn Farm.set_pen(edit self, id: CageId, pen: Pen) {
