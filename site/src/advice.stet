@@ -1,7 +1,7 @@
 // Suggests which stocks should swap places.
 import ./farm { Farm, Swap, is_safe_restocking, moves_whole_stocks }
 import ./forecast { Forecast }
-import ./reading { to_milligrams }
+import ./reading { Oxygen, to_milligrams }
 import ./survey { Rating, rate_cages }
 
 // Moving fish stresses them and takes a crew's day, so only a few worthwhile swaps are suggested.
@@ -16,6 +16,11 @@ const shortlist_size = 8
 data Outlook { lowest: F64, strain: F64 }
 
 fn Outlook.new(levels: [F64]) -> Outlook {
+  claim if every level in levels { 0.0 <= level <= 20.0 } {
+    (every level in levels { result.lowest <= level })
+      and (result.lowest == F64.infinity() or any level in levels { level == result.lowest })
+  }
+
   good = to_milligrams(Rating.good.least)
   var outlook = Outlook { lowest: F64.infinity(), strain: 0.0 }
   for level in levels {
@@ -27,6 +32,14 @@ fn Outlook.new(levels: [F64]) -> Outlook {
 }
 
 fn Outlook.of(farm: Farm) -> Outlook {
+  claim every verdict in rate_cages(farm) {
+    not verdict.has_fish() or result.lowest <= to_milligrams(verdict.oxygen())
+  }
+
+  claim result.lowest == F64.infinity() or any verdict in rate_cages(farm) {
+    verdict.has_fish() and result.lowest == to_milligrams(verdict.oxygen())
+  }
+
   stocked = rate_cages(farm).filter(verdict => verdict.has_fish())
   Outlook(stocked.map(verdict => to_milligrams(verdict.oxygen())))
 }
@@ -45,6 +58,15 @@ pub fn suggest_swaps(farm: Farm) -> List<Step> {
     moves_whole_stocks(if i == 0 { farm } else { result[i - 1].after }, step.swap, step.after)
   }
 
+  claim every i, step in result {
+    step.swap.first != step.swap.second
+      and every j in 0..i { are_separate(result[j].swap, step.swap) }
+  }
+
+  claim every i, step in result {
+    spares_the_lowest(if i == 0 { farm } else { result[i - 1].after }, step.after)
+  }
+
   var steps = List<Step>()
   while steps.size < max_swaps {
     latest = steps.last()?.after else farm
@@ -59,11 +81,16 @@ fn best_step(farm: Farm, made: [Swap]) -> Step? {
     is_safe_restocking(farm, step.after) and moves_whole_stocks(farm, step.swap, step.after)
   }
 
+  claim if result is some(step) {
+    is_new(step.swap, made) and spares_the_lowest(farm, step.after)
+  }
+
   before = Outlook.of(farm)
   if before.strain < least_relief { return none }
   for swap in shortlist(farm, made) {
     var after = copy farm
     if after.swap_stocks(swap) and Outlook.of(after).improves_on(before) {
+      proof lowest_is_kept(farm, after)
       return Step { swap, after }
     }
   }
@@ -73,13 +100,19 @@ fn best_step(farm: Farm, made: [Swap]) -> Step? {
 
 // The swaps that the forecast likes most, with the best first.
 fn shortlist(farm: Farm, made: [Swap]) -> List<Swap> {
+  claim every swap in result { is_new(swap, made) }
+
   forecast = Forecast(farm)
   moved = Set.of(made.flat_map(swap => [swap.first, swap.second]))
   now = Outlook(forecast.after_swap(0, 0))
   var found = List<(Swap, F64)>()
   for j, second in forecast.cages {
+    invariant every entry in found { is_new(entry.0, made) }
+
     if moved.has(second.id) { continue }
     for i, first in forecast.cages[..j] {
+      invariant every entry in found { is_new(entry.0, made) }
+
       swap = Swap { first: first.id, second: second.id }
       if first.stock == second.stock or moved.has(first.id) or not farm.can_swap(swap) { continue }
       guess = Outlook(forecast.after_swap(i, j))
@@ -90,4 +123,42 @@ fn shortlist(farm: Farm, made: [Swap]) -> List<Swap> {
   found.sort_by(entry => entry.1)
   found.truncate(shortlist_size)
   found.map(entry => entry.0)
+}
+
+spec fn are_separate(a: Swap, b: Swap) -> Bool {
+  a.first != b.first and a.first != b.second and a.second != b.first and a.second != b.second
+}
+
+spec fn is_new(swap: Swap, made: [Swap]) -> Bool {
+  swap.first != swap.second and every earlier in made { are_separate(earlier, swap) }
+}
+
+// No fish end up with less oxygen than the worst-off had before.
+spec fn spares_the_lowest(before: Farm, after: Farm) -> Bool {
+  every now in rate_cages(after) {
+    not now.has_fish()
+      or any was in rate_cages(before) { was.has_fish() and was.oxygen() <= now.oxygen() }
+  }
+}
+
+proof fn lowest_is_kept(before: Farm, after: Farm) {
+  require Outlook.of(before) returns _ and Outlook.of(after) returns _
+  require Outlook.of(after).lowest >= Outlook.of(before).lowest
+  claim spares_the_lowest(before, after)
+
+  spec lowest = Outlook.of(before).lowest
+  prove every now in rate_cages(after) {
+    not now.has_fish() or lowest <= to_milligrams(now.oxygen()) <= 20.0
+  }
+
+  if rate_cages(before).first_where(it => it.has_fish() and to_milligrams(it.oxygen()) == lowest)
+      is some(was) {
+    prove every now in rate_cages(after) { not now.has_fish() or was.oxygen() <= now.oxygen() } by {
+      order_is_kept(was.oxygen(), now.oxygen())
+    }
+  }
+}
+
+proof fn order_is_kept(a: Oxygen, b: Oxygen) {
+  claim if a > b { to_milligrams(a) > to_milligrams(b) }
 }

@@ -34,6 +34,8 @@ fn Response.new(cages: [Cage], flow: Flow) -> Response {
 pub type Forecast { pub readonly cages: List<Cage>, responses: List<Response> }
 
 pub fn Forecast.new(farm: Farm) -> Forecast {
+  claim identical(result.cages, farm.cages())
+
   cages = farm.cages()
   responses = farm.currents.map(current => Response(cages, Flow(current, farm.mixing)))
   Forecast { cages, responses }

@@ -31,8 +31,9 @@ pub type Verdict {
 }
   claim @worst < @readings.size
   claim every reading in @readings { @readings[@worst].oxygen <= reading.oxygen }
+  // If several currents are equally bad, the first one is named.
+  claim every i in 0..@worst { @readings[i].oxygen > @readings[@worst].oxygen }
 
-// If several currents are equally bad, the first one is named.
 fn Verdict.new(cage: Cage, take readings: List<Reading>) -> Verdict {
   require readings.size > 0
   claim identical(result.cage, cage) and identical(result.readings, readings)
@@ -96,4 +97,9 @@ pub fn worst_off(verdicts: [Verdict]) -> Verdict? {
   verdicts.filter(verdict => verdict.has_fish()).min_by(verdict => verdict.oxygen())
 }
 
-pub fn Verdict.is_at_risk(self) -> Bool { @has_fish() and @rating() is :critical | :low }
+pub fn Verdict.is_at_risk(self) -> Bool {
+  // Fish that get under 4 mg/L in any listed current are never missed, and no others are counted.
+  claim result == (@cage.stock.fish > 0 and any reading in @readings { reading.oxygen < 400 })
+
+  @has_fish() and @rating() is :critical | :low
+}
