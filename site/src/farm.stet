@@ -136,6 +136,13 @@ pub fn Farm.set_pen(edit self, id: CageId, pen: Pen) {
 // Moves, turns or reshapes the grid that has this letter, or adds it if there's none.
 pub fn Farm.moor(edit self, letter: Letter, mooring: Mooring) {
   claim if fails { identical(self, old self) } else { @grids.get(letter)?.mooring == mooring }
+  claim every other: Letter {
+    other == letter or @grids.get(other) == (old @grids).get(other)
+  }
+
+  claim if succeeds and (old @grids).get(letter) is some(grid) {
+    @grids.get(letter) == grid.remoored(mooring)
+  }
 
   if not @lease.holds(mooring) { fail Misfit.outside_lease(letter) }
   for other, grid in @grids {
@@ -150,6 +157,8 @@ pub fn Farm.moor(edit self, letter: Letter, mooring: Mooring) {
 
 // Adds a grid of empty cages, as near to the middle as there's room, and returns its letter.
 pub fn Farm.add_grid(edit self) -> Letter {
+  claim every letter, grid in old @grids { @grids.get(letter) == grid }
+
   letter = @free_letter() else fail Misfit.no_room
   cage_count = @cages().size
   if cage_count == max_cages { fail Misfit.too_many_cages }
@@ -186,7 +195,13 @@ fn Farm.find_room(self, shape: Mooring) -> Mooring? {
   free.min_by(it => (it.east - @lease.width / 2).pow(2) + (it.north - @lease.height / 2).pow(2))
 }
 
-pub fn Farm.remove_grid(edit self, letter: Letter) { @grids.retain((other, _) => other != letter) }
+pub fn Farm.remove_grid(edit self, letter: Letter) {
+  claim every other: Letter {
+    @grids.get(other) == if other == letter { none } else { (old @grids).get(other) }
+  }
+
+  @grids.retain((other, _) => other != letter)
+}
 
 pub fn Farm.set_lease(edit self, lease: Lease) {
   for letter, grid in @grids {

@@ -51,6 +51,61 @@ test "a farm has at most 120 cages" {
   expect farm.moor('D', Mooring { ..row_of_three, east: 250 }) fails Misfit.too_many_cages
 }
 
+test "a farm that's nearly full gets single cages" {
+  var farm = row_farm([])
+  farm.set_lease(Lease { width: 600, height: 300 })
+  forty = Mooring { east: 100, north: 30, rows: 4, columns: 10, diameter: 10, gap: 2 }
+  farm.moor('A', forty)
+  farm.moor('B', Mooring { ..forty, north: 90 })
+  farm.moor('C', Mooring { ..forty, north: 150, columns: 9 })
+  expect farm.add_grid() == 'D' and farm.cages().size == 117
+}
+
+test "a farm has a grid for each letter, and no more" {
+  var farm = row_farm([])
+  farm.set_lease(Lease { width: 600, height: 300 })
+  for i, letter in "ABCDEFGHIJKLMNOPQRSTUVWXY".chars.list() {
+    farm.moor(letter, Mooring { east: 10 + 20 * i, north: 10, rows: 1, columns: 1, diameter: 10 })
+  }
+
+  expect farm.add_grid() == 'Z'
+  expect farm.add_grid() fails Misfit.no_room
+}
+
+// A plan's file, written out so that those which people already have go on opening. Each of its
+// grids has a letter, a place to the north and a number of columns.
+fn plan_text(shapes: [(Str, Int, Int)]) -> Text {
+  plan = `{"name":"Old","currents":[{"name":"Calm","toward":75,"speed":3.5,"temperature":26.5,`
+    + `"saturation":96}],"max_density":12,"mixing":"weak","lease":{"width":300,"height":250},`
+    + `"grids":[GRIDS]}`
+  grid = `["LETTER",{"mooring":{"east":100,"north":NORTH,"heading":90,"rows":4,"columns":COLUMNS,`
+    + `"diameter":10,"gap":2,"depth":8},"pens":[PENS]}]`
+  pen = `{"net":"fouled","stock":{"fish":9000,"mean_grams":20}}`
+  grids = shapes.map(((letter, north, columns)) => {
+    shaped = grid.replace("NORTH", "{north}").replace("COLUMNS", "{columns}")
+    shaped.replace("LETTER", letter).replace("PENS", List.filled(4 * columns, pen).join(","))
+  })
+
+  plan.replace("GRIDS", grids.join(","))
+}
+
+test "a plan's file is read as it was meant" {
+  farm = json.decode<Farm>(plan_text([("B", 30, 2)]))
+  expect farm.mixing == :weak and farm.max_density == 12 and farm.currents[0].speed == 3.5
+  expect farm.pen(b(8)) == Pen { net: :fouled, stock: Stock { fish: 9000, mean_grams: 20 } }
+  expect farm.cages().size == 8 and farm.lease.height == 250
+}
+
+test "a file can't get round the checks on grids" {
+  full: List<(Str, Int, Int)> = [("A", 24, 10), ("B", 72, 10), ("C", 120, 10)]
+  expect json.decode<Farm>(plan_text(full)).cages().size == 120
+  expect json.try_decode<Farm>(plan_text(full + [("D", 200, 1)])) is none
+  expect json.try_decode<Farm>(plan_text([("A", 24, 10), ("B", 71, 10)])) is none
+  expect json.try_decode<Farm>(plan_text([("A", 23, 10)])) is none
+  expect json.try_decode<Farm>(plan_text([("A", 24, 10), ("A", 72, 10)])) is none
+  expect json.try_decode<Farm>(plan_text([("a", 24, 10)])) is none
+}
+
 test "a saved farm reads back, unless it has been edited to break a rule" {
   farm = row_farm([1, 2, 3])
   saved = json.encode(farm)

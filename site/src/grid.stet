@@ -28,6 +28,11 @@ pub fn Grid.empty(mooring: Mooring) -> Grid {
 // Each pen stays in its row and column. New ones are empty, and any that are cut off are dropped.
 pub fn Grid.remoored(self, mooring: Mooring) -> Grid {
   claim result.mooring == mooring
+  claim every row in 0..mooring.rows {
+    every column in 0..mooring.columns {
+      result.pen_at(row, column) == (@pen_at(row, column) else Pen {})
+    }
+  }
 
   pens = List.filled_by(mooring.rows * mooring.columns, index => {
     (row, column) = (index / mooring.columns, index % mooring.columns)
@@ -36,6 +41,14 @@ pub fn Grid.remoored(self, mooring: Mooring) -> Grid {
   })
 
   Grid { mooring, pens }
+}
+
+pub spec fn Grid.pen_at(self, row: Int, column: Int) -> Pen? {
+  if row < @mooring.rows and column < @mooring.columns {
+    @pens.get(row * @mooring.columns + column)
+  } else {
+    none
+  }
 }
 
 pub fn Grid.fish(self) -> Int { @pens.sum(pen => pen.stock.fish) }
