@@ -1,8 +1,11 @@
-import ./current { Bearing }
+import ./cage { CageId }
+import ./current { Bearing, Current }
 import ./farm { Mixing }
-import ./fixtures { a, b, mixed_farm, row_farm, row_of_three }
-import ./grid { Net }
-import ./mooring { Mooring }
+import ./fixtures { a, b, eastward, mixed_farm, pen_of, row_farm, row_of_three, westward }
+import ./grid { Net, Pen }
+import ./mooring { Lease, Mooring }
+import ./sample { sample_farm }
+import ./stock { Stock }
 import ./survey { worst_off }
 
 fn swaps_for(farm: Farm) -> List<Swap> { suggest_swaps(farm).map(step => step.swap) }
@@ -64,4 +67,76 @@ test "the first swap is as good as any that a full search finds" (
       if is_allowed and lowest(other) > lowest(farm) { expect suggested <= shortfall(other) + 0.1 }
     }
   }
+}
+
+// The least shortfall that one swap can leave, of those that raise the lowest cage and move no
+// stock in `moved`.
+fn least_shortfall(farm: Farm, moved: [CageId]) -> F64 {
+  var least = shortfall(farm)
+  ids = farm.cages().map(cage => cage.id).filter(id => not moved.has(id))
+  for j, second in ids {
+    for first in ids[..j] {
+      var other = copy farm
+      if other.swap_stocks(Swap { first, second }) and lowest(other) > lowest(farm) {
+        least = min(least, shortfall(other))
+      }
+    }
+  }
+
+  least
+}
+
+test "each of the sample farm's five swaps is worthwhile, and as good as a full search finds" {
+  var farm = copy sample_farm, moved = List<CageId>()
+  steps = suggest_swaps(farm)
+  expect steps.size == 5
+  for step in steps {
+    expect shortfall(step.after) <= shortfall(farm) - 0.05
+    expect shortfall(step.after) <= least_shortfall(farm, moved) + 0.01
+    farm = step.after
+    moved.extend([step.swap.first, step.swap.second])
+  }
+}
+
+test "a swap that would barely help isn't suggested" {
+  var farm = row_farm([100_000, 100_000, 100_000])
+  farm.currents = [eastward]
+  farm.set_pen(a(2), pen_of(106_000))
+  expect least_shortfall(farm, []) < shortfall(farm) and swaps_for(farm).is_empty()
+}
+
+test "one cage in real trouble outweighs several that are a little short" {
+  expect Outlook([3.0, 5.0, 5.0, 6.0]).strain.is_near(4.0, 1e-9)
+  expect Outlook([4.25, 4.25, 4.25, 4.25]).strain.is_near(2.25, 1e-9)
+}
+
+test "the largest farm gets five swaps, and no more" {
+  set_time_limit(120s)
+  farm = largest_farm()
+  steps = suggest_swaps(farm)
+  expect steps.size == 5 and steps[4].after.fish() == farm.fish()
+  expect shortfall(steps[4].after) < shortfall(farm)
+}
+
+// 120 cages of fish of many ages, and 8 currents.
+fn largest_farm() -> Farm {
+  var farm = row_farm([])
+  farm.set_lease(Lease { width: 400, height: 400 })
+  farm.mixing = :moderate
+  farm.currents = List.filled_by(8, i => Current { ..westward, toward: 10 + 45 * i })
+  for i, letter in ['A', 'B', 'C'] {
+    farm.moor(letter, Mooring {
+      east: 200,
+      north: 70 + 130 * i,
+      rows: 4,
+      columns: 10,
+      diameter: 20,
+    })
+  }
+
+  for i, cage in farm.cages() {
+    farm.set_pen(cage.id, Pen { stock: Stock { fish: 100_000, mean_grams: 20 + i * 97 % 440 } })
+  }
+
+  farm
 }

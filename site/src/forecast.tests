@@ -1,6 +1,6 @@
-import ./current { Bearing }
+import ./current { Bearing, Current }
 import ./farm { Mixing, Swap }
-import ./fixtures { mixed_farm }
+import ./fixtures { eastward, mixed_farm, row_farm }
 import ./grid { Net }
 import ./reading { to_milligrams }
 import ./survey { rate_cages }
@@ -9,9 +9,14 @@ import ./survey { rate_cages }
 test "the forecast of each swap is what a full survey then finds" (
   pens: [(u8, u8, Net); 6],
   toward: Bearing,
+  more_bearings: List<Bearing>,
   mixing: Mixing,
 ) {
-  farm = mixed_farm(pens.map(pen => (pen.0 / 16, pen.1, pen.2)), toward, mixing)
+  var farm = mixed_farm(pens.map(pen => (pen.0 / 16, pen.1, pen.2)), toward, mixing)
+  for bearing in more_bearings[..min(6, more_bearings.size)] {
+    farm.currents.push(Current { ..eastward, toward: bearing })
+  }
+
   forecast = Forecast(farm)
   for j, second in forecast.cages {
     for i, first in forecast.cages[..=j] {
@@ -25,4 +30,8 @@ test "the forecast of each swap is what a full survey then finds" (
       }
     }
   }
+}
+
+test "the forecast for water that runs dry is no oxygen, and never less" {
+  expect Forecast(row_farm([2_000_000, 2_000_000, 1])).after_swap(0, 1)[2] == 0.0
 }
