@@ -23,6 +23,19 @@ test "the map and the headline rate each cage by its own worst current" {
   expect tab.texts(css(".totals dd")) == ["400,000", "120.0 t", "200,000"]
 }
 
+test "a cage that's on Watch isn't called short" {
+  tab = open_farm(row_farm([100_000, 100_000, 100_000]))
+  expect tab.is_visible("No cage runs short of oxygen")
+}
+
+test "the wakes that are drawn fade as the site's do" {
+  tab = open_farm(row_farm([100_000, 100_000, 200_000]))
+  unmixed = tab.attribute(css(".wake path:last-child"), "stroke")
+  tab.click("Site")
+  tab.type("Mixing", "Strong: half gone in 50 m")
+  expect tab.attribute(css(".wake path:last-child"), "stroke") != unmixed
+}
+
 test "empty cages have no rating" {
   tab = open_farm(row_farm([]))
   expect tab.is_visible("There are no fish yet")

@@ -17,4 +17,5 @@ test "the table names each cage's worst current, with the lowest cage first" {
 test "empty cages come last, even if their water is worse" {
   cells = open_farm(row_farm([100_000])).texts(css("tbody :is(td, th)"))
   expect cells[..2] == ["A1", "Good"] and cells[8..10] == ["A2", "Empty"]
+  expect cells[4] == "Open sea"
 }

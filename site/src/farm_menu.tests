@@ -50,3 +50,10 @@ test "the page says so if the saved plan can't be read" {
   tab.reload()
   expect tab.is_visible("Your saved plan couldn't be read, so this is the sample farm.")
 }
+
+test "a layout that has no fish yet isn't replaced without asking either" {
+  tab = open_farm(row_farm([]))
+  choose(tab, "Load the sample farm")
+  tab.click("Cancel")
+  expect tab.count(css(".cage")) == 3
+}

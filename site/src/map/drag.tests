@@ -1,3 +1,4 @@
+import json
 import test_tabs { BrowserTab, css, wait }
 import ../fixtures { row_farm, row_of_three }
 import ../page_helpers { map_levels, open_farm, place_of }
@@ -63,6 +64,7 @@ test "a second finger is ignored, and a touch that's interrupted saves nothing" 
   tab.finger_move(css("#sea"), 100.0, -150.0)
   tab.finger_down(css("#sea"), 250.0, -30.0, finger: 2)
   tab.finger_move(css("#sea"), 250.0, -80.0, finger: 2)
+  tab.finger_up(finger: 2)
   expect place_of(tab, "A2") == "100 -150" and place_of(tab, "B1") == "250 -30"
   tab.cancel_touch()
   expect place_of(tab, "A2") == "100 -100" and tab.is_disabled("Undo")
@@ -71,6 +73,7 @@ test "a second finger is ignored, and a touch that's interrupted saves nothing" 
 test "a click opens a cage, and keeps what was being typed for the last one" {
   tab = open_site()
   tab.click(css("[data-cage=A1]"))
+  expect tab.is_disabled("Undo")
   tab.type("Fish", "5")
   tab.click(css("[data-cage=A3]"))
   expect tab.value("Fish") == "200000" and tab.texts(css(".totals dd"))[0] == "300,005"
@@ -94,6 +97,8 @@ test "the arrow keys move and turn a grid" {
   tab.press("shift+right")
   tab.press("enter")
   expect place_of(tab, "A2") == "95 -105" and tab.value("Heading") == "95"
+  tab.press_in("Turn or move grid A", "down")
+  expect place_of(tab, "A2") == "95 -100"
 }
 
 test "a grid that's removed while it's held doesn't stick to the pointer when it comes back" {
@@ -108,4 +113,13 @@ test "a grid that's removed while it's held doesn't stick to the pointer when it
   tab.press("ctrl+z")
   point(tab, 130.0, 100.0)
   expect place_of(tab, "A2") == "100 -100"
+}
+
+test "a drag doesn't erase what another tab saves meanwhile" {
+  tab = press_at(100.0, 100.0)
+  point(tab, 200.0, 100.0)
+  tab.store(:local, "farm", json.encode(row_farm([7])))
+  tab.pointer_up()
+  tab.reload()
+  expect tab.texts(css(".totals dd"))[0] == "7"
 }

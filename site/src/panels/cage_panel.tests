@@ -1,5 +1,7 @@
 import test_tabs { BrowserTab, css }
-import ../fixtures { row_farm }
+import ../fixtures { a, row_farm, row_of_three }
+import ../grid { Pen }
+import ../mooring { Mooring }
 import ../page_helpers { enter, map_levels, open_farm }
 
 with test_tabs
@@ -57,4 +59,30 @@ test "a stock is copied only to the empty cages" {
   tab = open_cage([100_000, 50_000], "A1")
   tab.click("Stock 1 empty cage of grid A like this")
   expect tab.texts(css(".totals dd"))[0] == "250,000"
+}
+
+test "a stock that's copied stays in its grid, and leaves the nets alone" {
+  var farm = row_farm([100_000, 50_000])
+  farm.set_pen(a(3), Pen { net: :clogged })
+  farm.moor('B', Mooring { ..row_of_three, north: 30 })
+  tab = open_farm(farm)
+  tab.click("Open cage A1")
+  tab.click("Stock 1 empty cage of grid A like this")
+  expect tab.texts(css(".totals dd"))[0] == "250,000"
+  expect tab.count(css("[data-cage=A3] .net-clogged")) == 1
+}
+
+test "a cage is flagged from the first fish that's over its capacity" {
+  // It holds 47,123,880 g, and each fish is 300 g.
+  (fish, note, percent) = each((157_079, "", ""), (157_080, ": over capacity", "101%"))
+  tab = open_cage([fish], "A1")
+  expect tab.texts(css(".load span")) == ["47.1 t of 47.1 t{note}"]
+  expect tab.texts(css("tbody .danger")).join(" ") == percent
+}
+
+test "the map marks the cages that are upstream of the open one, in the chosen current" {
+  tab = open_cage([100_000, 100_000, 200_000], "A1")
+  expect tab.texts(css(".cage.upstream .cage-name")) == ["A2", "A3"]
+  tab.click(css(".reading-name", text: "Eastward"))
+  expect tab.count(css(".cage.upstream")) == 0
 }

@@ -1,5 +1,6 @@
 import test_tabs { BrowserTab, css }
-import ../fixtures { row_farm }
+import ../fixtures { row_farm, row_of_three }
+import ../mooring { Lease, Mooring }
 import ../page_helpers { enter, map_levels, open_farm, place_of }
 
 with test_tabs
@@ -63,6 +64,8 @@ test "the dial shows what each heading would give, and turns the grid to it" {
   tab = open_grid()
   levels = tab.texts(css(".wedge text"))
   expect [levels[0], levels[6], levels[12], levels[18]] == ["5.2", "3.8", "5.2", "3.6"]
+  expect tab.count(css(`.rated-good[aria-label="Turn to 0°"]`)) == 1
+  expect tab.count(css(`.rated-low[aria-label="Turn to 90°"]`)) == 1
   tab.click("Turn to 270°")
   expect tab.is_visible("The lowest is A1, with 3.67 mg/L in Eastward.")
   tab.click("Best on the dial: 0°, with 5.24 mg/L")
@@ -73,4 +76,31 @@ test "the dial leaves out the headings that have no room" {
   tab = open_grid()
   enter(tab, "Cages in a row", "10")
   expect tab.count(css(".no-room")) == 14  // It fits within 30° of east or west.
+}
+
+test "even one fish that goes with its cage is mentioned" {
+  tab = open_farm(row_farm([5, 5, 1]))
+  tab.click("Grid")
+  enter(tab, "Cages in a row", "2")
+  expect tab.has_text(css("body"), "removed with their cages. Undo brings them back.")
+}
+
+test "the page says when there's no room for another grid" {
+  var farm = row_farm([])
+  farm.moor('A', Mooring { ..row_of_three, east: 45, north: 25 })
+  farm.set_lease(Lease { width: 90, height: 50 })
+  tab = open_farm(farm)
+  tab.click("Grid")
+  tab.click("Add grid")
+  expect tab.is_visible("There's no room for another grid.") and tab.is_disabled("Undo")
+}
+
+test "the ropes of four rows are drawn round their own cages" {
+  tab = open_grid()
+  enter(tab, "Rows", "4")
+  expect tab.attribute(css(".ropes"), "transform") == "translate(100 -100) rotate(90)"
+  for row, x in ["-60", "-30", "0", "30"] {
+    expect tab.count(css(".ropes rect[x='{x}']")) == 3
+    expect place_of(tab, "A{3 * row + 1}") == "70 {-145 + 30 * row}"
+  }
 }

@@ -12,6 +12,7 @@ test "the lease can't shrink past a grid" {
   enter(tab, "West to east", "145")
   enter(tab, "South to north", "500")
   expect tab.is_visible("Lease 145 × 500 m")
+  expect tab.texts(css(".boundary g text")) == ["100 m"]
 }
 
 test "mixing helps the cages downstream, and the stocking limit sets their capacity" {

@@ -67,7 +67,25 @@ test "Undo can't erase another tab's work" {
 }
 
 test "the panel says why it has no swaps" {
-  (fish, reason) =
-    each((0, "no fish"), (1000, "no swap is needed"), (150_000, "No worthwhile swap"))
+  (fish, reason) = each(
+    (0, "no fish"),
+    (1000, "no swap is needed"),
+    (100_000, "No worthwhile swap"),
+    (150_000, "No worthwhile swap"),
+  )
   expect open_farm(row_farm([fish, fish, fish])).has_text(css(".panel .empty"), reason)
+}
+
+test "a card counts the cages that would still be short" {
+  tab = open_tab("/")
+  expect tab.texts(css(".outcome"))[0] == "Then the lowest is 3.60, with 1 cage short."
+  tab.click("Make swap 1")
+  expect tab.is_visible("1 cage of 17 runs short of oxygen")
+}
+
+test "the page says so if a swap can't be saved" {
+  tab = open_tab("/")
+  tab.set_storage_full(true)
+  tab.click("Make swap 1")
+  expect tab.has_text(css("#notices"), "Your changes couldn't be saved on this device.")
 }
