@@ -48,6 +48,12 @@ pub proof fn only_upstream_matters(
   claim if Reading.of(cage, without, flow) returns reading {
     identical(Reading.of(cage, with_other, flow), reading)
   }
+
+  // Both readings are measured from the same cages.
+  prove identical(
+    with_other.filter(it => flow.is_upstream(it, cage)),
+    without.filter(it => flow.is_upstream(it, cage)),
+  )
 }
 
 // Water never runs backward, so two cages can't each take the other's oxygen.
