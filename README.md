@@ -28,7 +28,7 @@ Its constants are round planning figures that **haven't been checked against a r
 | | |
 |-|-|
 | Incoming oxygen | The current's saturation, times the solubility at its temperature and a salinity of 39 (Weiss, 1970) |
-| Strips | 24 across each cage. They run straight, and are the same at every depth |
+| Strips | 24 across each cage. They run straight, and are the same at every depth. In a row of three clogged nets, ten times as many moved a figure by up to 0.07 mg/L |
 | Nets | Each wall passes 90%, 80% or 65% of the speed, as it's clean, fouled or clogged. An empty cage keeps its net |
 | Fish | 210 mg per kg each hour at 300 g and 20 °C. That doubles every 10 °C, and goes as weight to the power −0.2 |
 | Open water | A wake halves every 50, 100 or 200 m, or never fades |
@@ -37,25 +37,33 @@ Its constants are round planning figures that **haven't been checked against a r
 
 It leaves out eddies, water that goes round or under a net, and dead slack water: a current is at least 0.5 cm/s. The lease is a rectangle, and a plan has up to 120 cages and 8 currents. At that size, finding swaps pauses the page for about a second. If two currents are equally bad, the first is named. Reshaping a grid keeps each stock in its row and column, but renumbers the cages.
 
-Swaps are chosen one at a time, to cut the sum of the squares of each stocked cage's shortfall from 5 mg/L. That may not reach the best possible arrangement, and a swap may cost a better-off cage some oxygen.
+Swaps are chosen one at a time, to cut the sum of the squares of each stocked cage's shortfall from 5 mg/L. That may not reach the best possible arrangement, and a swap may cost a better-off cage some oxygen. The quick forecast that shortlists swaps is wrong where a strip runs out of oxygen altogether, so on such a farm the best swap can be missed, and sometimes none is found.
 
 ## The rules that it keeps
 
-These are proved, for every call that returns.
+These are proved, for every call that returns. Each says where its proof stops.
 
-- **A cage is only affected by cages upstream of it.** Adding or removing any other cage, whatever its fish, net or size, leaves its reading in that current exactly as it was. Two cages are never upstream of each other (reading.stet). The geometry that says which cages are upstream is only tested.
-- **A rating comes from the worst listed current.** Each cage has a reading for every listed current, none is lower than the one that's named, and the rating is that reading's (survey.stet). Listing the cages from the grids is only tested.
-- **Suggested swaps move whole stocks.** Each exchanges the stocks of two cages, and leaves every other cage alone. After each, the number of fish is unchanged, and every cage whose stock has changed is within its capacity (advice.stet, farm.stet). The formula for capacity is only tested, and so is finding any swap at all.
-- **Every farm has passed the checks that its grids are inside the lease and clear of each other** (farm.stet). The geometry of those checks is only tested.
+- **A cage is only affected by cages upstream of it.** Adding or removing any other cage, whatever its fish, net or size, leaves its reading in that current exactly as it was. To within a millimeter, a cage is upstream just when the water comes to it first, however far off, and the two overlap as seen along the current. A reading lists a loss for every such cage, and two cages are never upstream of each other (flow.stet, reading.stet). The size of each loss is only tested. So are the sines and cosines that give a current's direction and a cage's place.
+- **A rating comes from the worst listed current.** Every cage of every grid is rated once, with its own net, fish and size. It has a reading for every listed current, none is lower than the one that's named, and the rating is that reading's. Of equal currents, the first is named. A cage counts as short just when it has fish and some current leaves it under 4 mg/L (farm.stet, survey.stet).
+- **Suggested swaps move whole stocks.** Each exchanges the stocks of two different cages, and changes nothing else in the plan. After each, the number of fish is unchanged, and every cage whose stock has changed is within its capacity. That capacity is never more than the net's volume times the stocking limit, and is at most a kilogram less (advice.stet, farm.stet).
+- **No suggested swap lowers the farm's lowest stocked cage, and no list moves a stock twice** (advice.stet). An empty list would keep both rules about swaps, so finding a swap, and how much it helps, are only tested.
+- **Adding, moving, reshaping or removing a grid leaves the other grids alone.** Each net and stock that's left in a reshaped grid keeps its row and column (farm.stet, grid.stet).
+- **Every farm has passed the checks that its grids are inside the lease and clear of each other, and has at most 120 cages** (farm.stet). The geometry of those checks is only tested.
+
+These are checked at run time, and the checks are tested.
+
+- A plan that's opened from a file or from the browser's storage is refused if it fails those checks, or has a figure that's out of range.
+- An entry in a field is refused if it's out of range, with a sentence that gives the range.
 
 These are only tested.
 
-- The oxygen figures, against sums done by hand and a slow model that walks water across the site.
-- That no suggestion lowers the farm's lowest stocked cage, that no list moves a stock twice, and that on small farms the first swap is about as good as a full search finds.
-- All that the page shows and does, including dragging, Undo, saving and files.
+- The oxygen figures, against sums done by hand and a slow model that walks water among cages of any size, up to 1,400 m apart. The model shares the formulas for solubility and breathing, which only have worked examples.
+- Where each cage lies in every shape of grid, and the checks on the lease and on overlaps, against a model of the grids' corners.
+- That the forecast of each swap matches a full survey, at each rate of mixing, while no strip runs dry. On small farms the first swap is about as good as a full search finds, and on the sample farm all five are.
+- All that the page shows and does, including the dial, dragging, Undo, saving and files. Every cage's rating and worst current are read back from the map, the table and its panel. Printing has no test.
 
 ## The code
 
 In site/src, the rules have no vars or views. The plan is in current, stock, geometry, mooring, grid, cage and farm. The model is in flow, reading and survey, and the searches are in forecast, advice and turning. entry reads what's typed, plan and selection have the state, layout changes it, and map/, panels/ and the rest draw it.
 
-It uses Stet's look, data_table, zoomable, undo, uploads, icons, dialog, toasts, tabs, menus, tooltips and shortcuts. It leaves out extra/panes, since the page scrolls as a whole and the side panel goes under the map on a phone.
+It uses Stet's look, data_table, zoomable, undo, uploads, icons, dialog, toasts, tabs, menus, tooltips and shortcuts. Fields are read by entry.stet with the fields module, since outside a form Stet's own reading doesn't give a type's sentence. It leaves out extra/panes, since the page scrolls as a whole and the side panel goes under the map on a phone.

@@ -141,6 +141,7 @@ spec fn spares_the_lowest(before: Farm, after: Farm) -> Bool {
   }
 }
 
+// Outlooks are compared in mg/L, and the rule is about the hundredths that are shown.
 proof fn lowest_is_kept(before: Farm, after: Farm) {
   require Outlook.of(before) returns _ and Outlook.of(after) returns _
   require Outlook.of(after).lowest >= Outlook.of(before).lowest
