@@ -118,7 +118,11 @@ test "a grid that's removed while it's held doesn't stick to the pointer when it
 test "a drag doesn't erase what another tab saves meanwhile" {
   tab = press_at(100.0, 100.0)
   point(tab, 200.0, 100.0)
-  tab.store(:local, "farm", json.encode(row_farm([7])))
+
+  // It has the same grids, since losing one would end the drag anyway.
+  var theirs = row_farm([7])
+  theirs.moor('B', Mooring { ..row_of_three, east: 250, north: 30, columns: 1 })
+  tab.store(:local, "farm", json.encode(theirs))
   tab.pointer_up()
   tab.reload()
   expect tab.texts(css(".totals dd"))[0] == "7"
