@@ -1,10 +1,14 @@
 #!/usr/bin/env node
-// The site can be built from a fresh clone. `stet test` and `stet prove` can both pass when it
-// can't, since a build also proves the guards in the library code that the page uses.
-import { execFileSync } from "node:child_process";
-import { cpSync, mkdtempSync, rmSync } from "node:fs";
+// A fresh clone can be built and released, and the released site opens. `stet test` and
+// `stet prove` can both pass when it can't, since a build and a release have checks of their own.
+import assert from "node:assert";
+import { execFile, execFileSync } from "node:child_process";
+import { once } from "node:events";
+import { cpSync, mkdtempSync, readFile, rmSync } from "node:fs";
+import { createServer } from "node:http";
 import { tmpdir } from "node:os";
-import { join } from "node:path";
+import { extname, join } from "node:path";
+import { promisify } from "node:util";
 
 const scratch = mkdtempSync(join(tmpdir(), "release-"));
 process.on("exit", () => rmSync(scratch, { recursive: true, force: true }));
@@ -20,4 +24,40 @@ function stet(...words) {
   execFileSync("stet", words, { cwd: project, env, stdio: "inherit" });
 }
 
+// Serves a folder as plain files, and returns the page's HTML once Chromium has drawn it.
+async function open_in_chromium(folder) {
+  const types = { ".html": "text/html", ".js": "text/javascript", ".css": "text/css" };
+  const server = createServer((request, response) => {
+    const path = join(folder, request.url === "/" ? "index.html" : request.url);
+    readFile(path, (error, bytes) => {
+      if (error) return response.writeHead(404).end();
+      const type = types[extname(path)] ?? "application/octet-stream";
+      response.writeHead(200, { "content-type": type }).end(bytes);
+    });
+  });
+  await once(server.listen(0, "127.0.0.1"), "listening");
+
+  const flags = ["--headless", "--dump-dom", `--user-data-dir=${join(scratch, "browser")}`];
+  if (process.env.STET_NO_BROWSER_SANDBOX === "1") flags.push("--no-sandbox");
+  const { stdout } = await promisify(execFile)(
+    process.env.CHROME_PATH ?? "chromium",
+    [...flags, `http://127.0.0.1:${server.address().port}/`],
+    { timeout: 120_000, maxBuffer: Infinity },
+  );
+  server.close();
+  return stdout;
+}
+
 stet("build");
+
+// This leaves out only the tests, which `stet test --thorough` runs as a release does.
+stet("release", "--no-tests");
+
+const page = await open_in_chromium(join(project, "site/dist"));
+for (const text of [
+  "2,230,000",
+  "2 cages of 17 run short of oxygen",
+  "The lowest is A5, with 3.23 mg/L in August calm.",
+]) {
+  assert(page.includes(`>${text}<`), `The released site doesn't show "${text}"`);
+}
