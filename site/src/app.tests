@@ -8,6 +8,9 @@ test "a first visit shows the sample farm" {
   tab = open_tab("/")
   expect tab.is_visible("Ormos Galini (sample)")
   expect tab.count(css(".cage")) == 18
+  expect tab.texts(css(".totals dd"))[0] == "2,230,000"
+  expect tab.is_visible("2 cages of 17 run short of oxygen")
+  expect tab.is_visible("The lowest is A5, with 3.23 mg/L in August calm.")
 }
 
 // Westward, A1 has 5.77 - 0.52 - 0.32 - 0.20. Eastward, A3 has 5.77 - 0.52 - 0.65 - 0.80.

@@ -1,4 +1,4 @@
-import test_tabs { BrowserTab, css, wait }
+import test_tabs { BrowserTab, css, open_tab, wait }
 import ../fixtures { row_farm }
 import ../page_helpers { enter, open_farm }
 
@@ -67,4 +67,28 @@ test "the reason shows even if the field is left for another panel" {
   tab.type("Speed", "0")
   tab.click("Site")
   expect tab.is_visible("Speed: Enter a speed from 0.5 to 100.")
+}
+
+test "a speed with a decimal comma is read, and the sample farm is rated again" {
+  tab = open_tab("/")
+  tab.click("Currents")
+  enter(tab, "Speed", "2,5")
+  expect tab.value("Name") == "August calm" and tab.value("Speed") == "2.5"
+  expect tab.is_visible("4 cages of 17 run short of oxygen")
+  expect tab.is_visible("The lowest is A5, with 2.07 mg/L in August calm.")
+}
+
+test "still water is refused, and the sample farm keeps its speed" {
+  tab = open_tab("/")
+  expect_refusal(tab, "Currents", "Speed", "0", "Enter a speed from 0.5 to 100.")
+  expect tab.value("Name") == "August calm" and tab.value("Speed") == "3.5"
+}
+
+test "too many fish are refused, and then a count with a Greek thousands mark is read" {
+  tab = open_tab("/")
+  tab.press_in(css("[data-cage=A1]"), "enter")
+  expect_refusal(tab, "Cage", "Fish", "3000000", "Enter from 0 to 2,000,000 fish.")
+  expect tab.value("Fish") == "150000"
+  enter(tab, "Fish", "120.000")
+  expect tab.value("Fish") == "120000" and tab.texts(css(".totals dd"))[0] == "2,200,000"
 }
