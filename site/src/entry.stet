@@ -9,7 +9,8 @@ data Entry<T> { value: T }
 Entry<T: fields.Fields> is fields.Fields
 
 pub fn read_entry<T: fields.Fields + Owned + Copy>(text: Str) -> T {
-  kind = fields.blank<Entry<T>>[1].kind
+  // `fields.blank` has the same answer, but with it a build can't prove that module's guards.
+  kind = fields.inspect<Entry<T>>(Map())[1].kind
   var typed = Map<Text, Text>()
   typed["value"] = if kind is :text { text } else { plain_number(text.trim()) }
   if fields.read<Entry<T>>(typed) is some(entry) { return entry.value }
