@@ -2,10 +2,11 @@
 
 A web page for the manager of a sea bass farm. It sends each typical current through the lease, shows which cages get water that their neighbors have already depleted, names each cage's worst current, and suggests which stocks should swap places. It has no server. It's written in Stet, whose pages are experimental.
 
-    stet run --watch    # serves it, with Node 22.15 or later
-    stet test           # runs the tests, some of them in Chromium
-    stet prove          # proves the claims
-    stet release        # writes the site to site/dist
+    stet run --watch       # serves it, with Node 22.15 or later
+    stet test              # runs the tests, some of them in Chromium
+    stet test --scripts    # also checks that the site can be released, with `chromium` on the PATH
+    stet prove             # proves the claims
+    stet release           # writes the site to site/dist
 
 ## Using it
 
@@ -61,6 +62,7 @@ These are only tested.
 - Where each cage lies in every shape of grid, and the checks on the lease and on overlaps, against a model of the grids' corners.
 - That the forecast of each swap matches a full survey, at each rate of mixing, while no strip runs dry. On small farms the first swap is about as good as a full search finds, and on the sample farm all five are.
 - All that the page shows and does, including the dial, dragging, Undo, saving and files. Every cage's rating and worst current are read back from the map, the table and its panel. Printing has no test.
+- That a fresh copy, with an empty cache, can be built and released, and that the released site opens on the sample farm when it's served as plain files (test/release.mjs). The other tests of the page don't run on the released site.
 
 ## The code
 
