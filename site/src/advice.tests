@@ -28,6 +28,15 @@ test "a stock moves out of a crowded row, but only to a cage that can hold it" {
   expect swaps_for(farm).all(swap => swap.second != b(1))
 }
 
+// Parts of A3 have no oxygen at all, and it averages 0.53 mg/L.
+test "a swap is found for a row whose water runs out of oxygen" {
+  var farm = row_farm([40_000, 120_000, 150_000])
+  farm.currents = [Current { ..eastward, speed: 0.5 }]
+  farm.moor('B', Mooring { ..row_of_three, north: 30, columns: 1 })
+  farm.set_pen(b(1), pen_of(120_000))
+  expect swaps_for(farm).first() == Swap { first: a(3), second: b(1) }
+}
+
 test "no swap lowers the worst cage's oxygen, or moves a stock again" (
   pens: [(u8, u8, Net); 6],
   toward: Bearing,
