@@ -1,5 +1,5 @@
 import ./cage { CageId }
-import ./current { Bearing, Current }
+import ./current { Bearing, Current, Speed }
 import ./farm { Mixing }
 import ./fixtures { a, b, eastward, mixed_farm, pen_of, row_farm, row_of_three, westward }
 import ./grid { Net, Pen }
@@ -78,21 +78,61 @@ test "the first swap is as good as any that a full search finds" (
   }
 }
 
-// The least shortfall that one swap can leave, of those that raise the lowest cage and move no
-// stock in `moved`.
+// The least shortfall that one swap can leave, of those that don't lower the lowest cage and move
+// no stock in `moved`.
 fn least_shortfall(farm: Farm, moved: [CageId]) -> F64 {
   var least = shortfall(farm)
+  floor = lowest(farm)
   ids = farm.cages().map(cage => cage.id).filter(id => not moved.has(id))
   for j, second in ids {
     for first in ids[..j] {
       var other = copy farm
-      if other.swap_stocks(Swap { first, second }) and lowest(other) > lowest(farm) {
+      if other.swap_stocks(Swap { first, second }) and lowest(other) >= floor {
         least = min(least, shortfall(other))
       }
     }
   }
 
   least
+}
+
+// Each swap is the best that's left, and the list only stops short if none is worthwhile.
+fn expect_best_swaps(start: Farm) {
+  var farm = copy start, moved = List<CageId>()
+  steps = suggest_swaps(farm)
+  for step in steps {
+    expect shortfall(step.after).is_near(least_shortfall(farm, moved), 1e-6)
+    farm = step.after
+    moved.extend([step.swap.first, step.swap.second])
+  }
+
+  if steps.size < 5 {
+    expect least_shortfall(farm, moved) > shortfall(farm) - 0.050001
+  }
+}
+
+type Slack = Speed where it <= 3.0
+
+test "no swap is missed in slack water, behind any nets" (
+  pens: [(u8, u8, Net); 6],
+  toward: Bearing,
+  speed: Slack,
+  mixing: Mixing,
+) {
+  var farm = mixed_farm(pens.map(pen => (pen.0 / 2, pen.1, pen.2)), toward, mixing)
+  for edit current in farm.currents { current.speed = speed }
+
+  expect_best_swaps(farm)
+}
+
+test "no swap is missed on the sample farm, as its calm slackens and its nets foul" {
+  set_time_limit(120s)
+  var farm = copy sample_farm
+  farm.currents[0].speed = each(0.5, 1.0, 3.5)
+  net = each(Net.clean, Net.clogged)
+  for cage in farm.cages() { farm.set_pen(cage.id, Pen { net, stock: cage.stock }) }
+
+  expect_best_swaps(farm)
 }
 
 test "each of the sample farm's five swaps is worthwhile, and as good as a full search finds" {
