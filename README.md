@@ -36,9 +36,9 @@ Its constants are round planning figures that **haven't been checked against a r
 | Rating | By the cage's average in mg/L: Good from 5, Watch from 4, Low from 3, and Critical below. "Short" is under 4. The map rounds down |
 | Capacity | A weight: the net's volume times the stocking limit. A heavier stock can be entered, since fish outgrow cages, and is flagged |
 
-It leaves out eddies, water that goes round or under a net, and dead slack water: a current is at least 0.5 cm/s. The lease is a rectangle, and a plan has up to 120 cages and 8 currents. At that size, finding swaps pauses the page for about a second. If two currents are equally bad, the first is named. Reshaping a grid keeps each stock in its row and column, but renumbers the cages.
+It leaves out eddies, water that goes round or under a net, and dead slack water: a current is at least 0.5 cm/s. The lease is a rectangle, and a plan has up to 120 cages and 8 currents. At that size, finding swaps pauses the page for about two seconds, or up to four if the cages are in line with every current. If two currents are equally bad, the first is named. Reshaping a grid keeps each stock in its row and column, but renumbers the cages.
 
-Swaps are chosen one at a time, to cut the sum of the squares of each stocked cage's shortfall from 5 mg/L. That may not reach the best possible arrangement, and a swap may cost a better-off cage some oxygen. The quick forecast that shortlists swaps is wrong where a strip runs out of oxygen altogether, so on such a farm the best swap can be missed, and sometimes none is found.
+Swaps are chosen one at a time, to cut the sum of the squares of each stocked cage's shortfall from 5 mg/L. That may not reach the best possible arrangement, and a swap may cost a better-off cage some oxygen. Every swap is tried on a farm of up to 25 cages. On a larger one, a quick guess picks as many as there's time for. It's only rough where a strip runs out of oxygen altogether, so a large farm in slack water may not get the best swap.
 
 ## The rules that it keeps
 
@@ -60,12 +60,12 @@ These are only tested.
 
 - The oxygen figures, against sums done by hand and a slow model that walks water among cages of any size, up to 1,400 m apart. The model shares the formulas for solubility and breathing, which only have worked examples.
 - Where each cage lies in every shape of grid, and the checks on the lease and on overlaps, against a model of the grids' corners.
-- That the forecast of each swap matches a full survey, at each rate of mixing, while no strip runs dry. On small farms the first swap is about as good as a full search finds, and on the sample farm all five are.
+- That the forecast of each swap matches a full survey, and that the quick guess does while no strip runs dry. On farms of six cages and on the sample farm, in slack water too, each swap is as good as a full search finds, and a list only stops short if no swap is worthwhile.
 - All that the page shows and does, including the dial, dragging, Undo, saving and files. Every cage's rating and worst current are read back from the map, the table and its panel. Printing has no test.
 - That a fresh copy, with an empty cache, can be built and released, and that the released site opens on the sample farm when it's served as plain files (test/release.mjs). The other tests of the page don't run on the released site.
 
 ## The code
 
-In site/src, the rules have no vars or views. The plan is in current, stock, geometry, mooring, grid, cage and farm. The model is in flow, reading and survey, and the searches are in forecast, advice and turning. entry reads what's typed, plan and selection have the state, layout changes it, and map/, panels/ and the rest draw it.
+In site/src, the rules have no vars or views. The plan is in current, stock, geometry, mooring, grid, cage and farm. The model is in flow, reading and survey, and the searches are in course, forecast, advice and turning. entry reads what's typed, plan and selection have the state, layout changes it, and map/, panels/ and the rest draw it.
 
 It uses Stet's look, data_table, zoomable, undo, uploads, icons, dialog, toasts, tabs, menus, tooltips and shortcuts. Fields are read by entry.stet with the fields module, since outside a form Stet's own reading doesn't give a type's sentence. It leaves out extra/panes, since the page scrolls as a whole and the side panel goes under the map on a phone.

@@ -11,6 +11,10 @@ const least_relief = 0.05
 // How many of the forecast's best swaps get a full survey, before the search gives up.
 const shortlist_size = 8
 
+// The most legs of strips that are followed to choose one swap. That's enough for every swap among
+// 25 cages, even if they're all in line with 8 currents.
+const max_legs = 20_000_000
+
 // How a farm's fish fare, in mg/L. `strain` adds up the square of each stocked cage's shortfall
 // from Good, so that one cage in real trouble outweighs several that are a little short.
 data Outlook { lowest: F64, strain: F64 }
@@ -98,31 +102,52 @@ fn best_step(farm: Farm, made: [Swap]) -> Step? {
   none
 }
 
-// The swaps that the forecast likes most, with the best first.
+// The swaps that help most by the forecast, with the best first.
 fn shortlist(farm: Farm, made: [Swap]) -> List<Swap> {
   claim every swap in result { is_new(swap, made) }
 
   forecast = Forecast(farm)
-  moved = Set.of(made.flat_map(swap => [swap.first, swap.second]))
   now = Outlook(forecast.after_swap(0, 0))
   var found = List<(Swap, F64)>()
-  for j, second in forecast.cages {
+  for candidate in candidates(farm, forecast, made) {
     invariant every entry in found { is_new(entry.0, made) }
 
-    if moved.has(second.id) { continue }
-    for i, first in forecast.cages[..j] {
-      invariant every entry in found { is_new(entry.0, made) }
-
-      swap = Swap { first: first.id, second: second.id }
-      if first.stock == second.stock or moved.has(first.id) or not farm.can_swap(swap) { continue }
-      guess = Outlook(forecast.after_swap(i, j))
-      if guess.improves_on(now) { found.push((swap, guess.strain)) }
-    }
+    outlook = Outlook(forecast.after_swap(candidate.i, candidate.j))
+    if outlook.improves_on(now) { found.push((candidate.swap, outlook.strain)) }
   }
 
   found.sort_by(entry => entry.1)
   found.truncate(shortlist_size)
   found.map(entry => entry.0)
+}
+
+// `i` and `j` are the positions of the swap's cages in the forecast.
+data Candidate { swap: Swap, i: Size, j: Size, guess: Outlook }
+
+// Every swap that's allowed, or on a large farm, the likeliest that there's time to forecast.
+fn candidates(farm: Farm, forecast: Forecast, made: [Swap]) -> List<Candidate> {
+  proved require identical(forecast.cages, farm.cages())
+  claim every candidate in result { is_new(candidate.swap, made) }
+
+  moved = Set.of(made.flat_map(swap => [swap.first, swap.second]))
+  var found = List<Candidate>()
+  for j, second in forecast.cages {
+    invariant every candidate in found { is_new(candidate.swap, made) }
+
+    if moved.has(second.id) { continue }
+    for i, first in forecast.cages[..j] {
+      invariant every candidate in found { is_new(candidate.swap, made) }
+
+      swap = Swap { first: first.id, second: second.id }
+      if first.stock == second.stock or moved.has(first.id) or not farm.can_swap(swap) { continue }
+      found.push(Candidate { swap, i, j, guess: Outlook(forecast.guess_after_swap(i, j)) })
+    }
+  }
+
+  now = Outlook(forecast.guess_after_swap(0, 0))
+  found.sort_by(it => (not it.guess.improves_on(now), it.guess.strain))
+  found.truncate(max_legs / forecast.leg_count())
+  found
 }
 
 spec fn are_separate(a: Swap, b: Swap) -> Bool {

@@ -167,6 +167,27 @@ test "the largest farm gets five swaps, and no more" {
   expect shortfall(steps[4].after) < shortfall(farm)
 }
 
+test "the largest farm gets five swaps in slack water too" {
+  set_time_limit(120s)
+  var farm = largest_farm()
+  for edit current in farm.currents { current.speed = 0.5 }
+
+  expect suggest_swaps(farm).size == 5
+}
+
+test "every swap is tried among 25 cages, even if they're all in line with 8 currents" {
+  var farm = row_farm([])
+  farm.set_lease(Lease { width: 800, height: 200 })
+  farm.currents = List.filled(8, eastward)
+  for i, letter in ['A', 'B', 'C', 'D', 'E'] {
+    farm.moor(letter, Mooring { ..row_of_three, east: 75 + 150 * i, columns: 5 })
+  }
+
+  for i, cage in farm.cages() { farm.set_pen(cage.id, pen_of(1000 * i)) }
+
+  expect candidates(farm, Forecast(farm), []).size == 25 * 24 / 2
+}
+
 // 120 cages of fish of many ages, and 8 currents.
 fn largest_farm() -> Farm {
   var farm = row_farm([])

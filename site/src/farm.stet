@@ -7,7 +7,7 @@ import ./grid { Grid, Pen }
 import ./mooring { Lease, Mooring }
 import ./stock { Stock }
 
-// These limits keep the search for swaps to about a second.
+// These limits keep the search for swaps to a few seconds.
 pub const max_cages = 120
 pub const max_currents = 8
 

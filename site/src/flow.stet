@@ -97,15 +97,23 @@ pub fn Water.drift(edit self, flow: Flow, meters: F64) -> ignorable F64 {
 // Carries the water through one wall of a cage's net.
 pub fn Water.pass_net(edit self, obstacle: Obstacle) { @pace *= obstacle.passes }
 
+pub fn Water.seconds_to_cross(self, flow: Flow, meters: F64) -> F64 {
+  meters / (flow.speed * @pace)
+}
+
 // Carries the water among a cage's fish, and returns the mg/L that they've taken from it, on
 // average along the way. Slow water stays with them for longer, and so loses more, but never more
 // than it has.
 pub fn Water.pass_fish(edit self, flow: Flow, obstacle: Obstacle, meters: F64) -> ignorable F64 {
-  wanted = obstacle.uptake * meters / (flow.speed * @pace)
-  taken = min(wanted, max(0.0, flow.supply - @lost))
-  @lost += taken
+  wanted = obstacle.uptake * @seconds_to_cross(flow, meters)
+  available = max(0.0, flow.supply - @lost)
+  @lost += min(wanted, available)
+  average_loss(wanted, available)
+}
 
-  // The loss grows evenly until the oxygen runs out, and is complete for the rest of the way.
+// The loss grows evenly until the oxygen runs out, and is complete for the rest of the way.
+pub fn average_loss(wanted: F64, available: F64) -> F64 {
+  taken = min(wanted, available)
   share_with_oxygen = if taken < wanted { taken / wanted } else { 1.0 }
   taken * (1.0 - share_with_oxygen / 2.0)
 }

@@ -1,34 +1,35 @@
-// Guesses quickly what each of thousands of swaps would do, so that only the best few need a full
-// survey. Nets stay where they are, so a cage's loss is in proportion to what the fish upstream
-// breathe. The guess is exact, apart from rounding, unless a strip runs out of oxygen.
+// Says what each of thousands of swaps would do, so that only the best need a full survey.
 import ./cage { Cage }
+import ./course { Course }
 import ./farm { Farm }
 import ./flow { Flow }
-import ./reading { Reading }
-import ./stock { Stock }
+import ./reading { to_milligrams, to_oxygen }
 
-// One small fish, which can't exhaust any strip.
-const probe = Stock { fish: 1, mean_grams: 1 }
+// The mg an hour that a couple of fish breathe.
+const nudge = 100.0
 
 // Each list has an item for each cage. `effects[i][k]` is the mg/L that cage k loses for each mg an
-// hour that's breathed in cage i.
-type Response { breaths: List<F64>, effects: List<List<F64>>, levels: List<F64> }
+// hour more that's breathed in cage i.
+type Response {
+  courses: List<Course>,
+  breaths: List<F64>,
+  levels: List<F64>,
+  effects: List<List<F64>>,
+}
 
 fn Response.new(cages: [Cage], flow: Flow) -> Response {
-  positions = Map.of(List.filled_by(cages.size, i => i), i => (cages[i].id, i))
-  probes = cages.map(cage => Cage { ..cage, stock: probe })
+  courses = cages.map(cage => Course(cage, cages, flow))
   breaths = cages.map(cage => cage.stock.breath(flow.celsius))
-  var effects = List.filled(cages.size, List.filled(cages.size, 0.0))
-  var levels = List.filled(cages.size, flow.supply)
-  for target, cage in probes {
-    for loss in Reading.of(cage, probes, flow).losses {
-      source = positions.get(loss.cage) else panic("a reading names only the cages it's given")
-      effects[source][target] = loss.amount / probe.breath(flow.celsius)
-      levels[target] -= effects[source][target] * breaths[source]
-    }
-  }
+  levels = courses.map(course => course.oxygen(breaths))
+  effects = List.filled_by(cages.size, i => {
+    var nudged = copy breaths
+    nudged[i] += nudge
+    List.filled_by(cages.size, k => {
+      if courses[k].sources.has(i) { (levels[k] - courses[k].oxygen(nudged)) / nudge } else { 0.0 }
+    })
+  })
 
-  Response { breaths, effects, levels }
+  Response { courses, breaths, levels, effects }
 }
 
 pub type Forecast { pub readonly cages: List<Cage>, responses: List<Response> }
@@ -41,8 +42,30 @@ pub fn Forecast.new(farm: Farm) -> Forecast {
   Forecast { cages, responses }
 }
 
+// The most legs that one call of `after_swap` follows.
+pub fn Forecast.leg_count(self) -> Int {
+  @responses.sum(response => response.courses.sum(course => course.leg_count()))
+}
+
 // The worst mg/L in each cage that would have fish, once the cages at i and j had swapped stocks.
+// It's rounded as a survey's is, so that the two judge a swap alike.
 pub fn Forecast.after_swap(self, i: Size, j: Size) -> List<F64> {
+  var worst = List.filled(@cages.size, F64.infinity())
+  for response in @responses {
+    var breaths = copy response.breaths
+    breaths.swap(i, j)
+    for k, course in response.courses {
+      is_changed = course.sources.any(source => source == i or source == j)
+      worst[k] = min(worst[k], if is_changed { course.oxygen(breaths) } else { response.levels[k] })
+    }
+  }
+
+  @stocked_only(worst, i, j).map(level => to_milligrams(to_oxygen(level)))
+}
+
+// A much quicker guess at the same, which takes each loss to be in proportion to what's breathed.
+// That's right unless a strip runs out of oxygen, and then it's only rough.
+pub fn Forecast.guess_after_swap(self, i: Size, j: Size) -> List<F64> {
   var worst = List.filled(@cages.size, F64.infinity())
   for response in @responses {
     added = response.breaths[j] - response.breaths[i]
@@ -53,8 +76,12 @@ pub fn Forecast.after_swap(self, i: Size, j: Size) -> List<F64> {
     }
   }
 
+  @stocked_only(worst, i, j)
+}
+
+fn Forecast.stocked_only(self, levels: [F64], i: Size, j: Size) -> List<F64> {
   var stocked = List<F64>()
-  for k, level in worst {
+  for k, level in levels {
     origin = if k == i { j } else if k == j { i } else { k }
     if @cages[origin].stock.fish > 0 { stocked.push(max(level, 0.0)) }
   }

@@ -1,33 +1,58 @@
-import ./current { Bearing, Current }
-import ./farm { Mixing, Swap }
+import ./current { Bearing, Current, Speed }
+import ./farm { Mixing }
 import ./fixtures { eastward, mixed_farm, row_farm }
-import ./grid { Net }
-import ./reading { to_milligrams }
+import ./grid { Net, Pen }
 import ./survey { rate_cages }
 
-// These stocks are light enough that no strip runs dry, which is where the forecast is exact.
+fn with_more_currents(take farm: Farm, bearings: [Bearing]) -> Farm {
+  for toward in bearings[..min(6, bearings.size)] {
+    farm.currents.push(Current { ..eastward, toward })
+  }
+
+  farm
+}
+
+// The worst mg/L in each stocked cage, by a full survey, once the cages at i and j have swapped.
+fn survey_after_swap(farm: Farm, i: Size, j: Size) -> List<F64> {
+  (first, second) = (farm.cages()[i], farm.cages()[j])
+  var swapped = copy farm
+  swapped.set_pen(first.id, Pen { net: first.net, stock: second.stock })
+  swapped.set_pen(second.id, Pen { net: second.net, stock: first.stock })
+  rate_cages(swapped).filter(it => it.has_fish()).map(it => to_milligrams(it.oxygen()))
+}
+
 test "the forecast of each swap is what a full survey then finds" (
+  pens: [(u8, u8, Net); 6],
+  toward: Bearing,
+  more_bearings: List<Bearing>,
+  speed: Speed,
+  mixing: Mixing,
+) {
+  var farm = with_more_currents(mixed_farm(pens, toward, mixing), more_bearings)
+  farm.currents[0].speed = speed
+  forecast = Forecast(farm)
+  for j in 0..6 {
+    for i in 0..=j {
+      expect forecast.after_swap(i, j) == survey_after_swap(farm, i, j)
+    }
+  }
+}
+
+// These stocks are light enough that no strip runs dry, which is where the guess is exact.
+test "so is the quick guess, while there's oxygen left" (
   pens: [(u8, u8, Net); 6],
   toward: Bearing,
   more_bearings: List<Bearing>,
   mixing: Mixing,
 ) {
-  var farm = mixed_farm(pens.map(pen => (pen.0 / 16, pen.1, pen.2)), toward, mixing)
-  for bearing in more_bearings[..min(6, more_bearings.size)] {
-    farm.currents.push(Current { ..eastward, toward: bearing })
-  }
-
+  light = pens.map(pen => (pen.0 / 16, pen.1, pen.2))
+  farm = with_more_currents(mixed_farm(light, toward, mixing), more_bearings)
   forecast = Forecast(farm)
-  for j, second in forecast.cages {
-    for i, first in forecast.cages[..=j] {
-      var swapped = copy farm
-      expect swapped.swap_stocks(Swap { first: first.id, second: second.id })
-      surveyed = rate_cages(swapped).filter(verdict => verdict.has_fish())
-      guessed = forecast.after_swap(i, j)
+  for j in 0..6 {
+    for i in 0..=j {
+      (guessed, surveyed) = (forecast.guess_after_swap(i, j), survey_after_swap(farm, i, j))
       expect guessed.size == surveyed.size
-      for k, verdict in surveyed {
-        expect guessed[k].is_near(to_milligrams(verdict.oxygen()), 0.0051)
-      }
+      for k, level in surveyed { expect guessed[k].is_near(level, 0.0051) }
     }
   }
 }

@@ -61,8 +61,14 @@ pub proof fn upstream_is_one_way(a: Cage, b: Cage, flow: Flow) {
   claim not (flow.is_upstream(a, b) and flow.is_upstream(b, a))
 }
 
-// Each cage has its own strips, which just cover it. With one set for the whole site, a cage's
-// figure would jump about as it was moved across them.
+// How far to the right each of a cage's strips runs. Each cage has its own, which just cover it.
+// With one set for the whole site, a cage's figure would jump about as it was moved across them.
+pub fn strip_lines(target: Obstacle) -> List<F64> {
+  List.filled_by(strips_per_cage, i => {
+    target.across + F64(2 * i + 1 - strips_per_cage) / F64(strips_per_cage) * target.radius
+  })
+}
+
 fn measure(cage: Cage, upstream: [Cage], flow: Flow) -> Reading {
   claim result.losses.size == upstream.size + 1 and result.losses.last()?.cage == cage.id
   claim every other in upstream {
@@ -71,11 +77,7 @@ fn measure(cage: Cage, upstream: [Cage], flow: Flow) -> Reading {
 
   target = flow.obstacle(cage)
   course = flow.obstacles(upstream) + [target]
-  strips = List.filled_by(strips_per_cage, i => {
-    offset = F64(2 * i + 1 - strips_per_cage) / F64(strips_per_cage)
-    send_strip(flow, course, target.across + offset * target.radius)
-  })
-
+  strips = strip_lines(target).map(across => send_strip(flow, course, across))
   losses = List.filled_by(course.size, i => {
     Loss { cage: course[i].id, amount: average(strips, strip => strip.taken[i]) }
   })
