@@ -1,6 +1,7 @@
 import test_tabs { css, open_tab }
 import ../cage { CageId }
-import ../fixtures { b, pen_of, row_farm, row_of_three }
+import ../current { Current }
+import ../fixtures { b, eastward, pen_of, row_farm, row_of_three }
 import ../map/frame { coordinates }
 import ../mooring { Mooring }
 import ../page_helpers { map_levels, open_farm }
@@ -81,6 +82,15 @@ test "a card counts the cages that would still be short" {
   expect tab.texts(css(".outcome"))[0] == "Then the lowest is 3.60, with 1 cage short."
   tab.click("Make swap 1")
   expect tab.is_visible("1 cage of 17 runs short of oxygen")
+}
+
+// A3 gains 0.02 mg/L, but only by exchanging its fish for those of A1, which were well.
+test "a card says so if its swap puts well fish in Critical water" {
+  var farm = row_farm([130_000, 70_000, 120_000])
+  farm.currents = [Current { ..eastward, speed: 1.0 }]
+  tab = open_farm(farm)
+  expect tab.texts(css(".swaps h3")) == ["A1 ⇄ A3"]
+  expect tab.texts(css(".setback")) == ["130,000 fish drop from 5.09 to 2.56, in A3."]
 }
 
 test "the page says so if a swap can't be saved" {
