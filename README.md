@@ -38,7 +38,7 @@ Its constants are round planning figures that **haven't been checked against a r
 
 It leaves out eddies, water that goes round or under a net, and dead slack water: a current is at least 0.5 cm/s. The lease is a rectangle, and a plan has up to 120 cages and 8 currents. At that size, finding swaps pauses the page for about two seconds, or up to four if the cages are in line with every current. If two currents are equally bad, the first is named. Reshaping a grid keeps each stock in its row and column, but renumbers the cages.
 
-Swaps are chosen one at a time, to cut the sum of the squares of each stocked cage's shortfall from 5 mg/L. That may not reach the best possible arrangement, and a swap may cost a better-off cage some oxygen. Every swap is tried on a farm of up to 25 cages. On a larger one, a quick guess picks as many as there's time for. It's only rough where a strip runs out of oxygen altogether, so a large farm in slack water may not get the best swap.
+Swaps are chosen one at a time, to cut the sum of the squares of each stocked cage's shortfall from 5 mg/L. That may not reach the best possible arrangement. A swap may also lower a better-off stock as far as the farm's lowest cage, so its card names each stock that it leaves newly Low or Critical. Every swap is tried on a farm of up to 25 cages. On a larger one, a quick guess picks as many as there's time for. It's only rough where a strip runs out of oxygen altogether, so a large farm in slack water may not get the best swap.
 
 ## The rules that it keeps
 
@@ -47,7 +47,7 @@ These are proved, for every call that returns. Each says where its proof stops.
 - **A cage is only affected by cages upstream of it.** Adding or removing any other cage, whatever its fish, net or size, leaves its reading in that current exactly as it was. To within a millimeter, a cage is upstream just when the water comes to it first, however far off, and the two overlap as seen along the current. A reading lists a loss for every such cage, and two cages are never upstream of each other (flow.stet, reading.stet). The size of each loss is only tested. So are the sines and cosines that give a current's direction and a cage's place.
 - **A rating comes from the worst listed current.** Every cage of every grid is rated once, with its own net, fish and size. It has a reading for every listed current, none is lower than the one that's named, and the rating is that reading's. Of equal currents, the first is named. A cage counts as short just when it has fish and some current leaves it under 4 mg/L (farm.stet, survey.stet).
 - **Suggested swaps move whole stocks.** Each exchanges the stocks of two different cages, and changes nothing else in the plan. After each, the number of fish is unchanged, and every cage whose stock has changed is within its capacity. That capacity is never more than the net's volume times the stocking limit, and is at most a kilogram less (advice.stet, farm.stet).
-- **No suggested swap lowers the farm's lowest stocked cage, and no list moves a stock twice** (advice.stet). An empty list would keep both rules about swaps, so finding a swap, and how much it helps, are only tested.
+- **No suggested swap lowers the farm's lowest stocked cage, and no list moves a stock twice** (advice.stet). An empty list would keep both rules about swaps, so finding a swap, and how much it helps, are only tested. No claim protects the other stocks, and a card's warning about them is only tested.
 - **Adding, moving, reshaping or removing a grid leaves the other grids alone.** Each net and stock that's left in a reshaped grid keeps its row and column (farm.stet, grid.stet).
 - **Every farm has passed the checks that its grids are inside the lease and clear of each other, and has at most 120 cages** (farm.stet). The geometry of those checks is only tested.
 
@@ -66,6 +66,6 @@ These are only tested.
 
 ## The code
 
-In site/src, the rules have no vars or views. The plan is in current, stock, geometry, mooring, grid, cage and farm. The model is in flow, reading and survey, and the searches are in course, forecast, advice and turning. entry reads what's typed, plan and selection have the state, layout changes it, and map/, panels/ and the rest draw it.
+In site/src, the rules have no vars or views. The plan is in current, stock, geometry, mooring, grid, cage and farm. The model is in flow, reading and survey, and the searches are in course, forecast, advice and turning. setback finds who a swap harms. entry reads what's typed, plan and selection have the state, layout changes it, and map/, panels/ and the rest draw it.
 
 It uses Stet's look, data_table, zoomable, undo, uploads, icons, dialog, toasts, tabs, menus, tooltips and shortcuts. Fields are read by entry.stet with the fields module, since outside a form Stet's own reading doesn't give a type's sentence. It leaves out extra/panes, since the page scrolls as a whole and the side panel goes under the map on a phone.

@@ -6,8 +6,9 @@ import ../farm { Farm }
 import ../level { Level }
 import ../plan
 import ../selection
+import ../setback { setbacks }
 import ../survey { rate_cages, worst_off }
-import ../wording { tonnes_text }
+import ../wording { oxygen_text, tonnes_text }
 
 pub view SwapsPanel() {
   live lowest = worst_off(plan.verdicts)
@@ -18,7 +19,10 @@ pub view SwapsPanel() {
       "Each moves whole stocks, into cages that can hold them. Point at one to see it on the map."
     </p>
     <ol class="swaps">
-      for index, step in plan.suggestions key index { <SwapCard number={index + 1} step={step}/> }
+      for index, step in plan.suggestions key index {
+        before = if index == 0 { plan.saved_farm } else { plan.suggestions[index - 1].after }
+        <SwapCard number={index + 1} before={before} step={step}/>
+      }
     </ol>
   } else if @lowest is none {
     <p class="empty">"There are no fish to swap yet."</p>
@@ -33,9 +37,10 @@ pub view SwapsPanel() {
   }
 }
 
-view SwapCard(number: Int, step: Step) {
+view SwapCard(number: Int, before: Farm, step: Step) {
   live verdicts = rate_cages(step.after)
   live at_risk = @verdicts.count(verdict => verdict.is_at_risk())
+  live harmed = setbacks(rate_cages(before), step.swap, @verdicts)
 
   <li
     class.on-map={selection.swap == step.swap}
@@ -61,6 +66,12 @@ view SwapCard(number: Int, step: Step) {
         "Then the lowest is "
         <Level oxygen={lowest.oxygen()}/>
         ", with {@at_risk.with_noun("cage", "cages")} short."
+      </p>
+    }
+    for setback in @harmed key setback.cage.name() {
+      <p class="setback danger">
+        "{setback.fish.with_commas()} fish drop from {oxygen_text(setback.was)} "
+        "to {oxygen_text(setback.now)}, in {setback.cage.name()}."
       </p>
     }
   </li>

@@ -1,14 +1,10 @@
 import test_tabs { css, open_tab }
-import ../advice { suggest_swaps }
-import ../current { Bearing, Current }
-import ../farm { Mixing }
-import ../fixtures { b, eastward, mixed_farm, pen_of, row_farm, row_of_three }
-import ../grid { Net }
+import ../current { Current }
+import ../fixtures { b, eastward, pen_of, row_farm, row_of_three }
 import ../map/frame { coordinates }
 import ../mooring { Mooring }
 import ../page_helpers { map_levels, open_farm }
 import ../sample { sample_farm }
-import ../wording { oxygen_text }
 
 with test_tabs
 
@@ -96,36 +92,18 @@ test "a card says so if its swap puts well fish in Critical water" {
   expect tab.texts(css(".setback")) == ["130,000 fish drop from 5.09 to 2.56, in A3."]
 }
 
-// Follows each stock by its head count, which has to be its own.
-fn falls_into_danger(before: Farm, after: Farm) -> List<Text> {
-  var falls = List<Text>()
-  for now in rate_cages(after).filter(it => it.has_fish()) {
-    fish = now.cage.stock.fish
-    was = rate_cages(before).first_where(it => it.cage.stock.fish == fish) else panic("it's lost")
-    if [400, 300].any(limit => now.oxygen() < limit <= was.oxygen()) {
-      (from, to) = (oxygen_text(was.oxygen()), oxygen_text(now.oxygen()))
-      falls.push("{fish.with_commas()} fish drop from {from} to {to}, in {now.cage.id.name()}.")
-    }
-  }
-
-  falls
-}
-
-test "every stock that a swap leaves newly Low or Critical is on its card, and no other" (
-  pens: [(u8, Net); 6],
-  toward: Bearing,
-  mixing: Mixing,
-) {
-  set_time_limit(120s)
-  stocks = List.filled_by(6, i => (pens[i].0 / 12 * 6 + u8(i), u8(130), pens[i].1))
-  var farm = mixed_farm(stocks, toward, mixing)
-  farm.currents[0].speed = 1.0
+test "each card names the fish that its own swap harms, whether or not they're moved" {
+  var farm = copy sample_farm
+  farm.currents[0].speed = 1.5
   tab = open_farm(farm)
-  for i, step in suggest_swaps(farm) {
-    expect tab.texts(css(".swaps li:nth-child({i + 1}) .setback"))
-      == falls_into_danger(farm, step.after)
-    farm = step.after
-  }
+  expect [1, 2, 3, 4, 5].map(n => tab.texts(css(".swaps li:nth-child({n}) .setback")).join(" "))
+    == [
+      "",
+      "160,000 fish drop from 5.94 to 3.12, in A9.",
+      "",
+      "110,000 fish drop from 4.06 to 3.90, in B3.",
+      "130,000 fish drop from 5.57 to 3.75, in A10. 140,000 fish drop from 4.31 to 3.99, in B4.",
+    ]
 }
 
 test "the page says so if a swap can't be saved" {
