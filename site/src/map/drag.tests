@@ -79,6 +79,14 @@ test "a click opens a cage, and keeps what was being typed for the last one" {
   expect tab.value("Fish") == "200000" and tab.texts(css(".totals dd"))[0] == "300,005"
 }
 
+test "so does a tap" {
+  tab = open_site()
+  tab.tap(css("[data-cage=A1]"))
+  tab.type("Fish", "5")
+  tab.tap(css("[data-cage=A3]"))
+  expect tab.value("Fish") == "200000" and tab.texts(css(".totals dd"))[0] == "300,005"
+}
+
 test "a grid stays under the pointer when the map is zoomed in" {
   tab = open_site()
   tab.click("Zoom in")
