@@ -1,5 +1,6 @@
 import test_tabs { BrowserTab, css, open_tab, wait }
-import ../fixtures { row_farm }
+import ../fixtures { row_farm, row_of_three }
+import ../mooring { Mooring }
 import ../page_helpers { enter, open_farm }
 
 with test_tabs
@@ -91,4 +92,46 @@ test "too many fish are refused, and then a count with a Greek thousands mark is
   expect tab.value("Fish") == "150000"
   enter(tab, "Fish", "120.000")
   expect tab.value("Fish") == "120000" and tab.texts(css(".totals dd"))[0] == "2,200,000"
+}
+
+// Each is a panel, one of its fields, an entry for it, and how that's written in the saved plan.
+const entries = [
+  ("Cage", "Fish", "4321", `"fish":4321`),
+  ("Grid", "Net depth", "17", `"depth":17`),
+  ("Currents", "Speed", "7.5", `"speed":7.5`),
+  ("Site", "Farm name", "Typed", `"name":"Typed"`),
+]
+
+type Exit = cage | ropes | handle | drag | open_sea | current | tab | table_row
+
+// Grid B is a single cage at 250, 30.
+fn leave_by_touch(tab: BrowserTab, exit: Exit) {
+  match exit {
+    :cage => tab.tap(css("[data-cage=B1]"))
+    :ropes => touch_map(tab, 263.0, 43.0, 43.0)
+    :handle => tab.tap(css(`[aria-label="Turn or move grid B"] circle`))
+    :drag => touch_map(tab, 250.0, 30.0, 60.0)
+    :open_sea => touch_map(tab, 250.0, 150.0, 150.0)
+    :current => tab.tap(css(".current-picker strong", text: "Westward"))
+    :tab => tab.tap("Swaps")
+    :table_row => tab.tap("Open cage B1")
+  }
+}
+
+fn touch_map(tab: BrowserTab, east: F64, north: F64, last_north: F64) {
+  tab.finger_down(css("#sea"), east, -north)
+  if last_north != north { tab.finger_move(css("#sea"), east, -last_north) }
+  tab.finger_up()
+}
+
+test "what's typed is kept, wherever a finger goes next" {
+  set_time_limit(120s)
+  (panel, label, text, saved) = each(entries)
+  var farm = row_farm([100_000])
+  farm.moor('B', Mooring { ..row_of_three, east: 250, north: 30, columns: 1 })
+  tab = open_farm(farm)
+  tab.tap(panel)
+  tab.type(label, text)
+  leave_by_touch(tab, each(Exit.all))
+  expect (tab.stored(:local, "farm") else "").contains(saved)
 }
