@@ -18,7 +18,7 @@ It opens on an invented farm. For your own, choose **Plan → Start an empty far
 - **Currents** edits the current that's chosen above the map. That choice changes the water that's drawn, and never a rating.
 - **Swaps** lists up to five swaps, in order. The list is worked out afresh after every change.
 
-A field takes numbers as English or Greek writes them: 120,000 or 120.000, and 3.5 or 3,5. If it can't use an entry, it says why and goes back to its value.
+A field takes numbers as English or Greek writes them: 120,000 or 120.000, and 3.5 or 3,5. An entry is saved at Enter, or when the field is left. If it can't use an entry, it says why and goes back to its value.
 
 The browser keeps one plan, which can be downloaded, opened and printed. Undo lasts until a reload, or until another tab changes the plan.
 

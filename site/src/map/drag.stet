@@ -1,4 +1,5 @@
 // Moving and turning a grid with a pointer. Nothing is saved until it's let go.
+import browser
 import page
 import ../cage { CageId, Letter }
 import ../geometry { Point }
@@ -31,6 +32,10 @@ task end_orphaned_drag {
 
 pub fn grab(letter: Letter, grip: Grip, event: PointerEvent) {
   if event.button != 0 or @hold is not none { return }
+
+  // Leaving a field saves its entry. A finger doesn't move the focus until it's lifted, and by then
+  // another panel has taken the field's place.
+  if document.active_element is some(focused) { focused.blur() }
   @hold = Hold { letter, grip, pointer: event.id, origin: pixel_of(event) }
 }
 

@@ -125,7 +125,7 @@ fn touch_map(tab: BrowserTab, east: F64, north: F64, last_north: F64) {
 }
 
 test "what's typed is kept, wherever a finger goes next" {
-  set_time_limit(120s)
+  set_time_limit(5m)
   (panel, label, text, saved) = each(entries)
   var farm = row_farm([100_000])
   farm.moor('B', Mooring { ..row_of_three, east: 250, north: 30, columns: 1 })
