@@ -1,5 +1,6 @@
 import test_tabs { css }
 import ./fixtures { row_farm }
+import ./mooring { Mooring }
 import ./page_helpers { open_farm }
 
 with test_tabs
@@ -18,4 +19,12 @@ test "empty cages come last, even if their water is worse" {
   cells = open_farm(row_farm([100_000])).texts(css("tbody :is(td, th)"))
   expect cells[..2] == ["A1", "Good"] and cells[8..10] == ["A2", "Empty"]
   expect cells[4] == "Open sea"
+}
+
+test "a printed plan lists the cages after the 25th" {
+  var farm = row_farm([100_000])
+  farm.moor('A', Mooring { east: 150, north: 100, rows: 4, columns: 10, diameter: 15 })
+  tab = open_farm(farm)
+  tab.set_printing(true)
+  expect tab.count(css("tbody tr")) == 40
 }
