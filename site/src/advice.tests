@@ -1,11 +1,12 @@
 import ./cage { CageId }
 import ./current { Bearing, Current, Speed }
 import ./farm { Mixing }
-import ./fixtures { a, b, eastward, mixed_farm, pen_of, row_farm, row_of_three, westward }
+import ./fixtures {
+  a, b, eastward, largest_farm, mixed_farm, pen_of, row_farm, row_of_three, westward,
+}
 import ./grid { Net, Pen }
 import ./mooring { Lease, Mooring }
 import ./sample { sample_farm }
-import ./stock { Stock }
 import ./survey { worst_off }
 
 fn swaps_for(farm: Farm) -> List<Swap> { suggest_swaps(farm).map(step => step.swap) }
@@ -186,27 +187,4 @@ test "every swap is tried among 25 cages, even if they're all in line with 8 cur
   for i, cage in farm.cages() { farm.set_pen(cage.id, pen_of(1000 * i)) }
 
   expect candidates(farm, Forecast(farm), []).size == 25 * 24 / 2
-}
-
-// 120 cages of fish of many ages, and 8 currents.
-fn largest_farm() -> Farm {
-  var farm = row_farm([])
-  farm.set_lease(Lease { width: 400, height: 400 })
-  farm.mixing = :moderate
-  farm.currents = List.filled_by(8, i => Current { ..westward, toward: 10 + 45 * i })
-  for i, letter in ['A', 'B', 'C'] {
-    farm.moor(letter, Mooring {
-      east: 200,
-      north: 70 + 130 * i,
-      rows: 4,
-      columns: 10,
-      diameter: 20,
-    })
-  }
-
-  for i, cage in farm.cages() {
-    farm.set_pen(cage.id, Pen { stock: Stock { fish: 100_000, mean_grams: 20 + i * 97 % 440 } })
-  }
-
-  farm
 }

@@ -1,5 +1,5 @@
 import test_tabs { css }
-import ./fixtures { row_farm }
+import ./fixtures { largest_farm, row_farm }
 import ./mooring { Mooring }
 import ./page_helpers { open_farm }
 
@@ -27,4 +27,19 @@ test "a printed plan lists the cages after the 25th" {
   tab = open_farm(farm)
   tab.set_printing(true)
   expect tab.count(css("tbody tr")) == 40
+}
+
+test "the largest farm is printed whole, within the width of an A4 sheet" {
+  set_time_limit(120s)
+  var farm = largest_farm()
+  for i, edit current in farm.currents {
+    current.name = "The longest name that a current has, no{i}"
+  }
+
+  tab = open_farm(farm)
+  tab.resize(718, 1000)  // That's 190 mm.
+  tab.set_printing(true)
+  expect tab.texts(css("tbody .link")).sorted() == farm.cages().map(cage => cage.id.name()).sorted()
+  expect tab.count(css(".cage")) == 120 and tab.texts(css(".current-picker strong")).size == 8
+  expect not tab.overflows_horizontally(css("html, .cage-table, .current-picker strong"))
 }

@@ -47,3 +47,26 @@ pub fn mixed_farm(pens: [(u8, u8, Net)], toward: Bearing, mixing: Mixing) -> Far
 
   farm
 }
+
+// 120 cages of fish of many ages, and 8 currents.
+pub fn largest_farm() -> Farm {
+  var farm = row_farm([])
+  farm.set_lease(Lease { width: 400, height: 400 })
+  farm.mixing = :moderate
+  farm.currents = List.filled_by(8, i => Current { ..westward, toward: 10 + 45 * i })
+  for i, letter in ['A', 'B', 'C'] {
+    farm.moor(letter, Mooring {
+      east: 200,
+      north: 70 + 130 * i,
+      rows: 4,
+      columns: 10,
+      diameter: 20,
+    })
+  }
+
+  for i, cage in farm.cages() {
+    farm.set_pen(cage.id, Pen { stock: Stock { fish: 100_000, mean_grams: 20 + i * 97 % 440 } })
+  }
+
+  farm
+}
