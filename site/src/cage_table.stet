@@ -1,7 +1,7 @@
 // Every cage, with its worst current.
 import fields
-import extra/data_table { column }
-import ./farm { Farm }
+import extra/data_table { Query, column }
+import ./farm { Farm, max_cages }
 import ./plan
 import ./selection
 import ./survey { Rating, Verdict }
@@ -43,6 +43,8 @@ fn open_cage(name: Str) {
 }
 
 pub view CageTable() {
+  // One page holds every cage, since only the page that's showing would be printed.
+  var query = Query { page_size: max_cages }
   live columns = [
     column("name", "Cage no."),
     column("rating", "Rating", cell_class: "card-top"),
@@ -54,7 +56,14 @@ pub view CageTable() {
     column("percent_full", "Of capacity"),
   ]
   live rows = plan.verdicts.map(verdict => row_of(verdict, plan.farm))
-  live table = data_table.table(@rows, row => row.name, @columns, default_sort: "rating,oxygen")
+  live table = data_table.table(
+    @rows,
+    row => row.name,
+    @columns,
+    query: @query,
+    default_sort: "rating,oxygen",
+    on.query: { @query = value },
+  )
 
   <section class="cage-table">
     <h2>"Each cage's worst current"</h2>
@@ -77,7 +86,6 @@ pub view CageTable() {
         }
       }
     </data_table.Table>
-    <data_table.Footer table={@table}/>
   </section>
 }
 

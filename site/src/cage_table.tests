@@ -15,6 +15,12 @@ test "the table names each cage's worst current, with the lowest cage first" {
   expect tab.is_visible("Cage A2: Watch")
 }
 
+test "a header sorts the table" {
+  tab = open_farm(row_farm([100_000, 100_000, 200_000]))
+  tab.click("Cage no.")
+  expect tab.texts(css("tbody .link")) == ["A1", "A2", "A3"]
+}
+
 test "empty cages come last, even if their water is worse" {
   cells = open_farm(row_farm([100_000])).texts(css("tbody :is(td, th)"))
   expect cells[..2] == ["A1", "Good"] and cells[8..10] == ["A2", "Empty"]

@@ -64,4 +64,7 @@ dialog.help h2 { margin: 0 }
   .side-panel, .top-bar button, .map button, .map-hint { display: none }
   .farm-name { display: block }
   .cage-table { margin-top: 16px }
+  .cage-table table { font-size: 0.75rem }
+  .cage-table :is(th, td) { padding-inline: 4px }
+  .overview .current-picker strong { white-space: normal }
 }
