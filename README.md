@@ -20,7 +20,7 @@ It opens on an invented farm. For your own, choose **Plan → Start an empty far
 
 A field takes numbers as English or Greek writes them: 120,000 or 120.000, and 3.5 or 3,5. An entry is saved at Enter, or when the field is left. If it can't use an entry, it says why and goes back to its value.
 
-The browser keeps one plan, which can be downloaded, opened and printed. A print has the map and every cage, but not the swaps. Undo lasts until a reload, or until another tab changes the plan.
+The browser keeps one plan, even if it crashes. The plan can be downloaded, opened and printed. A print has the map and every cage, but not the swaps. Undo lasts until a reload, or until another tab changes the plan.
 
 ## The model
 

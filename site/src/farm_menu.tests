@@ -46,7 +46,7 @@ test "a file that isn't a sound plan changes nothing" {
 
 test "the page says so if the saved plan can't be read" {
   tab = open_tab("/")
-  tab.store(:local, "farm", "damaged")
+  tab.store(:unsent, "farm", "damaged")
   tab.reload()
   expect tab.is_visible("Your saved plan couldn't be read, so this is the sample farm.")
 }

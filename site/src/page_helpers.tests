@@ -5,7 +5,7 @@ import ./farm { Farm }
 // Opens the page as someone would who had saved this farm.
 pub fn open_farm(farm: Farm) -> BrowserTab {
   tab = open_tab("/")
-  tab.store(:local, "farm", json.encode(farm))
+  tab.store(:unsent, "farm", json.encode(farm))
   tab.reload()
   tab
 }

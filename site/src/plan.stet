@@ -13,24 +13,31 @@ var history = History<Farm>.new()
 // The farm as it would be if the grid that's being dragged were let go.
 var draft: Farm? = none
 
-// Once another tab has saved, an Undo here would erase its work.
-live saved = storage.slot("farm", sample_farm, on.outside_change: {
-  @history.clear()
-  @draft = none
-})
+// Only this area keeps the last minute's saves if the browser is killed.
+live saved = storage.slot("farm", sample_farm, area: :unsent, on.outside_change: forget_steps())
 
-pub live saved_farm = @saved.value
+// Earlier releases saved here. That plan is used until there's a newer one.
+live earlier = storage.slot("farm", sample_farm, on.outside_change: forget_steps())
+live is_earlier = @saved.found is none and not @saved.is_unreadable
+
+pub live saved_farm = if @is_earlier { @earlier.value } else { @saved.value }
 pub live farm = @draft else @saved_farm
 pub live verdicts = rate_cages(@farm)
-pub live suggestions = suggest_swaps(@saved.value)
-pub live is_unreadable = @saved.is_unreadable
+pub live suggestions = suggest_swaps(@saved_farm)
+pub live is_unreadable = if @is_earlier { @earlier.is_unreadable } else { @saved.is_unreadable }
 pub live can_undo = @history.can_undo()
 pub live can_redo = @history.can_redo()
 
+// Once another tab has saved, an Undo here would erase its work.
+fn forget_steps() {
+  @history.clear()
+  @draft = none
+}
+
 // Saves this farm, as one step for Undo.
 pub fn save(take changed: Farm) {
-  if changed == @saved.value { return }
-  @history.record(@saved.value)
+  if changed == @saved_farm { return }
+  @history.record(@saved_farm)
   store(changed)
 }
 
@@ -40,24 +47,24 @@ fn store(take changed: Farm) {
 }
 
 pub fn change<E>(make_change: fn(edit Farm) fails E) fails E {
-  var changed = copy @saved.value
+  var changed = copy @saved_farm
   make_change(edit changed)
   save(changed)
 }
 
 pub fn step_back() {
-  var restored = copy @saved.value
+  var restored = copy @saved_farm
   if @history.undo(edit restored) { store(restored) }
 }
 
 pub fn step_forward() {
-  var restored = copy @saved.value
+  var restored = copy @saved_farm
   if @history.redo(edit restored) { store(restored) }
 }
 
 // Shows a grid in a new place without saving it. Returns false if it can't go there.
 pub fn try_mooring(letter: Letter, wanted: Mooring) -> Bool {
-  var moved = copy @saved.value
+  var moved = copy @saved_farm
   moved.moor(letter, wanted) catch _ { return false }
   @draft = moved
   true

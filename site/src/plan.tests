@@ -1,5 +1,7 @@
 import json
 import test_tabs { css, open_tab }
+import ./fixtures { row_farm }
+import ./page_helpers { enter, open_farm }
 
 with test_tabs
 
@@ -9,4 +11,40 @@ test "a change is kept where a crash can't take it" {
   tab.click("Make swap 1")
   expect json.try_decode<Farm>(tab.stored(:unsent, "farm") else "")
     == suggest_swaps(sample_farm)[0].after
+}
+
+test "a plan that an earlier release saved opens, and can be changed and undone" {
+  tab = open_tab("/")
+  tab.store(:local, "farm", json.encode(row_farm([7])))
+  tab.reload()
+  tab.click("Cage")
+  enter(tab, "Fish", "8")
+  tab.click("Undo")
+  expect tab.value("Fish") == "7"
+  tab.click("Redo")
+  tab.reload()
+  expect tab.is_visible("Test farm") and tab.texts(css(".totals dd"))[0] == "8"
+}
+
+test "a damaged plan is reported, whichever release saved it, and no older one is passed off as it" {
+  (older, latest) = each(("damaged", none), (json.encode(row_farm([7])), some("damaged")))
+  tab = open_tab("/")
+  tab.store(:local, "farm", older)
+  tab.store(:unsent, "farm", latest)
+  tab.reload()
+  expect tab.is_visible("Your saved plan couldn't be read, so this is the sample farm.")
+  expect tab.is_visible("Ormos Galini (sample)")
+}
+
+test "changes that can't be saved stay on the page, and are saved with the next that can" {
+  tab = open_farm(row_farm([7]))
+  tab.set_storage_full(true)
+  tab.click("Cage")
+  enter(tab, "Fish", "100000")
+  enter(tab, "Mean weight", "400")
+  expect tab.texts(css(".totals dd"))[..2] == ["100,000", "40.0 t"]
+  tab.set_storage_full(false)
+  tab.type("Net", "Fouled")
+  tab.reload()
+  expect tab.texts(css(".totals dd"))[..2] == ["100,000", "40.0 t"]
 }

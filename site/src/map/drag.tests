@@ -130,7 +130,7 @@ test "a drag doesn't erase what another tab saves meanwhile" {
   // It has the same grids, since losing one would end the drag anyway.
   var theirs = row_farm([7])
   theirs.moor('B', Mooring { ..row_of_three, east: 250, north: 30, columns: 1 })
-  tab.store(:local, "farm", json.encode(theirs))
+  tab.store(:unsent, "farm", json.encode(theirs))
   tab.pointer_up()
   tab.reload()
   expect tab.texts(css(".totals dd"))[0] == "7"

@@ -133,5 +133,5 @@ test "what's typed is kept, wherever a finger goes next" {
   tab.tap(panel)
   tab.type(label, text)
   leave_by_touch(tab, each(Exit.all))
-  expect (tab.stored(:local, "farm") else "").contains(saved)
+  expect (tab.stored(:unsent, "farm") else "").contains(saved)
 }
