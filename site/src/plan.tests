@@ -48,3 +48,14 @@ test "changes that can't be saved stay on the page, and are saved with the next 
   tab.reload()
   expect tab.texts(css(".totals dd"))[..2] == ["100,000", "40.0 t"]
 }
+
+test "a tab that has missed another's save doesn't write over it" {
+  tab = open_farm(row_farm([100_000]))
+  tab.click("Site")
+  tab.store(:unsent, "farm", json.encode(row_farm([7])), is_heard: false)
+  enter(tab, "Farm name", "Mine")
+  expect tab.texts(css(".totals dd"))[0] == "7" and tab.is_disabled("Undo")
+  expect tab.is_visible("Another tab has changed the plan, so that wasn't saved. Try it again.")
+  tab.reload()
+  expect tab.texts(css(".totals dd"))[0] == "7"
+}
