@@ -1,6 +1,7 @@
 // The farm that's open, its ratings, and the steps that can be undone.
 import storage
 import extra/undo { History }
+import widgets/toasts
 import ./advice { suggest_swaps }
 import ./cage { Letter }
 import ./farm { Farm }
@@ -41,9 +42,23 @@ pub fn save(take changed: Farm) {
   store(changed)
 }
 
-fn store(take changed: Farm) {
+// A tab that was asleep may not have heard of another's save, and mustn't write over it.
+fn store(changed: Farm) {
   @draft = none
-  @saved.set(changed)
+  known = copy @saved.value
+  is_saved = @saved.change(newest => {
+    if newest != known { return false }
+    newest = copy changed
+    true
+  })
+
+  if not is_saved {
+    forget_steps()
+    toasts.show(
+      "Another tab has changed the plan, so that wasn't saved. Try it again.",
+      kind: :warning,
+    )
+  }
 }
 
 pub fn change<E>(make_change: fn(edit Farm) fails E) fails E {

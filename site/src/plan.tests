@@ -59,3 +59,24 @@ test "a tab that has missed another's save doesn't write over it" {
   tab.reload()
   expect tab.texts(css(".totals dd"))[0] == "7"
 }
+
+test "a change is saved over a damaged plan, whose text is kept" {
+  tab = open_tab("/")
+  tab.store(:unsent, "farm", "damaged")
+  tab.reload()
+  tab.click("Make swap 1")
+  tab.reload()
+  expect tab.is_visible("1 cage of 17 runs short of oxygen")
+  expect tab.stored(:unsent, "farm.unread") == "damaged"
+}
+
+test "the sample farm can take the place of an earlier release's plan" {
+  tab = open_tab("/")
+  tab.store(:local, "farm", json.encode(row_farm([7])))
+  tab.reload()
+  for button in ["Plan", "Load the sample farm", "Replace"] { tab.click(button) }
+
+  expect tab.is_visible("Ormos Galini (sample)")
+  tab.reload()
+  expect tab.is_visible("Ormos Galini (sample)")
+}
