@@ -8,6 +8,15 @@ A web page for the manager of a sea bass farm. It sends each typical current thr
     stet prove             # proves the claims
     stet release           # writes the site to site/dist
 
+## Questions for the owner
+
+The spec doesn't settle these. The first should be answered before the next release.
+
+1. **May a swap put well fish in danger, to relieve others?** Today it may, as far as the farm's lowest cage, and its card names them. Every cage counts the same, however many fish it has. With the sample farm's August calm at 1.5 cm/s, swap 5 leaves the lowest cage as it is and takes 270,000 more fish under 4 mg/L. Forbidding that would also forbid swap 2, which lifts the lowest cage from 0.77 to 1.89.
+2. **Should the dial count the other grids?** Today it rates only the grid that's turned, so its best heading can shade a neighbor and lower the farm's lowest cage. It could show the farm's lowest instead.
+3. **Should a cage keep its name when its grid is reshaped?** Today cages are numbered along the rows, so adding one to each row of five makes A6 into A7. They could be named by row and column.
+4. **May two currents have the same name?** Today they may, and then the table doesn't tell which is a cage's worst. The second could be refused.
+
 ## Using it
 
 It opens on an invented farm. For your own, choose **Plan → Start an empty farm**.
@@ -36,7 +45,7 @@ Its constants are round planning figures that **haven't been checked against a r
 | Rating | By the cage's average in mg/L: Good from 5, Watch from 4, Low from 3, and Critical below. "Short" is under 4. The map rounds down |
 | Capacity | A weight: the net's volume times the stocking limit. A heavier stock can be entered, since fish outgrow cages, and is flagged |
 
-It leaves out eddies, water that goes round or under a net, and dead slack water: a current is at least 0.5 cm/s. The lease is a rectangle, and a plan has up to 120 cages and 8 currents. At that size, finding swaps pauses the page for about two seconds, or up to four if the cages are in line with every current. If two currents are equally bad, the first is named. Reshaping a grid keeps each stock in its row and column, but renumbers the cages.
+It leaves out eddies, water that goes round or under a net, and dead slack water: a current is at least 0.5 cm/s. The lease is a rectangle, and a plan has up to 120 cages and 8 currents. At that size, finding swaps pauses the page for about two seconds, or up to five if the cages are in line with every current. If two currents are equally bad, the first is named. Reshaping a grid keeps each stock in its row and column, but renumbers the cages.
 
 Swaps are chosen one at a time, to cut the sum of the squares of each stocked cage's shortfall from 5 mg/L. That may not reach the best possible arrangement. A swap may also lower a better-off stock as far as the farm's lowest cage, so its card names each stock that it leaves newly Low or Critical. Every swap is tried on a farm of up to 25 cages. On a larger one, a quick guess picks as many as there's time for. It's only rough where a strip runs out of oxygen altogether, so a large farm in slack water may not get the best swap.
 
@@ -61,7 +70,7 @@ These are only tested.
 - The oxygen figures, against sums done by hand and a slow model that walks water among cages of any size, up to 1,400 m apart. The model shares the formulas for solubility and breathing, which only have worked examples.
 - Where each cage lies in every shape of grid, and the checks on the lease and on overlaps, against a model of the grids' corners.
 - That the forecast of each swap matches a full survey, and that the quick guess does while no strip runs dry. On farms of six cages and on the sample farm, in slack water too, each swap is as good as a full search finds, and a list only stops short if no swap is worthwhile.
-- All that the page shows and does, including the dial, dragging, Undo, saving and files. Every cage's rating and worst current are read back from the map, the table and its panel. The largest farm is checked to print whole, within the width of A4, but not how it's split into sheets.
+- All that the page shows and does, including the dial, dragging, Undo, saving and files. That a save outlasts a crash was tried by hand, and a test only checks where it's kept. Every cage's rating and worst current are read back from the map, the table and its panel. The largest farm is checked to print whole, within the width of A4, but not how it's split into sheets.
 - That a fresh copy, with an empty cache, can be built and released, and that the released site opens on the sample farm when it's served as plain files (test/release.mjs). The other tests of the page don't run on the released site.
 
 ## The code
