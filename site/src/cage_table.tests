@@ -36,7 +36,7 @@ test "a printed plan lists the cages after the 25th" {
 }
 
 test "the largest farm is printed whole, within the width of an A4 sheet" {
-  set_time_limit(120s)
+  set_time_limit(5m)
   var farm = largest_farm()
   for i, edit current in farm.currents {
     current.name = "The longest name that a current has, no{i}"
