@@ -1,5 +1,5 @@
-import test_tabs { css, open_tab }
-import ../current { Current }
+import test_tabs { BrowserTab, css, open_tab }
+import ../current { Current, Saturation, Speed }
 import ../fixtures { b, eastward, pen_of, row_farm, row_of_three }
 import ../map/frame { coordinates }
 import ../mooring { Mooring }
@@ -83,27 +83,62 @@ test "a card counts the cages that would still be short" {
   expect tab.is_visible("1 cage of 17 runs short of oxygen")
 }
 
-// A3 gains 0.02 mg/L, but only by exchanging its fish for those of A1, which were well.
-test "a card says so if its swap puts well fish in Critical water" {
+// A1 ⇄ A3 would gain A3 0.02 mg/L, but take the fish of A1 from 5.09 to 2.56.
+test "a swap that puts well fish in Critical water isn't suggested" {
   var farm = row_farm([130_000, 70_000, 120_000])
   farm.currents = [Current { ..eastward, speed: 1.0 }]
   tab = open_farm(farm)
-  expect tab.texts(css(".swaps h3")) == ["A1 ⇄ A3"]
-  expect tab.texts(css(".setback")) == ["130,000 fish drop from 5.09 to 2.56, in A3."]
+  expect swaps(tab).is_empty() and tab.has_text(css(".panel .empty"), "No worthwhile swap")
 }
 
-test "each card names the fish that its own swap harms, whether or not they're moved" {
+// The sample farm, with its August calm changed.
+fn open_calm(speed: Speed, saturation: Saturation = 96) -> BrowserTab {
   var farm = copy sample_farm
-  farm.currents[0].speed = 1.5
-  tab = open_farm(farm)
-  expect [1, 2, 3, 4, 5].map(n => tab.texts(css(".swaps li:nth-child({n}) .setback")).join(" "))
-    == [
-      "",
-      "160,000 fish drop from 5.94 to 3.12, in A9.",
-      "",
-      "110,000 fish drop from 4.06 to 3.90, in B3.",
-      "130,000 fish drop from 5.57 to 3.75, in A10. 140,000 fish drop from 4.31 to 3.99, in B4.",
-    ]
+  farm.currents[0].speed = speed
+  farm.currents[0].saturation = saturation
+  open_farm(farm)
+}
+
+fn swaps(tab: BrowserTab) -> List<Text> { tab.texts(css(".swaps h3")) }
+fn lowest_after_each(tab: BrowserTab) -> List<Text> { tab.texts(css(".outcome .level")) }
+
+fn warnings(tab: BrowserTab) -> List<Text> {
+  [1, 2, 3, 4, 5].map(n => tab.texts(css(".swaps li:nth-child({n}) .setback")).join(" "))
+}
+
+test "the sample farm's swaps harm no fish" {
+  tab = open_tab("/")
+  expect swaps(tab) == ["A4 ⇄ B3", "A9 ⇄ B6", "A3 ⇄ B1", "A7 ⇄ B2", "A10 ⇄ B4"]
+  expect warnings(tab) == ["", "", "", "", ""]
+}
+
+test "only a rescue leaves fish newly Low, and its card names them, whether or not they're moved" {
+  tab = open_calm(1.5)
+  expect swaps(tab) == ["A4 ⇄ B3", "A9 ⇄ B1", "A7 ⇄ B6", "A3 ⇄ B2", "A6 ⇄ B7"]
+  expect lowest_after_each(tab) == ["0.77", "1.89", "1.89", "2.94", "2.94"]
+  expect warnings(tab) == [
+    "",
+    "160,000 fish drop from 5.94 to 3.12, in A9.",
+    "",
+    "110,000 fish drop from 4.06 to 3.90, in B3.",
+    "",
+  ]
+  expect tab.texts(css(".outcome"))[4] == "Then the lowest is 2.94, with 3 cages short."
+}
+
+// As the fourth, A4 ⇄ B6 would lift the lowest most, but would take B3 from 3.51 to 2.78.
+test "not even a rescue leaves fish newly Critical" {
+  tab = open_calm(1.0)
+  expect swaps(tab) == ["A9 ⇄ B3", "A7 ⇄ B1", "A3 ⇄ B2", "A4 ⇄ B4", "A2 ⇄ B6"]
+  expect lowest_after_each(tab)[3..] == ["0.94", "1.38"]
+  expect warnings(tab)[3] == "140,000 fish drop from 4.68 to 3.19, in A4."
+}
+
+// As the fifth, A10 ⇄ B7 would take a stock from 5.34 to 3.85.
+test "a swap is no rescue once the lowest cage isn't Critical" {
+  tab = open_calm(2.0, saturation: 90)
+  expect swaps(tab) == ["A4 ⇄ B3", "A9 ⇄ B1", "A7 ⇄ B2", "A3 ⇄ B6", "A6 ⇄ B4"]
+  expect lowest_after_each(tab)[3..] == ["3.30", "3.53"] and warnings(tab)[4] == ""
 }
 
 test "the page says so if a swap can't be saved" {
