@@ -1,4 +1,5 @@
 // Suggests which stocks should swap places.
+import ./cage { CageId }
 import ./farm { Farm, Swap, is_safe_restocking, moves_whole_stocks }
 import ./forecast { Forecast }
 import ./reading { Oxygen, to_milligrams }
@@ -69,6 +70,10 @@ pub fn suggest_swaps(farm: Farm) -> List<Step> {
 
   claim every i, step in result {
     spares_the_lowest(if i == 0 { farm } else { result[i - 1].after }, step.after)
+  }
+
+  claim every i, step in result {
+    spares_well_fish(if i == 0 { farm } else { result[i - 1].after }, step.swap, step.after)
   }
 
   var steps = List<Step>()
@@ -163,6 +168,32 @@ spec fn spares_the_lowest(before: Farm, after: Farm) -> Bool {
   every now in rate_cages(after) {
     not now.has_fish()
       or any was in rate_cages(before) { was.has_fish() and was.oxygen() <= now.oxygen() }
+  }
+}
+
+// No stock is newly under 3 mg/L, or newly under 4 except in a rescue, whether or not it's moved.
+spec fn spares_well_fish(before: Farm, swap: Swap, after: Farm) -> Bool {
+  every now in rate_cages(after) {
+    not now.has_fish() or any was in rate_cages(before) {
+      goes_to(swap, was.cage.id, now.cage.id)
+        and not (now.oxygen() < 300 <= was.oxygen())
+        and (not (now.oxygen() < 400 <= was.oxygen()) or rescues_the_lowest(before, after))
+    }
+  }
+}
+
+spec fn goes_to(swap: Swap, from: CageId, to: CageId) -> Bool {
+  (from == swap.first and to == swap.second)
+    or (from == swap.second and to == swap.first)
+    or (from == to and from != swap.first and from != swap.second)
+}
+
+// Some fish were under 3 mg/L, and now all fish have at least 0.10 more than those had.
+spec fn rescues_the_lowest(before: Farm, after: Farm) -> Bool {
+  any was in rate_cages(before) {
+    was.has_fish()
+      and was.oxygen() < 300
+      and every now in rate_cages(after) { not now.has_fish() or now.oxygen() >= was.oxygen() + 10 }
   }
 }
 

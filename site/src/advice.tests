@@ -1,4 +1,3 @@
-import ./cage { CageId }
 import ./current { Bearing, Current, Speed }
 import ./farm { Mixing }
 import ./fixtures {
@@ -60,6 +59,18 @@ fn shortfall(farm: Farm) -> F64 {
   stocked.sum(verdict => (F64(max(0, 500 - verdict.oxygen())) / 100.0).powi(2))
 }
 
+// Whether a swap leaves a stock newly Critical, or newly Low when it's no rescue.
+fn is_forbidden(before: Farm, swap: Swap, after: Farm) -> Bool {
+  var had = Map.of(rate_cages(before), it => (it.cage.id, Int(it.oxygen())))
+  (first, second) = (had[swap.first], had[swap.second])
+  had[swap.first] = second
+  had[swap.second] = first
+  stocked = rate_cages(after).filter(it => it.has_fish())
+  if stocked.any(it => it.oxygen() < 300 <= had[it.cage.id]) { return true }
+  stocked.any(it => it.oxygen() < 400 <= had[it.cage.id])
+    and (lowest(before) >= 300 or lowest(after) - lowest(before) < 10)
+}
+
 test "the first swap is as good as any that a full search finds" (
   pens: [(u8, u8); 6],
   toward: Bearing,
@@ -71,7 +82,8 @@ test "the first swap is as good as any that a full search finds" (
   for j, second in cages {
     for first in cages[..j] {
       var other = copy farm
-      is_allowed = other.swap_stocks(Swap { first: first.id, second: second.id })
+      swap = Swap { first: first.id, second: second.id }
+      is_allowed = other.swap_stocks(swap) and not is_forbidden(farm, swap, other)
 
       // This allows for a gain that's too small to suggest, and for figures that are rounded.
       if is_allowed and lowest(other) > lowest(farm) { expect suggested <= shortfall(other) + 0.1 }
@@ -79,8 +91,8 @@ test "the first swap is as good as any that a full search finds" (
   }
 }
 
-// The least shortfall that one swap can leave, of those that don't lower the lowest cage and move
-// no stock in `moved`.
+// The least shortfall that one swap can leave, of those that aren't forbidden, don't lower the
+// lowest cage and move no stock in `moved`.
 fn least_shortfall(farm: Farm, moved: [CageId]) -> F64 {
   var least = shortfall(farm)
   floor = lowest(farm)
@@ -88,20 +100,22 @@ fn least_shortfall(farm: Farm, moved: [CageId]) -> F64 {
   for j, second in ids {
     for first in ids[..j] {
       var other = copy farm
-      if other.swap_stocks(Swap { first, second }) and lowest(other) >= floor {
-        least = min(least, shortfall(other))
-      }
+      swap = Swap { first, second }
+      if not other.swap_stocks(swap) or shortfall(other) >= least { continue }
+      if lowest(other) >= floor and not is_forbidden(farm, swap, other) { least = shortfall(other) }
     }
   }
 
   least
 }
 
-// Each swap is the best that's left, and the list only stops short if none is worthwhile.
+// Each swap is the best allowed one that's left, and the list only stops short if none is
+// worthwhile.
 fn expect_best_swaps(start: Farm) {
   var farm = copy start, moved = List<CageId>()
   steps = suggest_swaps(farm)
   for step in steps {
+    expect not is_forbidden(farm, step.swap, step.after)
     expect shortfall(step.after).is_near(least_shortfall(farm, moved), 1e-6)
     farm = step.after
     moved.extend([step.swap.first, step.swap.second])
