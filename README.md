@@ -10,12 +10,11 @@ A web page for the manager of a sea bass farm. It sends each typical current thr
 
 ## Questions for the owner
 
-The spec doesn't settle these. The first should be answered before the next release.
+The spec doesn't settle these.
 
-1. **May a swap put well fish in danger, to relieve others?** Today it may, as far as the farm's lowest cage, and its card names them. Every cage counts the same, however many fish it has. With the sample farm's August calm at 1.5 cm/s, swap 5 leaves the lowest cage as it is and takes 270,000 more fish under 4 mg/L. Forbidding that would also forbid swap 2, which lifts the lowest cage from 0.77 to 1.89.
-2. **Should the dial count the other grids?** Today it rates only the grid that's turned, so its best heading can shade a neighbor and lower the farm's lowest cage. It could show the farm's lowest instead.
-3. **Should a cage keep its name when its grid is reshaped?** Today cages are numbered along the rows, so adding one to each row of five makes A6 into A7. They could be named by row and column.
-4. **May two currents have the same name?** Today they may, and then the table doesn't tell which is a cage's worst. The second could be refused.
+1. **Should the dial count the other grids?** Today it rates only the grid that's turned, so its best heading can shade a neighbor and lower the farm's lowest cage. It could show the farm's lowest instead.
+2. **Should a cage keep its name when its grid is reshaped?** Today cages are numbered along the rows, so adding one to each row of five makes A6 into A7. They could be named by row and column.
+3. **May two currents have the same name?** Today they may, and then the table doesn't tell which is a cage's worst. The second could be refused.
 
 ## Using it
 
@@ -30,6 +29,13 @@ It opens on an invented farm. For your own, choose **Plan → Start an empty far
 A field takes numbers as English or Greek writes them: 120,000 or 120.000, and 3.5 or 3,5. An entry is saved at Enter, or when the field is left. If it can't use an entry, it says why and goes back to its value.
 
 The browser keeps one plan, even if it crashes. The plan can be downloaded, opened and printed. A print has the map and every cage, but not the swaps. Undo lasts until a reload, or until another tab changes the plan.
+
+## What it advises
+
+A stock is *newly* Low or Critical if it has that rating afterwards, and had a better one just before. These rules compare the hundredths that are shown.
+
+- No swap may leave a stock newly Critical, whether or not that stock is moved.
+- A swap may leave stocks newly Low only as a *rescue*: the farm's lowest stocked cage is Critical just before it, and the farm's lowest figure rises by at least 0.10 mg/L. Its card names those stocks.
 
 ## The model
 
@@ -47,7 +53,7 @@ Its constants are round planning figures that **haven't been checked against a r
 
 It leaves out eddies, water that goes round or under a net, and dead slack water: a current is at least 0.5 cm/s. The lease is a rectangle, and a plan has up to 120 cages and 8 currents. At that size, finding swaps pauses the page for about two seconds, or up to five if the cages are in line with every current. If two currents are equally bad, the first is named. Reshaping a grid keeps each stock in its row and column, but renumbers the cages.
 
-Swaps are chosen one at a time, to cut the sum of the squares of each stocked cage's shortfall from 5 mg/L. That may not reach the best possible arrangement. A swap may also lower a better-off stock as far as the farm's lowest cage, so its card names each stock that it leaves newly Low or Critical. Every swap is tried on a farm of up to 25 cages. On a larger one, a quick guess picks as many as there's time for. It's only rough where a strip runs out of oxygen altogether, so a large farm in slack water may not get the best swap.
+Swaps are chosen one at a time, to cut the sum of the squares of each stocked cage's shortfall from 5 mg/L. That may not reach the best possible arrangement. Every swap is tried on a farm of up to 25 cages. On a larger one, a quick guess picks as many allowed swaps as there's time for, and a forbidden one takes no place among them. The guess is only rough where a strip runs out of oxygen altogether, so a large farm in slack water may not get the best swap.
 
 ## The rules that it keeps
 
@@ -56,7 +62,8 @@ These are proved, for every call that returns. Each says where its proof stops.
 - **A cage is only affected by cages upstream of it.** Adding or removing any other cage, whatever its fish, net or size, leaves its reading in that current exactly as it was. To within a millimeter, a cage is upstream just when the water comes to it first, however far off, and the two overlap as seen along the current. A reading lists a loss for every such cage, and two cages are never upstream of each other (flow.stet, reading.stet). The size of each loss is only tested. So are the sines and cosines that give a current's direction and a cage's place.
 - **A rating comes from the worst listed current.** Every cage of every grid is rated once, with its own net, fish and size. It has a reading for every listed current, none is lower than the one that's named, and the rating is that reading's. Of equal currents, the first is named. A cage counts as short just when it has fish and some current leaves it under 4 mg/L (farm.stet, survey.stet).
 - **Suggested swaps move whole stocks.** Each exchanges the stocks of two different cages, and changes nothing else in the plan. After each, the number of fish is unchanged, and every cage whose stock has changed is within its capacity. That capacity is never more than the net's volume times the stocking limit, and is at most a kilogram less (advice.stet, farm.stet).
-- **No suggested swap lowers the farm's lowest stocked cage, and no list moves a stock twice** (advice.stet). An empty list would keep both rules about swaps, so finding a swap, and how much it helps, are only tested. No claim protects the other stocks, and a card's warning about them is only tested.
+- **No suggested swap leaves a stock newly Critical, or newly Low except in a rescue.** Each swap is checked by a full survey before it's listed, and that check is proved to cover every stock, moved or not (advice.stet, setback.stet). A card's warning is only tested.
+- **No suggested swap lowers the farm's lowest stocked cage, and no list moves a stock twice** (advice.stet). An empty list would keep all three rules about swaps, so finding a swap, and how much it helps, are only tested.
 - **Adding, moving, reshaping or removing a grid leaves the other grids alone.** Each net and stock that's left in a reshaped grid keeps its row and column (farm.stet, grid.stet).
 - **Every farm has passed the checks that its grids are inside the lease and clear of each other, and has at most 120 cages** (farm.stet). The geometry of those checks is only tested.
 
@@ -69,12 +76,12 @@ These are only tested.
 
 - The oxygen figures, against sums done by hand and a slow model that walks water among cages of any size, up to 1,400 m apart. The model shares the formulas for solubility and breathing, which only have worked examples.
 - Where each cage lies in every shape of grid, and the checks on the lease and on overlaps, against a model of the grids' corners.
-- That the forecast of each swap matches a full survey, and that the quick guess does while no strip runs dry. On farms of six cages and on the sample farm, in slack water too, each swap is as good as a full search finds, and a list only stops short if no swap is worthwhile.
+- That the forecast of each swap matches a full survey, and that the quick guess does while no strip runs dry. On farms of six cages and on the sample farm, in slack water too, each swap is as good as a full search of the allowed swaps finds, and a list only stops short if none of those is worthwhile.
 - All that the page shows and does, including the dial, dragging, Undo, saving and files. That a save outlasts a crash was tried by hand, and a test only checks where it's kept. Every cage's rating and worst current are read back from the map, the table and its panel. The largest farm is checked to print whole, within the width of A4, but not how it's split into sheets.
 - That a fresh copy, with an empty cache, can be built and released, and that the released site opens on the sample farm when it's served as plain files (test/release.mjs). The other tests of the page don't run on the released site.
 
 ## The code
 
-In site/src, the rules have no vars or views. The plan is in current, stock, geometry, mooring, grid, cage and farm. The model is in flow, reading and survey, and the searches are in course, forecast, advice and turning. setback finds who a swap harms. entry reads what's typed, plan and selection have the state, layout changes it, and map/, panels/ and the rest draw it.
+In site/src, the rules have no vars or views. The plan is in current, stock, geometry, mooring, grid, cage and farm. The model is in flow, reading and survey, and the searches are in course, forecast, advice and turning. setback finds who a swap harms, and whether that's allowed. entry reads what's typed, plan and selection have the state, layout changes it, and map/, panels/ and the rest draw it.
 
 It uses Stet's look, data_table, zoomable, undo, uploads, icons, dialog, toasts, tabs, menus, tooltips and shortcuts. Fields are read by entry.stet with the fields module, since outside a form Stet's own reading doesn't give a type's sentence. It leaves out extra/panes, since the page scrolls as a whole and the side panel goes under the map on a phone.

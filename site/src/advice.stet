@@ -1,9 +1,9 @@
 // Suggests which stocks should swap places.
-import ./cage { CageId }
 import ./farm { Farm, Swap, is_safe_restocking, moves_whole_stocks }
 import ./forecast { Forecast }
 import ./reading { Oxygen, to_milligrams }
-import ./survey { Rating, rate_cages }
+import ./setback { Shift, are_allowed, follow_stocks, goes_to }
+import ./survey { Rating, Verdict, rate_cages }
 
 // Moving fish stresses them and takes a crew's day, so only a few worthwhile swaps are suggested.
 const max_swaps = 5
@@ -12,8 +12,8 @@ const least_relief = 0.05
 // How many of the forecast's best swaps get a full survey, before the search gives up.
 const shortlist_size = 8
 
-// The most legs of strips that are followed to choose one swap. That's enough for every swap among
-// 25 cages, even if they're all in line with 8 currents.
+// The most legs of strips that are followed to choose among the allowed swaps. That's enough for
+// every swap among 25 cages, even if they're all in line with 8 currents.
 const max_legs = 20_000_000
 
 // How a farm's fish fare, in mg/L. `strain` adds up the square of each stocked cage's shortfall
@@ -36,18 +36,20 @@ fn Outlook.new(levels: [F64]) -> Outlook {
   outlook
 }
 
-fn Outlook.of(farm: Farm) -> Outlook {
-  claim every verdict in rate_cages(farm) {
+fn Outlook.of(verdicts: [Verdict]) -> Outlook {
+  claim every verdict in verdicts {
     not verdict.has_fish() or result.lowest <= to_milligrams(verdict.oxygen())
   }
 
-  claim result.lowest == F64.infinity() or any verdict in rate_cages(farm) {
+  claim result.lowest == F64.infinity() or any verdict in verdicts {
     verdict.has_fish() and result.lowest == to_milligrams(verdict.oxygen())
   }
 
-  stocked = rate_cages(farm).filter(verdict => verdict.has_fish())
+  stocked = verdicts.filter(verdict => verdict.has_fish())
   Outlook(stocked.map(verdict => to_milligrams(verdict.oxygen())))
 }
+
+fn Outlook.after(shifts: [Shift]) -> Outlook { Outlook(shifts.map(it => to_milligrams(it.now))) }
 
 fn Outlook.improves_on(self, before: Outlook) -> Bool {
   @lowest >= before.lowest and @strain <= before.strain - least_relief
@@ -94,12 +96,19 @@ fn best_step(farm: Farm, made: [Swap]) -> Step? {
     is_new(step.swap, made) and spares_the_lowest(farm, step.after)
   }
 
-  before = Outlook.of(farm)
+  claim if result is some(step) { spares_well_fish(farm, step.swap, step.after) }
+
+  verdicts = rate_cages(farm)
+  before = Outlook.of(verdicts)
   if before.strain < least_relief { return none }
   for swap in shortlist(farm, made) {
     var after = copy farm
-    if after.swap_stocks(swap) and Outlook.of(after).improves_on(before) {
+    if not after.swap_stocks(swap) { continue }
+    outcome = rate_cages(after)
+    if not are_allowed(follow_stocks(verdicts, swap, outcome)) { continue }
+    if Outlook.of(outcome).improves_on(before) {
       proof lowest_is_kept(farm, after)
+      proof well_fish_are_spared(farm, swap, after)
       return Step { swap, after }
     }
   }
@@ -107,17 +116,25 @@ fn best_step(farm: Farm, made: [Swap]) -> Step? {
   none
 }
 
-// The swaps that help most by the forecast, with the best first.
-fn shortlist(farm: Farm, made: [Swap]) -> List<Swap> {
+// The allowed swaps that help most by the forecast, with the best first.
+fn shortlist(farm: Farm, made: [Swap], legs: Int = max_legs) -> List<Swap> {
   claim every swap in result { is_new(swap, made) }
 
   forecast = Forecast(farm)
-  now = Outlook(forecast.after_swap(0, 0))
+  now = Outlook.after(forecast.after_swap(0, 0))
+  var tries_left = legs / forecast.leg_count()
   var found = List<(Swap, F64)>()
   for candidate in candidates(farm, forecast, made) {
     invariant every entry in found { is_new(entry.0, made) }
 
-    outlook = Outlook(forecast.after_swap(candidate.i, candidate.j))
+    if tries_left == 0 { break }
+
+    // A forbidden swap doesn't use up a try, so that it can't crowd out an allowed one.
+    if forecast.rules_out(candidate.i, candidate.j) { continue }
+    shifts = forecast.after_swap(candidate.i, candidate.j)
+    if not are_allowed(shifts) { continue }
+    tries_left -= 1
+    outlook = Outlook.after(shifts)
     if outlook.improves_on(now) { found.push((candidate.swap, outlook.strain)) }
   }
 
@@ -129,7 +146,7 @@ fn shortlist(farm: Farm, made: [Swap]) -> List<Swap> {
 // `i` and `j` are the positions of the swap's cages in the forecast.
 data Candidate { swap: Swap, i: Size, j: Size, guess: Outlook }
 
-// Every swap that's allowed, or on a large farm, the likeliest that there's time to forecast.
+// Every swap whose stocks fit and haven't been moved yet, with the likeliest to help first.
 fn candidates(farm: Farm, forecast: Forecast, made: [Swap]) -> List<Candidate> {
   proved require identical(forecast.cages, farm.cages())
   claim every candidate in result { is_new(candidate.swap, made) }
@@ -151,7 +168,6 @@ fn candidates(farm: Farm, forecast: Forecast, made: [Swap]) -> List<Candidate> {
 
   now = Outlook(forecast.guess_after_swap(0, 0))
   found.sort_by(it => (not it.guess.improves_on(now), it.guess.strain))
-  found.truncate(max_legs / forecast.leg_count())
   found
 }
 
@@ -182,12 +198,6 @@ spec fn spares_well_fish(before: Farm, swap: Swap, after: Farm) -> Bool {
   }
 }
 
-spec fn goes_to(swap: Swap, from: CageId, to: CageId) -> Bool {
-  (from == swap.first and to == swap.second)
-    or (from == swap.second and to == swap.first)
-    or (from == to and from != swap.first and from != swap.second)
-}
-
 // Some fish were under 3 mg/L, and now all fish have at least 0.10 more than those had.
 spec fn rescues_the_lowest(before: Farm, after: Farm) -> Bool {
   any was in rate_cages(before) {
@@ -199,11 +209,11 @@ spec fn rescues_the_lowest(before: Farm, after: Farm) -> Bool {
 
 // Outlooks are compared in mg/L, and the rule is about the hundredths that are shown.
 proof fn lowest_is_kept(before: Farm, after: Farm) {
-  require Outlook.of(before) returns _ and Outlook.of(after) returns _
-  require Outlook.of(after).lowest >= Outlook.of(before).lowest
+  require Outlook.of(rate_cages(before)) returns _ and Outlook.of(rate_cages(after)) returns _
+  require Outlook.of(rate_cages(after)).lowest >= Outlook.of(rate_cages(before)).lowest
   claim spares_the_lowest(before, after)
 
-  spec lowest = Outlook.of(before).lowest
+  spec lowest = Outlook.of(rate_cages(before)).lowest
   prove every now in rate_cages(after) {
     not now.has_fish() or lowest <= to_milligrams(now.oxygen()) <= 20.0
   }
@@ -218,4 +228,24 @@ proof fn lowest_is_kept(before: Farm, after: Farm) {
 
 proof fn order_is_kept(a: Oxygen, b: Oxygen) {
   claim if a > b { to_milligrams(a) > to_milligrams(b) }
+}
+
+// The check sees only each stock's two figures, and the rule is about the two farms.
+proof fn well_fish_are_spared(before: Farm, swap: Swap, after: Farm) {
+  require moves_whole_stocks(before, swap, after)
+  require are_allowed(follow_stocks(rate_cages(before), swap, rate_cages(after)))
+  claim spares_well_fish(before, swap, after)
+
+  spec followed = follow_stocks(rate_cages(before), swap, rate_cages(after))
+  prove every was in rate_cages(before) { before.stock_in(was.cage.id) == was.cage.stock }
+  prove every now in rate_cages(after) { after.stock_in(now.cage.id) == now.cage.stock }
+  prove every shift in followed {
+    any was in rate_cages(before) { was.has_fish() and was.oxygen() == shift.was }
+  }
+
+  prove every low in followed {
+    if low.was < 300 and every it in followed { it.now >= low.was + 10 } {
+      rescues_the_lowest(before, after)
+    }
+  }
 }

@@ -7,6 +7,7 @@ import ./grid { Net, Pen }
 import ./mooring { Lease, Mooring }
 import ./sample { sample_farm }
 import ./survey { worst_off }
+import ./cage { CageId }
 
 fn swaps_for(farm: Farm) -> List<Swap> { suggest_swaps(farm).map(step => step.swap) }
 fn lowest(farm: Farm) -> Int { worst_off(rate_cages(farm))?.oxygen() else 0 }
@@ -28,13 +29,23 @@ test "a stock moves out of a crowded row, but only to a cage that can hold it" {
   expect swaps_for(farm).all(swap => swap.second != b(1))
 }
 
-// Parts of A3 have no oxygen at all, and it averages 0.53 mg/L.
-test "a swap is found for a row whose water runs out of oxygen" {
-  var farm = row_farm([40_000, 120_000, 150_000])
+// Parts of A3 have no oxygen at all.
+fn dry_row(fish_in_a2: Int) -> Farm {
+  var farm = row_farm([40_000, fish_in_a2, 150_000])
   farm.currents = [Current { ..eastward, speed: 0.5 }]
   farm.moor('B', Mooring { ..row_of_three, north: 30, columns: 1 })
   farm.set_pen(b(1), pen_of(120_000))
-  expect swaps_for(farm).first() == Swap { first: a(3), second: b(1) }
+  farm
+}
+
+// The quick guess takes this swap for no help.
+test "a swap is found for a row whose water runs out of oxygen" {
+  expect swaps_for(dry_row(80_000)).first() == Swap { first: a(1), second: a(2) }
+}
+
+// A3 ⇄ B1 would lift A3 from 0.53 to 0.63, but only by moving in fish that had 4.51.
+test "well fish aren't moved into water that has run out" {
+  expect swaps_for(dry_row(120_000)).is_empty()
 }
 
 test "no swap lowers the worst cage's oxygen, or moves a stock again" (
@@ -200,5 +211,19 @@ test "every swap is tried among 25 cages, even if they're all in line with 8 cur
 
   for i, cage in farm.cages() { farm.set_pen(cage.id, pen_of(1000 * i)) }
 
-  expect candidates(farm, Forecast(farm), []).size == 25 * 24 / 2
+  forecast = Forecast(farm)
+  expect candidates(farm, forecast, []).size == 25 * 24 / 2 <= max_legs / forecast.leg_count()
+}
+
+// The search has time for just one swap here, as it has for only a few on a large farm.
+test "forbidden swaps don't crowd out an allowed one, however likely they look" {
+  var farm = copy sample_farm
+  farm.currents[0].speed = 1.5
+  steps = suggest_swaps(farm)
+  (before, made) = (steps[3].after, steps[..4].map(step => step.swap))
+  forecast = Forecast(before)
+  likeliest = candidates(before, forecast, made)[0].swap
+  var after = copy before
+  expect after.swap_stocks(likeliest) and is_forbidden(before, likeliest, after)
+  expect shortlist(before, made, legs: forecast.leg_count()) == [Swap { first: a(6), second: b(7) }]
 }

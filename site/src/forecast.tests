@@ -1,7 +1,10 @@
 import ./current { Bearing, Current, Speed }
-import ./farm { Mixing }
+import ./farm { Mixing, Swap }
 import ./fixtures { eastward, mixed_farm, row_farm }
 import ./grid { Net, Pen }
+import ./reading { to_milligrams }
+import ./sample { sample_farm }
+import ./setback { follow_stocks }
 import ./survey { rate_cages }
 
 fn with_more_currents(take farm: Farm, bearings: [Bearing]) -> Farm {
@@ -12,13 +15,13 @@ fn with_more_currents(take farm: Farm, bearings: [Bearing]) -> Farm {
   farm
 }
 
-// The worst mg/L in each stocked cage, by a full survey, once the cages at i and j have swapped.
-fn survey_after_swap(farm: Farm, i: Size, j: Size) -> List<F64> {
+// What becomes of each stock, by a full survey, once the cages at i and j have swapped.
+fn survey_after_swap(farm: Farm, i: Size, j: Size) -> List<Shift> {
   (first, second) = (farm.cages()[i], farm.cages()[j])
   var swapped = copy farm
   swapped.set_pen(first.id, Pen { net: first.net, stock: second.stock })
   swapped.set_pen(second.id, Pen { net: second.net, stock: first.stock })
-  rate_cages(swapped).filter(it => it.has_fish()).map(it => to_milligrams(it.oxygen()))
+  follow_stocks(rate_cages(farm), Swap { first: first.id, second: second.id }, rate_cages(swapped))
 }
 
 test "the forecast of each swap is what a full survey then finds" (
@@ -52,11 +55,41 @@ test "so is the quick guess, while there's oxygen left" (
     for i in 0..=j {
       (guessed, surveyed) = (forecast.guess_after_swap(i, j), survey_after_swap(farm, i, j))
       expect guessed.size == surveyed.size
-      for k, level in surveyed { expect guessed[k].is_near(level, 0.0051) }
+      for k, shift in surveyed { expect guessed[k].is_near(to_milligrams(shift.now), 0.0051) }
     }
   }
 }
 
 test "the forecast for water that runs dry is no oxygen, and never less" {
-  expect Forecast(row_farm([2_000_000, 2_000_000, 1])).after_swap(0, 1)[2] == 0.0
+  expect Forecast(row_farm([2_000_000, 2_000_000, 1])).after_swap(0, 1)[2].now == 0
+}
+
+// Whether `rules_out` says so of each swap, and whether a full survey does.
+fn forbidden_swaps(farm: Farm) -> List<(Bool, Bool)> {
+  forecast = Forecast(farm)
+  var answers = List<(Bool, Bool)>()
+  for j in 0..forecast.cages.size {
+    for i in 0..j {
+      answers.push((forecast.rules_out(i, j), not are_allowed(survey_after_swap(farm, i, j))))
+    }
+  }
+
+  answers
+}
+
+test "no swap that's allowed is ruled out" (
+  pens: [(u8, u8, Net); 6],
+  toward: Bearing,
+  mixing: Mixing,
+) {
+  var farm = mixed_farm(pens, toward, mixing)
+  farm.currents[0].speed = each(0.5, 2.0)
+  expect not forbidden_swaps(farm).has((true, false))
+}
+
+test "on the sample farm, just the forbidden swaps are ruled out" {
+  var farm = copy sample_farm
+  farm.currents[0].speed = each(1.0, 1.5, 3.5)
+  answers = forbidden_swaps(farm)
+  expect answers.has((true, true)) and answers.all(it => it.0 == it.1)
 }

@@ -2,14 +2,40 @@
 import ./cage { CageId }
 import ./farm { Swap }
 import ./reading { Oxygen }
-import ./survey { Verdict }
+import ./survey { Verdict, rate }
 
-// `cage` is where the fish are once the swap has been made.
-pub data Setback { cage: CageId, fish: Int, was: Oxygen, now: Oxygen }
+// What a rescue has to add to the farm's lowest figure.
+const least_rescue = 10
 
-// The stocks whose rating a swap lowers to Low or to Critical.
-pub fn setbacks(before: [Verdict], swap: Swap, after: [Verdict]) -> List<Setback> {
-  after.filter(it => it.is_at_risk()).filter_map(now => {
+// What a change does to one stock. `cage` is where the fish are afterwards.
+pub data Shift { cage: CageId, fish: Int, was: Oxygen, now: Oxygen }
+
+// Whether the stock is newly Low or newly Critical.
+pub fn Shift.is_setback(self) -> Bool {
+  claim result == (@now < 400 <= @was or @now < 300 <= @was)
+
+  rate(@now) is :critical | :low and Int(rate(@now)) < Int(rate(@was))
+}
+
+// What a swap does to each stock, whether or not it's moved.
+pub fn follow_stocks(before: [Verdict], swap: Swap, after: [Verdict]) -> List<Shift> {
+  claim every now in after {
+    not now.has_fish() or any shift in result {
+      shift.now == now.oxygen() and any was in before {
+        goes_to(swap, was.cage.id, now.cage.id) and shift.was == was.oxygen()
+      }
+    }
+  }
+
+  claim every shift in result {
+    any now in after {
+      now.has_fish() and any was in before {
+        goes_to(swap, was.cage.id, now.cage.id) and shift.was == was.oxygen()
+      }
+    }
+  }
+
+  after.filter(it => it.has_fish()).map(now => {
     cage = now.cage.id
     origin = if cage == swap.first {
       swap.second
@@ -20,7 +46,28 @@ pub fn setbacks(before: [Verdict], swap: Swap, after: [Verdict]) -> List<Setback
     }
 
     was = before.first_where(it => it.cage.id == origin) else panic("a swap adds no cage")
-    if Int(now.rating()) >= Int(was.rating()) { return none }
-    Setback { cage, fish: now.cage.stock.fish, was: was.oxygen(), now: now.oxygen() }
+    Shift { cage, fish: now.cage.stock.fish, was: was.oxygen(), now: now.oxygen() }
   })
+}
+
+// Whether the stock that's in one cage before a swap is in the other after it.
+pub spec fn goes_to(swap: Swap, from: CageId, to: CageId) -> Bool {
+  (from == swap.first and to == swap.second)
+    or (from == swap.second and to == swap.first)
+    or (from == to and from != swap.first and from != swap.second)
+}
+
+// A swap may leave no stock newly Critical, and may leave some newly Low only as a rescue.
+pub fn are_allowed(shifts: [Shift]) -> Bool {
+  spec rescues = any low in shifts {
+    low.was < 300 and every it in shifts { it.now >= low.was + 10 }
+  }
+
+  claim result == every it in shifts {
+    not (it.now < 300 <= it.was) and (not (it.now < 400 <= it.was) or rescues)
+  }
+
+  lowest = shifts.min_by(it => it.was)?.was else return true
+  is_rescue = rate(lowest) == :critical and shifts.all(it => it.now >= lowest + least_rescue)
+  shifts.all(it => not it.is_setback() or (is_rescue and rate(it.now) == :low))
 }

@@ -1,18 +1,18 @@
 import ./advice { suggest_swaps }
 import ./current { Bearing }
 import ./farm { Farm, Mixing }
-import ./fixtures { mixed_farm }
+import ./fixtures { a, mixed_farm }
 import ./grid { Net }
 import ./survey { rate_cages }
 
 // Follows each stock by its head count, which has to be its own.
-fn falls_into_danger(before: Farm, after: Farm) -> List<Setback> {
-  var falls = List<Setback>()
+fn falls_into_danger(before: Farm, after: Farm) -> List<Shift> {
+  var falls = List<Shift>()
   for now in rate_cages(after).filter(it => it.has_fish()) {
     fish = now.cage.stock.fish
     was = rate_cages(before).first_where(it => it.cage.stock.fish == fish) else panic("it's lost")
     if [400, 300].any(limit => now.oxygen() < limit <= was.oxygen()) {
-      falls.push(Setback { cage: now.cage.id, fish, was: was.oxygen(), now: now.oxygen() })
+      falls.push(Shift { cage: now.cage.id, fish, was: was.oxygen(), now: now.oxygen() })
     }
   }
 
@@ -28,8 +28,31 @@ test "every stock that a swap leaves newly Low or Critical is found, and no othe
   var farm = mixed_farm(stocks, toward, mixing)
   farm.currents[0].speed = 1.0
   for step in suggest_swaps(farm) {
-    expect setbacks(rate_cages(farm), step.swap, rate_cages(step.after))
+    expect follow_stocks(rate_cages(farm), step.swap, rate_cages(step.after))
+        .filter(it => it.is_setback())
       == falls_into_danger(farm, step.after)
     farm = step.after
   }
+}
+
+// Each pair is a stock's figure before a swap, and after it.
+fn allows(stocks: [(Oxygen, Oxygen)]) -> Bool {
+  are_allowed(stocks.map(it => Shift { cage: a(1), fish: 1, was: it.0, now: it.1 }))
+}
+
+test "a stock may fall within its rating, or to Watch, or rise to Low" {
+  expect allows([]) and allows([(600, 400), (399, 300), (299, 100), (100, 300)])
+}
+
+test "a rescue lifts a Critical lowest figure by 0.10, and only it may leave a stock newly Low" {
+  expect allows([(299, 309), (400, 399)]) and not allows([(299, 308), (400, 399)])
+  expect not allows([(300, 390), (400, 399)])
+
+  // The lowest stock gains plenty here, but the farm's lowest figure doesn't.
+  expect not allows([(200, 290), (250, 209), (400, 399)])
+}
+
+test "nothing may leave a stock newly Critical" {
+  expect allows([(100, 290), (500, 300)])
+  expect not allows([(100, 290), (each(300, 500), 299)])
 }

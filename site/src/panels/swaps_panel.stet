@@ -6,7 +6,7 @@ import ../farm { Farm }
 import ../level { Level }
 import ../plan
 import ../selection
-import ../setback { setbacks }
+import ../setback { follow_stocks }
 import ../survey { rate_cages, worst_off }
 import ../wording { oxygen_text, tonnes_text }
 
@@ -40,7 +40,8 @@ pub view SwapsPanel() {
 view SwapCard(number: Int, before: Farm, step: Step) {
   live verdicts = rate_cages(step.after)
   live at_risk = @verdicts.count(verdict => verdict.is_at_risk())
-  live harmed = setbacks(rate_cages(before), step.swap, @verdicts)
+  live harmed =
+    follow_stocks(rate_cages(before), step.swap, @verdicts).filter(it => it.is_setback())
 
   <li
     class.on-map={selection.swap == step.swap}
