@@ -1,7 +1,9 @@
-import test_tabs { BrowserTab, css }
+import test_tabs { BrowserTab, css, wait }
+import ../current { Bearing, Speed }
 import ../fixtures { row_farm, row_of_three }
 import ../mooring { Lease, Mooring }
 import ../page_helpers { enter, map_levels, open_farm, place_of }
+import ../sample { sample_farm }
 
 with test_tabs
 
@@ -70,6 +72,67 @@ test "the dial shows what each heading would give, and turns the grid to it" {
   expect tab.is_visible("The lowest is A1, with 3.67 mg/L in Eastward.")
   tab.click("Best on the dial: 0°, with 5.24 mg/L")
   expect map_levels(tab) == ["5.5", "5.5", "5.2"]
+}
+
+// A grid of the sample farm, with its August calm changed.
+fn open_dial(letter: Str, toward: Bearing, speed: Speed) -> BrowserTab {
+  var farm = copy sample_farm
+  farm.currents[0].toward = toward
+  farm.currents[0].speed = speed
+  tab = open_farm(farm)
+  tab.click("Grid")
+  tab.click(css(".segmented button", text: letter))
+  tab
+}
+
+fn unmarked_headings(tab: BrowserTab) -> List<Int> {
+  List.filled_by(24, i => 15 * i).filter(heading => {
+    tab.count(css("[aria-label='Turn to {heading}°'] .shade-mark")) == 0
+  })
+}
+
+fn tooltip(tab: BrowserTab) -> List<Text> {
+  wait(1s)
+  tab.texts(css("[role=tooltip]"))
+}
+
+const no_offer = "No heading on the dial helps without shading another grid."
+
+test "the sample farm's dial marks no heading" {
+  tab = open_dial("A", 75, 3.5)
+  expect unmarked_headings(tab).size == 24 and tab.count(css(".dial-key")) == 0
+  expect tab.is_visible("Best on the dial: 315°, with 5.47 mg/L") and not tab.is_visible(no_offer)
+}
+
+test "the dial offers the best heading that shades no other grid" {
+  tab = open_dial("A", 105, 2.5)
+  tab.click("Best on the dial: 270°, with 4.49 mg/L")
+  expect tab.value("Heading") == "270" and tab.is_visible("No cage runs short of oxygen")
+  expect tab.is_visible(no_offer)
+}
+
+test "a heading that shades is marked, names its lowest cage, and can still be chosen" {
+  tab = open_dial("A", 105, 2.5)
+  expect unmarked_headings(tab) == [75, 90, 270, 300]
+  expect tab.has_text(css(".dial-key"), "shades another grid")
+  expect tab.texts(css(".rated-good[aria-label='Turn to 345°'] text")) == ["5.2"]
+  tab.hover("Turn to 165°")
+  expect tooltip(tab) == ["Shades B8, to 3.60 mg/L"]
+  tab.hover("Turn to 90°")
+  expect tooltip(tab).is_empty()
+  tab.focus("Turn to 330°")
+  tab.press("tab")
+  expect tooltip(tab) == ["Shades B8, to 3.96 mg/L"]
+  tab.click("Turn to 345°")
+  expect tab.value("Heading") == "345" and tab.has_text(css(".headline p"), "B8, with 3.96 mg/L")
+}
+
+test "the dial offers no heading if every other one shades, and says why" {
+  tab = open_dial("B", 290, 2.0)
+  expect unmarked_headings(tab) == [105]
+  tab.hover("Turn to 45°")
+  expect tooltip(tab) == ["Shades A3, to 3.99 mg/L"]
+  expect tab.is_visible(no_offer) and not tab.has_text(css(".panel"), "Best on the dial")
 }
 
 test "the dial leaves out the headings that have no room" {
