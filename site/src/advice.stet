@@ -2,7 +2,7 @@
 import ./farm { Farm, Swap, is_safe_restocking, moves_whole_stocks }
 import ./forecast { Forecast }
 import ./reading { Oxygen, to_milligrams }
-import ./setback { Shift, are_allowed, follow_stocks, goes_to }
+import ./setback { Shift, are_allowed, follow_stocks, goes_to, spares_the_lowest }
 import ./survey { Rating, Verdict, rate_cages }
 
 // Moving fish stresses them and takes a crew's day, so only a few worthwhile swaps are suggested.
@@ -177,14 +177,6 @@ spec fn are_separate(a: Swap, b: Swap) -> Bool {
 
 spec fn is_new(swap: Swap, made: [Swap]) -> Bool {
   swap.first != swap.second and every earlier in made { are_separate(earlier, swap) }
-}
-
-// No fish end up with less oxygen than the worst-off had before.
-spec fn spares_the_lowest(before: Farm, after: Farm) -> Bool {
-  every now in rate_cages(after) {
-    not now.has_fish()
-      or any was in rate_cages(before) { was.has_fish() and was.oxygen() <= now.oxygen() }
-  }
 }
 
 // No stock is newly under 3 mg/L, or newly under 4 except in a rescue, whether or not it's moved.

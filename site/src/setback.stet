@@ -1,8 +1,8 @@
 // A swap that helps the farm as a whole can still put some of its fish in danger.
 import ./cage { CageId }
-import ./farm { Swap }
+import ./farm { Farm, Swap }
 import ./reading { Oxygen }
-import ./survey { Verdict, rate }
+import ./survey { Verdict, rate, rate_cages }
 
 // What a rescue has to add to the farm's lowest figure.
 const least_rescue = 10
@@ -70,4 +70,12 @@ pub fn are_allowed(shifts: [Shift]) -> Bool {
   lowest = shifts.min_by(it => it.was)?.was else return true
   is_rescue = rate(lowest) == :critical and shifts.all(it => it.now >= lowest + least_rescue)
   shifts.all(it => not it.is_setback() or (is_rescue and rate(it.now) == :low))
+}
+
+// No fish end up with less oxygen than the worst-off had before.
+pub spec fn spares_the_lowest(before: Farm, after: Farm) -> Bool {
+  every now in rate_cages(after) {
+    not now.has_fish()
+      or any was in rate_cages(before) { was.has_fish() and was.oxygen() <= now.oxygen() }
+  }
 }

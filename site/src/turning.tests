@@ -1,7 +1,11 @@
-import ./fixtures { b, eastward, pen_of, row_farm, row_of_three }
+import ./cage { CageId }
+import ./farm { Mixing }
+import ./fixtures { b, eastward, mixed_farm, pen_of, row_farm, row_of_three }
+import ./grid { Net }
+import ./sample { sample_farm }
 
 fn lowest_on_dial(farm: Farm, letter: Letter, heading: Int) -> Int? {
-  try_headings(farm, letter).first_where(trial => trial.heading == heading)?.lowest
+  try_headings(farm, letter).trials.first_where(trial => trial.heading == heading)?.lowest
 }
 
 test "the dial counts other grids' wakes, but not their cages" {
@@ -21,4 +25,58 @@ test "the dial slides a grid back from the boundary, but not past another grid" 
   expect lowest_on_dial(farm, 'A', 0) == 551
   farm.moor('B', Mooring { ..row_of_three, north: 60 })
   expect lowest_on_dial(farm, 'A', 0) is none and lowest_on_dial(farm, 'A', 90) == 420
+}
+
+// Each stocked cage's figure, by a full survey, in the order of the cages.
+fn figures(farm: Farm) -> List<(CageId, Int)> {
+  rate_cages(farm).filter(it => it.has_fish()).map(it => (it.cage.id, Int(it.oxygen())))
+}
+
+fn grid_lowest(farm: Farm, letter: Letter) -> Int? {
+  figures(farm).filter(it => it.0.grid == letter).map(it => it.1).min()
+}
+
+// The cages of other grids that are newly Low or Critical, or under the farm's old lowest figure.
+fn shaded_cages(before: Farm, letter: Letter, after: Farm) -> List<(CageId, Int)> {
+  had = Map.of(figures(before), it => it)
+  figures(after).filter(((id, now)) => {
+    is_harmed = [400, 300].any(limit => now < limit <= had[id]) or had.all((_, was) => now < was)
+    id.grid != letter and is_harmed
+  })
+}
+
+fn expect_right_dial(farm: Farm, letter: Letter) {
+  dial = try_headings(farm, letter)
+  var best: Int? = none, highest = grid_lowest(farm, letter) else 0
+  for trial in dial.trials {
+    after = turned(farm, letter, trial.heading) else continue
+    lowest = grid_lowest(after, letter) else continue
+    shaded = shaded_cages(farm, letter, after)
+    expect trial.lowest == lowest
+    if shaded.is_empty() and lowest > highest {
+      best = trial.heading
+      highest = lowest
+    }
+  }
+
+  expect dial.offer?.heading == best
+}
+
+test "the dial agrees with a full survey of every heading" (
+  pens: [(u8, u8, Net); 6],
+  toward: Bearing,
+  heading: Bearing,
+  mixing: Mixing,
+) {
+  var farm = mixed_farm(pens, toward, mixing)
+  farm.moor('A', Mooring { ..row_of_three, east: 80, heading })
+  expect_right_dial(farm, each('A', 'B'))
+}
+
+test "it does on the sample farm too, as its calm turns and slackens" {
+  set_time_limit(120s)
+  var farm = copy sample_farm
+  farm.currents[0].toward = each(105, 120, 290)
+  farm.currents[0].speed = each(0.5, 1.5, 2.5)
+  expect_right_dial(farm, each('A', 'B'))
 }

@@ -13,16 +13,15 @@ import ../wording { oxygen_text, short_oxygen_text }
 const wedge = "M -11.5 -87.2 L -16.7 -126.9 A 128 128 0 0 1 16.7 -126.9 L 11.5 -87.2 Z"
 
 pub view HeadingChart(letter: Letter, heading: Bearing) {
-  live trials = try_headings(plan.saved_farm, letter)
-  live best = @trials.max_by(trial => trial.lowest.map(oxygen => Int(oxygen)) else -1)
+  live dial = try_headings(plan.saved_farm, letter)
 
   fn turn_to(chosen: Bearing) { change_mooring(letter, it => it.heading = chosen) }
 
   <section>
     <h3>"Its lowest cage at each heading, mg/L"</h3>
-    if @best is some(best) and best.lowest is some(lowest) {
+    if @dial.offer is some(best) and best.lowest is some(lowest) {
       <svg class="dial" viewBox="-130 -130 260 260" role="group" aria-label="Headings">
-        for trial in @trials key trial.heading {
+        for trial in @dial.trials key trial.heading {
           <Wedge trial={trial} on.choose={turn_to(trial.heading)}/>
         }
         for i, point in ["N", "E", "S", "W"] key i {
