@@ -12,16 +12,15 @@ A web page for the manager of a sea bass farm. It sends each typical current thr
 
 The spec doesn't settle these.
 
-1. **Should the dial count the other grids?** Today it rates only the grid that's turned, so its best heading can shade a neighbor and lower the farm's lowest cage. It could show the farm's lowest instead.
-2. **Should a cage keep its name when its grid is reshaped?** Today cages are numbered along the rows, so adding one to each row of five makes A6 into A7. They could be named by row and column.
-3. **May two currents have the same name?** Today they may, and then the table doesn't tell which is a cage's worst. The second could be refused.
+1. **Should a cage keep its name when its grid is reshaped?** Today cages are numbered along the rows, so adding one to each row of five makes A6 into A7. They could be named by row and column.
+2. **May two currents have the same name?** Today they may, and then the table doesn't tell which is a cage's worst. The second could be refused.
 
 ## Using it
 
 It opens on an invented farm. For your own, choose **Plan → Start an empty farm**.
 
 - **Site** has the lease, the stocking limit and how quickly wakes fade.
-- **Grid** adds and shapes grids. Drag one on the map, and turn it by its handle. The dial shows what each heading would do for that grid.
+- **Grid** adds and shapes grids. Drag one on the map, and turn it by its handle. The dial shows what each heading would do for that grid, and marks those that shade another.
 - **Cage** takes a stock and the state of its net, and shows who takes that cage's oxygen.
 - **Currents** edits the current that's chosen above the map. That choice changes the water that's drawn, and never a rating.
 - **Swaps** lists up to five swaps, in order. The list is worked out afresh after every change.
@@ -36,6 +35,8 @@ A stock is *newly* Low or Critical if it has that rating afterwards, and had a b
 
 - No swap may leave a stock newly Critical, whether or not that stock is moved.
 - A swap may leave stocks newly Low only as a *rescue*: the farm's lowest stocked cage is Critical just before it, and the farm's lowest figure rises by at least 0.10 mg/L. Its card names those stocks.
+- A heading *shades* a stocked cage of another grid if it would leave that cage newly Low or Critical, or below the farm's present lowest figure. The dial marks it with a triangle, and pointing at it or focusing it names the lowest such cage, or the first of equals. It can still be chosen.
+- The dial offers the heading with the highest figure for its own grid among those that shade nothing, and of equals the smallest bearing. It offers none unless that's above the grid's lowest now.
 
 ## The model
 
@@ -51,7 +52,7 @@ Its constants are round planning figures that **haven't been checked against a r
 | Rating | By the cage's average in mg/L: Good from 5, Watch from 4, Low from 3, and Critical below. "Short" is under 4. The map rounds down |
 | Capacity | A weight: the net's volume times the stocking limit. A heavier stock can be entered, since fish outgrow cages, and is flagged |
 
-It leaves out eddies, water that goes round or under a net, and dead slack water: a current is at least 0.5 cm/s. The lease is a rectangle, and a plan has up to 120 cages and 8 currents. At that size, finding swaps pauses the page for about two seconds, or up to five if the cages are in line with every current. If two currents are equally bad, the first is named. Reshaping a grid keeps each stock in its row and column, but renumbers the cages.
+It leaves out eddies, water that goes round or under a net, and dead slack water: a current is at least 0.5 cm/s. The lease is a rectangle, and a plan has up to 120 cages and 8 currents. At that size, finding swaps pauses the page for about two seconds, or up to five if the cages are in line with every current, and a change in the Grid panel takes up to a second. If two currents are equally bad, the first is named. Reshaping a grid keeps each stock in its row and column, but renumbers the cages.
 
 Swaps are chosen one at a time, to cut the sum of the squares of each stocked cage's shortfall from 5 mg/L. That may not reach the best possible arrangement. Every swap is tried on a farm of up to 25 cages. On a larger one, a quick guess picks as many allowed swaps as there's time for, and a forbidden one takes no place among them. The guess is only rough where a strip runs out of oxygen altogether, so a large farm in slack water may not get the best swap.
 
@@ -64,6 +65,7 @@ These are proved, for every call that returns. Each says where its proof stops.
 - **Suggested swaps move whole stocks.** Each exchanges the stocks of two different cages, and changes nothing else in the plan. After each, the number of fish is unchanged, and every cage whose stock has changed is within its capacity. That capacity is never more than the net's volume times the stocking limit, and is at most a kilogram less (advice.stet, farm.stet).
 - **No suggested swap leaves a stock newly Critical, or newly Low except in a rescue.** Each swap is checked by a full survey before it's listed, and that check is proved to cover every stock, moved or not (advice.stet, setback.stet). A card's warning is only tested.
 - **No suggested swap lowers the farm's lowest stocked cage, and no list moves a stock twice** (advice.stet). An empty list would keep all three rules about swaps, so finding a swap, and how much it helps, are only tested.
+- **Taking the heading that the dial offers never lowers the farm's lowest stocked cage, and never leaves another grid's stock newly Low or Critical.** Each offer is checked by a full survey of the turned farm, and that check is proved (turning.stet). Offering nothing would keep this rule, so which heading is offered, the marks, and that the button makes that same turn are only tested.
 - **Adding, moving, reshaping or removing a grid leaves the other grids alone.** Each net and stock that's left in a reshaped grid keeps its row and column (farm.stet, grid.stet).
 - **Every farm has passed the checks that its grids are inside the lease and clear of each other, and has at most 120 cages** (farm.stet). The geometry of those checks is only tested.
 
@@ -77,6 +79,7 @@ These are only tested.
 - The oxygen figures, against sums done by hand and a slow model that walks water among cages of any size, up to 1,400 m apart. The model shares the formulas for solubility and breathing, which only have worked examples.
 - Where each cage lies in every shape of grid, and the checks on the lease and on overlaps, against a model of the grids' corners.
 - That the forecast of each swap matches a full survey, and that the quick guess does while no strip runs dry. On farms of six cages and on the sample farm, in slack water too, each swap is as good as a full search of the allowed swaps finds, and a list only stops short if none of those is worthwhile.
+- The dial's figures, marks and offer, against a full survey of every heading, on farms of six cages and on the sample farm.
 - All that the page shows and does, including the dial, dragging, Undo, saving and files. That a save outlasts a crash was tried by hand, and a test only checks where it's kept. Every cage's rating and worst current are read back from the map, the table and its panel. The largest farm is checked to print whole, within the width of A4, but not how it's split into sheets.
 - That a fresh copy, with an empty cache, can be built and released, and that the released site opens on the sample farm when it's served as plain files (test/release.mjs). The other tests of the page don't run on the released site.
 
@@ -84,4 +87,4 @@ These are only tested.
 
 In site/src, the rules have no vars or views. The plan is in current, stock, geometry, mooring, grid, cage and farm. The model is in flow, reading and survey, and the searches are in course, forecast, advice and turning. setback finds who a swap harms, and whether that's allowed. entry reads what's typed, plan and selection have the state, layout changes it, and map/, panels/ and the rest draw it.
 
-It uses Stet's look, data_table, zoomable, undo, uploads, icons, dialog, toasts, tabs, menus, tooltips and shortcuts. Fields are read by entry.stet with the fields module, since outside a form Stet's own reading doesn't give a type's sentence. It leaves out extra/panes, since the page scrolls as a whole and the side panel goes under the map on a phone.
+It uses Stet's look, data_table, zoomable, undo, uploads, icons, dialog, toasts, tabs, menus, tooltips and shortcuts. Fields are read by entry.stet with the fields module, since outside a form Stet's own reading doesn't give a type's sentence. It leaves out extra/panes, since the page scrolls as a whole and the side panel goes under the map on a phone. The dial names a shaded cage in its middle, and not in a tooltip, since a tooltip is hidden when moving the focus scrolls the page.

@@ -1,4 +1,5 @@
 import ./cage { CageId }
+import ./current { Current }
 import ./farm { Mixing }
 import ./fixtures { b, eastward, mixed_farm, pen_of, row_farm, row_of_three }
 import ./grid { Net }
@@ -53,6 +54,7 @@ fn expect_right_dial(farm: Farm, letter: Letter) {
     lowest = grid_lowest(after, letter) else continue
     shaded = shaded_cages(farm, letter, after)
     expect trial.lowest == lowest
+    expect trial.shaded.map(it => (it.cage, Int(it.now))) == shaded.min_by(it => it.1)
     if shaded.is_empty() and lowest > highest {
       best = trial.heading
       highest = lowest
@@ -79,4 +81,22 @@ test "it does on the sample farm too, as its calm turns and slackens" {
   farm.currents[0].toward = each(105, 120, 290)
   farm.currents[0].speed = each(0.5, 1.5, 2.5)
   expect_right_dial(farm, each('A', 'B'))
+}
+
+// Turned north, grid A puts a cage in front of both B1 and B3, which had fresh water.
+test "of equally shaded cages, the dial names the first" {
+  var farm = row_farm([100_000, 100_000, 100_000])
+  farm.currents = [Current { ..eastward, speed: 0.5 }]
+  farm.moor('B', Mooring { ..row_of_three, east: 250, heading: 0 })
+  for n in 1..=3 { farm.set_pen(b(n), pen_of(100_000)) }
+
+  shaded = shaded_cages(farm, 'A', turned(farm, 'A', 0) else panic("there's room"))
+  expect shaded.map(it => it.0) == [b(1), b(3)] and shaded[0].1 == shaded[1].1
+  expect try_headings(farm, 'A').trials[0].shaded?.cage == b(1)
+}
+
+test "a heading that's off the dial isn't given up for one that's no better" {
+  var farm = row_farm([100_000, 100_000, 100_000])
+  farm.moor('A', Mooring { ..row_of_three, heading: 7 })
+  expect try_headings(farm, 'A').offer is none
 }

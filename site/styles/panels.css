@@ -50,12 +50,18 @@
 .budget li:not(:first-child, :last-child) .left { opacity: 0.25 }
 .panel .segmented { flex-wrap: wrap; justify-self: start }
 
-.dial { justify-self: center; width: 250px }
+.dial { justify-self: center; width: 275px; max-width: 100% }
 .dial text { font-size: 11.5px; font-weight: 600; text-anchor: middle; dominant-baseline: central }
 .dial .point { fill: var(--muted-foreground) }
 .needle { fill: var(--primary-text) }
 .wedge { cursor: pointer }
 .wedge path { fill: var(--rating); stroke: var(--card); stroke-width: 1.5 }
+:is(.wedge, .dial-key) .shade-mark { fill: var(--foreground); stroke: none }
+.shade-note rect { fill: var(--foreground) }
+.shade-note text { fill: var(--card) }
+/* This brings the dial's middle into view too, where the shaded cage is named. */
+html:has(.wedge:focus-visible) { scroll-padding-block: 130px }
+.dial-key svg { display: inline; width: 12px }
 .wedge text { fill: var(--on-rating) }
 .wedge:hover { filter: brightness(0.92) }
 .wedge.no-room { --rating: var(--muted); --on-rating: var(--muted-foreground); cursor: not-allowed }

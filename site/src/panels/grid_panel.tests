@@ -1,4 +1,4 @@
-import test_tabs { BrowserTab, css, wait }
+import test_tabs { BrowserTab, css }
 import ../current { Bearing, Speed }
 import ../fixtures { row_farm, row_of_three }
 import ../mooring { Lease, Mooring }
@@ -91,10 +91,7 @@ fn unmarked_headings(tab: BrowserTab) -> List<Int> {
   })
 }
 
-fn tooltip(tab: BrowserTab) -> List<Text> {
-  wait(1s)
-  tab.texts(css("[role=tooltip]"))
-}
+fn shade_note(tab: BrowserTab) -> List<Text> { tab.texts(css(".shade-note")) }
 
 const no_offer = "No heading on the dial helps without shading another grid."
 
@@ -117,21 +114,35 @@ test "a heading that shades is marked, names its lowest cage, and can still be c
   expect tab.has_text(css(".dial-key"), "shades another grid")
   expect tab.texts(css(".rated-good[aria-label='Turn to 345°'] text")) == ["5.2"]
   tab.hover("Turn to 165°")
-  expect tooltip(tab) == ["Shades B8, to 3.60 mg/L"]
+  expect shade_note(tab) == ["Shades B8, to 3.60 mg/L"]
   tab.hover("Turn to 90°")
-  expect tooltip(tab).is_empty()
+  expect shade_note(tab).is_empty()
   tab.focus("Turn to 330°")
   tab.press("tab")
-  expect tooltip(tab) == ["Shades B8, to 3.96 mg/L"]
+  expect shade_note(tab) == ["Shades B8, to 3.96 mg/L"]
   tab.click("Turn to 345°")
   expect tab.value("Heading") == "345" and tab.has_text(css(".headline p"), "B8, with 3.96 mg/L")
+}
+
+test "each heading's shaded cage is named in sight, even if the focus has to scroll to it" {
+  tab = open_dial("B", 290, 2.0)
+  tab.resize(1280, 480)
+  tab.focus("Net depth")
+  for heading in 0..360 by 15 {
+    tab.press("tab")
+    expect tab.is_focused("Turn to {heading}°")
+    if heading == 105 { continue }
+    expect shade_note(tab).first() == tab.attribute("Turn to {heading}°", "aria-description")
+    box = tab.bounding_box(css(".shade-note"))
+    expect 0.0 <= box.y <= 480.0 - box.height
+  }
 }
 
 test "the dial offers no heading if every other one shades, and says why" {
   tab = open_dial("B", 290, 2.0)
   expect unmarked_headings(tab) == [105]
   tab.hover("Turn to 45°")
-  expect tooltip(tab) == ["Shades A3, to 3.99 mg/L"]
+  expect shade_note(tab) == ["Shades A3, to 3.99 mg/L"]
   expect tab.is_visible(no_offer) and not tab.has_text(css(".panel"), "Best on the dial")
 }
 
