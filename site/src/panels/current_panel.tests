@@ -1,6 +1,8 @@
-import test_tabs { BrowserTab, css }
+import json
+import test_tabs { BrowserTab, css, open_tab }
 import ../fixtures { row_farm }
 import ../page_helpers { enter, map_levels, open_farm }
+import ../sample { sample_farm }
 
 with test_tabs
 
@@ -42,4 +44,34 @@ test "still water, a blank name and a bearing past 359 are turned down" {
   before = tab.value(label)
   enter(tab, label, text)
   expect tab.value(label) == before and tab.is_disabled("Undo")
+}
+
+fn names(tab: BrowserTab) -> List<Text> { tab.texts(css(".current-picker strong")) }
+
+test "a name that another current has is refused, whatever spaces are at its ends" {
+  tab = open_tab("/")
+  tab.click("Currents")
+  enter(tab, "Name", each("Meltemi", " Meltemi "))
+  expect tab.is_visible("Name: Another current is already called Meltemi.")
+  expect tab.value("Name") == "August calm" and tab.is_disabled("Undo")
+  enter(tab, "Name", "Meltemi 2")
+  expect names(tab) == ["Meltemi 2", "Dawn backflow", "Sea breeze", "Meltemi"]
+}
+
+test "a plan file in which two currents have one name opens, and either can be edited" {
+  tab = open_tab("/")
+  text = json.encode(sample_farm).replace("August calm", "Meltemi")
+  tab.add_file("plan.json", "application/json", text.bytes)
+  tab.type(css("input[type=file]"), "plan.json")
+  expect names(tab) == ["Meltemi", "Dawn backflow", "Sea breeze", "Meltemi"]
+  index = each(0, 3)
+  tab.click("Currents")
+  tab.click(css(".current-picker button:nth-child({index + 1})"))
+  enter(tab, "Speed", "7")
+  tab.reload()
+  tab.click("Currents")
+  tab.click(css(".current-picker button:nth-child({index + 1})"))
+  expect tab.value("Speed") == "7.0"
+  enter(tab, "Name", "Etesian")
+  expect names(tab)[index] == "Etesian" and names(tab)[3 - index] == "Meltemi"
 }
