@@ -1,5 +1,6 @@
 import json
 import test_tabs { BrowserTab, css, open_tab }
+import unicode
 import ../fixtures { row_farm }
 import ../page_helpers { enter, map_levels, open_farm }
 import ../sample { sample_farm }
@@ -74,4 +75,37 @@ test "a plan file in which two currents have one name opens, and either can be e
   expect tab.value("Speed") == "7.0"
   enter(tab, "Name", "Etesian")
   expect names(tab)[index] == "Etesian" and names(tab)[3 - index] == "Meltemi"
+}
+
+// Two of these are names that the page makes up.
+const words = ["Westward", "Current 3", "Current 4"]
+
+table Padding | before: Str | after: Str {
+  bare        | ""          | ""
+  leading     | " "         | ""
+  trailing    | ""          | "  "
+  unbreakable | ""          | "\u{a0}"
+}
+
+type Edit = add | remove | rename(current: u8, word: u8, padding: Padding)
+type Edits = List<Edit> where it.size <= 8
+
+test "no run of edits gives two currents one name, and a free name is always taken" (edits: Edits) {
+  tab = open_currents()
+  for step in edits + [:add] {
+    before = names(tab).map(name => Text(unicode.trim(name)))
+    match step {
+      :add => if before.size < 8 { tab.click("Add current") }
+      :remove => if before.size > 1 { tab.click("Remove current") }
+      :rename(current, word, padding) => {
+        (index, name) = (Int(current) % before.size, words[word % 3])
+        tab.click(css(".current-picker button:nth-child({index + 1})"))
+        enter(tab, "Name", "{padding.before}{name}{padding.after}")
+        expect unicode.trim(names(tab)[index])
+          == if before.has(name) { before[index] } else { name }
+      }
+    }
+
+    expect Set.of(names(tab).map(name => Text(unicode.trim(name)))).size == names(tab).size
+  }
 }
