@@ -8,13 +8,6 @@ A web page for the manager of a sea bass farm. It sends each typical current thr
     stet prove             # proves the claims
     stet release           # writes the site to site/dist
 
-## Questions for the owner
-
-The spec doesn't settle these.
-
-1. **Should a cage keep its name when its grid is reshaped?** Today cages are numbered along the rows, so adding one to each row of five makes A6 into A7. They could be named by row and column.
-2. **May two currents have the same name?** Today they may, and then the table doesn't tell which is a cage's worst. The second could be refused.
-
 ## Using it
 
 It opens on an invented farm. For your own, choose **Plan → Start an empty farm**.
@@ -22,7 +15,7 @@ It opens on an invented farm. For your own, choose **Plan → Start an empty far
 - **Site** has the lease, the stocking limit and how quickly wakes fade.
 - **Grid** adds and shapes grids. Drag one on the map, and turn it by its handle. The dial shows what each heading would do for that grid, and marks those that shade another.
 - **Cage** takes a stock and the state of its net, and shows who takes that cage's oxygen.
-- **Currents** edits the current that's chosen above the map. That choice changes the water that's drawn, and never a rating.
+- **Currents** edits the current that's chosen above the map. That choice changes the water that's drawn, and never a rating. A name that another current has is refused, ignoring spaces at its ends. A saved plan that already has such a pair still opens, and can be edited.
 - **Swaps** lists up to five swaps, in order. The list is worked out afresh after every change.
 
 A field takes numbers as English or Greek writes them: 120,000 or 120.000, and 3.5 or 3,5. An entry is saved at Enter, or when the field is left. If it can't use an entry, it says why and goes back to its value.
@@ -66,6 +59,7 @@ These are proved, for every call that returns. Each says where its proof stops.
 - **No suggested swap leaves a stock newly Critical, or newly Low except in a rescue.** Each swap is checked by a full survey before it's listed, and that check is proved to cover every stock, moved or not (advice.stet, setback.stet). A card's warning is only tested.
 - **No suggested swap lowers the farm's lowest stocked cage, and no list moves a stock twice** (advice.stet). An empty list would keep all three rules about swaps, so finding a swap, and how much it helps, are only tested.
 - **Taking the heading that the dial offers never lowers the farm's lowest stocked cage, and never leaves another grid's stock newly Low or Critical.** Each offer is checked by a full survey of the turned farm, and that check is proved (turning.stet). Offering nothing would keep this rule, so which heading is offered, the marks, and that the button makes that same turn are only tested.
+- **Renaming a current is refused just when another has that name** (farm.stet). That the field uses this, that spaces at a name's ends are ignored, and that a new current gets a free name are only tested.
 - **Adding, moving, reshaping or removing a grid leaves the other grids alone.** Each net and stock that's left in a reshaped grid keeps its row and column (farm.stet, grid.stet).
 - **Every farm has passed the checks that its grids are inside the lease and clear of each other, and has at most 120 cages** (farm.stet). The geometry of those checks is only tested.
 

@@ -1,5 +1,6 @@
 // A current that's typical of the site, and the water that it brings.
 import json { Json }
+import unicode
 
 // Parts per thousand, which is usual in the Aegean and the Ionian.
 const salinity = 39.0
@@ -25,6 +26,9 @@ pub data Current {
 }
 
 pub Current is Json
+
+// Spaces at the ends of a name can't be seen, so they don't count.
+pub fn Current.is_called(self, name: Str) -> Bool { unicode.trim(@name) == unicode.trim(name) }
 
 pub fn Current.meters_a_second(self) -> F64 { F64(@speed.units) / 1000.0 }
 pub fn Current.celsius(self) -> F64 { F64(@temperature.units) / 10.0 }

@@ -211,6 +211,21 @@ pub fn Farm.set_lease(edit self, lease: Lease) {
   @lease = lease
 }
 
+// Returns false, and changes nothing, if another current has this name. A plan from an earlier
+// release may already have such a pair, so this isn't a rule of every Farm.
+pub fn Farm.rename_current(edit self, index: Size, take name: Name) -> Bool {
+  require index < @currents.size
+  claim result == every i, other in old @currents { i == index or not other.is_called(name) }
+  claim if result { @currents[index].name == name } else { identical(self, old self) }
+
+  for i, other in @currents {
+    if i != index and other.is_called(name) { return false }
+  }
+
+  @currents[index].name = name
+  true
+}
+
 // Two cages that exchange all of their fish. One of them may be empty.
 pub data Swap { first: CageId, second: CageId }
 

@@ -1,6 +1,8 @@
 // Edits the current that's on the map.
 import icons { Icon }
-import ../current { Current }
+import unicode
+import widgets/toasts
+import ../current { Current, Name }
 import ../farm { max_currents }
 import ../plan
 import ../reading { to_oxygen }
@@ -40,7 +42,7 @@ pub view CurrentPanel() {
 
 fn add_current() {
   var number = plan.farm.currents.size + 1
-  while plan.farm.currents.any(listed => listed.name == "Current {number}") { number += 1 }
+  while plan.farm.currents.any(listed => listed.is_called("Current {number}")) { number += 1 }
 
   plan.change(it => it.currents.push(Current { ..new_current, name: "Current {number}" }))
   selection.show_current(plan.farm.currents.size - 1)
@@ -50,12 +52,14 @@ fn remove_current() {
   plan.change(it => { _ = it.currents.remove(selection.current_index) })
 }
 
+fn rename_current(index: Size, name: Name) {
+  var changed = copy plan.saved_farm
+  if changed.rename_current(index, name) { return plan.save(changed) }
+  toasts.show("Name: Another current is already called {unicode.trim(name)}.", kind: :warning)
+}
+
 view CurrentFields(index: Size, shown: Current) {
-  <Field
-    label="Name"
-    shown={shown.name}
-    on.enter={plan.change(it => it.currents[index].name = copy value)}
-  />
+  <Field label="Name" shown={shown.name} on.enter={rename_current(index, value)}/>
   <div class="fields">
     <Field
       label="Flows toward"

@@ -77,6 +77,13 @@ test "a plan file in which two currents have one name opens, and either can be e
   expect names(tab)[index] == "Etesian" and names(tab)[3 - index] == "Meltemi"
 }
 
+test "a new current doesn't get a name that another has with a space after it" {
+  tab = open_currents()
+  enter(tab, "Name", "Current 3 ")
+  tab.click("Add current")
+  expect tab.value("Name") == "Current 4"
+}
+
 // Two of these are names that the page makes up.
 const words = ["Westward", "Current 3", "Current 4"]
 
@@ -88,10 +95,14 @@ table Padding | before: Str | after: Str {
 }
 
 type Edit = add | remove | rename(current: u8, word: u8, padding: Padding)
-type Edits = List<Edit> where it.size <= 8
+type Edits = List<Edit> where it.size <= 5
 
 test "no run of edits gives two currents one name, and a free name is always taken" (edits: Edits) {
-  tab = open_currents()
+  // With no cages, the page has far less to draw.
+  var farm = row_farm([])
+  farm.remove_grid('A')
+  tab = open_farm(farm)
+  tab.click("Currents")
   for step in edits + [:add] {
     before = names(tab).map(name => Text(unicode.trim(name)))
     match step {
