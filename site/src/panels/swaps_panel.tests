@@ -147,3 +147,19 @@ test "the page says so if a swap can't be saved" {
   tab.click("Make swap 1")
   expect tab.has_text(css("#notices"), "Your changes couldn't be saved on this device.")
 }
+
+test "a print has the cards while the Swaps panel is open, and not otherwise" {
+  tab = open_calm(1.5)
+  tab.resize(718, 1000)  // That's 190 mm.
+  tab.set_printing(true)
+  expect swaps(tab) == ["A4 ⇄ B3", "A9 ⇄ B1", "A7 ⇄ B6", "A3 ⇄ B2", "A6 ⇄ B7"]
+  expect tab.texts(css(".setback")) == [
+    "160,000 fish drop from 5.94 to 3.12, in A9.",
+    "110,000 fish drop from 4.06 to 3.90, in B3.",
+  ]
+  expect not tab.overflows_horizontally(css("html, .side-panel, .swaps li"))
+  tab.set_printing(false)
+  tab.click("Cage")
+  tab.set_printing(true)
+  expect swaps(tab).is_empty() and not tab.is_visible(css(".side-panel"))
+}
