@@ -163,3 +163,36 @@ test "a print has the cards while the Swaps panel is open, and not otherwise" {
   tab.set_printing(true)
   expect swaps(tab).is_empty() and not tab.is_visible(css(".side-panel"))
 }
+
+// Every kind of line that the panel has, but for the hint about pointing.
+fn panel_lines(tab: BrowserTab) -> List<Text> {
+  tab.texts(css(".panel :is(h2, .empty, .swap-number, h3, .move span, .outcome, .setback)"))
+}
+
+test "whatever the Swaps panel says is printed, in order and within A4, with no buttons" {
+  set_time_limit(120s)
+  tab = match each(none, some(0), some(1000), some(150_000)) {
+    none => open_calm(1.0)
+    some(fish) => open_farm(row_farm([fish, fish, fish]))
+  }
+
+  on_screen = panel_lines(tab)
+  expect on_screen.size >= 2 and tab.count(css(".side-panel button")) >= 5
+  tab.resize(718, 1000)
+  tab.set_printing(true)
+  expect panel_lines(tab) == on_screen and tab.count(css(".side-panel button")) == 0
+  expect not tab.overflows_horizontally(css("html, .side-panel, .panel"))
+  expect tab.is_visible(css("#sea")) and tab.is_visible(css(".cage-table"))
+}
+
+test "no other panel is printed" {
+  set_time_limit(120s)
+  tab = open_tab("/")
+  for panel in ["Cage", "Grid", "Currents", "Site"] {
+    tab.click(panel)
+    expect tab.is_visible(css(".side-panel"))
+    tab.set_printing(true)
+    expect not tab.is_visible(css(".side-panel"))
+    tab.set_printing(false)
+  }
+}
