@@ -20,7 +20,7 @@ It opens on an invented farm. For your own, choose **Plan → Start an empty far
 
 A field takes numbers as English or Greek writes them: 120,000 or 120.000, and 3.5 or 3,5. An entry is saved at Enter, or when the field is left. If it can't use an entry, it says why and goes back to its value.
 
-The browser keeps one plan, even if it crashes. The plan can be downloaded, opened and printed. A print has the map and every cage, but not the swaps. Undo lasts until a reload, or until another tab changes the plan.
+The browser keeps one plan, even if it crashes. The plan can be downloaded, opened and printed. A print has the map and every cage. While the Swaps panel is open it has that too: every card in order, without its button, or else the sentence that says why there's none. Undo lasts until a reload, or until another tab changes the plan.
 
 ## What it advises
 
@@ -74,7 +74,7 @@ These are only tested.
 - Where each cage lies in every shape of grid, and the checks on the lease and on overlaps, against a model of the grids' corners.
 - That the forecast of each swap matches a full survey, and that the quick guess does while no strip runs dry. On farms of six cages and on the sample farm, in slack water too, each swap is as good as a full search of the allowed swaps finds, and a list only stops short if none of those is worthwhile.
 - The dial's figures, marks and offer, against a full survey of every heading, on farms of six cages and on the sample farm.
-- All that the page shows and does, including the dial, dragging, Undo, saving and files. That a save outlasts a crash was tried by hand, and a test only checks where it's kept. Every cage's rating and worst current are read back from the map, the table and its panel. The largest farm is checked to print whole, within the width of A4, but not how it's split into sheets.
+- All that the page shows and does, including the dial, dragging, Undo, saving and files. That a save outlasts a crash was tried by hand, and a test only checks where it's kept. Every cage's rating and worst current are read back from the map, the table and its panel. The largest farm is checked to print whole, within the width of A4, and so are the swaps' cards, but not how a print is split into sheets.
 - That a fresh copy, with an empty cache, can be built and released, and that the released site opens on the sample farm when it's served as plain files (test/release.mjs). The other tests of the page don't run on the released site.
 
 ## The code

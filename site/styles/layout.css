@@ -61,9 +61,12 @@ dialog.help h2 { margin: 0 }
 
 @media print {
   main { display: block }
-  .side-panel, .top-bar button, .map button, .map-hint { display: none }
+  .side-panel:not(.printed), .top-bar button, .map button, .map-hint { display: none }
+  .side-panel :is([role="tablist"], button, .swaps-hint) { display: none }
+  .side-panel h2, .side-panel h2 + p { break-after: avoid }
+  .swaps li { break-inside: avoid }
   .farm-name { display: block }
-  .cage-table { margin-top: 16px }
+  .side-panel, .cage-table { margin-top: 16px }
   .cage-table table { font-size: 0.75rem }
   .cage-table :is(th, td) { padding-inline: 4px }
   .overview .current-picker strong { white-space: normal }

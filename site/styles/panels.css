@@ -23,6 +23,7 @@
   font-weight: 700;
   line-height: 22px;
   text-align: center;
+  print-color-adjust: exact;
 }
 .move { display: flex; justify-content: space-between; gap: 8px; color: var(--muted-foreground); font-size: 0.82rem }
 

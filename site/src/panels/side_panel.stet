@@ -7,7 +7,7 @@ import ./site_panel { SitePanel }
 import ./swaps_panel { SwapsPanel }
 
 pub view SidePanel() {
-  <aside class="side-panel" id="side-panel">
+  <aside class="side-panel" class.printed={selection.panel == :swaps} id="side-panel">
     <tabs.Tabs
       id="panels"
       aria-label="Details"

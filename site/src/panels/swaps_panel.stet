@@ -16,7 +16,8 @@ pub view SwapsPanel() {
   <h2>"Suggested swaps"</h2>
   if not plan.suggestions.is_empty() {
     <p class="muted">
-      "Each moves whole stocks, into cages that can hold them. Point at one to see it on the map."
+      "Each moves whole stocks, into cages that can hold them. "
+      <span class="swaps-hint">"Point at one to see it on the map."</span>
     </p>
     <ol class="swaps">
       for index, step in plan.suggestions key index {

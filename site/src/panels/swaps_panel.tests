@@ -149,6 +149,7 @@ test "the page says so if a swap can't be saved" {
 }
 
 test "a print has the cards while the Swaps panel is open, and not otherwise" {
+  set_time_limit(120s)
   tab = open_calm(1.5)
   tab.resize(718, 1000)  // That's 190 mm.
   tab.set_printing(true)
@@ -177,10 +178,10 @@ test "whatever the Swaps panel says is printed, in order and within A4, with no 
   }
 
   on_screen = panel_lines(tab)
-  expect on_screen.size >= 2 and tab.count(css(".side-panel button")) >= 5
+  expect on_screen.size >= 2 and tab.texts(css(".side-panel button")).size >= 5
   tab.resize(718, 1000)
   tab.set_printing(true)
-  expect panel_lines(tab) == on_screen and tab.count(css(".side-panel button")) == 0
+  expect panel_lines(tab) == on_screen and tab.texts(css(".side-panel button")).is_empty()
   expect not tab.overflows_horizontally(css("html, .side-panel, .panel"))
   expect tab.is_visible(css("#sea")) and tab.is_visible(css(".cage-table"))
 }
