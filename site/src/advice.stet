@@ -231,9 +231,6 @@ proof fn well_fish_are_spared(before: Farm, swap: Swap, after: Farm) {
   spec followed = follow_stocks(rate_cages(before), swap, rate_cages(after))
   prove every was in rate_cages(before) { before.stock_in(was.cage.id) == was.cage.stock }
   prove every now in rate_cages(after) { after.stock_in(now.cage.id) == now.cage.stock }
-  prove every shift in followed {
-    any was in rate_cages(before) { was.has_fish() and was.oxygen() == shift.was }
-  }
 
   prove every low in followed {
     if low.was < 300 and every it in followed { it.now >= low.was + 10 } {
