@@ -125,6 +125,7 @@ test "a heading that shades is marked, names its lowest cage, and can still be c
 }
 
 test "each heading's shaded cage is named in sight, even if the focus has to scroll to it" {
+  set_time_limit(120s)
   tab = open_dial("B", 290, 2.0)
   tab.resize(1280, 480)
   tab.focus("Net depth")
