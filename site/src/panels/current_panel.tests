@@ -1,4 +1,5 @@
 import json
+import random
 import test_tabs { BrowserTab, css, open_tab }
 import unicode
 import ../fixtures { row_farm }
@@ -94,29 +95,27 @@ table Padding | before: Str | after: Str {
   unbreakable | ""          | "\u{a0}"
 }
 
-type Edit = add | remove | rename(current: u8, word: u8, padding: Padding)
-type Edits = List<Edit> where it.size <= 5
-
-test "no run of edits gives two currents one name, and a free name is always taken" (edits: Edits) {
-  // With no cages, the page has far less to draw.
-  var farm = row_farm([])
-  farm.remove_grid('A')
-  tab = open_farm(farm)
-  tab.click("Currents")
-  for step in edits + [:add] {
-    before = names(tab).map(name => Text(unicode.trim(name)))
-    match step {
-      :add => if before.size < 8 { tab.click("Add current") }
-      :remove => if before.size > 1 { tab.click("Remove current") }
-      :rename(current, word, padding) => {
-        (index, name) = (Int(current) % before.size, words[word % 3])
+test "no run of edits gives two currents one name, and a free name is always taken" {
+  set_time_limit(120s)
+  var rng = random.new(each(1, 2, 3))
+  tab = open_currents()
+  for _ in 0..40 {
+    before = trimmed_names(tab)
+    match rng.below(4) {
+      0 => if before.size < 8 { tab.click("Add current") }
+      1 => if before.size > 1 { tab.click("Remove current") }
+      else => {
+        (index, name) = (rng.below(before.size), words[rng.below(3)])
+        padding = Padding.all[rng.below(4)]
         tab.click(css(".current-picker button:nth-child({index + 1})"))
         enter(tab, "Name", "{padding.before}{name}{padding.after}")
-        expect unicode.trim(names(tab)[index])
-          == if before.has(name) { before[index] } else { name }
+        expect trimmed_names(tab)[index] == if before.has(name) { before[index] } else { name }
       }
     }
 
-    expect Set.of(names(tab).map(name => Text(unicode.trim(name)))).size == names(tab).size
+    after = trimmed_names(tab)
+    expect Set.of(after).size == after.size
   }
 }
+
+fn trimmed_names(tab: BrowserTab) -> List<Text> { names(tab).map(name => Text(unicode.trim(name))) }
