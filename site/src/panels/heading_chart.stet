@@ -31,7 +31,11 @@ pub view HeadingChart(letter: Letter, heading: Bearing) {
     if @dial.trials.any(trial => trial.lowest is not none) {
       <svg class="dial" viewBox="-143 -143 286 286" role="group" aria-label="Headings">
         for trial in @dial.trials key trial.heading {
-          <Wedge trial={trial} on.choose={turn_to(trial.heading)} on.point={point_at(trial.heading, value)}/>
+          <Wedge
+            trial={trial}
+            on.choose={turn_to(trial.heading)}
+            on.point={point_at(trial.heading, value)}
+          />
         }
         for i, point in ["N", "E", "S", "W"] key i {
           <text class="point" transform="translate({coordinates(Point.toward(i * 90) * 76.0)})">
@@ -77,7 +81,8 @@ fn shade_text(trial: Trial) -> Text? {
   trial.shaded.map(it => "Shades {it.cage.name()}, to {oxygen_text(it.now)} mg/L")
 }
 
-// The pointer has to move to point, or a scroll under it would displace the heading that's in focus.
+// The pointer has to move to point, or a scroll under it would displace the heading that's in
+// focus.
 view Wedge(trial: Trial, on.choose, on.point: Bool) {
   live label_place = "translate({coordinates(Point.toward(trial.heading) * 109.0)})"
 
