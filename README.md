@@ -12,9 +12,9 @@ A web page for the manager of a sea bass farm. It sends each typical current thr
 
 It opens on an invented farm. For your own, choose **Plan → Start an empty farm**.
 
-- **Site** has the lease, the stocking limit and how quickly wakes fade.
+- **Site** has the lease, the stocking limit, how quickly wakes fade and how quickly fish grow.
 - **Grid** adds and shapes grids. Drag one on the map, and turn it by its handle. The dial shows what each heading would do for that grid, and marks those that shade another.
-- **Cage** takes a stock and the state of its net, and shows who takes that cage's oxygen.
+- **Cage** takes a stock, its harvest week and the state of its net, and shows who takes that cage's oxygen.
 - **Currents** edits the current that's chosen above the map. That choice changes the water that's drawn, and never a rating. A name that another current has is refused, ignoring spaces at its ends. A saved plan that already has such a pair still opens, and can be edited.
 - **Swaps** lists up to five swaps, in order. The list is worked out afresh after every change.
 
@@ -22,14 +22,27 @@ A field takes numbers as English or Greek writes them: 120,000 or 120.000, and 3
 
 The browser keeps one plan, even if it crashes. The plan can be downloaded, opened and printed. A print has the map and every cage. While the Swaps panel is open it has that too: every card in order, without its button, or else the sentence that says why there's none. Undo lasts until a reload, or until another tab changes the plan.
 
+## Looking ahead
+
+**Look ahead**, above the map, takes 0 to 16 weeks. Today is week 0. The fish grow by Site's **Mean sea temperature** and **Growth coefficient**. None die, and every listed current applies unchanged in every week. Older plans open with no look-ahead, 25.0 °C, 0.60 and no harvests.
+
+- A stock may have a **Harvest week**, from 0 to 52. It's in the water through that week, and afterwards its cage is labeled Harvested, and keeps its net. The harvest week goes wherever the stock is moved or copied. Setting its fish to 0 clears it, and an empty cage can't be given one.
+- **Week shown** chooses the week for the map, the headline, the totals, the table, the Cage panel and the dial, on screen and in print. Fields still show and edit today's figures, and a stock is only copied to cages that are empty today. The choice isn't part of the plan, so a reload or another plan shows today. Shortening the look-ahead past it chooses the last week.
+- With a look-ahead, the table gives each cage's first week short and first week over capacity, and the headline counts the cages of each kind, today included. While a grid is dragged, these wait for it to be let go.
+- **Start from this week** makes the chosen week today, in one Undo step. Weights become that week's, harvested cages are emptied, and harvest weeks count down. The look-ahead keeps its length.
+
 ## What it advises
 
 A stock is *newly* Low or Critical if it has that rating afterwards, and had a better one just before. These rules compare the hundredths that are shown.
 
-- No swap may leave a stock newly Critical, whether or not that stock is moved.
+- Swaps are made today, whichever week is shown. Each moved stock has to fit its new cage in every week of the look-ahead that it's in the water.
+- No swap may lower the farm's lowest stocked cage, or leave a stock newly Critical, whether or not that stock is moved.
 - A swap may leave stocks newly Low only as a *rescue*: the farm's lowest stocked cage is Critical just before it, and the farm's lowest figure rises by at least 0.10 mg/L. Its card names those stocks.
+- Those two rules hold in each week, against that same week without the swap.
+- A card gives each moved stock's greatest biomass, the lowest figure with its first week, and how many cages are ever short. It warns of each newly Low stock once, with the first week that this happens.
 - A heading *shades* a stocked cage of another grid if it would leave that cage newly Low or Critical, or below the farm's present lowest figure. The dial marks it with a triangle, and pointing at it or focusing it names the lowest such cage, or the first of equals. It can still be chosen.
-- The dial offers the heading with the highest figure for its own grid among those that shade nothing, and of equals the smallest bearing. It offers none unless that's above the grid's lowest now.
+- The dial offers the heading with the highest figure for its own grid among those that shade nothing, and of equals the smallest bearing. It offers none unless that's above the grid's lowest now. If no heading has a higher figure, the panel says just that.
+- The dial's figures and marks are the chosen week's. Its button passes over any heading that would, in some week, shade a cage or lower the farm's lowest, and the panel says which headings and why.
 
 ## The model
 
@@ -41,13 +54,14 @@ Its constants are round planning figures that **haven't been checked against a r
 | Strips | 24 across each cage. They run straight, and are the same at every depth. In a row of three clogged nets, ten times as many moved a figure by up to 0.07 mg/L |
 | Nets | Each wall passes 90%, 80% or 65% of the speed, as it's clean, fouled or clogged. An empty cage keeps its net |
 | Fish | 210 mg per kg each hour at 300 g and 20 °C. That doubles every 10 °C, and goes as weight to the power −0.2 |
+| Growth | In week w, a mean weight of g grams becomes (∛g + coefficient × temperature × 7w ÷ 1000)³, to the nearest gram, and at most 5,000. This curve is a planning figure too, unchecked against a real farm |
 | Open water | A wake halves every 50, 100 or 200 m, or never fades |
 | Rating | By the cage's average in mg/L: Good from 5, Watch from 4, Low from 3, and Critical below. "Short" is under 4. The map rounds down |
 | Capacity | A weight: the net's volume times the stocking limit. A heavier stock can be entered, since fish outgrow cages, and is flagged |
 
 It leaves out eddies, water that goes round or under a net, and dead slack water: a current is at least 0.5 cm/s. The lease is a rectangle, and a plan has up to 120 cages and 8 currents. At that size, finding swaps pauses the page for about two seconds, or up to six if the cages are in line with every current, and a change in the Grid panel can take about a second. If two currents are equally bad, the first is named. Reshaping a grid keeps each stock in its row and column, but renumbers the cages.
 
-Swaps are chosen one at a time, to cut the sum of the squares of each stocked cage's shortfall from 5 mg/L. That may not reach the best possible arrangement. Every swap is tried on a farm of up to 25 cages. On a larger one, a quick guess picks as many allowed swaps as there's time for, and a forbidden one takes no place among them. The guess is only rough where a strip runs out of oxygen altogether, so a large farm in slack water may not get the best swap.
+Swaps are chosen one at a time, to cut the sum of the squares of each stocked cage's shortfall from 5 mg/L, by each stock's lowest figure in any week. That may not reach the best possible arrangement. Every swap is tried on a farm of up to 25 cages. On a larger one, a quick guess picks as many allowed swaps as there's time for, and a forbidden one takes no place among them. The guess is only rough where a strip runs out of oxygen altogether, so a large farm in slack water may not get the best swap.
 
 ## The rules that it keeps
 
