@@ -4,6 +4,7 @@ import ./cage { Cage, CageId, Density, Letter, net_volume }
 import ./current { Current, Name }
 import ./geometry { Point }
 import ./grid { Grid, Pen }
+import ./growth { Growth, Week }
 import ./mooring { Lease, Mooring }
 import ./stock { Stock }
 
@@ -32,6 +33,7 @@ pub type Farm {
   pub currents: Currents,
   pub max_density: Density = 15,
   pub mixing: Mixing = :moderate,
+  pub growth: Growth = Growth {},
   pub readonly lease: Lease,
   pub readonly grids: Map<Letter, Grid> = Map(),
 }
@@ -131,6 +133,22 @@ pub fn Farm.set_pen(edit self, id: CageId, pen: Pen) {
   if edit @grids.get(id.grid) is some(grid) and id.index < grid.pens.size {
     grid.pens[id.index] = pen
   }
+}
+
+// The plan as it would be if this week's stocks were typed in as today's. Every figure for a week
+// comes from this.
+pub fn Farm.in_week(self, week: Week) -> Farm {
+  claim is_same_site(self, result)
+  claim every id: CageId {
+    result.pen(id) == @pen(id).map(pen => Pen { ..pen, stock: @growth.stock_in(pen.stock, week) })
+  }
+
+  var later = copy self
+  for cage in @cages() {
+    later.set_pen(cage.id, Pen { net: cage.net, stock: @growth.stock_in(cage.stock, week) })
+  }
+
+  later
 }
 
 // Moves, turns or reshapes the grid that has this letter, or adds it if there's none.
@@ -281,6 +299,7 @@ spec fn is_same_site(before: Farm, after: Farm) -> Bool {
     and after.lease == before.lease
     and after.max_density == before.max_density
     and after.mixing == before.mixing
+    and after.growth == before.growth
     and every letter: Letter {
       after.grids.get(letter)?.mooring == before.grids.get(letter)?.mooring
     }

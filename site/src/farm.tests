@@ -94,6 +94,28 @@ test "a plan's file is read as it was meant" {
   expect farm.mixing == :weak and farm.max_density == 12 and farm.currents[0].speed == 3.5
   expect farm.pen(b(8)) == Pen { net: :fouled, stock: Stock { fish: 9000, mean_grams: 20 } }
   expect farm.cages().size == 8 and farm.lease.height == 250
+  expect farm.growth == Growth { look_ahead: 0, temperature: 25.0, coefficient: 0.6 }
+}
+
+test "growth and harvests are saved, and a file can't get round their limits" {
+  var farm = row_farm([])
+  farm.growth = Growth { look_ahead: 16, temperature: 20.5, coefficient: 1.25 }
+  farm.set_pen(a(1), Pen { stock: Stock { fish: 7, harvest: 52 } })
+  saved = json.encode(farm)
+  expect json.try_decode<Farm>(saved) == farm
+  for (sound, damaged) in [(":16", ":17"), (":1.25", ":2.01"), (":52", ":53"), (":7,", ":0,")] {
+    expect json.try_decode<Farm>(saved.replace(sound, damaged)) is none
+  }
+}
+
+test "in a later week the fish have grown, and a harvested cage is empty but keeps its net" {
+  var farm = row_farm([])
+  farm.set_pen(a(1), Pen { net: :clogged, stock: Stock { fish: 5, harvest: 7 } })
+  farm.set_pen(a(2), Pen { net: :fouled, stock: Stock { fish: 6, mean_grams: 480, harvest: 9 } })
+  var typed = row_farm([])
+  typed.set_pen(a(1), Pen { net: :clogged })
+  typed.set_pen(a(2), Pen { net: :fouled, stock: Stock { fish: 6, mean_grams: 652, harvest: 1 } })
+  expect farm.in_week(8) == typed and farm.in_week(0) == farm
 }
 
 test "a file can't get round the checks on grids" {

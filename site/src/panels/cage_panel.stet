@@ -69,7 +69,7 @@ view StockFields(cage: Cage) {
       label="Fish"
       inputmode="numeric"
       shown={cage.stock.fish}
-      on.enter={change_pen(cage.id, pen => pen.stock.fish = value)}
+      on.enter={change_pen(cage.id, pen => pen.stock = pen.stock.with_fish(value))}
     />
     <Field
       label="Mean weight"
