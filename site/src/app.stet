@@ -9,6 +9,7 @@ import ./map/site_map { SiteMap }
 import ./panels/side_panel { SidePanel }
 import ./plan
 import ./top_bar { TopBar }
+import ./week_picker { WeekPicker }
 
 view Page() {
   <div class="app" on.keydown={help.hear_key(event)}>
@@ -22,6 +23,7 @@ view Page() {
         }
         <Headline/>
         <CurrentPicker/>
+        <WeekPicker/>
         <SiteMap/>
       </section>
       <SidePanel/>

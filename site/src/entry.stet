@@ -20,6 +20,7 @@ pub fn read_entry<T: fields.Fields + Owned + Copy>(text: Str) -> T {
     some(:required) => "This can't be left blank."
     _ if typed["value"].bytes.all(byte => byte.is_digit()) => "That's far too large."
     _ if kind is :int => "Enter a whole number."
+    _ if kind is :decimal(2) => "Enter a number with at most two decimal places."
     else => "Enter a number with at most one decimal place."
   }
 

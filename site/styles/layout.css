@@ -62,6 +62,7 @@ dialog.help h2 { margin: 0 }
 @media print {
   main { display: block }
   .side-panel:not(.printed), .top-bar button, .map button, .map-hint { display: none }
+  .week-picker button, .week-hint { display: none }
   .side-panel :is([role="tablist"], button, .swaps-hint) { display: none }
   .side-panel h2, .side-panel h2 + p { break-after: avoid }
   .swaps li { break-inside: avoid }

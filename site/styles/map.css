@@ -79,6 +79,11 @@
 .current-picker strong { overflow: hidden; text-overflow: ellipsis; white-space: nowrap }
 .current-picker small { font-size: 0.72rem; color: var(--muted-foreground) }
 
+.week-picker { display: flex; flex-wrap: wrap; align-items: end; gap: 8px 12px }
+.week-picker label { width: 8rem; margin: 0 }
+.week-picker :is(.input, input, select) { width: 100%; min-width: 0 }
+.week-picker p { flex: 1 1 14rem; margin: 0; padding-bottom: 6px; font-size: 0.82rem }
+
 .current-arrow { flex: none; width: 26px; height: 26px }
 .current-arrow circle { fill: var(--sea) }
 .current-arrow path { fill: none; stroke: #fff; stroke-width: 2; stroke-linecap: round; stroke-linejoin: round }

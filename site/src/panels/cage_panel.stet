@@ -64,7 +64,7 @@ view StockFields(cage: Cage) {
     })
   }
 
-  <div class="fields three">
+  <div class="fields">
     <Field
       label="Fish"
       inputmode="numeric"
@@ -77,6 +77,16 @@ view StockFields(cage: Cage) {
       inputmode="numeric"
       shown={cage.stock.mean_grams}
       on.enter={change_pen(cage.id, pen => pen.stock.mean_grams = value)}
+    />
+    <Field
+      label="Harvest week"
+      inputmode="numeric"
+      placeholder="None"
+      is_optional={true}
+      disabled={cage.stock.fish == 0}
+      shown={cage.stock.harvest}
+      on.enter={change_pen(cage.id, pen => pen.stock.harvest = value)}
+      on.clear={change_pen(cage.id, pen => pen.stock.harvest = none)}
     />
     <label>
       "Net"

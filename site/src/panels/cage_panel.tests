@@ -86,3 +86,29 @@ test "the map marks the cages that are upstream of the open one, in the chosen c
   tab.click(css(".reading-name", text: "Eastward"))
   expect tab.count(css(".cage.upstream")) == 0
 }
+
+test "a harvest week is saved, and can be left blank again" {
+  tab = open_cage([100_000], "A1")
+  expect tab.value("Harvest week") == ""
+  enter(tab, "Harvest week", "0")
+  tab.reload()
+  tab.click("Cage")
+  expect tab.value("Harvest week") == "0"
+  enter(tab, "Harvest week", " ")
+  expect tab.value("Harvest week") == ""
+  tab.click("Undo")
+  expect tab.value("Harvest week") == "0"
+}
+
+test "a harvest week is copied with its stock, and is cleared only with all of its fish" {
+  tab = open_cage([100_000, 50_000], "A1")
+  enter(tab, "Harvest week", "52")
+  tab.click("Stock 1 empty cage of grid A like this")
+  tab.click("Open cage A3")
+  enter(tab, "Fish", "1")
+  expect tab.value("Harvest week") == "52"
+  enter(tab, "Fish", "0")
+  expect tab.value("Harvest week") == "" and tab.is_disabled("Harvest week")
+  enter(tab, "Fish", "5")
+  expect tab.value("Harvest week") == "" and tab.is_enabled("Harvest week")
+}

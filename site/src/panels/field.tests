@@ -25,6 +25,10 @@ const limits = [
   ("Site", "West to east", "49", "1001", "Enter a length from 50 to 1,000 m."),
   ("Site", "South to north", "49", "1001", "Enter a length from 50 to 1,000 m."),
   ("Site", "Stocking limit", "4", "41", "Enter a limit from 5 to 40."),
+  ("Swaps", "Look ahead", "-1", "17", "Enter from 0 to 16 weeks."),
+  ("Site", "Mean sea temperature", "7.9", "34.1", "Enter a temperature from 8 to 34."),
+  ("Site", "Growth coefficient", "-0.01", "2.01", "Enter a coefficient from 0 to 2."),
+  ("Cage", "Harvest week", "-1", "53", "Enter a week from 0 to 52, or leave it blank."),
 ]
 
 const mistakes = [
@@ -36,6 +40,9 @@ const mistakes = [
   ("Cage", "Fish", "2.5", "Enter a whole number."),
   ("Cage", "Fish", "", "This can't be left blank."),
   ("Site", "Farm name", "A name that runs on for just one too many", "Use 1 to 40 characters."),
+  ("Site", "Growth coefficient", "0.605", "Enter a number with at most two decimal places."),
+  ("Cage", "Harvest week", "1.5", "Enter a whole number."),
+  ("Cage", "Look ahead", "", "This can't be left blank."),
 ]
 
 fn expect_refusal(tab: BrowserTab, panel: Str, label: Str, text: Str, reason: Str) {

@@ -51,4 +51,26 @@ pub view SitePanel() {
       "How quickly a wake fades in open water. Less mixing is the cautious choice."
     </p>
   </section>
+  <section>
+    <h3>"Growth"</h3>
+    <div class="fields">
+      <Field
+        label="Mean sea temperature"
+        unit="°C"
+        inputmode="decimal"
+        shown={plan.farm.growth.temperature}
+        on.enter={plan.change(it => it.growth.temperature = value)}
+      />
+      <Field
+        label="Growth coefficient"
+        inputmode="decimal"
+        shown={plan.farm.growth.coefficient}
+        on.enter={plan.change(it => it.growth.coefficient = value)}
+      />
+    </div>
+    <p class="muted">
+      "These set how quickly the fish grow over the look-ahead, which is above the map. "
+      "Each current keeps its own temperature."
+    </p>
+  </section>
 }

@@ -1,0 +1,31 @@
+// Sets how far the plan looks ahead.
+import ./panels/field { Field }
+import ./plan
+import ./selection
+
+pub view WeekPicker() {
+  live growth = plan.farm.growth
+
+  <div class="week-picker">
+    <Field
+      label="Look ahead"
+      unit="weeks"
+      inputmode="numeric"
+      shown={@growth.look_ahead}
+      on.enter={plan.change(it => it.growth.look_ahead = value)}
+    />
+    <p class="muted">
+      if @growth.look_ahead == 0 {
+        <span class="week-hint">"Look up to 16 weeks ahead, to follow the fish as they grow."</span>
+      } else {
+        "Growth at {@growth.temperature} °C, with a coefficient of {@growth.coefficient}. "
+        <button class="link" on.click={show_growth()}>"Change growth"</button>
+      }
+    </p>
+  </div>
+}
+
+fn show_growth() {
+  selection.show_panel(:site)
+  Window.scroll_into_view("side-panel")
+}
