@@ -10,6 +10,7 @@ import ./wording { oxygen_text, tonnes_text }
 data CageRow {
   name: Text,
   rating: Rating?,
+  is_harvested: Bool,
   oxygen: Int,
   worst_current: Text,
   upstream: Text,
@@ -20,19 +21,19 @@ data CageRow {
 
 pub CageRow is fields.Fields
 
-fn row_of(verdict: Verdict, owner: Farm) -> CageRow {
+fn row_of(verdict: Verdict, owner: Farm, is_harvested: Bool) -> CageRow {
   stock = verdict.cage.stock
   course = verdict.readings[verdict.worst].losses.map(loss => loss.cage.name())
   CageRow {
     name: verdict.cage.id.name(),
     rating: if verdict.has_fish() { verdict.rating() } else { none },
+    is_harvested,
     oxygen: verdict.oxygen(),
     worst_current: owner.currents[verdict.worst].name,
     upstream: if course.size == 1 { "Open sea" } else { course[..course.size - 1].join(", ") },
     fish: stock.fish,
     grams: stock.grams(),
-    // This rounds up, so that a cage that's just over capacity doesn't read as 100%.
-    percent_full: (stock.grams() * 100).ceil_div(owner.capacity(verdict.cage.id)),
+    percent_full: owner.percent_full(verdict.cage),
   }
 }
 
@@ -55,7 +56,7 @@ pub view CageTable() {
     column("grams", "Biomass", cell_class: "wide-only"),
     column("percent_full", "Of capacity"),
   ]
-  live rows = plan.verdicts.map(verdict => row_of(verdict, plan.farm))
+  live rows = plan.verdicts.map(it => row_of(it, plan.farm, plan.is_harvested(it.cage.id)))
   live table = data_table.table(
     @rows,
     row => row.name,
@@ -66,7 +67,7 @@ pub view CageTable() {
   )
 
   <section class="cage-table">
-    <h2>"Each cage's worst current"</h2>
+    <h2>"Each cage's worst current" if plan.look_ahead > 0 { " in week {plan.week}" }</h2>
     <data_table.Table table={@table} label="Cages" empty="There are no cages yet.">
       view cell(row, field) {
         match field {
@@ -77,7 +78,7 @@ pub view CageTable() {
           >
             {row.name}
           </button>
-          "rating" => <RatingBadge rating={row.rating}/>
+          "rating" => <RatingBadge rating={row.rating} is_harvested={row.is_harvested}/>
           "oxygen" => "{oxygen_text(row.oxygen)}"
           "fish" => "{row.fish.with_commas()}"
           "grams" => "{tonnes_text(row.grams)}"
@@ -89,10 +90,10 @@ pub view CageTable() {
   </section>
 }
 
-view RatingBadge(rating: Rating?) {
+view RatingBadge(rating: Rating?, is_harvested: Bool) {
   if rating is some(given) {
     <span class="level rated-{given.name}">{given.label}</span>
   } else {
-    <span class="muted">"Empty"</span>
+    <span class="muted">if is_harvested { "Harvested" } else { "Empty" }</span>
   }
 }

@@ -75,6 +75,11 @@ pub fn Farm.capacity(self, id: CageId) -> Int {
   net_volume(grid.mooring.diameter, grid.mooring.depth) * @max_density
 }
 
+// This rounds up, so that a cage that's just over capacity doesn't read as 100%.
+pub fn Farm.percent_full(self, cage: Cage) -> Int {
+  (cage.stock.grams() * 100).ceil_div(@capacity(cage.id))
+}
+
 // Every cage, in the order of their names.
 pub fn Farm.cages(self) -> List<Cage> {
   // Each is listed just once, with its own net, fish, size and place.

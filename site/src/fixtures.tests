@@ -3,8 +3,10 @@ import ./cage { CageId }
 import ./current { Bearing, Current }
 import ./farm { Farm, Mixing }
 import ./grid { Net, Pen }
+import ./growth { Week }
 import ./mooring { Lease, Mooring }
-import ./stock { FishCount, Stock }
+import ./sample { sample_farm }
+import ./stock { FishCount, HarvestWeek, Stock }
 
 pub const eastward = Current {
   name: "Eastward",
@@ -67,6 +69,26 @@ pub fn largest_farm() -> Farm {
   for i, cage in farm.cages() {
     farm.set_pen(cage.id, Pen { stock: Stock { fish: 100_000, mean_grams: 20 + i * 97 % 440 } })
   }
+
+  farm
+}
+
+pub fn set_harvest(edit farm: Farm, id: CageId, week: HarvestWeek) {
+  var pen = farm.pen(id) else panic("there's no such cage")
+  pen.stock.harvest = week
+  farm.set_pen(id, pen)
+}
+
+pub fn sample_ahead(weeks: Week) -> Farm {
+  var farm = copy sample_farm
+  farm.growth.look_ahead = weeks
+  farm
+}
+
+// The sample farm over eight weeks, in which its three heaviest stocks are harvested.
+pub fn harvested_sample() -> Farm {
+  var farm = sample_ahead(8)
+  for (number, week) in [(5, 2), (10, 4), (4, 5)] { set_harvest(edit farm, a(number), week) }
 
   farm
 }

@@ -37,7 +37,7 @@ pub fn Growth.stock_in(self, today: Stock, week: Week) -> Stock {
   claim if week == 0 { result == today }
 
   if week == 0 or today.fish == 0 { return today }
-  if today.harvest is some(last) and last < week { return today.with_fish(0) }
+  if today.is_harvested(week) { return today.with_fish(0) }
   Stock {
     ..today,
     mean_grams: @weight(today.mean_grams, week),

@@ -1,7 +1,7 @@
 // The state of the whole farm, in two lines.
 import ./plan
 import ./survey { worst_off }
-import ./wording { oxygen_text, tonnes_text }
+import ./wording { oxygen_text, tonnes_text, week_name }
 
 pub view Headline() {
   live stocked = plan.verdicts.count(verdict => verdict.has_fish())
@@ -10,6 +10,7 @@ pub view Headline() {
 
   <div class="headline">
     <hgroup>
+      if plan.look_ahead > 0 { <p class="week-name">{week_name(plan.week)}</p> }
       if worst_off(plan.verdicts) is some(lowest) {
         <h2>
           match @at_risk {
@@ -22,6 +23,8 @@ pub view Headline() {
           "The lowest is {lowest.cage.id.name()}, with {oxygen_text(lowest.oxygen())} mg/L "
           "in {plan.farm.currents[lowest.worst].name}."
         </p>
+      } else if plan.farm.fish() > 0 {
+        <h2>"Every stock has been harvested"</h2>
       } else {
         <h2>"There are no fish yet"</h2>
         <p>
@@ -34,7 +37,7 @@ pub view Headline() {
       }
     </hgroup>
     <dl class="totals">
-      <div><dt>"Fish"</dt><dd>{plan.farm.fish().with_commas()}</dd></div>
+      <div><dt>"Fish"</dt><dd>{plan.farm_in_week.fish().with_commas()}</dd></div>
       <div>
         <dt>"Biomass"</dt><dd>{tonnes_text(plan.verdicts.sum(it => it.cage.stock.grams()))}</dd>
       </div>

@@ -19,6 +19,10 @@ pub fn enter(tab: BrowserTab, field: Str, text: Str) {
   tab.press("tab")
 }
 
+pub fn choose_week(tab: BrowserTab, week: Int) {
+  tab.type("Week shown", if week == 0 { "Week 0 (today)" } else { "Week {week}" })
+}
+
 // Where a cage is drawn, as its x and its y, which points south.
 pub fn place_of(tab: BrowserTab, name: Str) -> Text {
   transform = tab.attribute(css("[data-cage={name}]"), "transform") else ""

@@ -1,10 +1,11 @@
-// The farm that's open, its ratings, and the steps that can be undone.
+// The farm that's open, its ratings in the week that's shown, and the steps that can be undone.
 import storage
 import extra/undo { History }
 import widgets/toasts
 import ./advice { suggest_swaps }
-import ./cage { Letter }
+import ./cage { CageId, Letter }
 import ./farm { Farm }
+import ./growth { Week }
 import ./mooring { Mooring }
 import ./sample { sample_farm }
 import ./survey { rate_cages }
@@ -13,6 +14,8 @@ var history = History<Farm>.new()
 
 // The farm as it would be if the grid that's being dragged were let go.
 var draft: Farm? = none
+
+var chosen_week: Week = 0
 
 // Only this area keeps the last minute's saves if the browser is killed.
 live saved = storage.slot("farm", sample_farm, area: :unsent, on.outside_change: forget_steps())
@@ -23,11 +26,27 @@ live is_earlier = @saved.found is none and not @saved.is_unreadable
 
 pub live saved_farm = if @is_earlier { @earlier.value } else { @saved.value }
 pub live farm = @draft else @saved_farm
-pub live verdicts = rate_cages(@farm)
+pub live look_ahead = @saved_farm.growth.look_ahead
+pub live week: Week = min(@chosen_week, @look_ahead)
+
+// This is only for showing. Fields and changes use `farm`, which has today's stocks.
+pub live farm_in_week = @farm.in_week(@week)
+pub live verdicts = rate_cages(@farm_in_week)
 pub live suggestions = suggest_swaps(@saved_farm)
 pub live is_unreadable = if @is_earlier { @earlier.is_unreadable } else { @saved.is_unreadable }
 pub live can_undo = @history.can_undo()
 pub live can_redo = @history.can_redo()
+
+pub fn show_week(chosen: Week) { @chosen_week = chosen }
+
+// A week that has been cut off doesn't come back when the look-ahead is lengthened.
+task keep_shown_week {
+  restart on @week
+
+  @chosen_week = @week
+}
+
+pub fn is_harvested(id: CageId) -> Bool { @farm.stock_in(id)?.is_harvested(@week) else false }
 
 // Once another tab has saved, an Undo here would erase its work.
 fn forget_steps() {

@@ -59,6 +59,7 @@ pub fn show_cage(id: CageId) {
 
 // Looks at a newly opened farm as the page does when it loads.
 pub fn start_over() {
+  plan.show_week(0)
   if worst_off(plan.verdicts) is some(lowest) { show_cage(lowest.cage.id) }
   @panel = first_panel()
 }

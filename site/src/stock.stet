@@ -20,6 +20,7 @@ pub fn Stock.with_fish(self, fish: FishCount) -> Stock {
   Stock { ..self, fish, harvest: if fish == 0 { none } else { @harvest } }
 }
 
+pub fn Stock.is_harvested(self, week: Int) -> Bool { @harvest is some(last) and last < week }
 pub fn Stock.grams(self) -> Int { @fish * @mean_grams }
 
 // The oxygen that these fish use, in mg an hour. It doubles with every 10 °C, and a kilogram of

@@ -1,7 +1,8 @@
-// Sets how far the plan looks ahead.
+// Sets how far the plan looks ahead, and chooses the week that's shown.
 import ./panels/field { Field }
 import ./plan
 import ./selection
+import ./wording { week_name }
 
 pub view WeekPicker() {
   live growth = plan.farm.growth
@@ -14,6 +15,12 @@ pub view WeekPicker() {
       shown={@growth.look_ahead}
       on.enter={plan.change(it => it.growth.look_ahead = value)}
     />
+    <label>
+      "Week shown"
+      <select value={plan.week} on.change={plan.show_week(value)}>
+        for week in 0..=@growth.look_ahead { <option value={week}>{week_name(week)}</option> }
+      </select>
+    </label>
     <p class="muted">
       if @growth.look_ahead == 0 {
         <span class="week-hint">"Look up to 16 weeks ahead, to follow the fish as they grow."</span>

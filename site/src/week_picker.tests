@@ -1,5 +1,11 @@
-import test_tabs { BrowserTab, open_tab }
-import ./page_helpers { enter }
+import json
+import test_tabs { BrowserTab, css, open_tab }
+import ./farm { Farm }
+import ./fixtures { a, b, harvested_sample, row_farm, sample_ahead, set_harvest }
+import ./grid { Pen }
+import ./page_helpers { choose_week, enter, map_levels, open_farm }
+import ./sample { sample_farm }
+import ./stock { Stock }
 
 with test_tabs
 
@@ -27,4 +33,128 @@ test "the growth settings are saved, and can be undone" {
   tab.reload()
   tab.click("Site")
   expect growth_fields(tab) == ["2", "20.0", "0.50"]
+}
+
+fn week_shown(tab: BrowserTab) -> List<Text> { tab.texts(css(".week-name")) }
+fn totals(tab: BrowserTab) -> List<Text> { tab.texts(css(".totals dd")) }
+
+test "in week 8 the sample farm has grown, and its fields still have today's figures" {
+  tab = open_tab("/")
+  today = map_levels(tab)
+  enter(tab, "Look ahead", "8")
+  expect map_levels(tab) == today and week_shown(tab) == ["Week 0 (today)"]
+  choose_week(tab, 8)
+  expect week_shown(tab) == ["Week 8"] and tab.is_visible("4 cages of 17 run short of oxygen")
+  expect totals(tab) == ["2,230,000", "662.4 t", "460,000"]
+  expect tab.is_visible("The lowest is A5, with 2.31 mg/L in August calm.")
+  tab.click("Open cage A5")
+  expect tab.is_visible("Cage A5: Critical") and tab.value("Mean weight") == "480"
+  expect tab.is_visible("125,000 fish of 652 g, at 111% of capacity.")
+  expect tab.texts(css(".load span")) == ["81.5 t of 73.6 t: over capacity"]
+  tab.click("Undo")
+  expect tab.value("Look ahead") == "0" and map_levels(tab) == today and tab.is_disabled("Undo")
+}
+
+// All that the page says of the week that's shown, apart from its name.
+fn figures(tab: BrowserTab) -> List<Text> {
+  tab.texts(css(".headline h2, .headline h2 + p, .totals dd, .worst-for, .cage-level"))
+    + tab.texts(css("tbody :is(td, th):nth-child(-n + 8):not(:nth-child(2)), tbody .level"))
+    + tab.texts(css(".load span, .readings span, .budget span"))
+    + [tab.attribute(css(".wake path:last-child"), "d") else panic("there's no wake")]
+}
+
+test "a week's figures are those of its stocks, typed in as today's" {
+  tab = open_farm(harvested_sample())
+  week = each(2, 3, 8)
+  choose_week(tab, week)
+  tab.click("Open cage A9")
+  shown = figures(tab)
+
+  var typed = copy sample_farm
+  for cage in sample_farm.cages() {
+    is_gone = [(a(5), 2), (a(10), 4), (a(4), 5)].any(it => it.0 == cage.id and it.1 < week)
+    root = F64(cage.stock.mean_grams).cbrt() + 0.6 * 25.0 * 7.0 * F64(week) / 1000.0
+    mean_grams = (root * root * root).round().to_int_clamped(1, 5000)
+    stock = Stock { fish: if is_gone { 0 } else { cage.stock.fish }, mean_grams }
+    typed.set_pen(cage.id, Pen { net: cage.net, stock })
+  }
+
+  other = open_farm(typed)
+  other.click("Open cage A9")
+  expect figures(other) == shown
+}
+
+test "a stock is there in its harvest week, and then its cage is labeled harvested" {
+  tab = open_farm(harvested_sample())
+  choose_week(tab, 2)
+  expect tab.is_visible("The lowest is A5, with 3.02 mg/L in August calm.")
+  choose_week(tab, 3)
+  expect totals(tab)[..2] == ["2,105,000", "458.8 t"]
+  expect tab.is_visible("1 cage of 16 runs short of oxygen")
+  expect tab.is_visible("The lowest is A10, with 3.31 mg/L in August calm.")
+  expect tab.texts(css(".vacant .cage-name")) == ["A5", "harvested", "B3", "empty"]
+  expect tab.texts(css("tbody .muted")).sorted() == ["Empty", "Harvested"]
+  tab.click("Cage A5: harvested")
+  expect tab.is_visible("Cage A5: Harvested") and tab.value("Fish") == "125000"
+  for week in [5, 6] {
+    choose_week(tab, week)
+    expect tab.is_visible("No cage runs short of oxygen")
+  }
+}
+
+test "the headline says when every stock has been harvested" {
+  var farm = row_farm([100_000])
+  farm.growth.look_ahead = 1
+  set_harvest(edit farm, a(1), 0)
+  tab = open_farm(farm)
+  choose_week(tab, 1)
+  expect tab.is_visible("Every stock has been harvested") and totals(tab) == ["0", "0.0 t", "0"]
+}
+
+test "choosing a week never changes the plan, and edits in it are to today's figures" {
+  tab = open_farm(harvested_sample())
+  choose_week(tab, 8)
+  expect tab.is_disabled("Undo")
+  tab.click("Open cage A1")
+  expect tab.count(css("button", text: "Stock 3 empty cages of grid A like this")) == 0
+  tab.type("Net", "Fouled")
+  tab.press_in("Turn or move grid A", "up")
+  tab.press("down")
+  tab.click("Open cage B1")
+  tab.click("Stock 1 empty cage of grid B like this")
+
+  var expected = harvested_sample()
+  expected.set_pen(a(1), Pen { net: :fouled, stock: Stock { fish: 150_000, mean_grams: 60 } })
+  expected.set_pen(b(3), Pen { stock: Stock { fish: 160_000, mean_grams: 25 } })
+  expect json.try_decode<Farm>(tab.stored(:unsent, "farm") else "") == expected
+  expect week_shown(tab) == ["Week 8"]
+}
+
+test "shortening the look-ahead past the chosen week chooses the last, which then stays" {
+  tab = open_farm(sample_ahead(8))
+  choose_week(tab, 7)
+  enter(tab, "Look ahead", "5")
+  expect week_shown(tab) == ["Week 5"] and tab.value("Week shown") == "5"
+  enter(tab, "Look ahead", "8")
+  expect week_shown(tab) == ["Week 5"] and tab.value("Week shown") == "5"
+}
+
+test "so does another tab that shortens it" {
+  (first, second) = (open_farm(sample_ahead(8)), open_tab("/"))
+  choose_week(first, 7)
+  expect week_shown(second) == ["Week 0 (today)"]
+  enter(second, "Look ahead", "2")
+  enter(second, "Look ahead", "8")
+  expect week_shown(first) == ["Week 2"]
+}
+
+test "a print names its week, and fits the width of A4" {
+  set_time_limit(120s)
+  tab = open_farm(sample_ahead(8))
+  choose_week(tab, 8)
+  tab.resize(718, 1000)  // That's 190 mm.
+  tab.set_printing(true)
+  expect week_shown(tab) == ["Week 8"] and tab.is_visible("Each cage's worst current in week 8")
+  expect tab.texts(css(".week-picker button")).is_empty()
+  expect not tab.overflows_horizontally(css("html, .week-picker, .cage-table, .side-panel"))
 }

@@ -8,6 +8,10 @@ pub fn short_oxygen_text(oxygen: Oxygen) -> Text { "{oxygen / 100}.{oxygen / 10 
 
 pub fn tonnes_text(grams: Int) -> Text { "{(F64(grams) / 1e6).to_fixed(1)} t" }
 
+pub fn week_name(week: Int) -> Text {
+  if week == 0 { "Week 0 (today)" } else { "Week {week}" }
+}
+
 expect oxygen_text(405) == "4.05" and short_oxygen_text(496) == "4.9"
 
 expect [299, 300, 399, 400, 499, 500].map(oxygen => short_oxygen_text(oxygen))

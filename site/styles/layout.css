@@ -28,6 +28,7 @@ main {
 .headline hgroup { flex: 1 1 20rem; min-width: 0 }
 .headline h2 { margin: 0; font-size: 1.4rem }
 .headline p { margin: 0; color: var(--muted-foreground) }
+.headline .week-name { color: var(--primary-text); font-weight: 600 }
 .totals { display: flex; gap: 24px; margin: 0 }
 .totals dt { font-size: 0.75rem; color: var(--muted-foreground) }
 .totals dd { margin: 0; font-size: 1.1rem; font-weight: 600; font-variant-numeric: tabular-nums }

@@ -14,6 +14,7 @@
 
 .cage text { fill: var(--on-rating); text-anchor: middle }
 .cage-name { font-size: 4.8px; font-weight: 500 }
+.cage-name.harvested { font-size: 3.6px }
 .cage-level { font-size: 8px; font-weight: 700 }
 .cage.vacant { --rating: #082c4299; --on-rating: #e2f2fa }
 .collar { fill: var(--rating); stroke: #fff; stroke-width: 0.8 }
@@ -80,7 +81,7 @@
 .current-picker small { font-size: 0.72rem; color: var(--muted-foreground) }
 
 .week-picker { display: flex; flex-wrap: wrap; align-items: end; gap: 8px 12px }
-.week-picker label { width: 8rem; margin: 0 }
+.week-picker label { width: 10rem; margin: 0 }
 .week-picker :is(.input, input, select) { width: 100%; min-width: 0 }
 .week-picker p { flex: 1 1 14rem; margin: 0; padding-bottom: 6px; font-size: 0.82rem }
 

@@ -5,10 +5,12 @@ import ../wording { oxygen_text, short_oxygen_text }
 import ./frame { coordinates }
 
 // It's drawn with a radius of 10, and then scaled.
-pub view CageMark(verdict: Verdict, worst: Current, ...g) {
+pub view CageMark(verdict: Verdict, worst: Current, is_harvested: Bool, ...g) {
   live name = verdict.cage.id.name()
   live summary = if verdict.has_fish() {
     "{verdict.rating().label}, {oxygen_text(verdict.oxygen())} mg/L in {worst.name}"
+  } else if is_harvested {
+    "harvested"
   } else {
     "empty"
   }
@@ -34,7 +36,7 @@ pub view CageMark(verdict: Verdict, worst: Current, ...g) {
         transform="rotate({worst.toward})"
       />
     } else {
-      <text class="cage-name" y="3.6">"empty"</text>
+      <text class="cage-name" class.harvested={is_harvested} y="3.6">{@summary}</text>
     }
   </g>
 }

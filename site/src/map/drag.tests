@@ -1,7 +1,7 @@
 import json
 import test_tabs { BrowserTab, css, wait }
 import ../fixtures { row_farm, row_of_three }
-import ../page_helpers { map_levels, open_farm, place_of }
+import ../page_helpers { choose_week, map_levels, open_farm, place_of }
 
 with test_tabs
 
@@ -134,4 +134,18 @@ test "a drag doesn't erase what another tab saves meanwhile" {
   tab.pointer_up()
   tab.reload()
   expect tab.texts(css(".totals dd"))[0] == "7"
+}
+
+test "a drag in a later week shows that week's figures, and saves today's stocks" {
+  var farm = row_farm([100_000, 100_000, 200_000])
+  farm.growth.look_ahead = 16
+  tab = open_farm(farm)
+  choose_week(tab, 16)
+  point(tab, 154.0, 100.0)
+  tab.pointer_down()
+  point(tab, 100.0, 180.0)
+  expect map_levels(tab) == ["5.3", "5.3", "4.8"]
+  tab.pointer_up()
+  choose_week(tab, 0)
+  expect map_levels(tab) == ["5.5", "5.5", "5.2"]
 }

@@ -21,7 +21,7 @@ pub view SiteMap() {
         role="group"
         aria-label="The lease and its cages"
       >
-        <Sea farm={plan.farm} current={selection.current} shown={@shown}/>
+        <Sea farm={plan.farm_in_week} current={selection.current} shown={@shown}/>
         <Boundary lease={plan.farm.lease} unit={@shown.unit()}/>
         if selection.swap is some(swap) { <SwapArc swap={swap}/> }
         for letter, grid in plan.farm.grids key "{letter}" {

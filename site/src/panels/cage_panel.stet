@@ -1,4 +1,4 @@
-// One cage's stock, and its oxygen in each current.
+// One cage's stock as it is today, and its load and oxygen in the week that's shown.
 import icons { Icon }
 import ../cage { Cage, CageId }
 import ../current_picker { CurrentArrow }
@@ -13,8 +13,9 @@ import ./field { Field }
 
 pub view CagePanel() {
   if selection.verdict is some(verdict) {
+    label = if plan.is_harvested(verdict.cage.id) { "Harvested" } else { verdict.label() }
     <header>
-      <h2>"Cage {verdict.cage.id.name()}: {verdict.label()}"</h2>
+      <h2>"Cage {verdict.cage.id.name()}: {label}"</h2>
       <button
         class="small icon"
         aria-label="Previous cage"
@@ -32,7 +33,12 @@ pub view CagePanel() {
         <Icon name={icons.chevron_right}/>
       </button>
     </header>
-    <StockFields key={verdict.cage.id.name()} cage={verdict.cage}/>
+    if plan.look_ahead > 0 { <h3>"Today"</h3> }
+    if plan.farm.pen(verdict.cage.id) is some(pen) {
+      <StockFields key={verdict.cage.id.name()} id={verdict.cage.id} today={pen}/>
+    }
+    if plan.look_ahead > 0 { <StockInWeek cage={verdict.cage}/> }
+    <Load cage={verdict.cage}/>
     <Readings verdict={verdict}/>
     <BudgetChart reading={verdict.readings[selection.current_index]} current={selection.current}/>
   } else {
@@ -51,15 +57,13 @@ fn change_pen(id: CageId, make_change: fn(edit Pen)) {
   plan.change(farm => farm.set_pen(id, pen))
 }
 
-view StockFields(cage: Cage) {
-  live capacity = plan.farm.capacity(cage.id)
-  live is_over = cage.stock.grams() > @capacity
-  live vacant = plan.verdicts.filter(it => it.cage.id.grid == cage.id.grid and not it.has_fish())
+view StockFields(id: CageId, today: Pen) {
+  live vacant = plan.farm.cages().filter(it => it.id.grid == id.grid and it.stock.fish == 0)
 
   fn fill_vacant() {
     plan.change(farm => {
       for other in @vacant {
-        farm.set_pen(other.cage.id, Pen { net: other.cage.net, stock: cage.stock })
+        farm.set_pen(other.id, Pen { net: other.net, stock: today.stock })
       }
     })
   }
@@ -68,33 +72,56 @@ view StockFields(cage: Cage) {
     <Field
       label="Fish"
       inputmode="numeric"
-      shown={cage.stock.fish}
-      on.enter={change_pen(cage.id, pen => pen.stock = pen.stock.with_fish(value))}
+      shown={today.stock.fish}
+      on.enter={change_pen(id, pen => pen.stock = pen.stock.with_fish(value))}
     />
     <Field
       label="Mean weight"
       unit="g"
       inputmode="numeric"
-      shown={cage.stock.mean_grams}
-      on.enter={change_pen(cage.id, pen => pen.stock.mean_grams = value)}
+      shown={today.stock.mean_grams}
+      on.enter={change_pen(id, pen => pen.stock.mean_grams = value)}
     />
     <Field
       label="Harvest week"
       inputmode="numeric"
       placeholder="None"
       is_optional={true}
-      disabled={cage.stock.fish == 0}
-      shown={cage.stock.harvest}
-      on.enter={change_pen(cage.id, pen => pen.stock.harvest = value)}
-      on.clear={change_pen(cage.id, pen => pen.stock.harvest = none)}
+      disabled={today.stock.fish == 0}
+      shown={today.stock.harvest}
+      on.enter={change_pen(id, pen => pen.stock.harvest = value)}
+      on.clear={change_pen(id, pen => pen.stock.harvest = none)}
     />
     <label>
       "Net"
-      <select value={cage.net} on.change={change_pen(cage.id, pen => pen.net = value)}>
+      <select value={today.net} on.change={change_pen(id, pen => pen.net = value)}>
         for net in Net.all { <option value={net.name}>{net.label}</option> }
       </select>
     </label>
   </div>
+  if today.stock.fish > 0 and not @vacant.is_empty() {
+    <button class="small" on.click={fill_vacant()}>
+      "Stock {@vacant.size.with_noun("empty cage", "empty cages")} of grid {id.grid} like this"
+    </button>
+  }
+}
+
+view StockInWeek(cage: Cage) {
+  <section class="in-week">
+    <h3>"In week {plan.week}"</h3>
+    if cage.stock.fish > 0 {
+      <p>
+        "{cage.stock.fish.with_commas()} fish of {cage.stock.mean_grams.with_commas()} g, "
+        "at {plan.farm.percent_full(cage)}% of capacity."
+      </p>
+    }
+  </section>
+}
+
+view Load(cage: Cage) {
+  live capacity = plan.farm.capacity(cage.id)
+  live is_over = cage.stock.grams() > @capacity
+
   <div class="load" class.danger={@is_over}>
     <progress
       aria-label="Capacity used"
@@ -106,11 +133,6 @@ view StockFields(cage: Cage) {
       if @is_over { ": over capacity" }
     </span>
   </div>
-  if cage.stock.fish > 0 and not @vacant.is_empty() {
-    <button class="small" on.click={fill_vacant()}>
-      "Stock {@vacant.size.with_noun("empty cage", "empty cages")} of grid {cage.id.grid} like this"
-    </button>
-  }
 }
 
 view Readings(verdict: Verdict) {
