@@ -17,23 +17,28 @@ data CageRow {
   fish: Int,
   grams: Int,
   percent_full: Int,
+  first_short: Int?,
+  first_over: Int?,
 }
 
 pub CageRow is fields.Fields
 
-fn row_of(verdict: Verdict, owner: Farm, is_harvested: Bool) -> CageRow {
+fn row_of(verdict: Verdict, owner: Farm) -> CageRow {
+  ahead = plan.prospects.first_where(it => it.cage == verdict.cage.id)
   stock = verdict.cage.stock
   course = verdict.readings[verdict.worst].losses.map(loss => loss.cage.name())
   CageRow {
     name: verdict.cage.id.name(),
     rating: if verdict.has_fish() { verdict.rating() } else { none },
-    is_harvested,
+    is_harvested: plan.is_harvested(verdict.cage.id),
     oxygen: verdict.oxygen(),
     worst_current: owner.currents[verdict.worst].name,
     upstream: if course.size == 1 { "Open sea" } else { course[..course.size - 1].join(", ") },
     fish: stock.fish,
     grams: stock.grams(),
     percent_full: owner.percent_full(verdict.cage),
+    first_short: ahead?.first_short,
+    first_over: ahead?.first_over,
   }
 }
 
@@ -55,8 +60,10 @@ pub view CageTable() {
     column("fish", "Head count", cell_class: "wide-only"),
     column("grams", "Biomass", cell_class: "wide-only"),
     column("percent_full", "Of capacity"),
+    column("first_short", "First week short", hidden: plan.look_ahead == 0),
+    column("first_over", "First week over capacity", hidden: plan.look_ahead == 0),
   ]
-  live rows = plan.verdicts.map(it => row_of(it, plan.farm, plan.is_harvested(it.cage.id)))
+  live rows = plan.verdicts.map(verdict => row_of(verdict, plan.farm))
   live table = data_table.table(
     @rows,
     row => row.name,
@@ -66,8 +73,10 @@ pub view CageTable() {
     on.query: { @query = value },
   )
 
-  <section class="cage-table">
-    <h2>"Each cage's worst current" if plan.look_ahead > 0 { " in week {plan.week}" }</h2>
+  <section class="cage-table" class.ahead={plan.look_ahead > 0}>
+    <h2>
+      "Each cage's worst current" if plan.look_ahead > 0 { " in week {plan.week}" }
+    </h2>
     <data_table.Table table={@table} label="Cages" empty="There are no cages yet.">
       view cell(row, field) {
         match field {
@@ -83,6 +92,8 @@ pub view CageTable() {
           "fish" => "{row.fish.with_commas()}"
           "grams" => "{tonnes_text(row.grams)}"
           "percent_full" => <span class.danger={row.percent_full > 100}>"{row.percent_full}%"</span>
+          "first_short" => <FirstWeek week={row.first_short}/>
+          "first_over" => <FirstWeek week={row.first_over}/>
           else => "{@table.cell_text(row, field)}"
         }
       }
@@ -94,6 +105,12 @@ view RatingBadge(rating: Rating?, is_harvested: Bool) {
   if rating is some(given) {
     <span class="level rated-{given.name}">{given.label}</span>
   } else {
-    <span class="muted">if is_harvested { "Harvested" } else { "Empty" }</span>
+    <span class="muted">
+      if is_harvested { "Harvested" } else { "Empty" }
+    </span>
   }
+}
+
+view FirstWeek(week: Int?) {
+  if week is some(first) { "{first}" } else { "None" }
 }

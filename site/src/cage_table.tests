@@ -1,7 +1,7 @@
-import test_tabs { css }
-import ./fixtures { largest_farm, row_farm }
+import test_tabs { BrowserTab, css, open_tab }
+import ./fixtures { harvested_sample, largest_farm, row_farm }
 import ./mooring { Mooring }
-import ./page_helpers { open_farm }
+import ./page_helpers { choose_week, enter, open_farm }
 
 with test_tabs
 
@@ -38,6 +38,7 @@ test "a printed plan lists the cages after the 25th" {
 test "the largest farm is printed whole, within the width of an A4 sheet" {
   set_time_limit(5m)
   var farm = largest_farm()
+  farm.growth.look_ahead = each(0, 1)
   for i, edit current in farm.currents {
     current.name = "The longest name that a current has, no{i}"
   }
@@ -48,4 +49,33 @@ test "the largest farm is printed whole, within the width of an A4 sheet" {
   expect tab.texts(css("tbody .link")).sorted() == farm.cages().map(cage => cage.id.name()).sorted()
   expect tab.count(css(".cage")) == 120 and tab.texts(css(".current-picker strong")).size == 8
   expect not tab.overflows_horizontally(css("html, .cage-table, .current-picker strong"))
+}
+
+// The first week short and the first week over capacity, of each cage that has either.
+fn first_weeks(tab: BrowserTab) -> List<Text> {
+  rows = tab.texts(css("tbody :is(td, th)")).chunks(10).filter(row => row[8..] != ["None", "None"])
+  rows.map(row => "{row[0]}: {row[8]}, {row[9]}").sorted()
+}
+
+test "with a look-ahead, each cage has its first weeks short and over capacity, in any week" {
+  tab = open_tab("/")
+  expect tab.count(css("thead th")) == 8 and tab.count(css(".trouble-ahead")) == 0
+  enter(tab, "Look ahead", "8")
+  expect tab.texts(css("thead th"))[8..] == ["First week short", "First week over capacity"]
+  for week in [0, 8] {
+    choose_week(tab, week)
+    expect first_weeks(tab) == ["A10: 0, None", "A4: 6, None", "A5: 0, 6", "A9: 7, None"]
+    expect tab.is_visible("From today to week 8: 4 cages short, and 1 cage over capacity.")
+  }
+
+  enter(tab, "Look ahead", "6")
+  expect first_weeks(tab) == ["A10: 0, None", "A4: 6, None", "A5: 0, 6"]
+  enter(tab, "Look ahead", "5")
+  expect tab.is_visible("From today to week 5: 2 cages short, and 0 cages over capacity.")
+}
+
+test "a stock that's harvested in time is never short or over capacity" {
+  tab = open_farm(harvested_sample())
+  expect first_weeks(tab) == ["A10: 0, None", "A5: 0, None", "A9: 7, None"]
+  expect tab.is_visible("From today to week 8: 3 cages short, and 0 cages over capacity.")
 }

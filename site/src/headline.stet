@@ -1,4 +1,4 @@
-// The state of the whole farm, in two lines.
+// The state of the whole farm, in the week that's shown and over the look-ahead.
 import ./plan
 import ./survey { worst_off }
 import ./wording { oxygen_text, tonnes_text, week_name }
@@ -35,6 +35,7 @@ pub view Headline() {
           }
         </p>
       }
+      if plan.look_ahead > 0 { <TroubleAhead/> }
     </hgroup>
     <dl class="totals">
       <div><dt>"Fish"</dt><dd>{plan.farm_in_week.fish().with_commas()}</dd></div>
@@ -47,4 +48,14 @@ pub view Headline() {
       </div>
     </dl>
   </div>
+}
+
+view TroubleAhead() {
+  live short = plan.prospects.count(it => it.first_short is not none)
+  live over = plan.prospects.count(it => it.first_over is not none)
+
+  <p class="trouble-ahead">
+    "From today to week {plan.look_ahead}: {@short.with_noun("cage", "cages")} short, "
+    "and {@over.with_noun("cage", "cages")} over capacity."
+  </p>
 }

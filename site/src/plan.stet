@@ -7,6 +7,7 @@ import ./cage { CageId, Letter }
 import ./farm { Farm }
 import ./growth { Week }
 import ./mooring { Mooring }
+import ./prospect
 import ./sample { sample_farm }
 import ./survey { rate_cages }
 
@@ -32,7 +33,11 @@ pub live week: Week = min(@chosen_week, @look_ahead)
 // This is only for showing. Fields and changes use `farm`, which has today's stocks.
 pub live farm_in_week = @farm.in_week(@week)
 pub live verdicts = rate_cages(@farm_in_week)
+
+// These take a survey of every week, so they don't follow a grid while it's being dragged.
+pub live prospects = if @look_ahead > 0 { prospect.prospects(@saved_farm) } else { [] }
 pub live suggestions = suggest_swaps(@saved_farm)
+
 pub live is_unreadable = if @is_earlier { @earlier.is_unreadable } else { @saved.is_unreadable }
 pub live can_undo = @history.can_undo()
 pub live can_redo = @history.can_redo()

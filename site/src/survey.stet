@@ -73,6 +73,14 @@ pub fn rate_cages(farm: Farm) -> List<Verdict> {
   cages.map(cage => Verdict.of(cage, cages, farm))
 }
 
+// A survey of each week of the look-ahead, beginning with today.
+pub fn rate_weeks(farm: Farm) -> List<List<Verdict>> {
+  claim result.size == farm.growth.look_ahead + 1
+  claim every week, verdicts in result { identical(verdicts, rate_cages(farm.in_week(week))) }
+
+  List.filled_by(farm.growth.look_ahead + 1, week => rate_cages(farm.in_week(week)))
+}
+
 pub fn Verdict.of(cage: Cage, cages: [Cage], farm: Farm) -> Verdict {
   Verdict(cage, read_each_current(cage, cages, farm))
 }

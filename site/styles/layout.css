@@ -45,6 +45,9 @@ main {
 }
 .cage-table h2 { margin: 0; font-size: 1.15rem }
 
+/* Ten columns only fit a tablet or a sheet of A4 if their headings wrap. */
+.cage-table.ahead thead :is(th, th *) { white-space: normal }
+
 @media (max-width: 960px) {
   main { grid-template-columns: minmax(0, 1fr); padding-inline: 12px }
   .top-bar { padding-inline: 12px }
@@ -71,5 +74,6 @@ dialog.help h2 { margin: 0 }
   .side-panel, .cage-table { margin-top: 16px }
   .cage-table table { font-size: 0.75rem }
   .cage-table :is(th, td) { padding-inline: 4px }
+  .cage-table.ahead .wrap { min-width: 0 }
   .overview .current-picker strong { white-space: normal }
 }

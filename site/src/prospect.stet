@@ -1,0 +1,36 @@
+// When each cage first gets into trouble, over the look-ahead.
+import ./cage { CageId }
+import ./farm { Farm }
+import ./survey { Verdict, rate_cages, rate_weeks }
+
+// Each week is none if it doesn't come within the look-ahead.
+pub data Prospect { cage: CageId, first_short: Size?, first_over: Size? }
+
+pub fn prospects(farm: Farm) -> List<Prospect> {
+  claim result.size == farm.cages().size
+  claim every i, it in result { it.cage == farm.cages()[i].id }
+
+  // No week in which a cage is short or over capacity comes before the one that's given for it.
+  claim every it in result {
+    every week in 0..=farm.growth.look_ahead {
+      every verdict in rate_cages(farm.in_week(week)) {
+        verdict.cage.id != it.cage
+          or ((not verdict.is_at_risk() or (it.first_short is some(first) and first <= week))
+            and (not is_over(farm, verdict) or (it.first_over is some(first) and first <= week)))
+      }
+    }
+  }
+
+  weeks = rate_weeks(farm)
+  farm.cages().map(cage => Prospect {
+    cage: cage.id,
+    first_short: weeks.find_where(week => week.any(it => it.cage.id == cage.id and it.is_at_risk())),
+    first_over: weeks.find_where(week => week.any(it => it.cage.id == cage.id and is_over(farm, it))),
+  })
+}
+
+fn is_over(farm: Farm, verdict: Verdict) -> Bool {
+  claim result == (verdict.cage.stock.fish * verdict.cage.stock.mean_grams > farm.capacity(verdict.cage.id))
+
+  verdict.cage.stock.grams() > farm.capacity(verdict.cage.id)
+}
