@@ -51,6 +51,11 @@ task keep_shown_week {
   @chosen_week = @week
 }
 
+pub fn start_from_shown_week() {
+  save(@saved_farm.in_week(@week))
+  @chosen_week = 0
+}
+
 pub fn is_harvested(id: CageId) -> Bool { @farm.stock_in(id)?.is_harvested(@week) else false }
 
 // Once another tab has saved, an Undo here would erase its work.

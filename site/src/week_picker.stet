@@ -21,6 +21,11 @@ pub view WeekPicker() {
         for week in 0..=@growth.look_ahead { <option value={week}>{week_name(week)}</option> }
       </select>
     </label>
+    if @growth.look_ahead > 0 {
+      <button disabled={plan.week == 0} on.click={plan.start_from_shown_week()}>
+        "Start from this week"
+      </button>
+    }
     <p class="muted">
       if @growth.look_ahead == 0 {
         <span class="week-hint">"Look up to 16 weeks ahead, to follow the fish as they grow."</span>

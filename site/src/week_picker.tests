@@ -158,3 +158,56 @@ test "a print names its week, and fits the width of A4" {
   expect tab.texts(css(".week-picker button")).is_empty()
   expect not tab.overflows_horizontally(css("html, .week-picker, .cage-table, .side-panel"))
 }
+
+fn start_from_week_4() -> BrowserTab {
+  tab = open_farm(harvested_sample())
+  expect tab.is_disabled("Start from this week")
+  choose_week(tab, 4)
+  tab.double_click("Start from this week")
+  tab
+}
+
+fn stock_fields(tab: BrowserTab, name: Str) -> List<Text> {
+  tab.click("Open cage {name}")
+  ["Fish", "Mean weight", "Harvest week"].map(label => tab.value(label))
+}
+
+fn expect_week_4_as_today(tab: BrowserTab) {
+  expect week_shown(tab) == ["Week 0 (today)"] and tab.value("Look ahead") == "8"
+  expect totals(tab)[0] == "2,105,000"
+  expect tab.is_visible("The lowest is A10, with 3.20 mg/L in August calm.")
+  expect stock_fields(tab, "A5") == ["0", "480", ""] and tab.is_visible("Cage A5: Empty")
+  expect stock_fields(tab, "A10") == ["110000", "528", "0"]
+  expect stock_fields(tab, "A4") == ["110000", "495", "1"]
+}
+
+test "starting from a week makes it today, which outlasts a reload and a download" {
+  set_time_limit(120s)
+  tab = start_from_week_4()
+  expect_week_4_as_today(tab)
+  tab.reload()
+  expect_week_4_as_today(tab)
+  for button in ["Plan", "Download a copy", "Plan", "Load the sample farm", "Replace"] {
+    tab.click(button)
+  }
+
+  tab.add_file("plan.json", "application/json", tab.downloads()[0].text().bytes)
+  tab.type(css("input[type=file]"), "plan.json")
+  expect_week_4_as_today(tab)
+}
+
+test "starting from a week is one step for Undo" {
+  tab = start_from_week_4()
+  tab.click("Undo")
+  expect json.try_decode<Farm>(tab.stored(:unsent, "farm") else "") == harvested_sample()
+  expect tab.is_disabled("Undo") and totals(tab)[0] == "2,230,000"
+}
+
+test "a plan that's opened shows today" {
+  tab = open_farm(sample_ahead(8))
+  choose_week(tab, 4)
+  tab.add_file("plan.json", "application/json", json.encode(harvested_sample()).bytes)
+  tab.type(css("input[type=file]"), "plan.json")
+  tab.click("Replace")
+  expect week_shown(tab) == ["Week 0 (today)"]
+}
