@@ -258,13 +258,13 @@ pub fn Farm.can_swap(self, swap: Swap) -> Bool {
   claim result
     == (@stock_in(swap.first) is some(first)
       and @stock_in(swap.second) is some(second)
-      and first.fish * first.mean_grams <= @capacity(swap.second)
-      and second.fish * second.mean_grams <= @capacity(swap.first))
+      and @holds_throughout(swap.second, first)
+      and @holds_throughout(swap.first, second))
 
   @fits(swap.first, swap.second) and @fits(swap.second, swap.first)
 }
 
-// Returns false, and moves nothing, unless each stock fits in the other's cage.
+// Returns false, and moves nothing, unless each stock fits in the other's cage in every week.
 pub fn Farm.swap_stocks(edit self, swap: Swap) -> Bool {
   claim result == old @can_swap(swap)
   claim if result { moves_whole_stocks(old self, swap, self) } else { identical(self, old self) }
@@ -279,21 +279,29 @@ pub fn Farm.swap_stocks(edit self, swap: Swap) -> Bool {
 }
 
 fn Farm.fits(self, from: CageId, to: CageId) -> Bool {
-  @stock_in(from) is some(moved) and moved.grams() <= @capacity(to)
+  @stock_in(from) is some(moved) and @growth.peak_grams(moved) <= @capacity(to)
+}
+
+// This stock is within the cage's capacity today, and in each later week of the look-ahead.
+pub spec fn Farm.holds_throughout(self, id: CageId, today: Stock) -> Bool {
+  today.fish * today.mean_grams <= @capacity(id) and every week in 0..=@growth.look_ahead {
+    spec grown = @growth.stock_in(today, week)
+    grown.fish * grown.mean_grams <= @capacity(id)
+  }
 }
 
 pub spec fn head_count(farm: Farm) -> Int {
   farm.grids.values().sum(grid => grid.pens.sum(pen => pen.stock.fish))
 }
 
-// No fish is gained or lost, and each cage whose stock has changed is within its capacity.
+// No fish is gained or lost, and each cage whose stock has changed stays within its capacity.
 pub spec fn is_safe_restocking(before: Farm, after: Farm) -> Bool {
   head_count(after) == head_count(before)
+    and after.growth == before.growth
     and (every id: CageId { after.capacity(id) == before.capacity(id) })
     and every id: CageId {
       after.stock_in(id) == before.stock_in(id)
-        or (after.stock_in(id) is some(moved)
-          and moved.fish * moved.mean_grams <= after.capacity(id))
+        or (after.stock_in(id) is some(moved) and after.holds_throughout(id, moved))
     }
 }
 

@@ -1,5 +1,5 @@
 import json
-import ./fixtures { a, b, pen_of, row_farm, row_of_three }
+import ./fixtures { a, b, pen_of, row_farm, row_of_three, sample_ahead, set_harvest }
 
 test "a cage's capacity is its volume at the stocking limit" {
   var farm = row_farm([])
@@ -153,4 +153,17 @@ test "a swap is refused if a stock is one fish too heavy for its new cage" {
   farm.set_pen(a(1), pen_of(39_269))
   expect farm.swap_stocks(swap)
   expect not farm.swap_stocks(Swap { first: b(1), second: b(4) })
+}
+
+// A4's stock reaches 56,650 kg in week 5 and 58,850 kg in week 6, and B3 holds 57.0 t.
+test "a swap is refused if a stock would outgrow its new cage before it's harvested" {
+  swap = each(Swap { first: a(4), second: b(3) }, Swap { first: b(3), second: a(4) })
+  expect sample_ahead(5).can_swap(swap) and not sample_ahead(6).can_swap(swap)
+  var farm = sample_ahead(16)
+  set_harvest(edit farm, a(4), 6)
+  expect not farm.swap_stocks(swap)
+  set_harvest(edit farm, a(4), 5)
+  expect farm.swap_stocks(swap)
+  expect farm.stock_in(b(3)) == Stock { fish: 110_000, mean_grams: 420, harvest: 5 }
+  expect farm.stock_in(a(4)) == Stock {}
 }

@@ -44,3 +44,14 @@ pub fn Growth.stock_in(self, today: Stock, week: Week) -> Stock {
     harvest: if today.harvest is some(last) { last - week } else { none },
   }
 }
+
+// The most that a stock weighs in any week of the look-ahead.
+pub fn Growth.peak_grams(self, today: Stock) -> Int {
+  claim every week in 0..=@look_ahead { @stock_in(today, week).grams() <= result }
+  claim any week in 0..=@look_ahead { @stock_in(today, week).grams() == result }
+
+  var peak = today.grams()
+  for week in 1..=@look_ahead { peak = max(peak, @stock_in(today, week).grams()) }
+
+  peak
+}

@@ -83,7 +83,9 @@ view Move(after: Farm, from: CageId, to: CageId) {
   if after.stock_in(to) is some(stock) and stock.fish > 0 {
     <p class="move">
       <span>"{stock.fish.with_commas()} fish, {from.name()} to {to.name()}: "</span>
-      <span>"{tonnes_text(stock.grams())} of {tonnes_text(after.capacity(to))}"</span>
+      <span>
+        "{tonnes_text(after.growth.peak_grams(stock))} of {tonnes_text(after.capacity(to))}"
+      </span>
     </p>
   }
 }

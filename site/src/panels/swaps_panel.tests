@@ -1,6 +1,6 @@
 import test_tabs { BrowserTab, css, open_tab }
 import ../current { Current, Saturation, Speed }
-import ../fixtures { b, eastward, pen_of, row_farm, row_of_three }
+import ../fixtures { b, eastward, pen_of, row_farm, row_of_three, sample_ahead }
 import ../map/frame { coordinates }
 import ../mooring { Mooring }
 import ../page_helpers { map_levels, open_farm }
@@ -196,4 +196,10 @@ test "no other panel is printed" {
     expect not tab.is_visible(css(".side-panel"))
     tab.set_printing(false)
   }
+}
+
+test "a stock isn't moved to a cage that it would outgrow, and its card has its greatest biomass" {
+  tab = open_farm(sample_ahead(5))
+  expect swaps(tab)[0] == "A4 ⇄ B3" and tab.texts(css(".move span"))[1] == "56.6 t of 57.0 t"
+  expect swaps(open_farm(sample_ahead(6)))[0] == "A3 ⇄ B3"
 }
