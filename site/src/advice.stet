@@ -1,9 +1,10 @@
 // Suggests which stocks should swap places.
+import ./cage { CageId }
 import ./farm { Farm, Swap, is_safe_restocking, moves_whole_stocks }
 import ./forecast { Forecast }
 import ./reading { Oxygen, to_milligrams }
-import ./setback { Shift, are_allowed, follow_stocks, goes_to, spares_the_lowest }
-import ./survey { Rating, Verdict, rate_cages }
+import ./setback { Shift, are_allowed, follow_stocks, goes_to, keep_the_lowest, spares_the_lowest }
+import ./survey { Rating, Verdict, rate_cages, rate_weeks }
 
 // Moving fish stresses them and takes a crew's day, so only a few worthwhile swaps are suggested.
 const max_swaps = 5
@@ -12,20 +13,19 @@ const least_relief = 0.05
 // How many of the forecast's best swaps get a full survey, before the search gives up.
 const shortlist_size = 8
 
-// The most legs of strips that are followed to choose among the allowed swaps. That's enough for
-// every swap among 25 cages, even if they're all in line with 8 currents.
+// The most legs of strips that are followed in a week to choose among the allowed swaps. That's
+// enough for every swap among 25 cages, even if they're all in line with 8 currents.
 const max_legs = 20_000_000
+const small_farm = 25
+
+// A larger farm has only this many weeks' worth of legs, however far it looks ahead.
+const max_weeks_of_legs = 4
 
 // How a farm's fish fare, in mg/L. `strain` adds up the square of each stocked cage's shortfall
 // from Good, so that one cage in real trouble outweighs several that are a little short.
 data Outlook { lowest: F64, strain: F64 }
 
 fn Outlook.new(levels: [F64]) -> Outlook {
-  claim if every level in levels { 0.0 <= level <= 20.0 } {
-    (every level in levels { result.lowest <= level })
-      and (result.lowest == F64.infinity() or any level in levels { level == result.lowest })
-  }
-
   good = to_milligrams(Rating.good.least)
   var outlook = Outlook { lowest: F64.infinity(), strain: 0.0 }
   for level in levels {
@@ -36,27 +36,31 @@ fn Outlook.new(levels: [F64]) -> Outlook {
   outlook
 }
 
-fn Outlook.of(verdicts: [Verdict]) -> Outlook {
-  claim every verdict in verdicts {
-    not verdict.has_fish() or result.lowest <= to_milligrams(verdict.oxygen())
-  }
+// A stock counts once, by its lowest figure in any week.
+fn Outlook.over(figures: [(CageId, Oxygen)]) -> Outlook {
+  var lowest = Map<CageId, Oxygen>()
+  for (cage, oxygen) in figures { lowest[cage] = min(oxygen, lowest.get(cage) else oxygen) }
 
-  claim result.lowest == F64.infinity() or any verdict in verdicts {
-    verdict.has_fish() and result.lowest == to_milligrams(verdict.oxygen())
-  }
-
-  stocked = verdicts.filter(verdict => verdict.has_fish())
-  Outlook(stocked.map(verdict => to_milligrams(verdict.oxygen())))
+  Outlook(lowest.values().map(to_milligrams))
 }
 
-fn Outlook.after(shifts: [Shift]) -> Outlook { Outlook(shifts.map(it => to_milligrams(it.now))) }
+fn Outlook.of(weeks: [List<Verdict>]) -> Outlook {
+  Outlook.over(
+    weeks.flat_map(week => week.filter(it => it.has_fish()).map(it => (it.cage.id, it.oxygen())))
+  )
+}
+
+fn Outlook.after(weeks: [List<Shift>]) -> Outlook {
+  Outlook.over(weeks.flat_map(week => week.map(it => (it.cage, it.now))))
+}
 
 fn Outlook.improves_on(self, before: Outlook) -> Bool {
   @lowest >= before.lowest and @strain <= before.strain - least_relief
 }
 
-// `after` is the farm once this swap and those before it have been made.
-pub data Step { swap: Swap, after: Farm }
+// `after` is the farm once this swap and those before it have been made, and `weeks` has what this
+// one does to each stock in each week.
+pub data Step { swap: Swap, after: Farm, weeks: List<List<Shift>> }
 
 // Returns swaps in the order to make them. No stock moves twice.
 pub fn suggest_swaps(farm: Farm) -> List<Step> {
@@ -71,46 +75,43 @@ pub fn suggest_swaps(farm: Farm) -> List<Step> {
   }
 
   claim every i, step in result {
-    spares_the_lowest(if i == 0 { farm } else { result[i - 1].after }, step.after)
-  }
-
-  claim every i, step in result {
-    spares_well_fish(if i == 0 { farm } else { result[i - 1].after }, step.swap, step.after)
+    is_harmless(if i == 0 { farm } else { result[i - 1].after }, step.swap, step.after)
   }
 
   var steps = List<Step>()
+  var surveys = rate_weeks(farm)
   while steps.size < max_swaps {
     latest = steps.last()?.after else farm
-    steps.push(best_step(latest, steps.map(step => step.swap)) else break)
+    (step, outcome) = best_step(latest, surveys, steps.map(it => it.swap)) else break
+    steps.push(step)
+    surveys = outcome
   }
 
   steps
 }
 
-fn best_step(farm: Farm, made: [Swap]) -> Step? {
-  claim if result is some(step) {
-    is_safe_restocking(farm, step.after) and moves_whole_stocks(farm, step.swap, step.after)
+// Also returns the surveys of the farm after the step, which the next step begins from.
+fn best_step(farm: Farm, surveys: [List<Verdict>], made: [Swap]) -> (Step, List<List<Verdict>>)? {
+  proved require identical(surveys, rate_weeks(farm))
+  claim if result is some((step, outcome)) {
+    is_safe_restocking(farm, step.after)
+      and moves_whole_stocks(farm, step.swap, step.after)
+      and identical(outcome, rate_weeks(step.after))
   }
 
-  claim if result is some(step) {
-    is_new(step.swap, made) and spares_the_lowest(farm, step.after)
+  claim if result is some((step, _)) {
+    is_new(step.swap, made) and is_harmless(farm, step.swap, step.after)
   }
 
-  claim if result is some(step) { spares_well_fish(farm, step.swap, step.after) }
-
-  verdicts = rate_cages(farm)
-  before = Outlook.of(verdicts)
+  before = Outlook.of(surveys)
   if before.strain < least_relief { return none }
   for swap in shortlist(farm, made) {
     var after = copy farm
     if not after.swap_stocks(swap) { continue }
-    outcome = rate_cages(after)
-    if not are_allowed(follow_stocks(verdicts, swap, outcome)) { continue }
-    if Outlook.of(outcome).improves_on(before) {
-      proof lowest_is_kept(farm, after)
-      proof well_fish_are_spared(farm, swap, after)
-      return Step { swap, after }
-    }
+    outcome = rate_weeks(after)
+    weeks = List.filled_by(surveys.size, week => follow_stocks(surveys[week], swap, outcome[week]))
+    if not weeks.all(shifts => are_allowed(shifts) and keep_the_lowest(shifts)) { continue }
+    if Outlook.after(weeks).improves_on(before) { return (Step { swap, after, weeks }, outcome) }
   }
 
   none
@@ -121,8 +122,10 @@ fn shortlist(farm: Farm, made: [Swap], legs: Int = max_legs) -> List<Swap> {
   claim every swap in result { is_new(swap, made) }
 
   forecast = Forecast(farm)
-  now = Outlook.after(forecast.after_swap(0, 0))
-  var tries_left = legs / forecast.leg_count()
+  now = Outlook.after(
+    List.filled_by(forecast.week_count(), week => forecast.after_swap(week, 0, 0))
+  )
+  var tries_left = tries(forecast, legs)
   var found = List<(Swap, F64)>()
   for candidate in candidates(farm, forecast, made) {
     invariant every entry in found { is_new(entry.0, made) }
@@ -130,17 +133,38 @@ fn shortlist(farm: Farm, made: [Swap], legs: Int = max_legs) -> List<Swap> {
     if tries_left == 0 { break }
 
     // A forbidden swap doesn't use up a try, so that it can't crowd out an allowed one.
-    if forecast.rules_out(candidate.i, candidate.j) { continue }
-    shifts = forecast.after_swap(candidate.i, candidate.j)
-    if not are_allowed(shifts) { continue }
+    weeks = allowed_weeks(forecast, candidate.i, candidate.j) else continue
     tries_left -= 1
-    outlook = Outlook.after(shifts)
+    outlook = Outlook.after(weeks)
     if outlook.improves_on(now) { found.push((candidate.swap, outlook.strain)) }
   }
 
   found.sort_by(entry => entry.1)
   found.truncate(shortlist_size)
   found.map(entry => entry.0)
+}
+
+// How many allowed swaps there's time to forecast in every week.
+fn tries(forecast: Forecast, legs: Int) -> Int {
+  weeks = forecast.week_count()
+  paid_weeks = if forecast.cages.size <= small_farm { weeks } else { min(weeks, max_weeks_of_legs) }
+  legs * paid_weeks / (forecast.leg_count() * weeks)
+}
+
+// The forecast of a swap in each week, or none if some week forbids it.
+fn allowed_weeks(forecast: Forecast, i: Size, j: Size) -> List<List<Shift>>? {
+  for week in 0..forecast.week_count() {
+    if forecast.rules_out(week, i, j) { return none }
+  }
+
+  var weeks = List<List<Shift>>()
+  for week in 0..forecast.week_count() {
+    shifts = forecast.after_swap(week, i, j)
+    if not forecast.permits(shifts) { return none }
+    weeks.push(shifts)
+  }
+
+  weeks
 }
 
 // `i` and `j` are the positions of the swap's cages in the forecast.
@@ -179,6 +203,14 @@ spec fn is_new(swap: Swap, made: [Swap]) -> Bool {
   swap.first != swap.second and every earlier in made { are_separate(earlier, swap) }
 }
 
+// The rules hold in each week, against that same week without the swap.
+spec fn is_harmless(before: Farm, swap: Swap, after: Farm) -> Bool {
+  every week in 0..=before.growth.look_ahead {
+    spares_the_lowest(before.in_week(week), after.in_week(week))
+      and spares_well_fish(before.in_week(week), swap, after.in_week(week))
+  }
+}
+
 // No stock is newly under 3 mg/L, or newly under 4 except in a rescue, whether or not it's moved.
 spec fn spares_well_fish(before: Farm, swap: Swap, after: Farm) -> Bool {
   every now in rate_cages(after) {
@@ -197,29 +229,6 @@ spec fn rescues_the_lowest(before: Farm, after: Farm) -> Bool {
       and was.oxygen() < 300
       and every now in rate_cages(after) { not now.has_fish() or now.oxygen() >= was.oxygen() + 10 }
   }
-}
-
-// Outlooks are compared in mg/L, and the rule is about the hundredths that are shown.
-proof fn lowest_is_kept(before: Farm, after: Farm) {
-  require Outlook.of(rate_cages(before)) returns _ and Outlook.of(rate_cages(after)) returns _
-  require Outlook.of(rate_cages(after)).lowest >= Outlook.of(rate_cages(before)).lowest
-  claim spares_the_lowest(before, after)
-
-  spec lowest = Outlook.of(rate_cages(before)).lowest
-  prove every now in rate_cages(after) {
-    not now.has_fish() or lowest <= to_milligrams(now.oxygen()) <= 20.0
-  }
-
-  if rate_cages(before).first_where(it => it.has_fish() and to_milligrams(it.oxygen()) == lowest)
-      is some(was) {
-    prove every now in rate_cages(after) { not now.has_fish() or was.oxygen() <= now.oxygen() } by {
-      order_is_kept(was.oxygen(), now.oxygen())
-    }
-  }
-}
-
-proof fn order_is_kept(a: Oxygen, b: Oxygen) {
-  claim if a > b { to_milligrams(a) > to_milligrams(b) }
 }
 
 // The check sees only each stock's two figures, and the rule is about the two farms.

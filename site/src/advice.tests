@@ -1,13 +1,14 @@
 import ./current { Bearing, Current, Speed }
 import ./farm { Mixing }
 import ./fixtures {
-  a, b, eastward, largest_farm, mixed_farm, pen_of, row_farm, row_of_three, westward,
+  a, b, eastward, growing_farm, harvested_sample, largest_farm, mixed_farm, sample_ahead,
+  set_harvest, pen_of, row_farm, row_of_three, westward,
 }
+import ./growth { Coefficient }
 import ./grid { Net, Pen }
 import ./mooring { Lease, Mooring }
 import ./sample { sample_farm }
 import ./survey { worst_off }
-import ./cage { CageId }
 
 fn swaps_for(farm: Farm) -> List<Swap> { suggest_swaps(farm).map(step => step.swap) }
 fn lowest(farm: Farm) -> Int { worst_off(rate_cages(farm))?.oxygen() else 0 }
@@ -64,14 +65,30 @@ test "no swap lowers the worst cage's oxygen, or moves a stock again" (
   expect Set.of(steps.flat_map(step => [step.swap.first, step.swap.second])).size == 2 * steps.size
 }
 
-// The sum of the squares of each stocked cage's shortfall from 5 mg/L.
+// The sum of the squares of each stocked cage's shortfall from 5 mg/L, in its worst week.
 fn shortfall(farm: Farm) -> F64 {
-  stocked = rate_cages(farm).filter(verdict => verdict.has_fish())
-  stocked.sum(verdict => (F64(max(0, 500 - verdict.oxygen())) / 100.0).powi(2))
+  var gaps = List.filled(farm.cages().size, 0)
+  for week in 0..=farm.growth.look_ahead {
+    for k, verdict in rate_cages(farm.in_week(week)) {
+      if verdict.has_fish() { gaps[k] = max(gaps[k], 500 - verdict.oxygen()) }
+    }
+  }
+
+  gaps.sum(gap => (F64(gap) / 100.0).powi(2))
+}
+
+// Whether in some week a swap lowers the lowest cage, or endangers a stock.
+fn is_forbidden(before: Farm, swap: Swap, after: Farm) -> Bool {
+  for week in 0..=before.growth.look_ahead {
+    (kept, swapped) = (before.in_week(week), after.in_week(week))
+    if lowest(swapped) < lowest(kept) or endangers(kept, swap, swapped) { return true }
+  }
+
+  false
 }
 
 // Whether a swap leaves a stock newly Critical, or newly Low when it's no rescue.
-fn is_forbidden(before: Farm, swap: Swap, after: Farm) -> Bool {
+fn endangers(before: Farm, swap: Swap, after: Farm) -> Bool {
   var had = Map.of(rate_cages(before), it => (it.cage.id, Int(it.oxygen())))
   (first, second) = (had[swap.first], had[swap.second])
   had[swap.first] = second
@@ -102,18 +119,17 @@ test "the first swap is as good as any that a full search finds" (
   }
 }
 
-// The least shortfall that one swap can leave, of those that aren't forbidden, don't lower the
-// lowest cage and move no stock in `moved`.
+// The least shortfall that one swap can leave, of those that aren't forbidden and move no stock in
+// `moved`.
 fn least_shortfall(farm: Farm, moved: [CageId]) -> F64 {
   var least = shortfall(farm)
-  floor = lowest(farm)
   ids = farm.cages().map(cage => cage.id).filter(id => not moved.has(id))
   for j, second in ids {
     for first in ids[..j] {
       var other = copy farm
       swap = Swap { first, second }
       if not other.swap_stocks(swap) or shortfall(other) >= least { continue }
-      if lowest(other) >= floor and not is_forbidden(farm, swap, other) { least = shortfall(other) }
+      if not is_forbidden(farm, swap, other) { least = shortfall(other) }
     }
   }
 
@@ -205,6 +221,7 @@ test "every swap is tried among 25 cages, even if they're all in line with 8 cur
   var farm = row_farm([])
   farm.set_lease(Lease { width: 800, height: 200 })
   farm.currents = List.filled(8, eastward)
+  farm.growth.look_ahead = each(0, 16)
   for i, letter in ['A', 'B', 'C', 'D', 'E'] {
     farm.moor(letter, Mooring { ..row_of_three, east: 75 + 150 * i, columns: 5 })
   }
@@ -212,7 +229,7 @@ test "every swap is tried among 25 cages, even if they're all in line with 8 cur
   for i, cage in farm.cages() { farm.set_pen(cage.id, pen_of(1000 * i)) }
 
   forecast = Forecast(farm)
-  expect candidates(farm, forecast, []).size == 25 * 24 / 2 <= max_legs / forecast.leg_count()
+  expect candidates(farm, forecast, []).size == 25 * 24 / 2 <= tries(forecast, max_legs)
 }
 
 // The search has time for just one swap here, as it has for only a few on a large farm.
@@ -224,6 +241,56 @@ test "forbidden swaps don't crowd out an allowed one, however likely they look" 
   forecast = Forecast(before)
   likeliest = candidates(before, forecast, made)[0].swap
   var after = copy before
-  expect after.swap_stocks(likeliest) and is_forbidden(before, likeliest, after)
+  expect after.swap_stocks(likeliest) and endangers(before, likeliest, after)
   expect shortlist(before, made, legs: forecast.leg_count()) == [Swap { first: a(6), second: b(7) }]
+}
+
+test "no swap is missed, and none is forbidden, as the fish grow and are harvested" (
+  pens: [(u8, u8, Net); 6],
+  harvests: [u8; 6],
+  coefficient: Coefficient,
+  toward: Bearing,
+  speed: Slack,
+  mixing: Mixing,
+) {
+  set_time_limit(120s)
+  var farm =
+    growing_farm(mixed_farm(pens.map(it => (it.0 / 2, it.1, it.2)), toward, mixing), harvests)
+  farm.growth.coefficient = coefficient
+  farm.currents[0].speed = speed
+  expect_best_swaps(farm)
+}
+
+test "with a look-ahead, the sample farm's swaps are as good as a full search finds" {
+  set_time_limit(120s)
+  var farm = if each(false, true) { harvested_sample() } else { sample_ahead(16) }
+  farm.currents[0].speed = each(1.0, 3.5)
+  expect_best_swaps(farm)
+}
+
+test "a swap that's harmless today and in the last week is forbidden by a week between" {
+  var farm = sample_ahead(8)
+  farm.currents[0].speed = 2.5
+  set_harvest(edit farm, a(4), 1)
+  expect swaps_for(farm).map(it => (it.first, it.second))
+    == [(a(8), b(3)), (a(3), b(6)), (a(6), b(1)), (a(2), b(2))]
+
+  steps = suggest_swaps(farm)
+  (before, swap) = (steps[2].after, Swap { first: a(1), second: a(4) })
+  var after = copy before
+  expect after.swap_stocks(swap) and shortfall(after) < shortfall(steps[3].after)
+  expect [0, 2, 8].map(week => endangers(before.in_week(week), swap, after.in_week(week)))
+    == [false, true, false]
+}
+
+test "the largest farm gets five allowed swaps over 16 weeks, with harvests in every week" {
+  set_time_limit(5m)
+  var farm = largest_farm()
+  farm.growth.look_ahead = 16
+  for i, cage in farm.cages() { set_harvest(edit farm, cage.id, i * 7 % 30) }
+
+  steps = suggest_swaps(farm)
+  expect steps.size == 5 and steps[4].after.fish() == farm.fish()
+  expect not is_forbidden(steps[3].after, steps[4].swap, steps[4].after)
+  expect shortfall(steps[4].after) < shortfall(farm)
 }

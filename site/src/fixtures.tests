@@ -79,6 +79,16 @@ pub fn set_harvest(edit farm: Farm, id: CageId, week: HarvestWeek) {
   farm.set_pen(id, pen)
 }
 
+// Looks four weeks ahead, in which about half of the stocks are harvested.
+pub fn growing_farm(take farm: Farm, harvests: [u8]) -> Farm {
+  farm.growth.look_ahead = 4
+  for i, cage in farm.cages() {
+    if cage.stock.fish > 0 { set_harvest(edit farm, cage.id, Int(harvests[i] % 8)) }
+  }
+
+  farm
+}
+
 pub fn sample_ahead(weeks: Week) -> Farm {
   var farm = copy sample_farm
   farm.growth.look_ahead = weeks

@@ -4,39 +4,54 @@ import ./course { Course }
 import ./farm { Farm }
 import ./flow { Flow }
 import ./reading { Oxygen, to_oxygen }
-import ./setback { Shift, are_allowed }
+import ./setback { Shift, are_allowed, keep_the_lowest }
+import ./stock { Stock }
 
 // The mg an hour that a couple of fish breathe.
 const nudge = 100.0
 
-// Each list has an item for each cage. `effects[i][k]` is the mg/L that cage k loses for each mg an
-// hour more that's breathed in cage i.
+// `breaths[week][k]` is what's breathed in cage k, and `levels[k][week]` is the mg/L there.
+// `floors[k]` is the least of those while it has fish. `effects[i][k]` is the mg/L that cage k
+// loses for each mg an hour more that's breathed in cage i.
 type Response {
   courses: List<Course>,
-  breaths: List<F64>,
-  levels: List<F64>,
+  breaths: List<List<F64>>,
+  levels: List<List<F64>>,
+  floors: List<F64>,
   effects: List<List<F64>>,
 }
 
-fn Response.new(cages: [Cage], flow: Flow) -> Response {
+fn Response.new(cages: [Cage], stocks: [List<Stock>], stays: [Size], flow: Flow) -> Response {
   courses = cages.map(cage => Course(cage, cages, flow))
-  breaths = cages.map(cage => cage.stock.breath(flow.celsius))
-  levels = courses.map(course => course.oxygen(breaths))
+  breaths = stocks.map(week => week.map(stock => stock.breath(flow.celsius)))
+  levels = courses.map(course => breaths.map(week => course.oxygen(week)))
+  floors = List.filled_by(cages.size, k => levels[k][..stays[k]].min() else F64.infinity())
+
+  // The effects are the same in every week, unless a strip runs out of oxygen.
+  heaviest = breaths.max_by(week => week.sum()) else panic("there's always today")
+  unnudged = courses.map(course => course.oxygen(heaviest))
   effects = List.filled_by(cages.size, i => {
-    var nudged = copy breaths
+    var nudged = copy heaviest
     nudged[i] += nudge
     List.filled_by(cages.size, k => {
-      if courses[k].sources.has(i) { (levels[k] - courses[k].oxygen(nudged)) / nudge } else { 0.0 }
+      if courses[k].sources.has(i) {
+        (unnudged[k] - courses[k].oxygen(nudged)) / nudge
+      } else {
+        0.0
+      }
     })
   })
 
-  Response { courses, breaths, levels, effects }
+  Response { courses, breaths, levels, floors, effects }
 }
 
-// `oxygen` has each cage's worst figure before any swap.
+// `stocks[week][k]` is in cage k before any swap, and `oxygen[week][k]` is its worst figure.
+// `stays` has the number of weeks for which each cage has fish.
 pub type Forecast {
   pub readonly cages: List<Cage>,
-  oxygen: List<Oxygen>,
+  stocks: List<List<Stock>>,
+  oxygen: List<List<Oxygen>>,
+  stays: List<Size>,
   responses: List<Response>,
 }
 
@@ -44,88 +59,128 @@ pub fn Forecast.new(farm: Farm) -> Forecast {
   claim identical(result.cages, farm.cages())
 
   cages = farm.cages()
-  responses = farm.currents.map(current => Response(cages, Flow(current, farm.mixing)))
-  oxygen = List.filled_by(cages.size, k => {
-    responses.map(it => to_oxygen(it.levels[k])).min() else panic("there's always a current")
+  stocks = List.filled_by(farm.growth.look_ahead + 1, week => {
+    cages.map(cage => farm.growth.stock_in(cage.stock, week))
   })
 
-  Forecast { cages, oxygen, responses }
+  stays: List<Size> = List.filled_by(cages.size, k => stocks.count(week => week[k].fish > 0))
+  responses =
+    farm.currents.map(current => Response(cages, stocks, stays, Flow(current, farm.mixing)))
+  oxygen = List.filled_by(stocks.size, week => {
+    List.filled_by(cages.size, k => {
+      figures = responses.map(it => to_oxygen(it.levels[k][week]))
+      figures.min() else panic("there's always a current")
+    })
+  })
+
+  Forecast { cages, stocks, oxygen, stays, responses }
 }
+
+pub fn Forecast.week_count(self) -> Size { @stocks.size }
 
 // The most legs that one call of `after_swap` follows.
 pub fn Forecast.leg_count(self) -> Int {
   @responses.sum(response => response.courses.sum(course => course.leg_count()))
 }
 
-// What would become of each stock, if the cages at i and j swapped theirs. Its figures are rounded
-// as a survey's are, so that the two judge a swap alike.
-pub fn Forecast.after_swap(self, i: Size, j: Size) -> List<Shift> {
-  @shifts_at(@stocked_after(i, j), i, j)
+// What would become of each stock in this week, if the cages at i and j swapped theirs today. Its
+// figures are rounded as a survey's are, so that the two judge a swap alike.
+pub fn Forecast.after_swap(self, week: Size, i: Size, j: Size) -> List<Shift> {
+  @shifts_at(@stocked_after(week, i, j), week, i, j)
 }
 
-// A much quicker guess at the mg/L that each stock would have.
+// A much quicker guess at the least mg/L that each stock would have in any week.
 pub fn Forecast.guess_after_swap(self, i: Size, j: Size) -> List<F64> {
-  levels = @guess_levels(i, j)
-  @stocked_after(i, j).map(k => max(levels[k], 0.0))
+  var worst = List.filled(@cages.size, F64.infinity())
+  for response in @responses {
+    added = response.breaths.map(week => week[j] - week[i])
+    from_i = response.effects[i]
+    from_j = response.effects[j]
+    for k, levels in response.levels {
+      effect = from_i[k] - from_j[k]
+      var least = worst[k]
+      if effect == 0.0 and k != i and k != j {
+        // Most swaps are nowhere near most cages.
+        least = min(least, response.floors[k])
+      } else {
+        for week in 0..@stays[origin(k, i, j)] {
+          level = levels[week] - effect * added[week]
+          if level < least { least = level }
+        }
+      }
+
+      worst[k] = least
+    }
+  }
+
+  @stocked_after(0, i, j).map(k => max(worst[k], 0.0))
 }
 
 // Finds most forbidden swaps, and never an allowed one, by forecasting only the likeliest victims.
 // The lowest stock before the swap and after it are there to tell whether it could be a rescue.
-pub fn Forecast.rules_out(self, i: Size, j: Size) -> Bool {
-  levels = @guess_levels(i, j)
-  stocked = @stocked_after(i, j)
-  lowest_before = stocked.min_by(k => @oxygen[origin(k, i, j)])
+pub fn Forecast.rules_out(self, week: Size, i: Size, j: Size) -> Bool {
+  levels = @guess_levels(week, i, j)
+  stocked = @stocked_after(week, i, j)
+  lowest_before = stocked.min_by(k => @oxygen[week][origin(k, i, j)])
   lowest_after = stocked.min_by(k => levels[k])
-  victim = stocked.filter(k => @shift(k, i, j, levels[k]).is_setback()).min_by(k => levels[k])
+  victims = stocked.filter(k => @shift(k, week, i, j, levels[k]).is_setback())
+  victim = victims.min_by(k => levels[k])
   suspects = stocked.filter(k => {
     k == i or k == j or k == victim or k == lowest_before or k == lowest_after
   })
 
-  not are_allowed(@shifts_at(suspects, i, j))
+  not @permits(@shifts_at(suspects, week, i, j))
+}
+
+// Whether a swap may do this in one week. The lowest figure over all the weeks is judged later,
+// with how much the swap helps, and with no look-ahead that's all there is to judge.
+pub fn Forecast.permits(self, shifts: [Shift]) -> Bool {
+  are_allowed(shifts) and (@week_count() == 1 or keep_the_lowest(shifts))
 }
 
 // The position of each cage that would have fish.
-fn Forecast.stocked_after(self, i: Size, j: Size) -> List<Size> {
+fn Forecast.stocked_after(self, week: Size, i: Size, j: Size) -> List<Size> {
   var stocked = List<Size>()
   for k in 0..@cages.size {
-    if @cages[origin(k, i, j)].stock.fish > 0 { stocked.push(k) }
+    if week < @stays[origin(k, i, j)] { stocked.push(k) }
   }
 
   stocked
 }
 
-fn Forecast.shifts_at(self, positions: [Size], i: Size, j: Size) -> List<Shift> {
+fn Forecast.shifts_at(self, positions: [Size], week: Size, i: Size, j: Size) -> List<Shift> {
   var worst = List.filled(positions.size, F64.infinity())
   for response in @responses {
-    var breaths = copy response.breaths
+    var breaths = copy response.breaths[week]
     breaths.swap(i, j)
     for n, k in positions {
       course = response.courses[k]
       is_changed = course.sources.any(source => source == i or source == j)
-      worst[n] = min(worst[n], if is_changed { course.oxygen(breaths) } else { response.levels[k] })
+      worst[n] =
+        min(worst[n], if is_changed { course.oxygen(breaths) } else { response.levels[k][week] })
     }
   }
 
-  List.filled_by(positions.size, n => @shift(positions[n], i, j, worst[n]))
+  List.filled_by(positions.size, n => @shift(positions[n], week, i, j, worst[n]))
 }
 
 // For the stock that would be at k, if it had this many mg/L there.
-fn Forecast.shift(self, k: Size, i: Size, j: Size, level: F64) -> Shift {
+fn Forecast.shift(self, k: Size, week: Size, i: Size, j: Size, level: F64) -> Shift {
   from = origin(k, i, j)
-  fish = @cages[from].stock.fish
-  Shift { cage: @cages[k].id, fish, was: @oxygen[from], now: to_oxygen(level) }
+  fish = @stocks[week][from].fish
+  Shift { cage: @cages[k].id, fish, was: @oxygen[week][from], now: to_oxygen(level) }
 }
 
 // The worst mg/L in every cage, if each loss is in proportion to what's breathed. That's right
 // unless a strip runs out of oxygen, and then it's only rough.
-fn Forecast.guess_levels(self, i: Size, j: Size) -> List<F64> {
+fn Forecast.guess_levels(self, week: Size, i: Size, j: Size) -> List<F64> {
   var worst = List.filled(@cages.size, F64.infinity())
   for response in @responses {
-    added = response.breaths[j] - response.breaths[i]
+    added = response.breaths[week][j] - response.breaths[week][i]
     from_i = response.effects[i]
     from_j = response.effects[j]
-    for k, level in response.levels {
-      worst[k] = min(worst[k], level - (from_i[k] - from_j[k]) * added)
+    for k, levels in response.levels {
+      worst[k] = min(worst[k], levels[week] - (from_i[k] - from_j[k]) * added)
     }
   }
 

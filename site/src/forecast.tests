@@ -1,6 +1,6 @@
 import ./current { Bearing, Current, Speed }
 import ./farm { Mixing, Swap }
-import ./fixtures { eastward, mixed_farm, row_farm }
+import ./fixtures { eastward, growing_farm, mixed_farm, row_farm }
 import ./grid { Net, Pen }
 import ./reading { to_milligrams }
 import ./sample { sample_farm }
@@ -36,7 +36,7 @@ test "the forecast of each swap is what a full survey then finds" (
   forecast = Forecast(farm)
   for j in 0..6 {
     for i in 0..=j {
-      expect forecast.after_swap(i, j) == survey_after_swap(farm, i, j)
+      expect forecast.after_swap(0, i, j) == survey_after_swap(farm, i, j)
     }
   }
 }
@@ -61,7 +61,7 @@ test "so is the quick guess, while there's oxygen left" (
 }
 
 test "the forecast for water that runs dry is no oxygen, and never less" {
-  expect Forecast(row_farm([2_000_000, 2_000_000, 1])).after_swap(0, 1)[2].now == 0
+  expect Forecast(row_farm([2_000_000, 2_000_000, 1])).after_swap(0, 0, 1)[2].now == 0
 }
 
 // Whether `rules_out` says so of each swap, and whether a full survey does.
@@ -70,7 +70,7 @@ fn forbidden_swaps(farm: Farm) -> List<(Bool, Bool)> {
   var answers = List<(Bool, Bool)>()
   for j in 0..forecast.cages.size {
     for i in 0..j {
-      answers.push((forecast.rules_out(i, j), not are_allowed(survey_after_swap(farm, i, j))))
+      answers.push((forecast.rules_out(0, i, j), not are_allowed(survey_after_swap(farm, i, j))))
     }
   }
 
@@ -92,4 +92,30 @@ test "on the sample farm, just the forbidden swaps are ruled out" {
   farm.currents[0].speed = each(1.0, 1.5, 3.5)
   answers = forbidden_swaps(farm)
   expect answers.has((true, true)) and answers.all(it => it.0 == it.1)
+}
+
+test "each week's forecast is what a survey of that week finds, and the guess is their least" (
+  pens: [(u8, u8, Net); 6],
+  harvests: [u8; 6],
+  toward: Bearing,
+  mixing: Mixing,
+) {
+  farm = growing_farm(mixed_farm(pens.map(it => (it.0 / 16, it.1, it.2)), toward, mixing), harvests)
+  forecast = Forecast(farm)
+  for j in 0..6 {
+    for i in 0..=j {
+      weeks = List.filled_by(5, week => survey_after_swap(farm.in_week(week), i, j))
+      for week, surveyed in weeks { expect forecast.after_swap(week, i, j) == surveyed }
+
+      guessed = forecast.guess_after_swap(i, j)
+      expect guessed.size == weeks[0].size
+      for k, today in weeks[0] {
+        figures = weeks.flat_map(week => week.filter(it => it.cage == today.cage).map(it => it.now))
+        expect guessed[k].is_near(
+          to_milligrams(figures.min() else panic("it's there today")),
+          0.0051,
+        )
+      }
+    }
+  }
 }

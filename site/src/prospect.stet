@@ -24,13 +24,18 @@ pub fn prospects(farm: Farm) -> List<Prospect> {
   weeks = rate_weeks(farm)
   farm.cages().map(cage => Prospect {
     cage: cage.id,
-    first_short: weeks.find_where(week => week.any(it => it.cage.id == cage.id and it.is_at_risk())),
-    first_over: weeks.find_where(week => week.any(it => it.cage.id == cage.id and is_over(farm, it))),
+    first_short: weeks.find_where(
+      week => week.any(it => it.cage.id == cage.id and it.is_at_risk())
+    ),
+    first_over: weeks.find_where(
+      week => week.any(it => it.cage.id == cage.id and is_over(farm, it))
+    ),
   })
 }
 
 fn is_over(farm: Farm, verdict: Verdict) -> Bool {
-  claim result == (verdict.cage.stock.fish * verdict.cage.stock.mean_grams > farm.capacity(verdict.cage.id))
+  claim result
+    == (verdict.cage.stock.fish * verdict.cage.stock.mean_grams > farm.capacity(verdict.cage.id))
 
   verdict.cage.stock.grams() > farm.capacity(verdict.cage.id)
 }

@@ -77,48 +77,60 @@ fn measure(cage: Cage, upstream: [Cage], flow: Flow) -> Reading {
 
   target = flow.obstacle(cage)
   course = flow.obstacles(upstream) + [target]
-  strips = strip_lines(target).map(across => send_strip(flow, course, across))
+  var strip = Strip { taken: List.filled(course.size, 0.0) }
+  var total = Strip { taken: List.filled(course.size, 0.0) }
+  for across in strip_lines(target) {
+    strip.send(flow, course, across)
+    total.add(strip)
+  }
+
   losses = List.filled_by(course.size, i => {
-    Loss { cage: course[i].id, amount: average(strips, strip => strip.taken[i]) }
+    Loss { cage: course[i].id, amount: total.taken[i] / total.meters }
   })
 
   Reading {
     oxygen: to_oxygen(flow.supply - losses.sum(loss => loss.amount)),
-    pace: average(strips, strip => strip.pace),
+    pace: total.pace / total.meters,
     losses,
   }
 }
 
 // A strip inside the last cage of its course. `meters` is its length in that cage, and
 // `taken` is what it's missing because of each cage.
-type Strip { meters: F64 = 0.0, pace: F64 = 1.0, taken: List<F64> }
+type Strip { meters: F64 = 0.0, pace: F64 = 0.0, taken: List<F64> }
 
-fn send_strip(flow: Flow, course: [Obstacle], across: F64) -> Strip {
-  var strip = Strip { taken: List.filled(course.size, 0.0) }
+// One Strip is used for each line in turn, since a list for each took half of a survey's time.
+fn Strip.send(edit self, flow: Flow, course: [Obstacle], across: F64) {
+  @taken.fill(0.0)
   var water = Water {}
   var last_exit: F64? = none
+
+  // The losses so far all fade alike, so each is kept relative to this, and faded once at the end.
+  var fade = 1.0
   for i, obstacle in course {
     (entry, exit) = obstacle.chord(across) else continue
-    left = water.drift(flow, entry - (last_exit else entry))
-    for edit amount in strip.taken { amount *= left }
+    fade *= water.drift(flow, entry - (last_exit else entry))
 
     water.pass_net(obstacle)
-    strip.meters = exit - entry
-    strip.pace = water.pace
+    @meters = exit - entry
+    @pace = water.pace
     lost_before = water.lost
-    lost_on_average = water.pass_fish(flow, obstacle, strip.meters)
-    strip.taken[i] = if i == course.size - 1 { lost_on_average } else { water.lost - lost_before }
+    lost_on_average = water.pass_fish(flow, obstacle, @meters)
+    lost = if i == course.size - 1 { lost_on_average } else { water.lost - lost_before }
+    @taken[i] = lost / fade
     water.pass_net(obstacle)
     last_exit = exit
   }
 
-  strip
+  for edit amount in @taken { amount *= fade }
 }
 
 // A strip through the middle of a cage has more of its fish than one at the edge, so it counts
 // more.
-fn average(strips: [Strip], value: fn(Strip) -> F64) -> F64 {
-  strips.sum(strip => value(strip) * strip.meters) / strips.sum(strip => strip.meters)
+fn Strip.add(edit self, strip: Strip) {
+  @meters += strip.meters
+  @pace += strip.pace * strip.meters
+  for i, amount in strip.taken { @taken[i] += amount * strip.meters }
 }
 
 pub data BudgetLine { cage: CageId, taken: Int, left: Oxygen }

@@ -72,6 +72,16 @@ pub fn are_allowed(shifts: [Shift]) -> Bool {
   shifts.all(it => not it.is_setback() or (is_rescue and rate(it.now) == :low))
 }
 
+// Whether no stock ends up with less than the lowest one had.
+pub fn keep_the_lowest(shifts: [Shift]) -> Bool {
+  claim result == every it in shifts {
+    any low in shifts { low.was <= it.now }
+  }
+
+  lowest = shifts.min_by(it => it.was)?.was else return true
+  shifts.all(it => it.now >= lowest)
+}
+
 // No fish end up with less oxygen than the worst-off had before.
 pub spec fn spares_the_lowest(before: Farm, after: Farm) -> Bool {
   every now in rate_cages(after) {
