@@ -4,7 +4,7 @@ import ./farm { Farm, Swap, is_safe_restocking, moves_whole_stocks }
 import ./forecast { Forecast }
 import ./reading { Oxygen, to_milligrams }
 import ./setback { Shift, are_allowed, follow_stocks, goes_to, keep_the_lowest, spares_the_lowest }
-import ./survey { Rating, Verdict, rate_cages, rate_weeks }
+import ./survey { Rating, Verdict, rate, rate_cages, rate_weeks }
 
 // Moving fish stresses them and takes a crew's day, so only a few worthwhile swaps are suggested.
 const max_swaps = 5
@@ -61,6 +61,33 @@ fn Outlook.improves_on(self, before: Outlook) -> Bool {
 // `after` is the farm once this swap and those before it have been made, and `weeks` has what this
 // one does to each stock in each week.
 pub data Step { swap: Swap, after: Farm, weeks: List<List<Shift>> }
+
+// The lowest stock after this swap, in the first week that it's so low.
+pub fn Step.lowest(self) -> (Size, Shift)? { dated(@weeks).min_by(it => it.1.now) }
+
+pub fn Step.ever_short(self) -> Size {
+  short = dated(@weeks).filter(it => rate(it.1.now) is :critical | :low)
+  Set.of(short.map(it => it.1.cage)).size
+}
+
+// Each stock that this swap leaves newly Low, in the first week that it does.
+pub fn Step.setbacks(self) -> List<(Size, Shift)> {
+  var found = List<(Size, Shift)>()
+  for (week, shift) in dated(@weeks) {
+    if shift.is_setback() and not found.any(it => it.1.cage == shift.cage) { found.push((week, shift)) }
+  }
+
+  found
+}
+
+fn dated(weeks: [List<Shift>]) -> List<(Size, Shift)> {
+  var all = List<(Size, Shift)>()
+  for week, shifts in weeks {
+    for shift in shifts { all.push((week, shift)) }
+  }
+
+  all
+}
 
 // Returns swaps in the order to make them. No stock moves twice.
 pub fn suggest_swaps(farm: Farm) -> List<Step> {

@@ -35,7 +35,7 @@ pub live farm_in_week = @farm.in_week(@week)
 pub live verdicts = rate_cages(@farm_in_week)
 
 // These take a survey of every week, so they don't follow a grid while it's being dragged.
-pub live prospects = if @look_ahead > 0 { prospect.prospects(@saved_farm) } else { [] }
+pub live prospects = prospect.prospects(@saved_farm)
 pub live suggestions = suggest_swaps(@saved_farm)
 
 pub live is_unreadable = if @is_earlier { @earlier.is_unreadable } else { @saved.is_unreadable }

@@ -4,7 +4,7 @@ import ./farm { Farm }
 import ./survey { Verdict, rate_cages, rate_weeks }
 
 // Each week is none if it doesn't come within the look-ahead.
-pub data Prospect { cage: CageId, first_short: Size?, first_over: Size? }
+pub data Prospect { cage: CageId, first_short: Size?, first_over: Size?, is_always_good: Bool }
 
 pub fn prospects(farm: Farm) -> List<Prospect> {
   claim result.size == farm.cages().size
@@ -30,6 +30,9 @@ pub fn prospects(farm: Farm) -> List<Prospect> {
     first_over: weeks.find_where(
       week => week.any(it => it.cage.id == cage.id and is_over(farm, it))
     ),
+    is_always_good: weeks.all(week => {
+      week.all(it => it.cage.id != cage.id or not it.has_fish() or it.rating() == :good)
+    }),
   })
 }
 

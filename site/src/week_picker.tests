@@ -155,6 +155,8 @@ test "a print names its week, and fits the width of A4" {
   tab.resize(718, 1000)  // That's 190 mm.
   tab.set_printing(true)
   expect week_shown(tab) == ["Week 8"] and tab.is_visible("Each cage's worst current in week 8")
+  expect tab.has_text(css(".swaps-weeks"), "Swaps are made today.")
+    and tab.texts(css(".swaps h3")).size == 5
   expect tab.texts(css(".week-picker button")).is_empty()
   expect not tab.overflows_horizontally(css("html, .week-picker, .cage-table, .side-panel"))
 }

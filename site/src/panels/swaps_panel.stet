@@ -6,28 +6,29 @@ import ../farm { Farm }
 import ../level { Level }
 import ../plan
 import ../selection
-import ../setback { follow_stocks }
-import ../survey { rate_cages, worst_off }
 import ../wording { oxygen_text, tonnes_text }
 
 pub view SwapsPanel() {
-  live lowest = worst_off(plan.verdicts)
-
   <h2>"Suggested swaps"</h2>
   if not plan.suggestions.is_empty() {
     <p class="muted">
       "Each moves whole stocks, into cages that can hold them. "
       <span class="swaps-hint">"Point at one to see it on the map."</span>
     </p>
+    if plan.look_ahead > 0 {
+      <p class="muted swaps-weeks">
+        "Swaps are made today. A card covers today to week {plan.look_ahead}, with each stock's "
+        "greatest biomass, and the cages that are short in any week."
+      </p>
+    }
     <ol class="swaps">
       for index, step in plan.suggestions key index {
-        before = if index == 0 { plan.saved_farm } else { plan.suggestions[index - 1].after }
-        <SwapCard number={index + 1} before={before} step={step}/>
+        <SwapCard number={index + 1} step={step}/>
       }
     </ol>
-  } else if @lowest is none {
+  } else if plan.saved_farm.fish() == 0 {
     <p class="empty">"There are no fish to swap yet."</p>
-  } else if @lowest?.rating() == :good {
+  } else if plan.prospects.all(it => it.is_always_good) {
     <p class="empty">
       <Icon name={icons.circle_check}/>"Every stocked cage is Good, so no swap is needed."
     </p>
@@ -38,11 +39,10 @@ pub view SwapsPanel() {
   }
 }
 
-view SwapCard(number: Int, before: Farm, step: Step) {
-  live verdicts = rate_cages(step.after)
-  live at_risk = @verdicts.count(verdict => verdict.is_at_risk())
-  live harmed =
-    follow_stocks(rate_cages(before), step.swap, @verdicts).filter(it => it.is_setback())
+view SwapCard(number: Int, step: Step) {
+  fn when(week: Int) -> Text {
+    if plan.look_ahead > 0 { " in week {week}" } else { "" }
+  }
 
   <li
     class.on-map={selection.swap == step.swap}
@@ -63,17 +63,17 @@ view SwapCard(number: Int, before: Farm, step: Step) {
     </header>
     <Move after={step.after} from={step.swap.first} to={step.swap.second}/>
     <Move after={step.after} from={step.swap.second} to={step.swap.first}/>
-    if worst_off(@verdicts) is some(lowest) {
+    if step.lowest() is some((week, lowest)) {
       <p class="outcome">
         "Then the lowest is "
-        <Level oxygen={lowest.oxygen()}/>
-        ", with {@at_risk.with_noun("cage", "cages")} short."
+        <Level oxygen={lowest.now}/>
+        "{when(week)}, with {step.ever_short().with_noun("cage", "cages")} short."
       </p>
     }
-    for setback in @harmed key setback.cage.name() {
+    for (week, setback) in step.setbacks() key setback.cage.name() {
       <p class="setback danger">
         "{setback.fish.with_commas()} fish drop from {oxygen_text(setback.was)} "
-        "to {oxygen_text(setback.now)}, in {setback.cage.name()}."
+        "to {oxygen_text(setback.now)}{when(week)}, in {setback.cage.name()}."
       </p>
     }
   </li>

@@ -1,9 +1,11 @@
 import test_tabs { BrowserTab, css, open_tab }
 import ../current { Current, Saturation, Speed }
-import ../fixtures { b, eastward, pen_of, row_farm, row_of_three, sample_ahead }
+import ../fixtures {
+  a, b, eastward, harvested_sample, pen_of, row_farm, row_of_three, sample_ahead, set_harvest,
+}
 import ../map/frame { coordinates }
 import ../mooring { Mooring }
-import ../page_helpers { map_levels, open_farm }
+import ../page_helpers { choose_week, map_levels, open_farm }
 import ../sample { sample_farm }
 
 with test_tabs
@@ -202,4 +204,66 @@ test "a stock isn't moved to a cage that it would outgrow, and its card has its 
   tab = open_farm(sample_ahead(5))
   expect swaps(tab)[0] == "A4 ⇄ B3" and tab.texts(css(".move span"))[1] == "56.6 t of 57.0 t"
   expect swaps(open_farm(sample_ahead(6)))[0] == "A3 ⇄ B3"
+}
+
+test "swaps are made today, whichever week is shown" {
+  tab = open_farm(sample_ahead(8))
+  for week in [0, 8] {
+    choose_week(tab, week)
+    expect swaps(tab) == ["A3 ⇄ B3", "A8 ⇄ B6", "A1 ⇄ A4", "A6 ⇄ B1", "A2 ⇄ B2"]
+    expect tab.texts(css(".move span"))[..2] == ["120,000 fish, A3 to B3:", "54.4 t of 57.0 t"]
+    expect tab.texts(css(".outcome"))[0] == "Then the lowest is 2.78 in week 8, with 3 cages short."
+  }
+
+  tab.click("Make swap 1")
+  expect tab.is_visible("The lowest is A10, with 2.78 mg/L in August calm.")
+  tab.click("Open cage B3")
+  expect tab.value("Fish") == "120000" and tab.value("Mean weight") == "320"
+}
+
+test "a stock that's harvested in time can move, and takes its harvest week with it" {
+  tab = open_farm(harvested_sample())
+  expect swaps(tab) == ["A4 ⇄ B3", "A8 ⇄ B6", "A6 ⇄ B1", "A3 ⇄ B2", "A1 ⇄ A9"]
+  expect tab.texts(css(".move span"))[1] == "56.6 t of 57.0 t"
+  expect tab.texts(css(".outcome"))[4] == "Then the lowest is 4.35 in week 2, with 0 cages short."
+  tab.click("Make swap 1")
+  tab.click("Open cage B3")
+  expect tab.value("Harvest week") == "5"
+  tab.click("Open cage A4")
+  expect tab.value("Harvest week") == ""
+}
+
+test "a card warns of each newly Low stock once, with its first week" {
+  var farm = sample_ahead(4)
+  farm.currents[0].speed = 1.5
+  tab = open_farm(farm)
+  expect swaps(tab) == ["A9 ⇄ B3", "A3 ⇄ B1", "A4 ⇄ B6", "A7 ⇄ B2", "A2 ⇄ B4"]
+  expect warnings(tab) == [
+    "",
+    "",
+    "115,000 fish drop from 4.48 to 3.98 in week 1, in B3.",
+    "115,000 fish drop from 4.06 to 3.87 in week 0, in B3.",
+    "140,000 fish drop from 5.26 to 3.98 in week 2, in B4.",
+  ]
+}
+
+test "if the lowest figure lasts for several weeks, a card gives the first" {
+  var farm = sample_ahead(3)
+  farm.growth.coefficient = 0.0
+  expect open_farm(farm).texts(css(".outcome"))[0]
+    == "Then the lowest is 3.60 in week 0, with 1 cage short."
+}
+
+// These fish are Good today and in the last week, but not in the week of their harvest.
+test "the reason that there are no swaps covers every week, whichever is shown" {
+  var farm = row_farm([45_000, 45_000, 45_000])
+  farm.growth.look_ahead = 16
+  for number in 1..=3 { set_harvest(edit farm, a(number), 15) }
+
+  tab = open_farm(farm)
+  expect tab.count(css(".cage.rated-good")) == 3
+  for week in [0, 16] {
+    choose_week(tab, week)
+    expect tab.has_text(css(".panel .empty"), "No worthwhile swap")
+  }
 }
