@@ -4,10 +4,11 @@ import ./cage { Letter }
 import ./current { Bearing }
 import ./farm { Farm }
 import ./flow { Flow }
+import ./growth { Week }
 import ./mooring { Mooring }
 import ./reading { Oxygen, Reading }
 import ./setback { Shift, spares_the_lowest }
-import ./survey { Verdict, rate_cages, worst_off }
+import ./survey { Verdict, rate_cages, rate_weeks, worst_off }
 
 const step_degrees = 15
 
@@ -15,29 +16,48 @@ const step_degrees = 15
 // there's no room for it at this heading. `shaded` is the lowest cage that the heading shades.
 pub data Trial { heading: Bearing, lowest: Oxygen? = none, shaded: Shift? = none }
 
-// `offer` is the heading to recommend, if there's one.
-pub data Dial { trials: List<Trial>, offer: Trial? }
+// A heading that looks better, but that does this harm in some week.
+pub data Veto { heading: Bearing, week: Week, harm: Shift }
 
-pub fn try_headings(farm: Farm, letter: Letter) -> Dial {
+// The trials are of one week, and `has_higher` says if any beats the grid's lowest figure then.
+// `offer` is the heading to recommend, if there's one, and `vetoes` has those that it passes over
+// without a mark, with the best first.
+pub data Dial {
+  trials: List<Trial>,
+  has_higher: Bool,
+  offer: Trial? = none,
+  vetoes: List<Veto> = [],
+}
+
+pub fn try_headings(farm: Farm, letter: Letter, shown_week: Week = 0) -> Dial {
   claim if result.offer is some(offer) {
-    turned(farm, letter, offer.heading) is some(after)
-      and spares_the_lowest(farm, after)
-      and spares_other_grids(rate_cages(farm), letter, rate_cages(after))
+    turned(farm, letter, offer.heading) is some(after) and is_harmless(farm, letter, after)
   }
 
-  before = rate_cages(farm)
+  shown = farm.in_week(shown_week)
+  before = rate_cages(shown)
   trials =
-    List.filled_by(360 / step_degrees, i => try_heading(farm, before, letter, i * step_degrees))
+    List.filled_by(360 / step_degrees, i => try_heading(shown, before, letter, i * step_degrees))
   present = worst_off(before.filter(it => it.cage.id.grid == letter))?.oxygen() else 0
-  helpful = trials.filter(it => it.shaded is none and (it.lowest else 0) > present)
+  higher = trials.filter(it => (it.lowest else 0) > present)
+  helpful = higher.filter(it => it.shaded is none)
+  if helpful.is_empty() { return Dial { trials, has_higher: not higher.is_empty() } }
 
-  // A trial takes short cuts, so the offer has to pass a full survey too. Equals stay in order.
+  // A trial takes short cuts, so the offer has to pass a full survey of every week. Equals stay in
+  // order.
+  surveys = rate_weeks(farm)
+  var vetoes = List<Veto>()
   for trial in helpful.sorted_by(it => -(it.lowest else 0)) {
     after = turned(farm, letter, trial.heading) else continue
-    if is_harmless(before, letter, rate_cages(after)) { return Dial { trials, offer: trial } }
+
+    // The week that ruled out the last heading is the likeliest to rule out this one.
+    (week, harm) = find_harmful_week(surveys, letter, after, vetoes.last()?.week else 0)
+      else return Dial { trials, has_higher: true, offer: trial, vetoes }
+
+    vetoes.push(Veto { heading: trial.heading, week, harm })
   }
 
-  Dial { trials, offer: none }
+  Dial { trials, has_higher: true, vetoes }
 }
 
 // The farm with this grid at a new heading, or none if there's no room for that.
@@ -71,22 +91,58 @@ fn shift_to(was: Verdict, now: Oxygen) -> Shift {
   Shift { cage: was.cage.id, fish: was.cage.stock.fish, was: was.oxygen(), now }
 }
 
-fn is_harmless(before: [Verdict], letter: Letter, after: [Verdict]) -> Bool {
-  claim if result {
-    any lowest in before {
-      lowest.has_fish()
-        and every now in after { not now.has_fish() or lowest.oxygen() <= now.oxygen() }
+// Looks at the week that's `likeliest`, and then at the others in order.
+fn find_harmful_week(
+  surveys: [List<Verdict>],
+  letter: Letter,
+  after: Farm,
+  likeliest: Week,
+) -> (Week, Shift)? {
+  claim if result is none {
+    every week, before in surveys { is_unharmed(before, letter, rate_cages(after.in_week(week))) }
+  }
+
+  weeks: List<Week> = List.filled_by(surveys.size, week => week)
+  for week in weeks.sorted_by(it => it != likeliest) {
+    if find_harm(surveys[week], letter, rate_cages(after.in_week(week))) is some(harm) {
+      return (week, harm)
     }
   }
 
-  claim if result { spares_other_grids(before, letter, after) }
+  none
+}
 
-  lowest = worst_off(before) else return false
-  after.filter(it => it.has_fish()).all(now => {
+// The lowest cage that a turn shades, or leaves below the farm's lowest.
+fn find_harm(before: [Verdict], letter: Letter, after: [Verdict]) -> Shift? {
+  claim if result is none { is_unharmed(before, letter, after) }
+
+  var harms = List<Shift>()
+  lowest = worst_off(before)
+  for now in after {
+    if not now.has_fish() { continue }
+    floor = lowest?.oxygen() else panic("a turn adds no fish")
     was = before.first_where(it => it.cage.id == now.cage.id) else panic("a turn adds no cage")
-    now.oxygen() >= lowest.oxygen()
-      and (now.cage.id.grid == letter or not shift_to(was, now.oxygen()).is_setback())
-  })
+    shift = shift_to(was, now.oxygen())
+    if shift.now < floor or (shift.cage.grid != letter and shift.is_setback()) { harms.push(shift) }
+  }
+
+  harms.min_by(it => it.now)
+}
+
+// The rules hold in each week, against that same week without the turn.
+spec fn is_harmless(before: Farm, letter: Letter, after: Farm) -> Bool {
+  every week in 0..=before.growth.look_ahead {
+    spec kept = before.in_week(week)
+    spec changed = after.in_week(week)
+    spares_the_lowest(kept, changed)
+      and spares_other_grids(rate_cages(kept), letter, rate_cages(changed))
+  }
+}
+
+spec fn is_unharmed(before: [Verdict], letter: Letter, after: [Verdict]) -> Bool {
+  spares_other_grids(before, letter, after) and every now in after {
+    not now.has_fish() or any was in before { was.has_fish() and was.oxygen() <= now.oxygen() }
+  }
 }
 
 // No stock of another grid is newly under 4 mg/L, or newly under 3.

@@ -1,7 +1,10 @@
 import ./cage { CageId }
 import ./current { Current }
 import ./farm { Mixing }
-import ./fixtures { b, eastward, mixed_farm, pen_of, row_farm, row_of_three }
+import ./fixtures {
+  a, b, eastward, growing_farm, harvested_sample, mixed_farm, pen_of, row_farm, row_of_three,
+  set_harvest,
+}
 import ./grid { Net }
 import ./sample { sample_farm }
 
@@ -46,22 +49,44 @@ fn shaded_cages(before: Farm, letter: Letter, after: Farm) -> List<(CageId, Int)
   })
 }
 
-fn expect_right_dial(farm: Farm, letter: Letter) {
-  dial = try_headings(farm, letter)
-  var best: Int? = none, highest = grid_lowest(farm, letter) else 0
+// Whether in this week a heading shades a cage, or lowers the farm's lowest.
+fn does_harm(today: Farm, letter: Letter, heading: Bearing, week: Week) -> Bool {
+  before = today.in_week(week)
+  after = turned(before, letter, heading) else panic("there's room")
+  not shaded_cages(before, letter, after).is_empty()
+    or (figures(after).map(it => it.1).min() else 0)
+      < (figures(before).map(it => it.1).min() else 0)
+}
+
+fn expect_right_dial(today: Farm, letter: Letter, week: Week = 0) {
+  dial = try_headings(today, letter, shown_week: week)
+  farm = today.in_week(week)
+  present = grid_lowest(farm, letter) else 0
+  var helpful = List<(Bearing, Int)>(), has_higher = false
   for trial in dial.trials {
     after = turned(farm, letter, trial.heading) else continue
     lowest = grid_lowest(after, letter) else continue
     shaded = shaded_cages(farm, letter, after)
     expect trial.lowest == lowest
     expect trial.shaded.map(it => (it.cage, Int(it.now))) == shaded.min_by(it => it.1)
-    if shaded.is_empty() and lowest > highest {
-      best = trial.heading
-      highest = lowest
+    if lowest > present { has_higher = true }
+    if lowest > present and shaded.is_empty() { helpful.push((trial.heading, lowest)) }
+  }
+
+  weeks = List.filled_by(today.growth.look_ahead + 1, it => it)
+  var best: Int? = none, passed_over = List<Int>()
+  for (heading, _) in helpful.sorted_by(it => (-it.1, it.0)) {
+    if weeks.any(it => does_harm(today, letter, heading, it)) {
+      passed_over.push(heading)
+    } else {
+      best = heading
+      break
     }
   }
 
-  expect dial.offer?.heading == best
+  expect dial.offer?.heading == best and dial.has_higher == has_higher
+  expect dial.vetoes.map(it => Int(it.heading)) == passed_over
+  expect dial.vetoes.all(it => it.week != week and does_harm(today, letter, it.heading, it.week))
 }
 
 test "the dial agrees with a full survey of every heading" (
@@ -99,4 +124,33 @@ test "a heading that's off the dial isn't given up for one that's no better" {
   var farm = row_farm([100_000, 100_000, 100_000])
   farm.moor('A', Mooring { ..row_of_three, heading: 7 })
   expect try_headings(farm, 'A').offer is none
+}
+
+test "in any week the dial agrees with a full survey of every heading and week" (
+  pens: [(u8, u8, Net); 6],
+  harvests: [u8; 6],
+  toward: Bearing,
+  heading: Bearing,
+  week: u8,
+) {
+  var farm = growing_farm(mixed_farm(pens, toward, :moderate), harvests)
+  farm.moor('A', Mooring { ..row_of_three, east: 80, heading })
+  expect_right_dial(farm, each('A', 'B'), week: Int(week % 5))
+}
+
+test "it does on the sample farm too, as its stocks are harvested" {
+  set_time_limit(120s)
+  var farm = harvested_sample()
+  farm.currents[0].toward = each(105, 290)
+  farm.currents[0].speed = 2.0
+  expect_right_dial(farm, each('A', 'B'), week: each(0, 6))
+}
+
+test "a week with no fish left rules out no heading" {
+  var farm = row_farm([100_000, 100_000, 100_000])
+  farm.growth.look_ahead = 2
+  for number in 1..=3 { set_harvest(edit farm, a(number), 1) }
+
+  expect try_headings(farm, 'A').offer?.heading == 0
+  expect try_headings(farm, 'A', shown_week: 2).trials.all(it => it.lowest is none)
 }

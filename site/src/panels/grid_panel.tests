@@ -2,7 +2,7 @@ import test_tabs { BrowserTab, css }
 import ../current { Bearing, Speed }
 import ../fixtures { row_farm, row_of_three }
 import ../mooring { Lease, Mooring }
-import ../page_helpers { enter, map_levels, open_farm, place_of }
+import ../page_helpers { choose_week, enter, map_levels, open_farm, place_of }
 import ../sample { sample_farm }
 
 with test_tabs
@@ -178,4 +178,32 @@ test "the ropes of four rows are drawn round their own cages" {
     expect tab.count(css(".ropes rect[x='{x}']")) == 3
     expect place_of(tab, "A{3 * row + 1}") == "70 {-145 + 30 * row}"
   }
+}
+
+test "the dial passes over a heading that does harm in another week, and says so" {
+  tab = open_dial("A", 105, 2.0)
+  enter(tab, "Look ahead", "3")
+  expect tab.is_visible("Best on the dial: 270°, with 4.08 mg/L") and tab.count(css(".vetoes")) == 0
+  enter(tab, "Look ahead", "4")
+  expect unmarked_headings(tab).has(270) and not tab.has_text(css(".panel"), "Best on the dial")
+  expect tab.texts(css(".vetoes"))
+    == ["Another week rules out 270°: in week 4, B4 would drop from 4.46 to 3.94 mg/L."]
+  expect not tab.is_visible(no_offer)
+}
+
+test "the dial has the chosen week's figures, and doesn't blame shade if no heading is better" {
+  tab = open_dial("A", 75, 3.5)
+  enter(tab, "Look ahead", "8")
+  choose_week(tab, 8)
+  expect tab.is_visible("Its lowest cage at each heading in week 8, mg/L")
+  expect tab.texts(css("[aria-label='Turn to 75°'] text")) == ["2.3"]
+  tab.click("Best on the dial: 315°, with 5.28 mg/L")
+  expect tab.is_visible("No heading on the dial is better.")
+  expect not tab.has_text(css(".panel"), "shad")
+}
+
+test "nor does it with no look-ahead" {
+  tab = open_grid()
+  tab.click("Best on the dial: 0°, with 5.24 mg/L")
+  expect tab.is_visible("No heading on the dial is better.") and not tab.is_visible(no_offer)
 }

@@ -6,7 +6,7 @@ import ../layout { change_mooring }
 import ../map/frame { coordinates }
 import ../plan
 import ../survey { rate }
-import ../turning { Trial, try_headings }
+import ../turning { Trial, Veto, try_headings }
 import ../wording { oxygen_text, short_oxygen_text }
 
 // A fifteen-degree piece of the dial, at its top.
@@ -17,7 +17,7 @@ const shade_mark = "M -6 -141 H 6 L 0 -131 Z"
 
 pub view HeadingChart(letter: Letter, heading: Bearing) {
   var pointed_at: Bearing? = none
-  live dial = try_headings(plan.saved_farm, letter)
+  live dial = try_headings(plan.saved_farm, letter, shown_week: plan.week)
   live note = @dial.trials.filter(it => it.heading == @pointed_at).filter_map(shade_text).first()
 
   fn turn_to(chosen: Bearing) { change_mooring(letter, it => it.heading = chosen) }
@@ -27,7 +27,7 @@ pub view HeadingChart(letter: Letter, heading: Bearing) {
   }
 
   <section>
-    <h3>"Its lowest cage at each heading, mg/L"</h3>
+    <h3>"Its lowest cage at each heading" if plan.look_ahead > 0 { " in week {plan.week}" } ", mg/L"</h3>
     if @dial.trials.any(trial => trial.lowest is not none) {
       <svg class="dial" viewBox="-143 -143 286 286" role="group" aria-label="Headings">
         for trial in @dial.trials key trial.heading {
@@ -68,13 +68,24 @@ pub view HeadingChart(letter: Letter, heading: Bearing) {
         <button on.click={turn_to(best.heading)}>
           "Best on the dial: {best.heading}°, with {oxygen_text(lowest)} mg/L"
         </button>
-      } else {
+      } else if not @dial.has_higher {
+        <p>"No heading on the dial is better."</p>
+      } else if @dial.vetoes.is_empty() {
         <p>"No heading on the dial helps without shading another grid."</p>
       }
+      if not @dial.vetoes.is_empty() { <p class="vetoes">{veto_text(@dial.vetoes)}</p> }
     } else {
       <p class="muted">"This needs some fish in the grid, and room to turn it."</p>
     }
   </section>
+}
+
+fn veto_text(vetoes: [Veto]) -> Text {
+  (best, harm) = (vetoes[0], vetoes[0].harm)
+  others = vetoes[1..].map(it => "{it.heading}°").join(", ")
+  "Another week rules out {best.heading}°: in week {best.week}, {harm.cage.name()} would drop "
+    + "from {oxygen_text(harm.was)} to {oxygen_text(harm.now)} mg/L."
+    + if others.is_empty() { "" } else { " Also ruled out: {others}." }
 }
 
 fn shade_text(trial: Trial) -> Text? {
