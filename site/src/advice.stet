@@ -1,10 +1,10 @@
 // Suggests which stocks should swap places.
 import ./cage { CageId }
-import ./farm { Farm, Swap, is_safe_restocking, moves_whole_stocks }
+import ./farm { Farm, Swap, is_safe_restocking, moves_whole_stocks, swap_lasts }
 import ./forecast { Forecast }
 import ./reading { Oxygen, to_milligrams }
 import ./setback { Shift, are_allowed, follow_stocks, goes_to, keep_the_lowest, spares_the_lowest }
-import ./survey { Rating, Verdict, rate, rate_cages, rate_weeks }
+import ./survey { Rating, Verdict, are_surveys_of, rate, rate_cages, rate_weeks }
 
 // Moving fish stresses them and takes a crew's day, so only a few worthwhile swaps are suggested.
 const max_swaps = 5
@@ -74,7 +74,9 @@ pub fn Step.ever_short(self) -> Size {
 pub fn Step.setbacks(self) -> List<(Size, Shift)> {
   var found = List<(Size, Shift)>()
   for (week, shift) in dated(@weeks) {
-    if shift.is_setback() and not found.any(it => it.1.cage == shift.cage) { found.push((week, shift)) }
+    if shift.is_setback() and not found.any(it => it.1.cage == shift.cage) {
+      found.push((week, shift))
+    }
   }
 
   found
@@ -108,6 +110,10 @@ pub fn suggest_swaps(farm: Farm) -> List<Step> {
   var steps = List<Step>()
   var surveys = rate_weeks(farm)
   while steps.size < max_swaps {
+    invariant every i, step in steps {
+      is_harmless(if i == 0 { farm } else { steps[i - 1].after }, step.swap, step.after)
+    }
+
     latest = steps.last()?.after else farm
     (step, outcome) = best_step(latest, surveys, steps.map(it => it.swap)) else break
     steps.push(step)
@@ -119,11 +125,11 @@ pub fn suggest_swaps(farm: Farm) -> List<Step> {
 
 // Also returns the surveys of the farm after the step, which the next step begins from.
 fn best_step(farm: Farm, surveys: [List<Verdict>], made: [Swap]) -> (Step, List<List<Verdict>>)? {
-  proved require identical(surveys, rate_weeks(farm))
+  proved require are_surveys_of(surveys, farm)
   claim if result is some((step, outcome)) {
     is_safe_restocking(farm, step.after)
       and moves_whole_stocks(farm, step.swap, step.after)
-      and identical(outcome, rate_weeks(step.after))
+      and are_surveys_of(outcome, step.after)
   }
 
   claim if result is some((step, _)) {
@@ -136,12 +142,39 @@ fn best_step(farm: Farm, surveys: [List<Verdict>], made: [Swap]) -> (Step, List<
     var after = copy farm
     if not after.swap_stocks(swap) { continue }
     outcome = rate_weeks(after)
-    weeks = List.filled_by(surveys.size, week => follow_stocks(surveys[week], swap, outcome[week]))
-    if not weeks.all(shifts => are_allowed(shifts) and keep_the_lowest(shifts)) { continue }
+    weeks = check_weeks(farm, surveys, swap, after, outcome) else continue
     if Outlook.after(weeks).improves_on(before) { return (Step { swap, after, weeks }, outcome) }
   }
 
   none
+}
+
+// What a swap does to each stock in each week, or none if some week forbids it.
+fn check_weeks(
+  farm: Farm,
+  surveys: [List<Verdict>],
+  swap: Swap,
+  after: Farm,
+  outcome: [List<Verdict>],
+) -> List<List<Shift>>? {
+  proved require moves_whole_stocks(farm, swap, after)
+  proved require are_surveys_of(surveys, farm) and are_surveys_of(outcome, after)
+  claim if result is not none { is_harmless(farm, swap, after) }
+
+  var weeks = List<List<Shift>>()
+  for week, before in surveys {
+    invariant every done in 0..week { spares_all(farm.in_week(done), swap, after.in_week(done)) }
+
+    shifts = follow_stocks(before, swap, outcome[week])
+    if not are_allowed(shifts) or not keep_the_lowest(shifts) { return none }
+    prove identical(before, rate_cages(farm.in_week(week)))
+    prove identical(outcome[week], rate_cages(after.in_week(week)))
+    proof swap_lasts(farm, swap, after, week)
+    proof all_are_spared(farm.in_week(week), swap, after.in_week(week))
+    weeks.push(shifts)
+  }
+
+  weeks
 }
 
 // The allowed swaps that help most by the forecast, with the best first.
@@ -232,10 +265,15 @@ spec fn is_new(swap: Swap, made: [Swap]) -> Bool {
 
 // The rules hold in each week, against that same week without the swap.
 spec fn is_harmless(before: Farm, swap: Swap, after: Farm) -> Bool {
+  opaque
   every week in 0..=before.growth.look_ahead {
-    spares_the_lowest(before.in_week(week), after.in_week(week))
-      and spares_well_fish(before.in_week(week), swap, after.in_week(week))
+    spares_all(before.in_week(week), swap, after.in_week(week))
   }
+}
+
+spec fn spares_all(before: Farm, swap: Swap, after: Farm) -> Bool {
+  opaque
+  spares_the_lowest(before, after) and spares_well_fish(before, swap, after)
 }
 
 // No stock is newly under 3 mg/L, or newly under 4 except in a rescue, whether or not it's moved.
@@ -258,7 +296,30 @@ spec fn rescues_the_lowest(before: Farm, after: Farm) -> Bool {
   }
 }
 
-// The check sees only each stock's two figures, and the rule is about the two farms.
+// The checks see only each stock's two figures, and the rules are about the two farms.
+proof fn all_are_spared(before: Farm, swap: Swap, after: Farm) {
+  require moves_whole_stocks(before, swap, after)
+  require are_allowed(follow_stocks(rate_cages(before), swap, rate_cages(after)))
+  require keep_the_lowest(follow_stocks(rate_cages(before), swap, rate_cages(after)))
+  claim spares_all(before, swap, after)
+
+  lowest_is_kept(before, swap, after)
+  well_fish_are_spared(before, swap, after)
+}
+
+proof fn lowest_is_kept(before: Farm, swap: Swap, after: Farm) {
+  require moves_whole_stocks(before, swap, after)
+  require keep_the_lowest(follow_stocks(rate_cages(before), swap, rate_cages(after)))
+  claim spares_the_lowest(before, after)
+
+  spec followed = follow_stocks(rate_cages(before), swap, rate_cages(after))
+  prove every was in rate_cages(before) { before.stock_in(was.cage.id) == was.cage.stock }
+  prove every now in rate_cages(after) { after.stock_in(now.cage.id) == now.cage.stock }
+  prove every low in followed {
+    any was in rate_cages(before) { was.has_fish() and was.oxygen() == low.was }
+  }
+}
+
 proof fn well_fish_are_spared(before: Farm, swap: Swap, after: Farm) {
   require moves_whole_stocks(before, swap, after)
   require are_allowed(follow_stocks(rate_cages(before), swap, rate_cages(after)))

@@ -24,7 +24,12 @@ data CageRow {
 pub CageRow is fields.Fields
 
 fn row_of(verdict: Verdict, owner: Farm) -> CageRow {
-  ahead = if plan.look_ahead > 0 { plan.prospects.first_where(it => it.cage == verdict.cage.id) } else { none }
+  ahead = if plan.look_ahead > 0 {
+    plan.prospects.first_where(it => it.cage == verdict.cage.id)
+  } else {
+    none
+  }
+
   stock = verdict.cage.stock
   course = verdict.readings[verdict.worst].losses.map(loss => loss.cage.name())
   CageRow {

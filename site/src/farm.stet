@@ -148,8 +148,19 @@ pub fn Farm.in_week(self, week: Week) -> Farm {
     result.pen(id) == @pen(id).map(pen => Pen { ..pen, stock: @growth.stock_in(pen.stock, week) })
   }
 
+  cages = @cages()
   var later = copy self
-  for cage in @cages() {
+  for at, cage in cages {
+    invariant is_same_site(self, later)
+    invariant every id: CageId {
+      later.pen(id)
+        == if cages[..at].count(it => it.id == id) > 0 {
+          @pen(id).map(pen => Pen { ..pen, stock: @growth.stock_in(pen.stock, week) })
+        } else {
+          @pen(id)
+        }
+    }
+
     later.set_pen(cage.id, Pen { net: cage.net, stock: @growth.stock_in(cage.stock, week) })
   }
 
@@ -328,4 +339,11 @@ pub spec fn moves_whole_stocks(before: Farm, swap: Swap, after: Farm) -> Bool {
     and every id: CageId {
       id == swap.first or id == swap.second or after.pen(id) == before.pen(id)
     }
+}
+
+// A swap that's made today has moved the same two stocks, and no others, in every later week.
+pub proof fn swap_lasts(before: Farm, swap: Swap, after: Farm, week: Week) {
+  require moves_whole_stocks(before, swap, after)
+  require before.in_week(week) returns _ and after.in_week(week) returns _
+  claim moves_whole_stocks(before.in_week(week), swap, after.in_week(week))
 }

@@ -1,4 +1,4 @@
-// When each cage first gets into trouble, over the look-ahead.
+// How each cage fares over the look-ahead.
 import ./cage { CageId }
 import ./farm { Farm }
 import ./survey { Verdict, rate_cages, rate_weeks }
@@ -17,6 +17,23 @@ pub fn prospects(farm: Farm) -> List<Prospect> {
         verdict.cage.id != it.cage
           or ((not verdict.is_at_risk() or (it.first_short is some(first) and first <= week))
             and (not is_over(farm, verdict) or (it.first_over is some(first) and first <= week)))
+      }
+    }
+  }
+
+  // And it is short, or over capacity, in the week that's given.
+  claim every it in result {
+    if it.first_short is some(first) {
+      first <= farm.growth.look_ahead and any verdict in rate_cages(farm.in_week(first)) {
+        verdict.cage.id == it.cage and verdict.is_at_risk()
+      }
+    }
+  }
+
+  claim every it in result {
+    if it.first_over is some(first) {
+      first <= farm.growth.look_ahead and any verdict in rate_cages(farm.in_week(first)) {
+        verdict.cage.id == it.cage and is_over(farm, verdict)
       }
     }
   }

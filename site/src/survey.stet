@@ -75,10 +75,17 @@ pub fn rate_cages(farm: Farm) -> List<Verdict> {
 
 // A survey of each week of the look-ahead, beginning with today.
 pub fn rate_weeks(farm: Farm) -> List<List<Verdict>> {
-  claim result.size == farm.growth.look_ahead + 1
-  claim every week, verdicts in result { identical(verdicts, rate_cages(farm.in_week(week))) }
+  claim are_surveys_of(result, farm)
 
   List.filled_by(farm.growth.look_ahead + 1, week => rate_cages(farm.in_week(week)))
+}
+
+pub spec fn are_surveys_of(weeks: [List<Verdict>], farm: Farm) -> Bool {
+  weeks.size == farm.growth.look_ahead + 1 and every week, verdicts in weeks {
+    farm.in_week(week) returns _
+      and rate_cages(farm.in_week(week)) returns _
+      and identical(verdicts, rate_cages(farm.in_week(week)))
+  }
 }
 
 pub fn Verdict.of(cage: Cage, cages: [Cage], farm: Farm) -> Verdict {

@@ -8,7 +8,7 @@ import ./growth { Week }
 import ./mooring { Mooring }
 import ./reading { Oxygen, Reading }
 import ./setback { Shift, spares_the_lowest }
-import ./survey { Verdict, rate_cages, rate_weeks, worst_off }
+import ./survey { Verdict, are_surveys_of, rate_cages, rate_weeks, worst_off }
 
 const step_degrees = 15
 
@@ -51,7 +51,7 @@ pub fn try_headings(farm: Farm, letter: Letter, shown_week: Week = 0) -> Dial {
     after = turned(farm, letter, trial.heading) else continue
 
     // The week that ruled out the last heading is the likeliest to rule out this one.
-    (week, harm) = find_harmful_week(surveys, letter, after, vetoes.last()?.week else 0)
+    (week, harm) = find_harmful_week(farm, surveys, letter, after, vetoes.last()?.week else 0)
       else return Dial { trials, has_higher: true, offer: trial, vetoes }
 
     vetoes.push(Veto { heading: trial.heading, week, harm })
@@ -93,20 +93,40 @@ fn shift_to(was: Verdict, now: Oxygen) -> Shift {
 
 // Looks at the week that's `likeliest`, and then at the others in order.
 fn find_harmful_week(
+  farm: Farm,
   surveys: [List<Verdict>],
   letter: Letter,
   after: Farm,
   likeliest: Week,
 ) -> (Week, Shift)? {
-  claim if result is none {
-    every week, before in surveys { is_unharmed(before, letter, rate_cages(after.in_week(week))) }
+  proved require are_surveys_of(surveys, farm)
+  claim if result is none { is_harmless(farm, letter, after) }
+
+  if find_harm(surveys[likeliest], letter, rate_cages(after.in_week(likeliest))) is some(harm) {
+    return (likeliest, harm)
   }
 
-  weeks: List<Week> = List.filled_by(surveys.size, week => week)
-  for week in weeks.sorted_by(it => it != likeliest) {
-    if find_harm(surveys[week], letter, rate_cages(after.in_week(week))) is some(harm) {
+  for week, before in surveys {
+    invariant every done in 0..week {
+      is_unharmed(surveys[done], letter, rate_cages(after.in_week(done)))
+    }
+
+    if week == likeliest { continue }
+    if find_harm(before, letter, rate_cages(after.in_week(week))) is some(harm) {
       return (week, harm)
     }
+  }
+
+  prove every week in 0..=farm.growth.look_ahead {
+    spares_the_lowest(farm.in_week(week), after.in_week(week))
+      and spares_other_grids(
+        rate_cages(farm.in_week(week)),
+        letter,
+        rate_cages(after.in_week(week)),
+      )
+  } by {
+    prove identical(surveys[week], rate_cages(farm.in_week(week)))
+    prove is_unharmed(surveys[week], letter, rate_cages(after.in_week(week)))
   }
 
   none
@@ -116,21 +136,22 @@ fn find_harmful_week(
 fn find_harm(before: [Verdict], letter: Letter, after: [Verdict]) -> Shift? {
   claim if result is none { is_unharmed(before, letter, after) }
 
-  var harms = List<Shift>()
-  lowest = worst_off(before)
-  for now in after {
-    if not now.has_fish() { continue }
-    floor = lowest?.oxygen() else panic("a turn adds no fish")
+  stocked = after.filter(it => it.has_fish())
+  if stocked.is_empty() { return none }
+  lowest = worst_off(before) else panic("a turn adds no fish")
+  shifts = stocked.map(now => {
     was = before.first_where(it => it.cage.id == now.cage.id) else panic("a turn adds no cage")
-    shift = shift_to(was, now.oxygen())
-    if shift.now < floor or (shift.cage.grid != letter and shift.is_setback()) { harms.push(shift) }
-  }
+    shift_to(was, now.oxygen())
+  })
 
+  harms =
+    shifts.filter(it => it.now < lowest.oxygen() or (it.cage.grid != letter and it.is_setback()))
   harms.min_by(it => it.now)
 }
 
 // The rules hold in each week, against that same week without the turn.
 spec fn is_harmless(before: Farm, letter: Letter, after: Farm) -> Bool {
+  opaque
   every week in 0..=before.growth.look_ahead {
     spec kept = before.in_week(week)
     spec changed = after.in_week(week)
@@ -140,6 +161,7 @@ spec fn is_harmless(before: Farm, letter: Letter, after: Farm) -> Bool {
 }
 
 spec fn is_unharmed(before: [Verdict], letter: Letter, after: [Verdict]) -> Bool {
+  opaque
   spares_other_grids(before, letter, after) and every now in after {
     not now.has_fish() or any was in before { was.has_fish() and was.oxygen() <= now.oxygen() }
   }

@@ -27,7 +27,9 @@ pub view HeadingChart(letter: Letter, heading: Bearing) {
   }
 
   <section>
-    <h3>"Its lowest cage at each heading" if plan.look_ahead > 0 { " in week {plan.week}" } ", mg/L"</h3>
+    <h3>
+      "Its lowest cage at each heading" if plan.look_ahead > 0 { " in week {plan.week}" } ", mg/L"
+    </h3>
     if @dial.trials.any(trial => trial.lowest is not none) {
       <svg class="dial" viewBox="-143 -143 286 286" role="group" aria-label="Headings">
         for trial in @dial.trials key trial.heading {
