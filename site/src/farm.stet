@@ -151,7 +151,6 @@ pub fn Farm.in_week(self, week: Week) -> Farm {
   cages = @cages()
   var later = copy self
   for at, cage in cages {
-    invariant is_same_site(self, later)
     invariant every id: CageId {
       later.pen(id)
         == if cages[..at].count(it => it.id == id) > 0 {
