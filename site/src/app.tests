@@ -1,6 +1,6 @@
 import test_tabs { css, open_tab }
-import ./fixtures { row_farm }
-import ./page_helpers { map_levels, open_farm }
+import ./fixtures { harvested_sample, row_farm }
+import ./page_helpers { choose_week, enter, map_levels, open_farm }
 
 with test_tabs
 
@@ -75,8 +75,10 @@ test "keys undo, redo and open the help" {
 }
 
 test "every panel fits a phone" {
+  set_time_limit(120s)
   tab = open_tab("/")
   tab.resize(360, 740)
+  enter(tab, "Look ahead", each("0", "8"))
   for panel in ["Swaps", "Cage", "Grid", "Currents", "Site"] {
     tab.click(panel)
     expect not tab.overflows_horizontally(css("html"))
@@ -86,4 +88,11 @@ test "every panel fits a phone" {
 test "random use doesn't break the page" {
   set_time_limit(120s)
   open_tab("/").run_random_steps(80)
+}
+
+test "nor does it in a later week, with harvests" {
+  set_time_limit(5m)
+  tab = open_farm(harvested_sample())
+  choose_week(tab, 5)
+  tab.run_random_steps(80)
 }

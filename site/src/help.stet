@@ -55,6 +55,10 @@ pub view HelpDialog() {
       <li>
         "A cage is rated by its average oxygen in its worst current. It's short if that's under 4 mg/L."
       </li>
+      <li>
+        "With a look-ahead, the fish grow each week by the Site panel's temperature and coefficient, "
+        "until they're harvested. Swaps and the dial's offer have to be safe in every week."
+      </li>
     </ol>
     <p class="alert warning">
       "These are round planning figures, which haven't been checked against a real farm. "
