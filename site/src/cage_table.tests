@@ -79,3 +79,12 @@ test "a stock that's harvested in time is never short or over capacity" {
   expect first_weeks(tab) == ["A10: 0, None", "A5: 0, None", "A9: 7, None"]
   expect tab.is_visible("From today to week 8: 3 cages short, and 0 cages over capacity.")
 }
+
+test "on a small laptop, the first weeks and their headings aren't cut off" {
+  set_time_limit(120s)
+  tab = open_farm(harvested_sample())
+  tab.resize(1000, 800)
+  heading = tab.bounding_box(css("thead th:last-child"))
+  expect heading.x + heading.width < 1000.0 - 36.0
+  expect tab.bounding_box(css("thead th:last-child button")).height > 30.0
+}

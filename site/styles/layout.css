@@ -45,8 +45,12 @@ main {
 }
 .cage-table h2 { margin: 0; font-size: 1.15rem }
 
-/* Ten columns only fit a tablet or a sheet of A4 if their headings wrap. */
+/* Ten columns only fit a small laptop or a sheet of A4 if their headings wrap. */
 .cage-table.ahead thead :is(th, th *) { white-space: normal }
+.cage-table.ahead thead button { height: auto; text-align: inherit }
+@media screen and (min-width: 761px) and (max-width: 1200px) {
+  .cage-table.ahead :is(th, td) { padding-inline: 6px }
+}
 
 @media (max-width: 960px) {
   main { grid-template-columns: minmax(0, 1fr); padding-inline: 12px }
