@@ -59,9 +59,20 @@ Its constants are round planning figures that **haven't been checked against a r
 | Rating | By the cage's average in mg/L: Good from 5, Watch from 4, Low from 3, and Critical below. "Short" is under 4. The map rounds down |
 | Capacity | A weight: the net's volume times the stocking limit. A heavier stock can be entered, since fish outgrow cages, and is flagged |
 
-It leaves out eddies, water that goes round or under a net, and dead slack water: a current is at least 0.5 cm/s. The lease is a rectangle, and a plan has up to 120 cages and 8 currents. At that size, finding swaps pauses the page for about two seconds, or up to six if the cages are in line with every current, and a change in the Grid panel can take about a second. If two currents are equally bad, the first is named. Reshaping a grid keeps each stock in its row and column, but renumbers the cages.
+It leaves out eddies, water that goes round or under a net, and dead slack water: a current is at least 0.5 cm/s. The lease is a rectangle, and a plan has up to 120 cages and 8 currents. If two currents are equally bad, the first is named. Reshaping a grid keeps each stock in its row and column, but renumbers the cages.
 
-Swaps are chosen one at a time, to cut the sum of the squares of each stocked cage's shortfall from 5 mg/L, by each stock's lowest figure in any week. That may not reach the best possible arrangement. Every swap is tried on a farm of up to 25 cages. On a larger one, a quick guess picks as many allowed swaps as there's time for, and a forbidden one takes no place among them. The guess is only rough where a strip runs out of oxygen altogether, so a large farm in slack water may not get the best swap.
+Swaps are chosen one at a time, to cut the sum of the squares of each stocked cage's shortfall from 5 mg/L, by each stock's lowest figure in any week. That may not reach the best possible arrangement.
+
+**The search's limit.** Every swap is tried on a farm of up to 25 cages, in every week. On a larger one, a quick guess ranks every swap by all of its weeks, and only the likeliest allowed ones are tried. A forbidden one takes no place among them. Beyond a look-ahead of 3 weeks there's time for fewer, down to about a quarter as many at 16. On 120 cages that's a few dozen, or as few as three if they're in single file. The guess is only rough where a strip runs out of oxygen altogether, so a large farm in slack water may not get the best swap, and its list may stop early.
+
+The page pauses while it works. These times were measured by hand, with 8 currents. Dragging a grid is as smooth with 16 weeks as with none.
+
+| | No look-ahead | 16 weeks |
+|-|-|-|
+| Finding swaps, on three grids of 40 cages | 1 s | 2 to 7 s |
+| A change there, outside the Swaps panel | 0.1 s | 0.2 to 1 s |
+| Finding swaps, on 110 cages in single file along every current | 3 s | 10 to 13 s |
+| A change there, outside the Swaps panel | up to 1 s | 1 to 3 s |
 
 ## The rules that it keeps
 
@@ -69,10 +80,12 @@ These are proved, for every call that returns. Each says where its proof stops.
 
 - **A cage is only affected by cages upstream of it.** Adding or removing any other cage, whatever its fish, net or size, leaves its reading in that current exactly as it was. To within a millimeter, a cage is upstream just when the water comes to it first, however far off, and the two overlap as seen along the current. A reading lists a loss for every such cage, and two cages are never upstream of each other (flow.stet, reading.stet). The size of each loss is only tested. So are the sines and cosines that give a current's direction and a cage's place.
 - **A rating comes from the worst listed current.** Every cage of every grid is rated once, with its own net, fish and size. It has a reading for every listed current, none is lower than the one that's named, and the rating is that reading's. Of equal currents, the first is named. A cage counts as short just when it has fish and some current leaves it under 4 mg/L (farm.stet, survey.stet).
-- **Suggested swaps move whole stocks.** Each exchanges the stocks of two different cages, and changes nothing else in the plan. After each, the number of fish is unchanged, and every cage whose stock has changed is within its capacity. That capacity is never more than the net's volume times the stocking limit, and is at most a kilogram less (advice.stet, farm.stet).
-- **No suggested swap leaves a stock newly Critical, or newly Low except in a rescue.** Each swap is checked by a full survey before it's listed, and that check is proved to cover every stock, moved or not (advice.stet, setback.stet). A card's warning is only tested.
-- **No suggested swap lowers the farm's lowest stocked cage, and no list moves a stock twice** (advice.stet). An empty list would keep all three rules about swaps, so finding a swap, and how much it helps, are only tested.
-- **Taking the heading that the dial offers never lowers the farm's lowest stocked cage, and never leaves another grid's stock newly Low or Critical.** Each offer is checked by a full survey of the turned farm, and that check is proved (turning.stet). Offering nothing would keep this rule, so which heading is offered, the marks, and that the button makes that same turn are only tested.
+- **A week is the same plan, with that week's stocks as today's.** Its site, currents and nets are unchanged. Each stock keeps all of its fish through its harvest week, which counts down, and has none afterwards. Week 0 has today's stocks (farm.stet, growth.stet). That plan is rated by the same code as today's. The weights on the growth curve are only tested, here and in the rules below, and so is that the page shows the chosen week's plan.
+- **A cage's first week short, and its first week over capacity, are right.** It's so in that week and in no earlier one, and it has none only if it's never so within the look-ahead (prospect.stet).
+- **Suggested swaps move whole stocks.** Each exchanges the stocks of two different cages, with their harvest weeks, and changes nothing else in the plan. After each, the number of fish is unchanged, and every cage whose stock has changed is within its capacity, today and in every week of the look-ahead. That capacity is never more than the net's volume times the stocking limit, and is at most a kilogram less (advice.stet, farm.stet).
+- **No suggested swap leaves a stock newly Critical, or newly Low except in a rescue, in any week of the look-ahead.** Each swap is checked by a full survey of every week before it's listed, and that check is proved to cover every stock, moved or not (advice.stet, setback.stet). A card's figures and warnings are only tested.
+- **No suggested swap lowers the farm's lowest stocked cage in any of those weeks, and no list moves a stock twice** (advice.stet). An empty list would keep all three rules about swaps, so finding a swap, and how much it helps, are only tested.
+- **Taking the heading that the dial offers never lowers the farm's lowest stocked cage, and never leaves another grid's stock newly Low or Critical, in any week of the look-ahead.** Each offer is checked by a full survey of the turned farm in every week, and that check is proved (turning.stet). Offering nothing would keep this rule, so which heading is offered, the marks, the reason that one is passed over, and that the button makes that same turn are only tested.
 - **Renaming a current is refused just when another has that name** (farm.stet). That the field uses this, that spaces at a name's ends are ignored, and that a new current gets a free name are only tested.
 - **Adding, moving, reshaping or removing a grid leaves the other grids alone.** Each net and stock that's left in a reshaped grid keeps its row and column (farm.stet, grid.stet).
 - **Every farm has passed the checks that its grids are inside the lease and clear of each other, and has at most 120 cages** (farm.stet). The geometry of those checks is only tested.
@@ -86,13 +99,13 @@ These are only tested.
 
 - The oxygen figures, against sums done by hand and a slow model that walks water among cages of any size, up to 1,400 m apart. The model shares the formulas for solubility and breathing, which only have worked examples.
 - Where each cage lies in every shape of grid, and the checks on the lease and on overlaps, against a model of the grids' corners.
-- That the forecast of each swap matches a full survey, and that the quick guess does while no strip runs dry. On farms of six cages and on the sample farm, in slack water too, each swap is as good as a full search of the allowed swaps finds, and a list only stops short if none of those is worthwhile.
-- The dial's figures, marks and offer, against a full survey of every heading, on farms of six cages and on the sample farm.
-- All that the page shows and does, including the dial, dragging, Undo, saving and files. That a save outlasts a crash was tried by hand, and a test only checks where it's kept. Every cage's rating and worst current are read back from the map, the table and its panel. The largest farm is checked to print whole, within the width of A4, and so are the swaps' cards, but not how a print is split into sheets.
+- That the forecast of each swap matches a full survey, and that the quick guess does while no strip runs dry. On farms of six cages and on the sample farm, in slack water and with growth and harvests too, each swap is as good as a full search of the allowed swaps finds, and a list only stops short if none of those is worthwhile.
+- The dial's figures, marks and offer, against a full survey of every heading and week, on farms of six cages and on the sample farm.
+- All that the page shows and does, including the dial, choosing a week and starting from it, dragging, Undo, saving and files. That a save outlasts a crash was tried by hand, and a test only checks where it's kept. Every cage's rating and worst current are read back from the map, the table and its panel. The largest farm is checked to print whole, within the width of A4, and so are the swaps' cards, but not how a print is split into sheets.
 - That a fresh copy, with an empty cache, can be built and released, and that the released site opens on the sample farm when it's served as plain files (test/release.mjs). The other tests of the page don't run on the released site.
 
 ## The code
 
-In site/src, the rules have no vars or views. The plan is in current, stock, geometry, mooring, grid, cage and farm. The model is in flow, reading and survey, and the searches are in course, forecast, advice and turning. setback finds who a swap harms, and whether that's allowed. entry reads what's typed, plan and selection have the state, layout changes it, and map/, panels/ and the rest draw it.
+In site/src, the rules have no vars or views. The plan is in current, stock, growth, geometry, mooring, grid, cage and farm. The model is in flow, reading, survey and prospect, and the searches are in course, forecast, advice and turning. setback finds who a swap harms, and whether that's allowed. entry reads what's typed, plan and selection have the state (plan.farm is always today's, and plan.farm_in_week is only for showing), layout changes it, and map/, panels/ and the rest draw it.
 
 It uses Stet's look, data_table, zoomable, undo, uploads, icons, dialog, toasts, tabs, menus, tooltips and shortcuts. Fields are read by entry.stet with the fields module, since outside a form Stet's own reading doesn't give a type's sentence. It leaves out extra/panes, since the page scrolls as a whole and the side panel goes under the map on a phone. The dial names a shaded cage in its middle, and not in a tooltip, since a tooltip is hidden when moving the focus scrolls the page.
