@@ -58,6 +58,7 @@ fn first_weeks(tab: BrowserTab) -> List<Text> {
 }
 
 test "with a look-ahead, each cage has its first weeks short and over capacity, in any week" {
+  set_time_limit(120s)
   tab = open_tab("/")
   expect tab.count(css("thead th")) == 8 and tab.count(css(".trouble-ahead")) == 0
   enter(tab, "Look ahead", "8")

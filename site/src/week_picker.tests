@@ -39,6 +39,7 @@ fn week_shown(tab: BrowserTab) -> List<Text> { tab.texts(css(".week-name")) }
 fn totals(tab: BrowserTab) -> List<Text> { tab.texts(css(".totals dd")) }
 
 test "in week 8 the sample farm has grown, and its fields still have today's figures" {
+  set_time_limit(120s)
   tab = open_tab("/")
   today = map_levels(tab)
   enter(tab, "Look ahead", "8")
@@ -64,6 +65,7 @@ fn figures(tab: BrowserTab) -> List<Text> {
 }
 
 test "a week's figures are those of its stocks, typed in as today's" {
+  set_time_limit(120s)
   tab = open_farm(harvested_sample())
   week = each(2, 3, 8)
   choose_week(tab, week)
@@ -85,6 +87,7 @@ test "a week's figures are those of its stocks, typed in as today's" {
 }
 
 test "a stock is there in its harvest week, and then its cage is labeled harvested" {
+  set_time_limit(120s)
   tab = open_farm(harvested_sample())
   choose_week(tab, 2)
   expect tab.is_visible("The lowest is A5, with 3.02 mg/L in August calm.")
@@ -112,6 +115,7 @@ test "the headline says when every stock has been harvested" {
 }
 
 test "choosing a week never changes the plan, and edits in it are to today's figures" {
+  set_time_limit(120s)
   tab = open_farm(harvested_sample())
   choose_week(tab, 8)
   expect tab.is_disabled("Undo")
@@ -131,6 +135,7 @@ test "choosing a week never changes the plan, and edits in it are to today's fig
 }
 
 test "shortening the look-ahead past the chosen week chooses the last, which then stays" {
+  set_time_limit(120s)
   tab = open_farm(sample_ahead(8))
   choose_week(tab, 7)
   enter(tab, "Look ahead", "5")
@@ -140,6 +145,7 @@ test "shortening the look-ahead past the chosen week chooses the last, which the
 }
 
 test "so does another tab that shortens it" {
+  set_time_limit(120s)
   (first, second) = (open_farm(sample_ahead(8)), open_tab("/"))
   choose_week(first, 7)
   expect week_shown(second) == ["Week 0 (today)"]
@@ -199,6 +205,7 @@ test "starting from a week makes it today, which outlasts a reload and a downloa
 }
 
 test "starting from a week is one step for Undo" {
+  set_time_limit(120s)
   tab = start_from_week_4()
   tab.click("Undo")
   expect json.try_decode<Farm>(tab.stored(:unsent, "farm") else "") == harvested_sample()

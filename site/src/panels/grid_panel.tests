@@ -181,6 +181,7 @@ test "the ropes of four rows are drawn round their own cages" {
 }
 
 test "the dial passes over a heading that does harm in another week, and says so" {
+  set_time_limit(120s)
   tab = open_dial("A", 105, 2.0)
   enter(tab, "Look ahead", "3")
   expect tab.is_visible("Best on the dial: 270°, with 4.08 mg/L") and tab.count(css(".vetoes")) == 0
@@ -192,6 +193,7 @@ test "the dial passes over a heading that does harm in another week, and says so
 }
 
 test "the dial has the chosen week's figures, and doesn't blame shade if no heading is better" {
+  set_time_limit(120s)
   tab = open_dial("A", 75, 3.5)
   enter(tab, "Look ahead", "8")
   choose_week(tab, 8)

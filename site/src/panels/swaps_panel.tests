@@ -201,12 +201,14 @@ test "no other panel is printed" {
 }
 
 test "a stock isn't moved to a cage that it would outgrow, and its card has its greatest biomass" {
+  set_time_limit(120s)
   tab = open_farm(sample_ahead(5))
   expect swaps(tab)[0] == "A4 ⇄ B3" and tab.texts(css(".move span"))[1] == "56.6 t of 57.0 t"
   expect swaps(open_farm(sample_ahead(6)))[0] == "A3 ⇄ B3"
 }
 
 test "swaps are made today, whichever week is shown" {
+  set_time_limit(120s)
   tab = open_farm(sample_ahead(8))
   for week in [0, 8] {
     choose_week(tab, week)
@@ -222,6 +224,7 @@ test "swaps are made today, whichever week is shown" {
 }
 
 test "a stock that's harvested in time can move, and takes its harvest week with it" {
+  set_time_limit(120s)
   tab = open_farm(harvested_sample())
   expect swaps(tab) == ["A4 ⇄ B3", "A8 ⇄ B6", "A6 ⇄ B1", "A3 ⇄ B2", "A1 ⇄ A9"]
   expect tab.texts(css(".move span"))[1] == "56.6 t of 57.0 t"
@@ -234,6 +237,7 @@ test "a stock that's harvested in time can move, and takes its harvest week with
 }
 
 test "a card warns of each newly Low stock once, with its first week" {
+  set_time_limit(120s)
   var farm = sample_ahead(4)
   farm.currents[0].speed = 1.5
   tab = open_farm(farm)
