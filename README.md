@@ -16,11 +16,11 @@ It opens on an invented farm. For your own, choose **Plan → Start an empty far
 - **Grid** adds and shapes grids. Drag one on the map, and turn it by its handle. The dial shows what each heading would do for that grid, and marks those that shade another.
 - **Cage** takes a stock, its harvest week and the state of its net, and shows who takes that cage's oxygen.
 - **Currents** edits the current that's chosen above the map. That choice changes the water that's drawn, and never a rating. A name that another current has is refused, ignoring spaces at its ends. A saved plan that already has such a pair still opens, and can be edited.
-- **Swaps** lists up to five swaps, in order. The list is worked out afresh after every change.
+- **Swaps** lists up to five swaps, in order. A card makes its swap with those above it, or **only** its own, as one Undo step. The list is worked out afresh after every change.
 
 A field takes numbers as English or Greek writes them: 120,000 or 120.000, and 3.5 or 3,5. An entry is saved at Enter, or when the field is left. If it can't use an entry, it says why and goes back to its value.
 
-The browser keeps one plan, even if it crashes. The plan can be downloaded, opened and printed. A print has the map and every cage. While the Swaps panel is open it has that too: every card in order, without its button, or else the sentence that says why there's none. Undo lasts until a reload, or until another tab changes the plan.
+The browser keeps one plan, even if it crashes. The plan can be downloaded, opened and printed. A print has the map and every cage. While the Swaps panel is open it has that too: every card in order, without its buttons, or else the sentence that says why there's none. Undo lasts until a reload, or until another tab changes the plan.
 
 ## Looking ahead
 
@@ -40,6 +40,8 @@ A stock is *newly* Low or Critical if it has that rating afterwards, and had a b
 - A swap may leave stocks newly Low only as a *rescue*: the farm's lowest stocked cage is Critical just before it, and the farm's lowest figure rises by at least 0.10 mg/L. Its card names those stocks.
 - Those two rules hold in each week, against that same week without the swap.
 - A card gives each moved stock's greatest biomass, the lowest figure with its first week, and how many cages are ever short. It warns of each newly Low stock once, with the first week that this happens.
+- Each card after the first also suggests its swap *alone*, on today's plan, with an "Alone" line that's counted in the same way, and a button such as **Make only swap 3**. If the swap alone wouldn't cut the sum of squared shortfalls by the 0.05 that gets a swap listed, the card has neither, and says "Only worth making after the swaps above."
+- A swap alone is a suggested swap, so the rules above hold for it too, against today's plan. If it would break one, its card says that same sentence, however much it would cut the sum. If it's a rescue, the card names the stocks that it alone leaves newly Low, under the "Alone" line.
 - A heading *shades* a stocked cage of another grid if it would leave that cage newly Low or Critical, or below the farm's present lowest figure. The dial marks it with a triangle, and pointing at it or focusing it names the lowest such cage, or the first of equals. It can still be chosen.
 - The dial offers the heading with the highest figure for its own grid among those that shade nothing, and of equals the smallest bearing. It offers none unless that's above the grid's lowest now. If no heading has a higher figure, the panel says just that.
 - The dial's figures and marks are the chosen week's. Its button passes over any heading that would, in some week, shade a cage or lower the farm's lowest, and the panel says which headings and why.
