@@ -58,7 +58,7 @@ fn Outlook.improves_on(self, before: Outlook) -> Bool {
   @lowest >= before.lowest and @strain <= before.strain - least_relief
 }
 
-// `after` is the farm once this swap and those before it have been made, and `weeks` has what this
+// `after` is the farm once this swap and any before it have been made, and `weeks` has what this
 // one does to each stock in each week.
 pub data Step { swap: Swap, after: Farm, weeks: List<List<Shift>> }
 
@@ -91,32 +91,49 @@ fn dated(weeks: [List<Shift>]) -> List<(Size, Shift)> {
   all
 }
 
+// `step` is a swap that follows those above it, and `alone` is that swap with none of them made.
+// That's none for the first, and for one that's only worthwhile or allowed after the others.
+pub data Suggestion { step: Step, alone: Step? }
+
 // Returns swaps in the order to make them. No stock moves twice.
-pub fn suggest_swaps(farm: Farm) -> List<Step> {
-  claim every step in result { is_safe_restocking(farm, step.after) }
-  claim every i, step in result {
-    moves_whole_stocks(if i == 0 { farm } else { result[i - 1].after }, step.swap, step.after)
+pub fn suggest_swaps(farm: Farm) -> List<Suggestion> {
+  claim every it in result { is_safe_restocking(farm, it.step.after) }
+  claim every i, it in result {
+    spec before = if i == 0 { farm } else { result[i - 1].step.after }
+    moves_whole_stocks(before, it.step.swap, it.step.after)
   }
 
-  claim every i, step in result {
-    step.swap.first != step.swap.second
-      and every j in 0..i { are_separate(result[j].swap, step.swap) }
+  claim every i, it in result {
+    it.step.swap.first != it.step.swap.second
+      and every j in 0..i { are_separate(result[j].step.swap, it.step.swap) }
   }
 
-  claim every i, step in result {
-    is_harmless(if i == 0 { farm } else { result[i - 1].after }, step.swap, step.after)
+  claim every i, it in result {
+    is_harmless(if i == 0 { farm } else { result[i - 1].step.after }, it.step.swap, it.step.after)
   }
 
-  var steps = List<Step>()
-  var surveys = rate_weeks(farm)
-  while steps.size < max_swaps {
-    latest = steps.last()?.after else farm
-    (step, outcome) = best_step(latest, surveys, steps.map(it => it.swap)) else break
-    steps.push(step)
+  // A swap that's made alone keeps the same rules, against today's plan.
+  claim every it in result {
+    if it.alone is some(alone) {
+      alone.swap == it.step.swap
+        and moves_whole_stocks(farm, alone.swap, alone.after)
+        and is_safe_restocking(farm, alone.after)
+        and is_harmless(farm, alone.swap, alone.after)
+    }
+  }
+
+  unswapped = rate_weeks(farm)
+  var found = List<Suggestion>()
+  var surveys = copy unswapped
+  while found.size < max_swaps {
+    latest = found.last()?.step.after else farm
+    (step, outcome) = best_step(latest, surveys, found.map(it => it.step.swap)) else break
+    alone = if found.is_empty() { none } else { try_swap(farm, unswapped, step.swap)?.0 }
+    found.push(Suggestion { step, alone })
     surveys = outcome
   }
 
-  steps
+  found
 }
 
 // Also returns the surveys of the farm after the step, which the next step begins from.
@@ -132,17 +149,29 @@ fn best_step(farm: Farm, surveys: [List<Verdict>], made: [Swap]) -> (Step, List<
     is_new(step.swap, made) and is_harmless(farm, step.swap, step.after)
   }
 
-  before = Outlook.of(surveys)
-  if before.strain < least_relief { return none }
-  for swap in shortlist(farm, made) {
-    var after = copy farm
-    if not after.swap_stocks(swap) { continue }
-    outcome = rate_weeks(after)
-    weeks = check_weeks(farm, surveys, swap, after, outcome) else continue
-    if Outlook.after(weeks).improves_on(before) { return (Step { swap, after, weeks }, outcome) }
-  }
+  if Outlook.of(surveys).strain < least_relief { return none }
+  for swap in shortlist(farm, made) { return try_swap(farm, surveys, swap) else continue }
 
   none
+}
+
+// Makes a swap and surveys every week. Returns none unless it's allowed and worthwhile.
+fn try_swap(farm: Farm, surveys: [List<Verdict>], swap: Swap) -> (Step, List<List<Verdict>>)? {
+  proved require are_surveys_of(surveys, farm)
+  claim if result is some((step, outcome)) {
+    step.swap == swap
+      and is_safe_restocking(farm, step.after)
+      and moves_whole_stocks(farm, swap, step.after)
+      and is_harmless(farm, swap, step.after)
+      and are_surveys_of(outcome, step.after)
+  }
+
+  var after = copy farm
+  if not after.swap_stocks(swap) { return none }
+  outcome = rate_weeks(after)
+  weeks = try check_weeks(farm, surveys, swap, after, outcome)
+  if not Outlook.after(weeks).improves_on(Outlook.of(surveys)) { return none }
+  (Step { swap, after, weeks }, outcome)
 }
 
 // What a swap does to each stock in each week, or none if some week forbids it.

@@ -1,8 +1,8 @@
 import ./current { Bearing, Current, Speed }
 import ./farm { Mixing }
 import ./fixtures {
-  a, b, eastward, growing_farm, harvested_sample, largest_farm, mixed_farm, sample_ahead,
-  set_harvest, pen_of, row_farm, row_of_three, westward,
+  a, b, calm_sample, eastward, growing_farm, harvested_sample, largest_farm, mixed_farm,
+  sample_ahead, set_harvest, pen_of, row_farm, row_of_three, westward,
 }
 import ./growth { Coefficient }
 import ./grid { Net, Pen }
@@ -10,7 +10,8 @@ import ./mooring { Lease, Mooring }
 import ./sample { sample_farm }
 import ./survey { worst_off }
 
-fn swaps_for(farm: Farm) -> List<Swap> { suggest_swaps(farm).map(step => step.swap) }
+fn steps_for(farm: Farm) -> List<Step> { suggest_swaps(farm).map(it => it.step) }
+fn swaps_for(farm: Farm) -> List<Swap> { steps_for(farm).map(step => step.swap) }
 fn lowest(farm: Farm) -> Int { worst_off(rate_cages(farm))?.oxygen() else 0 }
 
 test "nothing is suggested for a farm that's well, that's even, or that has no cages" {
@@ -55,7 +56,7 @@ test "no swap lowers the worst cage's oxygen, or moves a stock again" (
   mixing: Mixing,
 ) {
   var farm = mixed_farm(pens, toward, mixing)
-  steps = suggest_swaps(farm)
+  steps = steps_for(farm)
   for step in steps {
     before = lowest(farm)
     expect farm.swap_stocks(step.swap) and farm == step.after
@@ -105,7 +106,7 @@ test "the first swap is as good as any that a full search finds" (
   mixing: Mixing,
 ) {
   farm = mixed_farm(pens.map(pen => (pen.0 / 2, pen.1, Net.clean)), toward, mixing)
-  suggested = shortfall(suggest_swaps(farm).first()?.after else farm)
+  suggested = shortfall(steps_for(farm).first()?.after else farm)
   cages = farm.cages()
   for j, second in cages {
     for first in cages[..j] {
@@ -140,7 +141,7 @@ fn least_shortfall(farm: Farm, moved: [CageId]) -> F64 {
 // worthwhile.
 fn expect_best_swaps(start: Farm) {
   var farm = copy start, moved = List<CageId>()
-  steps = suggest_swaps(farm)
+  steps = steps_for(farm)
   for step in steps {
     expect not is_forbidden(farm, step.swap, step.after)
     expect shortfall(step.after).is_near(least_shortfall(farm, moved), 1e-6)
@@ -179,7 +180,7 @@ test "no swap is missed on the sample farm, as its calm slackens and its nets fo
 
 test "each of the sample farm's five swaps is worthwhile, and as good as a full search finds" {
   var farm = copy sample_farm, moved = List<CageId>()
-  steps = suggest_swaps(farm)
+  steps = steps_for(farm)
   expect steps.size == 5
   for step in steps {
     expect shortfall(step.after) <= shortfall(farm) - 0.05
@@ -204,7 +205,7 @@ test "one cage in real trouble outweighs several that are a little short" {
 test "the largest farm gets five swaps, and no more" {
   set_time_limit(120s)
   farm = largest_farm()
-  steps = suggest_swaps(farm)
+  steps = steps_for(farm)
   expect steps.size == 5 and steps[4].after.fish() == farm.fish()
   expect shortfall(steps[4].after) < shortfall(farm)
 }
@@ -214,7 +215,7 @@ test "the largest farm gets five swaps in slack water too" {
   var farm = largest_farm()
   for edit current in farm.currents { current.speed = 0.5 }
 
-  expect suggest_swaps(farm).size == 5
+  expect steps_for(farm).size == 5
 }
 
 test "every swap is tried among 25 cages, even if they're all in line with 8 currents" {
@@ -236,7 +237,7 @@ test "every swap is tried among 25 cages, even if they're all in line with 8 cur
 test "forbidden swaps don't crowd out an allowed one, however likely they look" {
   var farm = copy sample_farm
   farm.currents[0].speed = 1.5
-  steps = suggest_swaps(farm)
+  steps = steps_for(farm)
   (before, made) = (steps[3].after, steps[..4].map(step => step.swap))
   forecast = Forecast(before)
   likeliest = candidates(before, forecast, made)[0].swap
@@ -275,7 +276,7 @@ test "a swap that's harmless today and in the last week is forbidden by a week b
   expect swaps_for(farm).map(it => (it.first, it.second))
     == [(a(8), b(3)), (a(3), b(6)), (a(6), b(1)), (a(2), b(2))]
 
-  steps = suggest_swaps(farm)
+  steps = steps_for(farm)
   (before, swap) = (steps[2].after, Swap { first: a(1), second: a(4) })
   var after = copy before
   expect after.swap_stocks(swap) and shortfall(after) < shortfall(steps[3].after)
@@ -289,8 +290,70 @@ test "the largest farm gets five allowed swaps over 16 weeks, with harvests in e
   farm.growth.look_ahead = 16
   for i, cage in farm.cages() { set_harvest(edit farm, cage.id, i * 7 % 30) }
 
-  steps = suggest_swaps(farm)
+  steps = steps_for(farm)
   expect steps.size == 5 and steps[4].after.fish() == farm.fish()
   expect not is_forbidden(steps[3].after, steps[4].swap, steps[4].after)
   expect shortfall(steps[4].after) < shortfall(farm)
+}
+
+fn with_only(farm: Farm, swap: Swap) -> Farm {
+  var swapped = copy farm
+  expect swapped.swap_stocks(swap)
+  swapped
+}
+
+// A later swap is suggested alone just if, on today's plan, it's worthwhile and isn't forbidden.
+fn expect_swaps_alone(farm: Farm) {
+  for i, suggestion in suggest_swaps(farm) {
+    swap = suggestion.step.swap
+    after = with_only(farm, swap)
+    cut = shortfall(farm) - shortfall(after)
+    if suggestion.alone is some(alone) {
+      expect i > 0 and cut > 0.049999 and not is_forbidden(farm, swap, after)
+      expect alone.swap == swap and alone.after == after
+    } else {
+      expect i == 0 or cut < 0.050001 or is_forbidden(farm, swap, after)
+    }
+  }
+}
+
+test "a swap is suggested alone just if it's worthwhile and allowed on today's plan" (
+  pens: [(u8, u8, Net); 6],
+  harvests: [u8; 6],
+  toward: Bearing,
+  speed: Slack,
+  mixing: Mixing,
+) {
+  set_time_limit(120s)
+  var farm = mixed_farm(pens.map(it => (it.0 / 2, it.1, it.2)), toward, mixing)
+  farm.currents[0].speed = speed
+  expect_swaps_alone(if each(false, true) { growing_farm(farm, harvests) } else { farm })
+}
+
+test "and so it is on the sample farm, in many calms" {
+  set_time_limit(120s)
+  expect_swaps_alone(calm_sample(each(1.0, 2.0, 3.5), each(80, 96), each(75, 105), each(0, 4)))
+}
+
+test "a swap that would barely help alone isn't suggested alone" {
+  farm = calm_sample(5.0, saturation: 70, toward: 60)
+  fifth = suggest_swaps(farm)[4]
+  after = with_only(farm, fifth.step.swap)
+  expect (shortfall(farm) - shortfall(after)).is_near(0.034, 0.001)
+  expect not is_forbidden(farm, fifth.step.swap, after) and fifth.alone is none
+}
+
+test "nor is one that would do harm alone, however much it cuts the shortfall" {
+  (farm, number) = each(
+    (calm_sample(3.5), 5),  // A stock would drop from 5.81 to 3.96, with no cage Critical.
+    (calm_sample(1.0), 4),  // A stock would drop from 5.07 to 1.34.
+    (calm_sample(1.5), 2),  // This is a rescue after the first swap, but not alone.
+    (calm_sample(1.0, weeks: 4), 2),  // A stock would be newly Low, but not until week 2.
+    (calm_sample(2.0, saturation: 80, toward: 105), 2),  // The farm's lowest would fall.
+  )
+
+  suggestion = suggest_swaps(farm)[number - 1]
+  after = with_only(farm, suggestion.step.swap)
+  expect shortfall(after) < shortfall(farm) - 0.05
+  expect is_forbidden(farm, suggestion.step.swap, after) and suggestion.alone is none
 }

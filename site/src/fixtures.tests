@@ -1,6 +1,6 @@
 // Small farms, whose figures can be worked out by hand.
 import ./cage { CageId }
-import ./current { Bearing, Current }
+import ./current { Bearing, Current, Saturation, Speed }
 import ./farm { Farm, Mixing }
 import ./grid { Net, Pen }
 import ./growth { Week }
@@ -92,6 +92,18 @@ pub fn growing_farm(take farm: Farm, harvests: [u8]) -> Farm {
 pub fn sample_ahead(weeks: Week) -> Farm {
   var farm = copy sample_farm
   farm.growth.look_ahead = weeks
+  farm
+}
+
+// The sample farm, with its August calm changed.
+pub fn calm_sample(
+  speed: Speed,
+  saturation: Saturation = 96,
+  toward: Bearing = 75,
+  weeks: Week = 0,
+) -> Farm {
+  var farm = sample_ahead(weeks)
+  farm.currents[0] = Current { ..farm.currents[0], speed, saturation, toward }
   farm
 }
 

@@ -10,7 +10,7 @@ test "a change is kept where a crash can't take it" {
   tab = open_tab("/")
   tab.click("Make swap 1")
   expect json.try_decode<Farm>(tab.stored(:unsent, "farm") else "")
-    == suggest_swaps(sample_farm)[0].after
+    == suggest_swaps(sample_farm)[0].step.after
 }
 
 test "a plan that an earlier release saved opens, and can be changed and undone" {

@@ -36,7 +36,7 @@ pub live course: List<CageId> = if @panel == :cage and @verdict is some(open) {
 
 // The suggestion that's drawn on the map, which is the first until another is pointed at.
 pub live swap: Swap? = if @panel == :swaps {
-  plan.suggestions.map(step => step.swap).min_by(it => it != @chosen_swap)
+  plan.suggestions.map(it => it.step.swap).min_by(it => it != @chosen_swap)
 } else {
   none
 }

@@ -22,8 +22,8 @@ pub view SwapsPanel() {
       </p>
     }
     <ol class="swaps">
-      for index, step in plan.suggestions key index {
-        <SwapCard number={index + 1} step={step}/>
+      for index, suggestion in plan.suggestions key index {
+        <SwapCard number={index + 1} step={suggestion.step}/>
       }
     </ol>
   } else if plan.saved_farm.fish() == 0 {

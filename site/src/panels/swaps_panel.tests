@@ -1,7 +1,8 @@
 import test_tabs { BrowserTab, css, open_tab }
 import ../current { Current, Saturation, Speed }
 import ../fixtures {
-  a, b, eastward, harvested_sample, pen_of, row_farm, row_of_three, sample_ahead, set_harvest,
+  a, b, calm_sample, eastward, harvested_sample, pen_of, row_farm, row_of_three, sample_ahead,
+  set_harvest,
 }
 import ../map/frame { coordinates }
 import ../mooring { Mooring }
@@ -93,12 +94,8 @@ test "a swap that puts well fish in Critical water isn't suggested" {
   expect swaps(tab).is_empty() and tab.has_text(css(".panel .empty"), "No worthwhile swap")
 }
 
-// The sample farm, with its August calm changed.
 fn open_calm(speed: Speed, saturation: Saturation = 96) -> BrowserTab {
-  var farm = copy sample_farm
-  farm.currents[0].speed = speed
-  farm.currents[0].saturation = saturation
-  open_farm(farm)
+  open_farm(calm_sample(speed, saturation))
 }
 
 fn swaps(tab: BrowserTab) -> List<Text> { tab.texts(css(".swaps h3")) }
