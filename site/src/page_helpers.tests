@@ -23,6 +23,12 @@ pub fn choose_week(tab: BrowserTab, week: Int) {
   tab.type("Week shown", if week == 0 { "Week 0 (today)" } else { "Week {week}" })
 }
 
+// Opens a cage, and reads today's stock from its fields.
+pub fn stock_fields(tab: BrowserTab, name: Str) -> List<Text> {
+  tab.click("Open cage {name}")
+  ["Fish", "Mean weight", "Harvest week"].map(label => tab.value(label))
+}
+
 // Where a cage is drawn, as its x and its y, which points south.
 pub fn place_of(tab: BrowserTab, name: Str) -> Text {
   transform = tab.attribute(css("[data-cage={name}]"), "transform") else ""

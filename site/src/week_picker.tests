@@ -3,7 +3,7 @@ import test_tabs { BrowserTab, css, open_tab }
 import ./farm { Farm }
 import ./fixtures { a, b, harvested_sample, row_farm, sample_ahead, set_harvest }
 import ./grid { Pen }
-import ./page_helpers { choose_week, enter, map_levels, open_farm }
+import ./page_helpers { choose_week, enter, map_levels, open_farm, stock_fields }
 import ./sample { sample_farm }
 import ./stock { Stock }
 
@@ -173,11 +173,6 @@ fn start_from_week_4() -> BrowserTab {
   choose_week(tab, 4)
   tab.double_click("Start from this week")
   tab
-}
-
-fn stock_fields(tab: BrowserTab, name: Str) -> List<Text> {
-  tab.click("Open cage {name}")
-  ["Fish", "Mean weight", "Harvest week"].map(label => tab.value(label))
 }
 
 fn expect_week_4_as_today(tab: BrowserTab) {

@@ -26,6 +26,8 @@
   print-color-adjust: exact;
 }
 .move { display: flex; justify-content: space-between; gap: 8px; color: var(--muted-foreground); font-size: 0.82rem }
+.alone { display: grid; gap: 2px; margin-top: 6px; padding-top: 8px; border-top: 1px dashed var(--border) }
+.alone button { justify-self: end; margin-top: 4px }
 
 .side-panel [role="tablist"] { margin: 0; padding: 4px 16px 0 }
 

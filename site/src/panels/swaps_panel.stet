@@ -6,6 +6,7 @@ import ../farm { Farm }
 import ../level { Level }
 import ../plan
 import ../selection
+import ../setback { Shift }
 import ../wording { oxygen_text, tonnes_text }
 
 pub view SwapsPanel() {
@@ -23,7 +24,7 @@ pub view SwapsPanel() {
     }
     <ol class="swaps">
       for index, suggestion in plan.suggestions key index {
-        <SwapCard number={index + 1} step={suggestion.step}/>
+        <SwapCard number={index + 1} step={suggestion.step} alone={suggestion.alone}/>
       }
     </ol>
   } else if plan.saved_farm.fish() == 0 {
@@ -39,11 +40,7 @@ pub view SwapsPanel() {
   }
 }
 
-view SwapCard(number: Int, step: Step) {
-  fn when(week: Int) -> Text {
-    if plan.look_ahead > 0 { " in week {week}" } else { "" }
-  }
-
+view SwapCard(number: Int, step: Step, alone: Step?) {
   <li
     class.on-map={selection.swap == step.swap}
     on.pointerenter={selection.show_swap(step.swap)}
@@ -52,31 +49,56 @@ view SwapCard(number: Int, step: Step) {
     <header>
       <span class="swap-number">{number}</span>
       <h3>"{step.swap.first.name()} ⇄ {step.swap.second.name()}"</h3>
-      // The next suggestion takes this one's place, and a double click mustn't make that too.
-      <button
-        class="small"
-        class.primary={number == 1}
-        on.click={if event.click_count <= 1 { plan.save(step.after) }}
-      >
+      <MakeButton step={step} is_primary={number == 1}>
         if number == 1 { "Make swap 1" } else { "Make swaps 1–{number}" }
-      </button>
+      </MakeButton>
     </header>
     <Move after={step.after} from={step.swap.first} to={step.swap.second}/>
     <Move after={step.after} from={step.swap.second} to={step.swap.first}/>
-    if step.lowest() is some((week, lowest)) {
-      <p class="outcome">
-        "Then the lowest is "
-        <Level oxygen={lowest.now}/>
-        "{when(week)}, with {step.ever_short().with_noun("cage", "cages")} short."
-      </p>
-    }
+    <p class="outcome">"Then " <Outcome step={step}/></p>
     for (week, setback) in step.setbacks() key setback.cage.name() {
-      <p class="setback danger">
-        "{setback.fish.with_commas()} fish drop from {oxygen_text(setback.was)} "
-        "to {oxygen_text(setback.now)}{when(week)}, in {setback.cage.name()}."
-      </p>
+      <p class="setback danger">{warning(week, setback)}</p>
+    }
+    if alone is some(only) {
+      <div class="alone">
+        <p>"Alone, " <Outcome step={only}/></p>
+        for (week, setback) in only.setbacks() key setback.cage.name() {
+          <p class="danger">"Alone, {warning(week, setback)}"</p>
+        }
+        <MakeButton step={only}>"Make only swap {number}"</MakeButton>
+      </div>
+    } else if number > 1 {
+      <div class="alone"><p class="muted">"Only worth making after the swaps above."</p></div>
     }
   </li>
+}
+
+// The next suggestion takes this one's place, and a double click mustn't make that too.
+view MakeButton(step: Step, children: view(), is_primary: Bool = false) {
+  <button
+    class="small"
+    class.primary={is_primary}
+    on.click={if event.click_count <= 1 { plan.save(step.after) }}
+  >
+    children()
+  </button>
+}
+
+view Outcome(step: Step) {
+  if step.lowest() is some((week, lowest)) {
+    "the lowest is "
+    <Level oxygen={lowest.now}/>
+    "{when(week)}, with {step.ever_short().with_noun("cage", "cages")} short."
+  }
+}
+
+fn warning(week: Int, setback: Shift) -> Text {
+  figures = "from {oxygen_text(setback.was)} to {oxygen_text(setback.now)}"
+  "{setback.fish.with_commas()} fish drop {figures}{when(week)}, in {setback.cage.name()}."
+}
+
+fn when(week: Int) -> Text {
+  if plan.look_ahead > 0 { " in week {week}" } else { "" }
 }
 
 view Move(after: Farm, from: CageId, to: CageId) {

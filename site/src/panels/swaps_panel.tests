@@ -1,12 +1,14 @@
+import json
 import test_tabs { BrowserTab, css, open_tab }
 import ../current { Current, Saturation, Speed }
 import ../fixtures {
   a, b, calm_sample, eastward, harvested_sample, pen_of, row_farm, row_of_three, sample_ahead,
   set_harvest,
 }
+import ../grid { Pen }
 import ../map/frame { coordinates }
 import ../mooring { Mooring }
-import ../page_helpers { choose_week, map_levels, open_farm }
+import ../page_helpers { choose_week, map_levels, open_farm, stock_fields }
 import ../sample { sample_farm }
 
 with test_tabs
@@ -166,7 +168,9 @@ test "a print has the cards while the Swaps panel is open, and not otherwise" {
 
 // Every kind of line that the panel has, but for the hint about pointing.
 fn panel_lines(tab: BrowserTab) -> List<Text> {
-  tab.texts(css(".panel :is(h2, .empty, .swap-number, h3, .move span, .outcome, .setback)"))
+  tab.texts(
+    css(".panel :is(h2, .empty, .swap-number, h3, .move span, .outcome, .setback, .alone p)")
+  )
 }
 
 test "whatever the Swaps panel says is printed, in order and within A4, with no buttons" {
@@ -266,5 +270,190 @@ test "the reason that there are no swaps covers every week, whichever is shown" 
   for week in [0, 16] {
     choose_week(tab, week)
     expect tab.has_text(css(".panel .empty"), "No worthwhile swap")
+  }
+}
+
+const only_after = "Only worth making after the swaps above."
+
+// What each card says of its swap alone.
+fn alone_lines(tab: BrowserTab) -> List<Text> {
+  List.filled_by(swaps(tab).size, i => {
+    tab.texts(css(".swaps li:nth-child({i + 1}) .alone p")).join(" ")
+  })
+}
+
+fn buttons(tab: BrowserTab) -> List<Text> { tab.texts(css(".swaps button")) }
+
+fn saved_plan(tab: BrowserTab) -> Farm {
+  json.decode<Farm>(tab.stored(:unsent, "farm") else panic("nothing is saved"))
+}
+
+// The farm with each of these pairs of stocks retyped in the other's cage.
+fn exchanged(take farm: Farm, pairs: [(CageId, CageId)]) -> Farm {
+  for (first, second) in pairs {
+    one = copy farm.pen(first) else panic("no such cage")
+    other = copy farm.pen(second) else panic("no such cage")
+    farm.set_pen(first, Pen { net: one.net, stock: other.stock })
+    farm.set_pen(second, Pen { net: other.net, stock: one.stock })
+  }
+
+  farm
+}
+
+const four_cards: List<Text> = ["A4 ⇄ B3", "A9 ⇄ B6", "A3 ⇄ B1", "A7 ⇄ B2"]
+
+test "each card after the first also suggests its swap alone" {
+  tab = open_calm(4.5)
+  expect swaps(tab) == four_cards and lowest_after_each(tab) == ["4.16", "4.69", "4.76", "5.08"]
+  expect alone_lines(tab) == [
+    "",
+    "Alone, the lowest is 3.88, with 1 cage short.",
+    "Alone, the lowest is 4.16, with 0 cages short.",
+    "Alone, the lowest is 3.88, with 1 cage short.",
+  ]
+  expect buttons(tab) == [
+    "Make swap 1",
+    "Make swaps 1–2",
+    "Make only swap 2",
+    "Make swaps 1–3",
+    "Make only swap 3",
+    "Make swaps 1–4",
+    "Make only swap 4",
+  ]
+}
+
+fn expect_only_swap_3(tab: BrowserTab) {
+  expect saved_plan(tab) == exchanged(calm_sample(4.5), [(a(3), b(1))])
+  expect tab.texts(css(".totals dd"))[0] == "2,230,000"
+  expect tab.is_visible("The lowest is A10, with 4.16 mg/L in August calm.")
+  expect swaps(tab) == ["A9 ⇄ B3", "A4 ⇄ B6"]
+  expect stock_fields(tab, "A3") == ["160000", "25", ""] and tab.value("Net") == "fouled"
+  expect stock_fields(tab, "B1") == ["120000", "320", ""]
+}
+
+test "making only one swap exchanges its two stocks and nothing else, and outlasts a reload" {
+  tab = open_calm(4.5)
+  tab.click("Make only swap 3")
+  expect_only_swap_3(tab)
+  tab.reload()
+  expect_only_swap_3(tab)
+}
+
+test "making only one swap is one step for Undo" {
+  tab = open_calm(4.5)
+  tab.click("Make only swap 3")
+  tab.click("Undo")
+  expect swaps(tab) == four_cards and saved_plan(tab) == calm_sample(4.5)
+  expect tab.is_disabled("Undo")
+}
+
+test "a double click makes only one swap alone, and the list is worked out afresh" {
+  tab = open_calm(4.5)
+  tab.double_click("Make only swap 2")
+  expect saved_plan(tab) == exchanged(calm_sample(4.5), [(a(9), b(6))])
+  expect swaps(tab) == ["A4 ⇄ B3", "A3 ⇄ B1", "A7 ⇄ B2"]
+
+  // This one cuts the sum by 0.058, which is just enough.
+  expect alone_lines(tab)[2] == "Alone, the lowest is 3.88, with 1 cage short."
+  expect tab.is_enabled("Make only swap 3")
+}
+
+test "with a look-ahead a swap alone names its week, and one that needs the others says so" {
+  set_time_limit(120s)
+  tab = open_farm(sample_ahead(4))
+  expect swaps(tab) == four_cards + ["A1 ⇄ A5"]
+  expect alone_lines(tab) == [
+    "",
+    "Alone, the lowest is 2.79 in week 4, with 1 cage short.",
+    "Alone, the lowest is 3.20 in week 4, with 2 cages short.",
+    "Alone, the lowest is 2.79 in week 4, with 2 cages short.",
+    only_after,
+  ]
+  expect buttons(tab)[6..] == ["Make only swap 4", "Make swaps 1–5"]
+  tab.click("Make swaps 1–5")
+  pairs = [(a(4), b(3)), (a(9), b(6)), (a(3), b(1)), (a(7), b(2)), (a(1), a(5))]
+  expect saved_plan(tab) == exchanged(sample_ahead(4), pairs)
+}
+
+test "a swap alone is made today, whichever week is shown, and takes its harvest week along" {
+  set_time_limit(120s)
+  var farm = calm_sample(4.5, weeks: 4)
+  set_harvest(edit farm, a(9), 3)
+  tab = open_farm(farm)
+  choose_week(tab, 4)
+  expect swaps(tab) == four_cards
+  expect alone_lines(tab)[2] == "Alone, the lowest is 3.93 in week 3, with 1 cage short."
+  tab.click("Make only swap 2")
+  expect saved_plan(tab) == exchanged(farm, [(a(9), b(6))])
+  expect tab.value("Week shown") == "4" and tab.is_visible("Cage B6: harvested")
+  expect tab.is_visible("The lowest is A5, with 3.53 mg/L in August calm.")
+  expect stock_fields(tab, "B6") == ["115000", "400", "3"]
+  expect stock_fields(tab, "A9") == ["160000", "15", ""]
+}
+
+test "a card's figures alone are those that the page shows once its button is pressed" {
+  set_time_limit(120s)
+  tab = open_farm(calm_sample(2.5, weeks: 2))
+  number = each(2, 3, 4)
+  promised = alone_lines(tab)[number - 1]
+  tab.click("Make only swap {number}")
+  var lowest = List<(Text, Int)>()
+  for week in 0..=2 {
+    choose_week(tab, week)
+    lowest.push((tab.texts(css("tbody tr:first-child :is(td, th)"))[2], week))
+  }
+
+  (oxygen, week) = lowest.min() else panic("there's always today")
+  short = tab.texts(css(".trouble-ahead"))[0].replace("From today to week 2: ", "").cut(',').0
+  expect promised == "Alone, the lowest is {oxygen} in week {week}, with {short}."
+}
+
+// Alone, A4 ⇄ B4 would cut the sum by 5.5, but take a stock from 5.07 to 1.34.
+test "a swap that would harm fish alone is only offered after those above it" {
+  tab = open_calm(1.0)
+  expect swaps(tab)[3] == "A4 ⇄ B4" and alone_lines(tab)[3] == only_after
+  expect buttons(tab)[5..] == ["Make swaps 1–4", "Make swaps 1–5", "Make only swap 5"]
+}
+
+test "if a swap alone is a rescue, its card names the stocks that it alone leaves newly Low" {
+  set_time_limit(120s)
+  tab = open_farm(calm_sample(2.0, saturation: 80, weeks: 4))
+  expect tab.texts(css(".swaps li:nth-child(4) .alone .danger")) == [
+    "Alone, 140,000 fish drop from 4.55 to 3.98 in week 1, in B4.",
+    "Alone, 160,000 fish drop from 4.92 to 3.97 in week 4, in A3.",
+  ]
+  expect warnings(tab)[3].starts_with("140,000 fish drop from 4.39 to 3.84 in week 0, in B4.")
+  expect tab.is_enabled("Make only swap 4")
+}
+
+test "a swap alone keeps what another tab has just changed" {
+  (first, second) = (open_calm(4.5), open_tab("/"))
+  first.click("Make only swap 2")
+  second.click("Make only swap 3")
+  expect saved_plan(first) == exchanged(calm_sample(4.5), [(a(9), b(6)), (a(7), b(2))])
+  expect map_levels(first) == map_levels(second) and first.is_disabled("Undo")
+}
+
+test "a print has each swap's line alone, or its sentence, and no buttons" {
+  set_time_limit(120s)
+  tab = open_farm(sample_ahead(4))
+  on_screen = alone_lines(tab)
+  tab.resize(718, 1000)  // That's 190 mm.
+  tab.set_printing(true)
+  expect alone_lines(tab) == on_screen and buttons(tab).is_empty()
+  expect on_screen.count(line => line.starts_with("Alone")) == 3 and on_screen[4] == only_after
+  expect not tab.overflows_horizontally(css("html, .side-panel, .swaps li"))
+}
+
+test "on a phone, both of a card's buttons are whole and inside it" {
+  set_time_limit(120s)
+  tab = open_farm(sample_ahead(4))
+  tab.resize(each(320, 390), 800)
+  expect buttons(tab).size == 8
+  expect not tab.overflows_horizontally(css("html, .swaps li, .swaps button"))
+  card = tab.bounding_box(css(".swaps li:first-child"))
+  for label in buttons(tab) {
+    button = tab.bounding_box(label)
+    expect card.x < button.x and button.x + button.width < card.x + card.width
   }
 }
