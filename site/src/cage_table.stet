@@ -60,7 +60,7 @@ pub view CageTable() {
     column("name", "Cage no."),
     column("rating", "Rating", cell_class: "card-top"),
     column("oxygen", "Oxygen, mg/L"),
-    column("worst_current", "Worst current"),
+    column("worst_current", "Worst current", cell_class: "current-name"),
     column("upstream", "Water from", sortable: false, cell_class: "wrap"),
     column("fish", "Head count", cell_class: "wide-only"),
     column("grams", "Biomass", cell_class: "wide-only"),

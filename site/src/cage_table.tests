@@ -1,5 +1,5 @@
 import test_tabs { BrowserTab, css, open_tab }
-import ./fixtures { harvested_sample, largest_farm, row_farm }
+import ./fixtures { harvested_sample, largest_farm, row_farm, sample_ahead }
 import ./mooring { Mooring }
 import ./page_helpers { choose_week, enter, open_farm }
 
@@ -88,4 +88,31 @@ test "on a small laptop, the first weeks and their headings aren't cut off" {
   heading = tab.bounding_box(css("thead th:last-child"))
   expect heading.x + heading.width < 1000.0 - 36.0
   expect tab.bounding_box(css("thead th:last-child button")).height > 30.0
+}
+
+fn expect_every_column_in_view(tab: BrowserTab) {
+  tab.resize(800, 800)
+  frame = tab.bounding_box(css(".cage-table"))
+  expect not tab.overflows_horizontally(css("html")) and tab.texts(css("thead th")).size == 10
+  for number in 1..=10 {
+    column = tab.bounding_box(css("thead th:nth-child({number})"))
+    expect frame.x < column.x and column.x + column.width < frame.x + frame.width
+  }
+}
+
+test "in a window 800 px wide, every column is in view, however the table is sorted" {
+  set_time_limit(120s)
+  tab = open_farm(sample_ahead(4))
+  expect_every_column_in_view(tab)
+  tab.click("First week over capacity")
+  expect_every_column_in_view(tab)
+}
+
+test "and so it is on the largest farm, with the longest names" {
+  set_time_limit(5m)
+  var farm = largest_farm()
+  farm.growth.look_ahead = 1
+  for i, edit current in farm.currents { current.name = "{"W".repeat(39)}{i}" }
+
+  expect_every_column_in_view(open_farm(farm))
 }

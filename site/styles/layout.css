@@ -50,6 +50,11 @@ main {
 .cage-table.ahead thead button { height: auto; text-align: inherit }
 @media screen and (min-width: 761px) and (max-width: 1200px) {
   .cage-table.ahead :is(th, td) { padding-inline: 6px }
+  /* The names of currents and cages give way, so that the last column stays in view. */
+  .cage-table.ahead td:is(.wrap, .current-name) { min-width: 5.5em; white-space: normal; overflow-wrap: anywhere }
+}
+@media screen and (min-width: 769px) and (max-width: 900px) {
+  .cage-table.ahead :is(th, td) { padding-inline: 4px; font-size: 0.78rem }
 }
 
 @media (max-width: 960px) {
