@@ -4,7 +4,7 @@ import ./farm { Farm, Swap, is_safe_restocking, moves_whole_stocks, swap_lasts }
 import ./forecast { Forecast }
 import ./reading { Oxygen, to_milligrams }
 import ./setback { Shift, are_allowed, follow_stocks, goes_to, keep_the_lowest, spares_the_lowest }
-import ./survey { Rating, Verdict, are_surveys_of, rate, rate_cages, rate_weeks }
+import ./survey { Rating, Surveyed, Verdict, are_surveys_of, rate, rate_cages, rate_weeks }
 
 // Moving fish stresses them and takes a crew's day, so only a few worthwhile swaps are suggested.
 const max_swaps = 5
@@ -96,7 +96,8 @@ fn dated(weeks: [List<Shift>]) -> List<(Size, Shift)> {
 pub data Suggestion { step: Step, alone: Step? }
 
 // Returns swaps in the order to make them. No stock moves twice.
-pub fn suggest_swaps(farm: Farm) -> List<Suggestion> {
+pub fn suggest_swaps(today: Surveyed) -> List<Suggestion> {
+  spec farm = today.farm
   claim every it in result { is_safe_restocking(farm, it.step.after) }
   claim every i, it in result {
     spec before = if i == 0 { farm } else { result[i - 1].step.after }
@@ -122,13 +123,12 @@ pub fn suggest_swaps(farm: Farm) -> List<Suggestion> {
     }
   }
 
-  unswapped = rate_weeks(farm)
   var found = List<Suggestion>()
-  var surveys = copy unswapped
+  var surveys = copy today.weeks
   while found.size < max_swaps {
-    latest = found.last()?.step.after else farm
+    latest = found.last()?.step.after else today.farm
     (step, outcome) = best_step(latest, surveys, found.map(it => it.step.swap)) else break
-    alone = if found.is_empty() { none } else { try_swap(farm, unswapped, step.swap)?.0 }
+    alone = if found.is_empty() { none } else { try_swap(today.farm, today.weeks, step.swap)?.0 }
     found.push(Suggestion { step, alone })
     surveys = outcome
   }

@@ -2,7 +2,7 @@ import ./current { Bearing, Current, Speed }
 import ./farm { Mixing }
 import ./fixtures {
   a, b, calm_sample, eastward, growing_farm, harvested_sample, largest_farm, mixed_farm,
-  sample_ahead, set_harvest, pen_of, row_farm, row_of_three, westward,
+  sample_ahead, set_harvest, pen_of, row_farm, row_of_three, westward, suggestions_for,
 }
 import ./growth { Coefficient }
 import ./grid { Net, Pen }
@@ -10,7 +10,7 @@ import ./mooring { Lease, Mooring }
 import ./sample { sample_farm }
 import ./survey { worst_off }
 
-fn steps_for(farm: Farm) -> List<Step> { suggest_swaps(farm).map(it => it.step) }
+fn steps_for(farm: Farm) -> List<Step> { suggestions_for(farm).map(it => it.step) }
 fn swaps_for(farm: Farm) -> List<Swap> { steps_for(farm).map(step => step.swap) }
 fn lowest(farm: Farm) -> Int { worst_off(rate_cages(farm))?.oxygen() else 0 }
 
@@ -304,7 +304,7 @@ fn with_only(farm: Farm, swap: Swap) -> Farm {
 
 // A later swap is suggested alone just if, on today's plan, it's worthwhile and isn't forbidden.
 fn expect_swaps_alone(farm: Farm) {
-  for i, suggestion in suggest_swaps(farm) {
+  for i, suggestion in suggestions_for(farm) {
     swap = suggestion.step.swap
     after = with_only(farm, swap)
     cut = shortfall(farm) - shortfall(after)
@@ -337,7 +337,7 @@ test "and so it is on the sample farm, in many calms" {
 
 test "a swap that would barely help alone isn't suggested alone" {
   farm = calm_sample(5.0, saturation: 70, toward: 60)
-  fifth = suggest_swaps(farm)[4]
+  fifth = suggestions_for(farm)[4]
   after = with_only(farm, fifth.step.swap)
   expect (shortfall(farm) - shortfall(after)).is_near(0.034, 0.001)
   expect not is_forbidden(farm, fifth.step.swap, after) and fifth.alone is none
@@ -352,7 +352,7 @@ test "nor is one that would do harm alone, however much it cuts the shortfall" {
     (calm_sample(2.0, saturation: 80, toward: 105), 2),  // The farm's lowest would fall.
   )
 
-  suggestion = suggest_swaps(farm)[number - 1]
+  suggestion = suggestions_for(farm)[number - 1]
   after = with_only(farm, suggestion.step.swap)
   expect shortfall(after) < shortfall(farm) - 0.05
   expect is_forbidden(farm, suggestion.step.swap, after) and suggestion.alone is none

@@ -1,4 +1,5 @@
 // Small farms, whose figures can be worked out by hand.
+import ./advice { Suggestion, suggest_swaps }
 import ./cage { CageId }
 import ./current { Bearing, Current, Saturation, Speed }
 import ./farm { Farm, Mixing }
@@ -7,6 +8,7 @@ import ./growth { Week }
 import ./mooring { Lease, Mooring }
 import ./sample { sample_farm }
 import ./stock { FishCount, HarvestWeek, Stock }
+import ./survey { Surveyed }
 
 pub const eastward = Current {
   name: "Eastward",
@@ -114,3 +116,5 @@ pub fn harvested_sample() -> Farm {
 
   farm
 }
+
+pub fn suggestions_for(farm: Farm) -> List<Suggestion> { suggest_swaps(Surveyed(farm)) }

@@ -9,7 +9,7 @@ import ./growth { Week }
 import ./mooring { Mooring }
 import ./prospect
 import ./sample { sample_farm }
-import ./survey { rate_cages }
+import ./survey { Surveyed, rate_cages }
 
 var history = History<Farm>.new()
 
@@ -35,8 +35,9 @@ pub live farm_in_week = @farm.in_week(@week)
 pub live verdicts = rate_cages(@farm_in_week)
 
 // These take a survey of every week, so they don't follow a grid while it's being dragged.
-pub live prospects = prospect.prospects(@saved_farm)
-pub live suggestions = suggest_swaps(@saved_farm)
+live surveyed = Surveyed(@saved_farm)
+pub live prospects = prospect.prospects(@surveyed)
+pub live suggestions = suggest_swaps(@surveyed)
 
 pub live is_unreadable = if @is_earlier { @earlier.is_unreadable } else { @saved.is_unreadable }
 pub live can_undo = @history.can_undo()

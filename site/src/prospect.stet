@@ -1,12 +1,13 @@
 // How each cage fares over the look-ahead.
 import ./cage { CageId }
 import ./farm { Farm }
-import ./survey { Verdict, rate_cages, rate_weeks }
+import ./survey { Surveyed, Verdict, rate_cages }
 
 // Each week is none if it doesn't come within the look-ahead.
 pub data Prospect { cage: CageId, first_short: Size?, first_over: Size?, is_always_good: Bool }
 
-pub fn prospects(farm: Farm) -> List<Prospect> {
+pub fn prospects(surveyed: Surveyed) -> List<Prospect> {
+  spec farm = surveyed.farm
   claim result.size == farm.cages().size
   claim every i, it in result { it.cage == farm.cages()[i].id }
 
@@ -38,14 +39,14 @@ pub fn prospects(farm: Farm) -> List<Prospect> {
     }
   }
 
-  weeks = rate_weeks(farm)
-  farm.cages().map(cage => Prospect {
+  weeks = surveyed.weeks
+  surveyed.farm.cages().map(cage => Prospect {
     cage: cage.id,
     first_short: weeks.find_where(
       week => week.any(it => it.cage.id == cage.id and it.is_at_risk())
     ),
     first_over: weeks.find_where(
-      week => week.any(it => it.cage.id == cage.id and is_over(farm, it))
+      week => week.any(it => it.cage.id == cage.id and is_over(surveyed.farm, it))
     ),
     is_always_good: weeks.all(week => {
       week.all(it => it.cage.id != cage.id or not it.has_fish() or it.rating() == :good)

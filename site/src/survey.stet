@@ -80,6 +80,16 @@ pub fn rate_weeks(farm: Farm) -> List<List<Verdict>> {
   List.filled_by(farm.growth.look_ahead + 1, week => rate_cages(farm.in_week(week)))
 }
 
+// A farm with those surveys, which take too long to make again for each use.
+pub type Surveyed { pub readonly farm: Farm, pub readonly weeks: List<List<Verdict>> }
+  claim are_surveys_of(@weeks, @farm)
+
+pub fn Surveyed.new(farm: Farm) -> Surveyed {
+  claim identical(result.farm, farm)
+
+  Surveyed { farm, weeks: rate_weeks(farm) }
+}
+
 pub spec fn are_surveys_of(weeks: [List<Verdict>], farm: Farm) -> Bool {
   weeks.size == farm.growth.look_ahead + 1 and every week, verdicts in weeks {
     farm.in_week(week) returns _
