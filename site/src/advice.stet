@@ -3,7 +3,9 @@ import ./cage { CageId }
 import ./farm { Farm, Swap, is_safe_restocking, moves_whole_stocks, swap_lasts }
 import ./forecast { Forecast }
 import ./reading { Oxygen, to_milligrams }
-import ./setback { Shift, are_allowed, follow_stocks, goes_to, keep_the_lowest, spares_the_lowest }
+import ./setback {
+  Shift, are_allowed, end_as, follow_stocks, goes_to, keep_the_lowest, spares_the_lowest,
+}
 import ./survey { Rating, Surveyed, Verdict, are_surveys_of, rate, rate_cages, rate_weeks }
 
 // Moving fish stresses them and takes a crew's day, so only a few worthwhile swaps are suggested.
@@ -60,14 +62,55 @@ fn Outlook.improves_on(self, before: Outlook) -> Bool {
 
 // `after` is the farm once this swap and any before it have been made, and `weeks` has what this
 // one does to each stock in each week.
-pub data Step { swap: Swap, after: Farm, weeks: List<List<Shift>> }
+pub type Step { pub readonly swap: Swap, pub readonly after: Farm, weeks: List<List<Shift>> }
+  claim are_figures_of(@weeks, @after)
+
+spec fn are_figures_of(weeks: [List<Shift>], farm: Farm) -> Bool {
+  weeks.size == farm.growth.look_ahead + 1 and every week, shifts in weeks {
+    farm.in_week(week) returns _
+      and rate_cages(farm.in_week(week)) returns _
+      and end_as(shifts, rate_cages(farm.in_week(week)))
+  }
+}
 
 // The lowest stock after this swap, in the first week that it's so low.
-pub fn Step.lowest(self) -> (Size, Shift)? { dated(@weeks).min_by(it => it.1.now) }
+pub fn Step.lowest(self) -> (Size, Shift)? {
+  // The plan that the swap leaves has this figure in this week.
+  claim if result is some((week, lowest)) {
+    week <= @after.growth.look_ahead
+      and any it in rate_cages(@after.in_week(week)) { it.has_fish() and it.oxygen() == lowest.now }
+  }
+
+  // None of its fish ever have less, or as little any sooner.
+  claim every week in 0..=@after.growth.look_ahead {
+    every it in rate_cages(@after.in_week(week)) {
+      not it.has_fish()
+        or (result is some((first, lowest))
+          and (lowest.now < it.oxygen() or (lowest.now == it.oxygen() and first <= week)))
+    }
+  }
+
+  dated(@weeks).min_by(it => (it.1.now, it.0))
+}
 
 pub fn Step.ever_short(self) -> Size {
-  short = dated(@weeks).filter(it => rate(it.1.now) is :critical | :low)
-  Set.of(short.map(it => it.1.cage)).size
+  claim result == @after.cages().count(cage => is_ever_short(@after, cage.id))
+
+  cages = @after.cages()
+  proof count_same(cages, cage => @leaves_short(cage.id), cage => is_ever_short(@after, cage.id))
+  cages.count(cage => @leaves_short(cage.id))
+}
+
+fn Step.leaves_short(self, id: CageId) -> Bool {
+  claim result == is_ever_short(@after, id)
+
+  @weeks.any(week => week.any(it => it.cage == id and rate(it.now) is :critical | :low))
+}
+
+spec fn is_ever_short(farm: Farm, id: CageId) -> Bool {
+  any week in 0..=farm.growth.look_ahead {
+    any it in rate_cages(farm.in_week(week)) { it.cage.id == id and it.is_at_risk() }
+  }
 }
 
 // Each stock that this swap leaves newly Low, in the first week that it does.
@@ -83,6 +126,11 @@ pub fn Step.setbacks(self) -> List<(Size, Shift)> {
 }
 
 fn dated(weeks: [List<Shift>]) -> List<(Size, Shift)> {
+  claim every it in result { it.0 < weeks.size and weeks[it.0].has(it.1) }
+  claim every week, shifts in weeks {
+    every shift in shifts { result.has((week, shift)) }
+  }
+
   var all = List<(Size, Shift)>()
   for week, shifts in weeks {
     for shift in shifts { all.push((week, shift)) }
@@ -184,7 +232,9 @@ fn check_weeks(
 ) -> List<List<Shift>>? {
   proved require moves_whole_stocks(farm, swap, after)
   proved require are_surveys_of(surveys, farm) and are_surveys_of(outcome, after)
-  claim if result is not none { is_harmless(farm, swap, after) }
+  claim if result is some(weeks) {
+    is_harmless(farm, swap, after) and are_figures_of(weeks, after)
+  }
 
   var weeks = List<List<Shift>>()
   for week, before in surveys {

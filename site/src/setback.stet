@@ -35,6 +35,8 @@ pub fn follow_stocks(before: [Verdict], swap: Swap, after: [Verdict]) -> List<Sh
     }
   }
 
+  claim end_as(result, after)
+
   after.filter(it => it.has_fish()).map(now => {
     cage = now.cage.id
     origin = if cage == swap.first {
@@ -48,6 +50,18 @@ pub fn follow_stocks(before: [Verdict], swap: Swap, after: [Verdict]) -> List<Sh
     was = before.first_where(it => it.cage.id == origin) else panic("a swap adds no cage")
     Shift { cage, fish: now.cage.stock.fish, was: was.oxygen(), now: now.oxygen() }
   })
+}
+
+// The shifts end in just this survey's stocked cages, with its figures.
+pub spec fn end_as(shifts: [Shift], after: [Verdict]) -> Bool {
+  (every now in after {
+    not now.has_fish() or any it in shifts { it.cage == now.cage.id and it.now == now.oxygen() }
+  })
+    and every it in shifts {
+      any now in after {
+        now.has_fish() and it.cage == now.cage.id and it.now == now.oxygen()
+      }
+    }
 }
 
 // Whether the stock that's in one cage before a swap is in the other after it.
