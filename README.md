@@ -67,26 +67,28 @@ Swaps are chosen one at a time, to cut the sum of the squares of each stocked ca
 
 **The search's limit.** Every swap is tried on a farm of up to 25 cages, in every week. On a larger one, a quick guess ranks every swap by all of its weeks, and only the likeliest allowed ones are tried. A forbidden one takes no place among them. Beyond a look-ahead of 3 weeks there's time for fewer, down to about a quarter as many at 16. On 120 cages that's a few dozen, or as few as three if they're in single file. The guess is only rough where a strip runs out of oxygen altogether, so a large farm in slack water may not get the best swap, and its list may stop early.
 
-The page pauses while it works. These times were measured by hand, with 8 currents. Dragging a grid is as smooth with 16 weeks as with none.
+The page pauses while it works. These times were measured by hand, with 8 currents. Surveying the swaps alone makes the search about a tenth longer with no look-ahead, and about a quarter longer with 16 weeks. Dragging a grid is as smooth with 16 weeks as with none.
 
 | | No look-ahead | 16 weeks |
 |-|-|-|
-| Finding swaps, on three grids of 40 cages | 1 s | 2 to 7 s |
+| Finding swaps, on three grids of 40 cages | 1 s | 2 to 8 s |
 | A change there, outside the Swaps panel | 0.1 s | 0.2 to 1 s |
-| Finding swaps, on 110 cages in single file along every current | 3 s | 10 to 13 s |
+| Finding swaps, on 110 cages in single file along every current | 4 s, and at times 7 | 13 to 16 s |
 | A change there, outside the Swaps panel | up to 1 s | 1 to 3 s |
 
 ## The rules that it keeps
 
-These are proved, for every call that returns. Each says where its proof stops.
+These are proved, for every call that returns. Each says where its proof stops. The rules for suggested swaps cover a swap in its place in the list, and a swap alone on today's plan.
 
 - **A cage is only affected by cages upstream of it.** Adding or removing any other cage, whatever its fish, net or size, leaves its reading in that current exactly as it was. To within a millimeter, a cage is upstream just when the water comes to it first, however far off, and the two overlap as seen along the current. A reading lists a loss for every such cage, and two cages are never upstream of each other (flow.stet, reading.stet). The size of each loss is only tested. So are the sines and cosines that give a current's direction and a cage's place.
 - **A rating comes from the worst listed current.** Every cage of every grid is rated once, with its own net, fish and size. It has a reading for every listed current, none is lower than the one that's named, and the rating is that reading's. Of equal currents, the first is named. A cage counts as short just when it has fish and some current leaves it under 4 mg/L (farm.stet, survey.stet).
 - **A week is the same plan, with that week's stocks as today's.** Its site, currents and nets are unchanged. Each stock keeps all of its fish through its harvest week, which counts down, and has none afterwards. Week 0 has today's stocks (farm.stet, growth.stet). That plan is rated by the same code as today's. The weights on the growth curve are only tested, here and in the rules below, and so is that the page shows the chosen week's plan.
 - **A cage's first week short, and its first week over capacity, are right.** It's so in that week and in no earlier one, and it has none only if it's never so within the look-ahead (prospect.stet).
 - **Suggested swaps move whole stocks.** Each exchanges the stocks of two different cages, with their harvest weeks, and changes nothing else in the plan. After each, the number of fish is unchanged, and every cage whose stock has changed is within its capacity, today and in every week of the look-ahead. That capacity is never more than the net's volume times the stocking limit, and is at most a kilogram less (advice.stet, farm.stet).
-- **No suggested swap leaves a stock newly Critical, or newly Low except in a rescue, in any week of the look-ahead.** Each swap is checked by a full survey of every week before it's listed, and that check is proved to cover every stock, moved or not (advice.stet, setback.stet). A card's figures and warnings are only tested.
-- **No suggested swap lowers the farm's lowest stocked cage in any of those weeks, and no list moves a stock twice** (advice.stet). An empty list would keep all three rules about swaps, so finding a swap, and how much it helps, are only tested.
+- **No suggested swap leaves a stock newly Critical, or newly Low except in a rescue, in any week of the look-ahead.** Each swap is checked by a full survey of every week before it's listed, and that check is proved to cover every stock, moved or not (advice.stet, setback.stet). A card's warnings are only tested.
+- **No suggested swap lowers the farm's lowest stocked cage in any of those weeks, and no list moves a stock twice** (advice.stet). An empty list would keep all three rules about swaps, so finding a swap, how much it helps, and which swaps are offered alone are only tested.
+- **A swap alone exchanges its card's two stocks, and changes nothing else in today's plan** (advice.stet).
+- **A card's outcome, alone or with those above it, is that of the plan that it leaves.** The lowest figure is the least that any stocked cage has in any week, its week is the first with that figure, and the count is of just the cages that are short in some week (advice.stet). That the card shows these, and that each button saves that same plan, are only tested.
 - **Taking the heading that the dial offers never lowers the farm's lowest stocked cage, and never leaves another grid's stock newly Low or Critical, in any week of the look-ahead.** Each offer is checked by a full survey of the turned farm in every week, and that check is proved (turning.stet). Offering nothing would keep this rule, so which heading is offered, the marks, the reason that one is passed over, and that the button makes that same turn are only tested.
 - **Renaming a current is refused just when another has that name** (farm.stet). That the field uses this, that spaces at a name's ends are ignored, and that a new current gets a free name are only tested.
 - **Adding, moving, reshaping or removing a grid leaves the other grids alone.** Each net and stock that's left in a reshaped grid keeps its row and column (farm.stet, grid.stet).
@@ -102,8 +104,9 @@ These are only tested.
 - The oxygen figures, against sums done by hand and a slow model that walks water among cages of any size, up to 1,400 m apart. The model shares the formulas for solubility and breathing, which only have worked examples.
 - Where each cage lies in every shape of grid, and the checks on the lease and on overlaps, against a model of the grids' corners.
 - That the forecast of each swap matches a full survey, and that the quick guess does while no strip runs dry. On farms of six cages and on the sample farm, in slack water and with growth and harvests too, each swap is as good as a full search of the allowed swaps finds, and a list only stops short if none of those is worthwhile.
+- Which swaps are offered alone, against a full survey of each on today's plan, on farms of six cages and on the sample farm.
 - The dial's figures, marks and offer, against a full survey of every heading and week, on farms of six cages and on the sample farm.
-- All that the page shows and does, including the dial, choosing a week and starting from it, dragging, Undo, saving and files. That a save outlasts a crash was tried by hand, and a test only checks where it's kept. Every cage's rating and worst current are read back from the map, the table and its panel. The largest farm is checked to print whole, within the width of A4, and so are the swaps' cards, but not how a print is split into sheets.
+- All that the page shows and does, including the dial, choosing a week and starting from it, dragging, Undo, saving and files. That a save outlasts a crash was tried by hand, and a test only checks where it's kept. Every cage's rating and worst current are read back from the map, the table and its panel. The largest farm is checked to print whole, within the width of A4, and so are the swaps' cards, but not how a print is split into sheets. With a look-ahead, every column of the table is checked to be in view at 800 px.
 - That a fresh copy, with an empty cache, can be built and released, and that the released site opens on the sample farm when it's served as plain files (test/release.mjs). The other tests of the page don't run on the released site.
 
 ## The code
