@@ -78,25 +78,36 @@ The page pauses while it works. These times were measured by hand, with 8 curren
 
 ## The rules that it keeps
 
-These are proved, for every call that returns. Each says where its proof stops. The rules for suggested swaps cover a swap in its place in the list, and a swap alone on today's plan.
+These are proved of the page's calculations, whenever one gives an answer. Three gaps apply throughout:
 
-- **A cage is only affected by cages upstream of it.** Adding or removing any other cage, whatever its fish, net or size, leaves its reading in that current exactly as it was. To within a millimeter, a cage is upstream just when the water comes to it first, however far off, and the two overlap as seen along the current. A reading lists a loss for every such cage, and two cages are never upstream of each other (flow.stet, reading.stet). The size of each loss is only tested. So are the sines and cosines that give a current's direction and a cage's place.
-- **A rating comes from the worst listed current.** Every cage of every grid is rated once, with its own net, fish and size. It has a reading for every listed current, none is lower than the one that's named, and the rating is that reading's. Of equal currents, the first is named. A cage counts as short just when it has fish and some current leaves it under 4 mg/L (farm.stet, survey.stet).
-- **A week is the same plan, with that week's stocks as today's.** Its site, currents and nets are unchanged. Each stock keeps all of its fish through its harvest week, which counts down, and has none afterwards. Week 0 has today's stocks (farm.stet, growth.stet). That plan is rated by the same code as today's. The weights on the growth curve are only tested, here and in the rules below, and so is that the page shows the chosen week's plan.
-- **A cage's first week short, and its first week over capacity, are right.** It's so in that week and in no earlier one, and it has none only if it's never so within the look-ahead (prospect.stet).
-- **Suggested swaps move whole stocks.** Each exchanges the stocks of two different cages, with their harvest weeks, and changes nothing else in the plan. After each, the number of fish is unchanged, and every cage whose stock has changed is within its capacity, today and in every week of the look-ahead. That capacity is never more than the net's volume times the stocking limit, and is at most a kilogram less (advice.stet, farm.stet).
-- **No suggested swap leaves a stock newly Critical, or newly Low except in a rescue, in any week of the look-ahead.** Each swap is checked by a full survey of every week before it's listed, and that check is proved to cover every stock, moved or not (advice.stet, setback.stet). A card's warnings are only tested.
-- **No suggested swap lowers the farm's lowest stocked cage in any of those weeks, and no list moves a stock twice** (advice.stet). An empty list would keep all three rules about swaps, so finding a swap, how much it helps, and which swaps are offered alone are only tested.
-- **A swap alone exchanges its card's two stocks, and changes nothing else in today's plan** (advice.stet).
-- **A card's outcome, alone or with those above it, is that of the plan that it leaves.** The lowest figure is the least that any stocked cage has in any week, its week is the first with that figure, and the count is of just the cages that are short in some week (advice.stet). That the card shows these, and that each button saves that same plan, are only tested.
-- **Taking the heading that the dial offers never lowers the farm's lowest stocked cage, and never leaves another grid's stock newly Low or Critical, in any week of the look-ahead.** Each offer is checked by a full survey of the turned farm in every week, and that check is proved (turning.stet). Offering nothing would keep this rule, so which heading is offered, the marks, the reason that one is passed over, and that the button makes that same turn are only tested.
-- **Renaming a current is refused just when another has that name** (farm.stet). That the field uses this, that spaces at a name's ends are ignored, and that a new current gets a free name are only tested.
-- **Adding, moving, reshaping or removing a grid leaves the other grids alone.** Each net and stock that's left in a reshaped grid keeps its row and column (farm.stet, grid.stet).
-- **Every farm has passed the checks that its grids are inside the lease and clear of each other, and has at most 120 cages** (farm.stet). The geometry of those checks is only tested.
+- That the page shows those answers, and that a button makes the change shown beside it, are only tested.
+- The oxygen figures, the weights on the growth curve, and the sines and cosines that place cages and currents are only tested. The rules take them as given.
+- Suggesting nothing would keep every rule on swaps and on the dial. So finding a swap or a heading, how much it helps, and which swaps are offered alone are only tested.
+
+Ratings and weeks:
+
+- **A cage is only affected by cages upstream of it.** Adding or removing a cage that isn't upstream leaves its reading in that current exactly as it was. To within a millimeter, a cage is upstream just when the water comes to it first, however far off, and the two overlap as seen along the current. A reading lists every upstream cage, and two cages are never upstream of each other (flow.stet, reading.stet).
+- **A rating comes from the worst listed current.** Every cage is rated once, with its own net, fish and size, against every listed current. Of equally bad currents, the first is named. A cage counts as short just when it has fish and some current leaves it under 4 mg/L (farm.stet, survey.stet).
+- **From week to week, only the stocks change.** Each keeps all of its fish through its harvest week, which counts down, and has none afterwards. Week 0 has today's stocks (farm.stet, growth.stet).
+- **A cage's first week short, and its first week over capacity, are right.** It has none only if that never happens within the look-ahead (prospect.stet).
+
+Swaps, each against the plan just before it. That's today's plan for a swap alone, and otherwise the plan that the swaps above it leave:
+
+- **A suggested swap moves whole stocks.** It exchanges the stocks of two different cages, with their harvest weeks, and changes nothing else, so the number of fish is unchanged. A swap alone exchanges the same two cages' stocks as its card, and no list moves a stock twice (advice.stet, farm.stet).
+- **A moved stock fits its new cage, in every week of the look-ahead.** A cage's capacity is its net's volume times the stocking limit, or up to a kilogram less (advice.stet, farm.stet).
+- **No suggested swap lowers the farm's lowest stocked cage, or leaves a stock newly Critical, or newly Low except in a rescue.** That holds in every week, for every stock, moved or not (advice.stet, setback.stet). A stock that's already Critical can still fall as far as the farm's lowest figure, and its card doesn't warn of that. The warnings of newly Low stocks are only tested.
+- **A card's outcome, alone or with those above it, is that of the plan that it leaves.** The lowest figure is the least that any stocked cage has in any week, its week is the first with that figure, and the count is of the cages that are short in some week (advice.stet).
+
+The layout and the currents:
+
+- **The heading that the dial offers never lowers the farm's lowest stocked cage, and never leaves another grid's stock newly Low or Critical, in any week** (turning.stet). It can leave the turned grid's own stocks newly Low or Critical, with no warning. The dial's marks, and its reasons for passing over a heading, are only tested.
+- **Renaming a current is refused just when another has that name** (farm.stet). How names are compared, and that a new current gets a free name, are only tested.
+- **Adding, moving, reshaping or removing a grid leaves the other grids' places, nets and stocks as they were.** Each net and stock that's left in a reshaped grid keeps its row and column (farm.stet, grid.stet).
+- **Every farm has at most 120 cages, and has passed the checks that its grids are inside the lease and clear of each other** (farm.stet). The geometry of those checks is only tested.
 
 These are checked at run time, and the checks are tested.
 
-- A plan that's opened from a file or from the browser's storage is refused if it fails those checks, or has a figure that's out of range.
+- A plan that's opened from a file or from the browser's storage is refused if it fails the checks on grids and cages, or has a figure that's out of range.
 - An entry in a field is refused if it's out of range, with a sentence that gives the range.
 
 These are only tested.
