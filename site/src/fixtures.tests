@@ -117,4 +117,16 @@ pub fn harvested_sample() -> Farm {
   farm
 }
 
+// The farm with each of these pairs of stocks retyped in the other's cage.
+pub fn exchanged(take farm: Farm, pairs: [(CageId, CageId)]) -> Farm {
+  for (first, second) in pairs {
+    one = copy farm.pen(first) else panic("no such cage")
+    other = copy farm.pen(second) else panic("no such cage")
+    farm.set_pen(first, Pen { net: one.net, stock: other.stock })
+    farm.set_pen(second, Pen { net: other.net, stock: one.stock })
+  }
+
+  farm
+}
+
 pub fn suggestions_for(farm: Farm) -> List<Suggestion> { suggest_swaps(Surveyed(farm)) }

@@ -10,6 +10,10 @@ pub fn open_farm(farm: Farm) -> BrowserTab {
   tab
 }
 
+pub fn saved_plan(tab: BrowserTab) -> Farm {
+  json.decode<Farm>(tab.stored(:unsent, "farm") else panic("nothing is saved"))
+}
+
 // The figure on each stocked cage of the map.
 pub fn map_levels(tab: BrowserTab) -> List<Text> { tab.texts(css(".cage-level")) }
 

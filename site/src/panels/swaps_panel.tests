@@ -1,14 +1,12 @@
-import json
 import test_tabs { BrowserTab, css, open_tab }
 import ../current { Current, Saturation, Speed }
 import ../fixtures {
-  a, b, calm_sample, eastward, harvested_sample, pen_of, row_farm, row_of_three, sample_ahead,
-  set_harvest,
+  a, b, calm_sample, eastward, exchanged, harvested_sample, pen_of, row_farm, row_of_three,
+  sample_ahead, set_harvest,
 }
-import ../grid { Pen }
 import ../map/frame { coordinates }
 import ../mooring { Mooring }
-import ../page_helpers { choose_week, map_levels, open_farm, stock_fields }
+import ../page_helpers { choose_week, map_levels, open_farm, saved_plan, stock_fields }
 import ../sample { sample_farm }
 
 with test_tabs
@@ -283,22 +281,6 @@ fn alone_lines(tab: BrowserTab) -> List<Text> {
 }
 
 fn buttons(tab: BrowserTab) -> List<Text> { tab.texts(css(".swaps button")) }
-
-fn saved_plan(tab: BrowserTab) -> Farm {
-  json.decode<Farm>(tab.stored(:unsent, "farm") else panic("nothing is saved"))
-}
-
-// The farm with each of these pairs of stocks retyped in the other's cage.
-fn exchanged(take farm: Farm, pairs: [(CageId, CageId)]) -> Farm {
-  for (first, second) in pairs {
-    one = copy farm.pen(first) else panic("no such cage")
-    other = copy farm.pen(second) else panic("no such cage")
-    farm.set_pen(first, Pen { net: one.net, stock: other.stock })
-    farm.set_pen(second, Pen { net: other.net, stock: one.stock })
-  }
-
-  farm
-}
 
 const four_cards: List<Text> = ["A4 ⇄ B3", "A9 ⇄ B6", "A3 ⇄ B1", "A7 ⇄ B2"]
 
