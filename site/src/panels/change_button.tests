@@ -1,6 +1,7 @@
+import json
 import test_tabs { BrowserTab, css, wait }
 import ../fixtures { a, b, exchanged, sample_ahead }
-import ../page_helpers { open_farm, saved_plan }
+import ../page_helpers { choose_week, enter, open_farm, saved_plan }
 import ../sample { sample_farm }
 
 with test_tabs
@@ -9,10 +10,18 @@ const not_done = "The plan has changed, so that wasn't done. Check the new advic
 
 type Pointer = mouse | finger
 
+// `click` and `tap` would fail the test if the button moved meanwhile, as it may here.
 fn press(tab: BrowserTab, pointer: Pointer, button: Str) {
   match pointer {
-    :mouse => tab.click(button)
-    :finger => tab.tap(button)
+    :mouse => {
+      tab.hover(button)
+      tab.pointer_down()
+      tab.pointer_up()
+    }
+    :finger => {
+      tab.finger_down(button, 20.0, 10.0)
+      tab.finger_up()
+    }
   }
 
   // The next press isn't part of a double click.
@@ -53,4 +62,62 @@ test "a press on the dial's button that saves a new gap turns nothing, and the n
   expect tab.value("Gap") == "15" and tab.value("Heading") == "75" and tab.is_visible(not_done)
   press(tab, pointer, "Best on the dial: 150°, with 5.44 mg/L")
   expect tab.value("Heading") == "150"
+}
+
+// Each is a panel, and a selector for one of its buttons that follow advice.
+const advice_buttons = [
+  ("Swaps", ".swaps li:nth-child(1) button"),
+  ("Swaps", ".swaps li:nth-child(3) header button"),
+  ("Swaps", ".swaps li:nth-child(3) .alone button"),
+  ("Grid", ".dial ~ button"),
+]
+
+// Some of these entries move the button from under the pointer, or remove it.
+test "whatever new plan an entry makes, the press that saves it does nothing more, and says so" {
+  set_time_limit(5m)
+  (panel, button) = each(advice_buttons)
+  (weeks, typed) = each((0, 1), (1, 0), (1, 2), (0, 16))
+  tab = open_farm(sample_ahead(weeks))
+  tab.click(panel)
+  tab.type("Look ahead", "{typed}")
+  press(tab, each(Pointer.all), css(button))
+  expect saved_plan(tab) == sample_ahead(typed) and tab.texts(css("[data-kind]")) == [not_done]
+}
+
+type Interruption = undo | other_tab
+
+test "however the plan changes while a button is held, letting it go changes nothing" {
+  set_time_limit(5m)
+  (panel, button) = each(advice_buttons)
+  tab = open_farm(sample_ahead(1))
+  enter(tab, "Look ahead", "2")
+  tab.click(panel)
+  is_key = each(false, true)
+  if is_key {
+    tab.focus(css(button))
+    tab.key_down("space")
+  } else {
+    tab.hover(css(button))
+    tab.pointer_down()
+  }
+
+  match each(Interruption.all) {
+    :undo => tab.press("ctrl+z")
+    :other_tab => tab.store(:unsent, "farm", json.encode(sample_ahead(1)))
+  }
+
+  if is_key { tab.key_up("space") } else { tab.pointer_up() }
+  expect saved_plan(tab) == sample_ahead(1)
+}
+
+test "the plan starts from the week that was shown at the press, or not at all" {
+  set_time_limit(120s)
+  typed = each(0, 1, 2, 3, 4)
+  tab = open_farm(sample_ahead(3))
+  choose_week(tab, 2)
+  tab.type("Look ahead", "{typed}")
+  press(tab, :mouse, "Start from this week")
+  is_cut_off = typed < 2
+  expect saved_plan(tab) == sample_ahead(typed).in_week(if is_cut_off { 0 } else { 2 })
+  expect tab.is_visible(not_done) == is_cut_off
 }
