@@ -1,4 +1,5 @@
 // Sets how far the plan looks ahead, and chooses the week that's shown.
+import ./panels/change_button { ChangeButton }
 import ./panels/field { Field }
 import ./plan
 import ./selection
@@ -22,9 +23,13 @@ pub view WeekPicker() {
       </select>
     </label>
     if @growth.look_ahead > 0 {
-      <button disabled={plan.week == 0} on.click={plan.start_from_shown_week()}>
+      <ChangeButton
+        disabled={plan.week == 0}
+        basis={plan.week}
+        on.press={plan.start_from_shown_week()}
+      >
         "Start from this week"
-      </button>
+      </ChangeButton>
     }
     <p class="muted">
       if @growth.look_ahead == 0 {

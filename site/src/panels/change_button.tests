@@ -81,7 +81,8 @@ test "whatever new plan an entry makes, the press that saves it does nothing mor
   tab.click(panel)
   tab.type("Look ahead", "{typed}")
   press(tab, each(Pointer.all), css(button))
-  expect saved_plan(tab) == sample_ahead(typed) and tab.texts(css("[data-kind]")) == [not_done]
+  expect saved_plan(tab) == sample_ahead(typed)
+  expect tab.is_visible(not_done) and tab.count(css("[data-kind]")) == 1
 }
 
 type Interruption = undo | other_tab

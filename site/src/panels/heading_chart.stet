@@ -8,6 +8,7 @@ import ../plan
 import ../survey { rate }
 import ../turning { Trial, Veto, try_headings }
 import ../wording { oxygen_text, short_oxygen_text }
+import ./change_button { ChangeButton }
 
 // A fifteen-degree piece of the dial, at its top.
 const wedge = "M -11.5 -87.2 L -16.7 -126.9 A 128 128 0 0 1 16.7 -126.9 L 11.5 -87.2 Z"
@@ -67,9 +68,9 @@ pub view HeadingChart(letter: Letter, heading: Bearing) {
         </p>
       }
       if @dial.offer is some(best) and best.lowest is some(lowest) {
-        <button on.click={turn_to(best.heading)}>
+        <ChangeButton basis={(plan.saved_farm, letter, plan.week)} on.press={turn_to(best.heading)}>
           "Best on the dial: {best.heading}°, with {oxygen_text(lowest)} mg/L"
-        </button>
+        </ChangeButton>
       } else if not @dial.has_higher {
         <p>"No heading on the dial is better."</p>
       } else if @dial.vetoes.is_empty() {

@@ -8,6 +8,7 @@ import ../plan
 import ../selection
 import ../setback { Shift }
 import ../wording { oxygen_text, tonnes_text }
+import ./change_button { ChangeButton }
 
 pub view SwapsPanel() {
   <h2>"Suggested swaps"</h2>
@@ -73,15 +74,15 @@ view SwapCard(number: Int, step: Step, alone: Step?) {
   </li>
 }
 
-// The next suggestion takes this one's place, and a double click mustn't make that too.
 view MakeButton(step: Step, children: view(), is_primary: Bool = false) {
-  <button
+  <ChangeButton
     class="small"
     class.primary={is_primary}
-    on.click={if event.click_count <= 1 { plan.save(step.after) }}
+    basis={plan.saved_farm}
+    on.press={plan.save(step.after)}
   >
     children()
-  </button>
+  </ChangeButton>
 }
 
 view Outcome(step: Step) {
