@@ -3,12 +3,11 @@
 // `stet prove` can both pass when it can't, since a build and a release have checks of their own.
 import assert from "node:assert";
 import { execFile, execFileSync } from "node:child_process";
-import { once } from "node:events";
-import { cpSync, mkdtempSync, readFile, rmSync } from "node:fs";
-import { createServer } from "node:http";
+import { cpSync, mkdtempSync, rmSync } from "node:fs";
 import { tmpdir } from "node:os";
-import { extname, join } from "node:path";
+import { join } from "node:path";
 import { promisify } from "node:util";
+import { chromium, chromium_flags, serve } from "./chromium.mjs";
 
 const scratch = mkdtempSync(join(tmpdir(), "release-"));
 process.on("exit", () => rmSync(scratch, { recursive: true, force: true }));
@@ -26,25 +25,11 @@ function stet(...words) {
 
 // Serves a folder as plain files, and returns the page's HTML once Chromium has drawn it.
 async function open_in_chromium(folder) {
-  const types = { ".html": "text/html", ".js": "text/javascript", ".css": "text/css" };
-  const server = createServer((request, response) => {
-    const path = join(folder, request.url === "/" ? "index.html" : request.url);
-    readFile(path, (error, bytes) => {
-      if (error) return response.writeHead(404).end();
-      const type = types[extname(path)] ?? "application/octet-stream";
-      response.writeHead(200, { "content-type": type }).end(bytes);
-    });
-  });
-  await once(server.listen(0, "127.0.0.1"), "listening");
-
-  const flags = ["--headless", "--dump-dom", `--user-data-dir=${join(scratch, "browser")}`];
-  if (process.env.STET_NO_BROWSER_SANDBOX === "1") flags.push("--no-sandbox");
   const { stdout } = await promisify(execFile)(
-    process.env.CHROME_PATH ?? "chromium",
-    [...flags, `http://127.0.0.1:${server.address().port}/`],
+    chromium,
+    [...chromium_flags(join(scratch, "browser")), "--dump-dom", await serve(folder)],
     { timeout: 120_000, maxBuffer: Infinity },
   );
-  server.close();
   return stdout;
 }
 
