@@ -101,3 +101,60 @@ await with_tab(async (tab) => {
   await click(tab, await find(tab, "Make swap 1"));
   assert.deepEqual(await restocked(tab), ["A25", "C1"]);
 });
+
+function key(tab, type, text) {
+  const [key, windowsVirtualKeyCode] = text === " " ? [" ", 32] : ["Enter", 13];
+  return tab("Input.dispatchKeyEvent", { type, key, windowsVirtualKeyCode, text });
+}
+
+function touch(tab, type, ...touchPoints) {
+  return tab("Input.dispatchTouchEvent", { type, touchPoints });
+}
+
+// How each device presses, and lets go. A key goes to the button that was last clicked.
+const devices = {
+  mouse: [(tab, at) => mouse(tab, "mousePressed", at), (tab, at) => mouse(tab, "mouseReleased", at)],
+  finger: [(tab, at) => touch(tab, "touchStart", at), (tab) => touch(tab, "touchEnd")],
+  enter: [(tab) => key(tab, "keyDown", "\r"), (tab) => key(tab, "keyUp", "\r")],
+  space: [(tab) => key(tab, "keyDown", " "), (tab) => key(tab, "keyUp", " ")],
+};
+
+// Each has a panel, a button whose click begins a pause, and one that's pressed during it. If that
+// `is_held`, it's only let go after the pause.
+const races = [
+  ...Object.keys(devices).map((device) => ({ first: "Make swap 1", device })),
+  { first: "Make swap 1", is_held: true },
+  { first: "Make swap 1", device: "space", is_held: true },
+  { first: "Make swaps 1–2" },
+  { first: "Make swap 1", second: "Make swaps 1–2" },
+  { first: "Make only swap" },
+  { panel: "Grid", first: "Turn to 75°", second: "Best on the dial" },
+  { panel: "Grid", first: "Remove grid" },
+  { panel: "Currents", first: "Remove current" },
+];
+
+// Whatever is pressed during a pause, and however, the plan is as the first click alone leaves it.
+await with_tab(async (tab) => {
+  await open_farm(tab, { ...large_farm, growth: { ...large_farm.growth, look_ahead: 0 } });
+  const failures = [];
+  for (const race of races) {
+    const { panel = "Swaps", first, second = first, device = "mouse", is_held = false } = race;
+    const [press, let_go] = devices[device];
+    await click(tab, await find(tab, panel));
+    const [start, target] = [await find(tab, first), await find(tab, second)];
+    const undo = await find(tab, "Undo");
+    await click(tab, start);
+    const wanted = await saved_plan(tab);
+    await click(tab, undo);
+    assert.notEqual(await saved_plan(tab), wanted);
+
+    await Promise.all([click(tab, start), press(tab, target), is_held || let_go(tab, target)]);
+    if (is_held) await saved_plan(tab).then(() => let_go(tab, target));
+    if ((await saved_plan(tab)) !== wanted) failures.push(race);
+    while (await in_page(tab, () => !document.querySelector("[aria-label=Undo]").disabled)) {
+      await click(tab, undo);
+    }
+  }
+
+  assert.deepEqual(failures, []);
+});
