@@ -20,7 +20,7 @@ It opens on an invented farm. For your own, choose **Plan → Start an empty far
 
 A field takes numbers as English or Greek writes them: 120,000 or 120.000, and 3.5 or 3,5. An entry is saved at Enter, or when the field is left. If it can't use an entry, it says why and goes back to its value.
 
-A button makes the change that it showed when it was pressed, or none. If a click or a tap on a Make button, or on the dial's button, saves an entry that changes the plan, that's all it does, and the page says "The plan has changed, so that wasn't done. Check the new advice." So it is for **Start from this week**, if the entry cuts off the week that's shown.
+A button makes the change that it showed when it was pressed, or none. If a click or a tap on a Make button, or on the dial's button, saves an entry that changes the plan, that's all it does, and the page says "The plan has changed, so that wasn't done. Check the new advice." So it is for **Start from this week**, if the entry cuts off the week that's shown. A press that begins before the new advice is on screen, as during a pause, does nothing and has no message. That holds for **Remove grid** and **Remove current** too, until the next one is on screen.
 
 The browser keeps one plan, even if it crashes. The plan can be downloaded, opened and printed. A print has the map and every cage. While the Swaps panel is open it has that too: every card in order, without its buttons, or else the sentence that says why there's none. Undo lasts until a reload, or until another tab changes the plan.
 

@@ -9,6 +9,7 @@ import ../reading { to_oxygen }
 import ../sample { new_current }
 import ../selection
 import ../wording { oxygen_text }
+import ./change_button { ChangeButton }
 import ./field { Field }
 
 pub view CurrentPanel() {
@@ -19,15 +20,16 @@ pub view CurrentPanel() {
     <button class="small" disabled={@count == max_currents} on.click={add_current()}>
       <Icon name={icons.plus}/>"Add current"
     </button>
-    <button
+    <ChangeButton
       class="small icon"
       aria-label="Remove current"
       data-tip="Remove current"
       disabled={@count == 1}
-      on.click={if event.click_count <= 1 { remove_current() }}
+      basis={(selection.current_index, @count)}
+      on.press={remove_current()}
     >
       <Icon name={icons.trash}/>
-    </button>
+    </ChangeButton>
   </header>
   <p class="muted">
     "List up to {max_currents} typical currents, and pick one above the map to edit it. "

@@ -5,6 +5,7 @@ import ../layout { change_mooring }
 import ../mooring { Mooring }
 import ../plan
 import ../selection
+import ./change_button { ChangeButton }
 import ./field { Field }
 import ./heading_chart { HeadingChart }
 
@@ -17,14 +18,15 @@ pub view GridPanel() {
       <Icon name={icons.plus}/>"Add grid"
     </button>
     if selection.letter is some(letter) {
-      <button
+      <ChangeButton
         class="small icon"
         aria-label="Remove grid {letter}"
         data-tip="Remove grid"
-        on.click={if event.click_count <= 1 { layout.remove_grid(letter) }}
+        basis={letter}
+        on.press={layout.remove_grid(letter)}
       >
         <Icon name={icons.trash}/>
-      </button>
+      </ChangeButton>
     }
   </header>
   if plan.farm.grids.size > 1 {
