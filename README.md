@@ -18,6 +18,8 @@ It opens on an invented farm. For your own, choose **Plan → Start an empty far
 - **Currents** edits the current that's chosen above the map. That choice changes the water that's drawn, and never a rating. A name that another current has is refused, ignoring spaces at its ends. A saved plan that already has such a pair still opens, and can be edited.
 - **Swaps** lists up to five swaps, in order. A card makes its swap with those above it, or **only** its own, as one Undo step. The list is worked out afresh after every change.
 
+Two fingers zoom the map wherever they land, so long as one is on it, and never move or turn a grid. If the second lands during a drag, the grid goes back.
+
 A field takes numbers as English or Greek writes them: 120,000 or 120.000, and 3.5 or 3,5. An entry is saved at Enter, or when the field is left. If it can't use an entry, it says why and goes back to its value.
 
 A button makes the change that it showed when it was pressed, or none. If a click or a tap on a Make button, or on the dial's button, saves an entry that changes the plan, that's all it does, and the page says "The plan has changed, so that wasn't done. Check the new advice." So it is for **Start from this week**, if the entry cuts off the week that's shown. A press that begins before the new advice is on screen, as during a pause, does nothing and has no message. That holds for **Remove grid** and **Remove current** too, until the next one is on screen.

@@ -6,7 +6,8 @@
   background: var(--card);
   print-color-adjust: exact;
 }
-#sea { display: block; width: 100%; background: var(--sea); user-select: none; touch-action: none }
+#sea { display: block; width: 100%; background: var(--sea); user-select: none }
+#sea, .map button { touch-action: none }
 
 .boundary rect, .boundary path { fill: none; stroke: #b9dcee; vector-effect: non-scaling-stroke }
 .boundary rect { stroke-dasharray: 10 4 2 4; stroke-width: 1.5 }

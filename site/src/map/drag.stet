@@ -7,6 +7,7 @@ import ../mooring { Mooring }
 import ../plan
 import ../selection
 import ./frame { Frame }
+import ./pinch
 
 // A press that moves fewer pixels than this is a click.
 const slack = 4.0
@@ -31,7 +32,7 @@ task end_orphaned_drag {
 }
 
 pub fn grab(letter: Letter, grip: Grip, event: PointerEvent) {
-  if event.button != 0 or @hold is not none { return }
+  if event.button != 0 or @hold is not none or pinch.is_pinching { return }
 
   // Leaving a field saves its entry. A finger doesn't move the focus until it's lifted, and by then
   // another panel has taken the field's place.

@@ -102,7 +102,7 @@ test "wherever two fingers land, and whatever they do next, they zoom and leave 
     tab.finger_up(finger: 1)
     expect ["A1", "B1"].map(name => place_of(tab, name)) == places
     expect saved_plan(tab) == sample_farm and tab.is_disabled("Undo")
-    tab.press_in("Turn or move grid A", "0")
+    tab.click("Show all")
     wait(1s)
     expect map_width(tab) == width
   }
