@@ -340,7 +340,7 @@ test "a double click makes only one swap alone, and the list is worked out afres
   expect tab.is_enabled("Make only swap 3")
 }
 
-test "with a look-ahead a swap alone names its week, and one that needs the others says so" {
+test "with a look-ahead a swap alone names its week, and so does a warning against one" {
   set_time_limit(120s)
   tab = open_farm(sample_ahead(4))
   expect swaps(tab) == four_cards + ["A1 ⇄ A5"]
@@ -349,7 +349,7 @@ test "with a look-ahead a swap alone names its week, and one that needs the othe
     "Alone, the lowest is 2.79 in week 4, with 1 cage short.",
     "Alone, the lowest is 3.20 in week 4, with 2 cages short.",
     "Alone, the lowest is 2.79 in week 4, with 2 cages short.",
-    only_after,
+    "Don't make this alone: 150,000 fish would drop from 5.12 to 3.46 in week 0, in A5.",
   ]
   expect buttons(tab)[6..] == ["Make only swap 4", "Make swaps 1–5"]
   tab.click("Make swaps 1–5")
@@ -390,11 +390,39 @@ test "a card's figures alone are those that the page shows once its button is pr
   expect promised == "Alone, the lowest is {oxygen} in week {week}, with {short}."
 }
 
-// Alone, A4 ⇄ B4 would cut the sum by 5.5, but take a stock from 5.07 to 1.34.
-test "a swap that would harm fish alone is only offered after those above it" {
+// Alone, A4 ⇄ B4 would cut the sum by 5.5.
+test "a swap that would harm fish alone is only offered after those above it, with a warning" {
   tab = open_calm(1.0)
-  expect swaps(tab)[3] == "A4 ⇄ B4" and alone_lines(tab)[3] == only_after
+  expect swaps(tab)[3] == "A4 ⇄ B4"
+  expect alone_lines(tab)[3]
+    == "Don't make this alone: 140,000 fish would drop from 5.07 to 1.34, in A4."
   expect buttons(tab)[5..] == ["Make swaps 1–4", "Make swaps 1–5", "Make only swap 5"]
+}
+
+test "so is one that would leave fish newly Low alone, with no cage Critical" {
+  tab = open_tab("/")
+  expect swaps(tab)[4] == "A10 ⇄ B4" and not buttons(tab).has("Make only swap 5")
+  expect alone_lines(tab)[4]
+    == "Don't make this alone: 140,000 fish would drop from 5.81 to 3.96, in A10."
+}
+
+// A1 ⇄ A4 is a rescue in its first weeks.
+test "a warning gives the first week in which the swap alone breaks a rule" {
+  set_time_limit(120s)
+  tab = open_farm(calm_sample(2.0, weeks: 8))
+  expect swaps(tab)[2..4] == ["A8 ⇄ B1", "A1 ⇄ A4"]
+  expect alone_lines(tab)[2..4] == [
+    "Don't make this alone: 160,000 fish would drop from 5.86 to 3.97 in week 5, in A8.",
+    "Don't make this alone: 150,000 fish would drop from 5.01 to 2.90 in week 3, in A4.",
+  ]
+}
+
+test "a swap that's harmless alone, but barely helps, is only called not worth making" {
+  tab = open_farm(calm_sample(2.0, toward: 165))
+  expect swaps(tab)[1] == "A4 ⇄ B1" and not buttons(tab).has("Make only swap 2")
+  expect alone_lines(tab)[1] == only_after
+  tab.set_printing(true)
+  expect alone_lines(tab)[1] == only_after
 }
 
 test "if a swap alone is a rescue, its card names the stocks that it alone leaves newly Low" {
@@ -416,14 +444,16 @@ test "a swap alone keeps what another tab has just changed" {
   expect map_levels(first) == map_levels(second) and first.is_disabled("Undo")
 }
 
-test "a print has each swap's line alone, or its sentence, and no buttons" {
+test "a print has each swap's line alone, or its warning, and no buttons" {
   set_time_limit(120s)
   tab = open_farm(sample_ahead(4))
   on_screen = alone_lines(tab)
   tab.resize(718, 1000)  // That's 190 mm.
   tab.set_printing(true)
   expect alone_lines(tab) == on_screen and buttons(tab).is_empty()
-  expect on_screen.count(line => line.starts_with("Alone")) == 3 and on_screen[4] == only_after
+  expect on_screen.count(line => line.starts_with("Alone")) == 3
+  expect on_screen[4]
+    == "Don't make this alone: 150,000 fish would drop from 5.12 to 3.46 in week 0, in A5."
   expect not tab.overflows_horizontally(css("html, .side-panel, .swaps li"))
 }
 
