@@ -171,6 +171,11 @@ pub fn suggest_swaps(today: Surveyed) -> List<Suggestion> {
     }
   }
 
+  // A later card that gives no warning is safe to make without those above it.
+  claim every i, it in result {
+    i == 0 or it.alone is not none or is_harmless(farm, it.step.swap, swapped(farm, it.step.swap))
+  }
+
   var found = List<Suggestion>()
   var surveys = copy today.weeks
   while found.size < max_swaps {
@@ -327,6 +332,12 @@ fn candidates(farm: Farm, forecast: Forecast, made: [Swap]) -> List<Candidate> {
   now = Outlook(forecast.guess_after_swap(0, 0))
   found.sort_by(it => (not it.guess.improves_on(now), it.guess.strain))
   found
+}
+
+spec fn swapped(farm: Farm, swap: Swap) -> Farm {
+  var after = copy farm
+  _ = after.swap_stocks(swap)
+  after
 }
 
 spec fn are_separate(a: Swap, b: Swap) -> Bool {
