@@ -44,8 +44,9 @@ A stock is *newly* Low or Critical if it has that rating afterwards, and had a b
 - A swap may leave stocks newly Low only as a *rescue*: the farm's lowest stocked cage is Critical just before it, and the farm's lowest figure rises by at least 0.10 mg/L. Its card names those stocks.
 - Those two rules hold in each week, against that same week without the swap.
 - A card gives each moved stock's greatest biomass, the lowest figure with its first week, and how many cages are ever short. It warns of each newly Low stock once, with the first week that this happens.
-- Each card after the first also suggests its swap *alone*, on today's plan, with an "Alone" line that's counted in the same way, and a button such as **Make only swap 3**. If the swap alone wouldn't cut the sum of squared shortfalls by the 0.05 that gets a swap listed, the card has neither, and says "Only worth making after the swaps above."
-- A swap alone is a suggested swap, so the rules above hold for it too, against today's plan. If it would break one, its card says that same sentence, however much it would cut the sum. If it's a rescue, the card names the stocks that it alone leaves newly Low, under the "Alone" line.
+- Each card after the first also suggests its swap *alone*, on today's plan, with an "Alone" line that's counted in the same way, and a button such as **Make only swap 3**. If the swap alone is harmless, but wouldn't cut the sum of squared shortfalls by the 0.05 that gets a swap listed, the card has neither, and says "Only worth making after the swaps above."
+- A swap alone is a suggested swap, so the rules above hold for it too, against today's plan. If it's a rescue, the card names the stocks that it alone leaves newly Low, under the "Alone" line.
+- If a swap alone would break one of those rules, worthwhile or not, its card has no "Alone" line or button, and warns instead: "Don't make this alone: 140,000 fish would drop from 5.07 to 1.34, in A4." That's for the first week in which it breaks one. Of the stocks that are then newly Low, newly Critical, or below that week's lowest without the swap, it names the one that ends lowest, by the cage that it ends in, and of equals the first by grid and number.
 - A heading *shades* a stocked cage of another grid if it would leave that cage newly Low or Critical, or below the farm's present lowest figure. The dial marks it with a triangle, and pointing at it or focusing it names the lowest such cage, or the first of equals. It can still be chosen.
 - The dial offers the heading with the highest figure for its own grid among those that shade nothing, and of equals the smallest bearing. It offers none unless that's above the grid's lowest now. If no heading has a higher figure, the panel says just that.
 - The dial's figures and marks are the chosen week's. Its button passes over any heading that would, in some week, shade a cage or lower the farm's lowest, and the panel says which headings and why.

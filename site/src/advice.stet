@@ -4,7 +4,8 @@ import ./farm { Farm, Swap, is_safe_restocking, moves_whole_stocks, swap_lasts }
 import ./forecast { Forecast }
 import ./reading { Oxygen, to_milligrams }
 import ./setback {
-  Shift, are_allowed, end_as, follow_stocks, goes_to, keep_the_lowest, spares_the_lowest,
+  Shift, are_allowed, end_as, find_victim, follow_stocks, goes_to, keep_the_lowest,
+  spares_the_lowest,
 }
 import ./survey { Rating, Surveyed, Verdict, are_surveys_of, rate, rate_cages, rate_weeks }
 
@@ -139,9 +140,15 @@ fn dated(weeks: [List<Shift>]) -> List<(Size, Shift)> {
   all
 }
 
-// `step` is a swap that follows those above it, and `alone` is that swap with none of them made.
-// That's none for the first, and for one that's only worthwhile or allowed after the others.
-pub data Suggestion { step: Step, alone: Step? }
+// The first week in which a swap breaks a rule, and the stock that it then harms most.
+pub data Harm { week: Size, victim: Shift }
+
+// A swap that's forbidden is harmful, whether or not it would be worthwhile.
+pub type Judgment = worthwhile(Step) | not_worthwhile | harmful(Harm)
+
+// `step` is a swap that follows those above it, and `alone` judges that swap with none of them
+// made. That's none for the first.
+pub data Suggestion { step: Step, alone: Judgment? }
 
 // Returns swaps in the order to make them. No stock moves twice.
 pub fn suggest_swaps(today: Surveyed) -> List<Suggestion> {
@@ -163,7 +170,7 @@ pub fn suggest_swaps(today: Surveyed) -> List<Suggestion> {
 
   // A swap that's made alone keeps the same rules, against today's plan.
   claim every it in result {
-    if it.alone is some(alone) {
+    if it.alone is some(:worthwhile(alone)) {
       alone.swap == it.step.swap
         and moves_whole_stocks(farm, alone.swap, alone.after)
         and is_safe_restocking(farm, alone.after)
@@ -173,7 +180,9 @@ pub fn suggest_swaps(today: Surveyed) -> List<Suggestion> {
 
   // A later card that gives no warning is safe to make without those above it.
   claim every i, it in result {
-    i == 0 or it.alone is not none or is_harmless(farm, it.step.swap, swapped(farm, it.step.swap))
+    i == 0
+      or it.alone is some(:worthwhile(_) | :harmful(_))
+      or is_harmless(farm, it.step.swap, swapped(farm, it.step.swap))
   }
 
   var found = List<Suggestion>()
@@ -181,7 +190,14 @@ pub fn suggest_swaps(today: Surveyed) -> List<Suggestion> {
   while found.size < max_swaps {
     latest = found.last()?.step.after else today.farm
     (step, outcome) = best_step(latest, surveys, found.map(it => it.step.swap)) else break
-    alone = if found.is_empty() { none } else { try_swap(today.farm, today.weeks, step.swap)?.0 }
+
+    // No swap above has moved these two stocks, so they fit today too.
+    alone = if found.is_empty() {
+      none
+    } else {
+      some(try_swap(today.farm, today.weeks, step.swap).0)
+    }
+
     found.push(Suggestion { step, alone })
     surveys = outcome
   }
@@ -203,42 +219,51 @@ fn best_step(farm: Farm, surveys: [List<Verdict>], made: [Swap]) -> (Step, List<
   }
 
   if Outlook.of(surveys).strain < least_relief { return none }
-  for swap in shortlist(farm, made) { return try_swap(farm, surveys, swap) else continue }
+  for swap in shortlist(farm, made) {
+    (judgment, outcome) = try_swap(farm, surveys, swap)
+    if judgment is :worthwhile(step) { return (step, outcome) }
+  }
 
   none
 }
 
-// Makes a swap and surveys every week. Returns none unless it's allowed and worthwhile.
-fn try_swap(farm: Farm, surveys: [List<Verdict>], swap: Swap) -> (Step, List<List<Verdict>>)? {
+// Makes a swap, and judges it. Also returns the surveys of every week after it.
+fn try_swap(farm: Farm, surveys: [List<Verdict>], swap: Swap) -> (Judgment, List<List<Verdict>>) {
+  require farm.can_swap(swap)
   proved require are_surveys_of(surveys, farm)
-  claim if result is some((step, outcome)) {
+  claim if result.0 is :worthwhile(step) {
     step.swap == swap
       and is_safe_restocking(farm, step.after)
       and moves_whole_stocks(farm, swap, step.after)
       and is_harmless(farm, swap, step.after)
-      and are_surveys_of(outcome, step.after)
+      and are_surveys_of(result.1, step.after)
   }
 
+  claim if result.0 is :not_worthwhile { is_harmless(farm, swap, swapped(farm, swap)) }
+
   var after = copy farm
-  if not after.swap_stocks(swap) { return none }
+  _ = after.swap_stocks(swap)
   outcome = rate_weeks(after)
-  weeks = try check_weeks(farm, surveys, swap, after, outcome)
-  if not Outlook.after(weeks).improves_on(Outlook.of(surveys)) { return none }
-  (Step { swap, after, weeks }, outcome)
+  weeks = check_weeks(farm, surveys, swap, after, outcome) catch harm {
+    return (:harmful(harm), outcome)
+  }
+
+  if not Outlook.after(weeks).improves_on(Outlook.of(surveys)) { return (:not_worthwhile, outcome) }
+  (:worthwhile(Step { swap, after, weeks }), outcome)
 }
 
-// What a swap does to each stock in each week, or none if some week forbids it.
+// What a swap does to each stock in each week. Fails at the first week that forbids it.
 fn check_weeks(
   farm: Farm,
   surveys: [List<Verdict>],
   swap: Swap,
   after: Farm,
   outcome: [List<Verdict>],
-) -> List<List<Shift>>? {
+) -> List<List<Shift>> {
   proved require moves_whole_stocks(farm, swap, after)
   proved require are_surveys_of(surveys, farm) and are_surveys_of(outcome, after)
-  claim if result is some(weeks) {
-    is_harmless(farm, swap, after) and are_figures_of(weeks, after)
+  claim if succeeds {
+    is_harmless(farm, swap, after) and are_figures_of(result, after)
   }
 
   var weeks = List<List<Shift>>()
@@ -247,7 +272,7 @@ fn check_weeks(
     invariant every done in 0..week { spares_all(farm.in_week(done), swap, after.in_week(done)) }
 
     shifts = follow_stocks(before, swap, outcome[week])
-    if not are_allowed(shifts) or not keep_the_lowest(shifts) { return none }
+    if find_victim(shifts) is some(victim) { fail Harm { week, victim } }
     proof swap_lasts(farm, swap, after, week)
     proof all_are_spared(farm.in_week(week), swap, after.in_week(week))
     weeks.push(shifts)

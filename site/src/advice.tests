@@ -302,17 +302,44 @@ fn with_only(farm: Farm, swap: Swap) -> Farm {
   swapped
 }
 
-// A later swap is suggested alone just if, on today's plan, it's worthwhile and isn't forbidden.
+// In the first week that forbids a swap, the lowest of the stocks that are newly under 4 or 3 mg/L,
+// or under that week's lowest without it.
+fn first_harm(before: Farm, swap: Swap, after: Farm) -> Harm? {
+  for week in 0..=before.growth.look_ahead {
+    (kept, changed) = (before.in_week(week), after.in_week(week))
+    if lowest(changed) >= lowest(kept) and not endangers(kept, swap, changed) { continue }
+    var had = Map.of(rate_cages(kept), it => (it.cage.id, it.oxygen()))
+    (had[swap.first], had[swap.second]) = (had[swap.second], had[swap.first])
+    var victim: Shift? = none
+    for verdict in rate_cages(changed).filter(it => it.has_fish()) {
+      (cage, was, now) = (verdict.cage.id, had[verdict.cage.id], verdict.oxygen())
+      is_harmed = now < 400 <= was or now < 300 <= was or now < lowest(kept)
+      if is_harmed and (victim is not some(worst) or now < worst.now) {
+        victim = Shift { cage, fish: verdict.cage.stock.fish, was, now }
+      }
+    }
+
+    return Harm { week, victim: victim else panic("a forbidden swap harms some stock") }
+  }
+
+  none
+}
+
+// On today's plan, a later swap is warned against just if it's forbidden, and is otherwise
+// suggested alone just if it's worthwhile.
 fn expect_swaps_alone(farm: Farm) {
   for i, suggestion in suggestions_for(farm) {
+    expect (suggestion.alone is none) == (i == 0)
     swap = suggestion.step.swap
     after = with_only(farm, swap)
     cut = shortfall(farm) - shortfall(after)
-    if suggestion.alone is some(alone) {
-      expect i > 0 and cut > 0.049999 and not is_forbidden(farm, swap, after)
-      expect alone.swap == swap and alone.after == after
-    } else {
-      expect i == 0 or cut < 0.050001 or is_forbidden(farm, swap, after)
+    match suggestion.alone else continue {
+      :worthwhile(alone) => {
+        expect cut > 0.049999 and not is_forbidden(farm, swap, after)
+        expect alone.swap == swap and alone.after == after
+      }
+      :not_worthwhile => expect cut < 0.050001 and not is_forbidden(farm, swap, after)
+      :harmful(harm) => expect harm == first_harm(farm, swap, after)
     }
   }
 }
@@ -340,7 +367,7 @@ test "a swap that would barely help alone isn't suggested alone" {
   fifth = suggestions_for(farm)[4]
   after = with_only(farm, fifth.step.swap)
   expect (shortfall(farm) - shortfall(after)).is_near(0.034, 0.001)
-  expect not is_forbidden(farm, fifth.step.swap, after) and fifth.alone is none
+  expect not is_forbidden(farm, fifth.step.swap, after) and fifth.alone is some(:not_worthwhile)
 }
 
 test "nor is one that would do harm alone, however much it cuts the shortfall" {
@@ -355,5 +382,7 @@ test "nor is one that would do harm alone, however much it cuts the shortfall" {
   suggestion = suggestions_for(farm)[number - 1]
   after = with_only(farm, suggestion.step.swap)
   expect shortfall(after) < shortfall(farm) - 0.05
-  expect is_forbidden(farm, suggestion.step.swap, after) and suggestion.alone is none
+  expect is_forbidden(farm, suggestion.step.swap, after)
+  expect suggestion.alone is some(:harmful(harm))
+    and harm == first_harm(farm, suggestion.step.swap, after)
 }

@@ -96,6 +96,17 @@ pub fn keep_the_lowest(shifts: [Shift]) -> Bool {
   shifts.all(it => it.now >= lowest)
 }
 
+// If a swap may not do this, the lowest of the stocks that it leaves newly Low, newly Critical or
+// below the lowest before it. Of equals, that's the first by grid and number.
+pub fn find_victim(shifts: [Shift]) -> Shift? {
+  claim (result is none) == (are_allowed(shifts) and keep_the_lowest(shifts))
+
+  if are_allowed(shifts) and keep_the_lowest(shifts) { return none }
+  lowest = shifts.min_by(it => it.was)?.was else panic("only a swap with fish can be forbidden")
+  harmed = shifts.filter(it => it.is_setback() or it.now < lowest)
+  harmed.min_by(it => (it.now, it.cage.grid, it.cage.index))
+}
+
 // No fish end up with less oxygen than the worst-off had before.
 pub spec fn spares_the_lowest(before: Farm, after: Farm) -> Bool {
   every now in rate_cages(after) {

@@ -1,6 +1,6 @@
 import ./current { Bearing }
 import ./farm { Farm, Mixing }
-import ./fixtures { a, mixed_farm, suggestions_for }
+import ./fixtures { a, b, mixed_farm, suggestions_for }
 import ./grid { Net }
 import ./survey { rate_cages }
 
@@ -54,4 +54,21 @@ test "a rescue lifts a Critical lowest figure by 0.10, and only it may leave a s
 test "nothing may leave a stock newly Critical" {
   expect allows([(100, 290), (500, 300)])
   expect not allows([(100, 290), (each(300, 500), 299)])
+}
+
+// Each has a stock's cage after a swap, and its figures before and after.
+fn victim_of(stocks: [(CageId, Oxygen, Oxygen)]) -> CageId? {
+  find_victim(stocks.map(it => Shift { cage: it.0, fish: 1, was: it.1, now: it.2 }))?.cage
+}
+
+test "a forbidden swap's victim is the harmed stock that ends lowest, and an allowed one has none" {
+  // A1 is lower still, but no worse off.
+  expect victim_of([(a(1), 310, 310), (a(2), 600, 390), (a(3), 400, 380)]) == a(3)
+  expect victim_of([(a(1), 200, 250), (a(2), 500, 299), (a(3), 250, 199)]) == a(3)
+  expect victim_of([(a(1), 450, 460), (a(2), 600, 449)]) == a(2)
+  expect victim_of([(a(1), 200, 210), (a(2), 500, 300)]) is none and victim_of([]) is none
+}
+
+test "of equal victims, the first by grid and number is named" {
+  expect victim_of([b(1), a(10), a(2)].map(cage => (cage, Oxygen(500), Oxygen(390)))) == a(2)
 }

@@ -1,6 +1,6 @@
 // The suggested swaps, and what each would do.
 import icons { Icon }
-import ../advice { Step }
+import ../advice { Judgment, Step }
 import ../cage { CageId }
 import ../farm { Farm }
 import ../level { Level }
@@ -41,7 +41,7 @@ pub view SwapsPanel() {
   }
 }
 
-view SwapCard(number: Int, step: Step, alone: Step?) {
+view SwapCard(number: Int, step: Step, alone: Judgment?) {
   <li
     class.on-map={selection.swap == step.swap}
     on.pointerenter={selection.show_swap(step.swap)}
@@ -60,16 +60,24 @@ view SwapCard(number: Int, step: Step, alone: Step?) {
     for (week, setback) in step.setbacks() key setback.cage.name() {
       <p class="setback danger">{warning(week, setback)}</p>
     }
-    if alone is some(only) {
+    if alone is some(judgment) {
       <div class="alone">
-        <p>"Alone, " <Outcome step={only}/></p>
-        for (week, setback) in only.setbacks() key setback.cage.name() {
-          <p class="danger">"Alone, {warning(week, setback)}"</p>
+        match judgment {
+          :worthwhile(only) => {
+            <p>"Alone, " <Outcome step={only}/></p>
+            for (week, setback) in only.setbacks() key setback.cage.name() {
+              <p class="danger">"Alone, {warning(week, setback)}"</p>
+            }
+            <MakeButton step={only}>"Make only swap {number}"</MakeButton>
+          }
+          :not_worthwhile => <p class="muted">"Only worth making after the swaps above."</p>
+          :harmful(harm) => {
+            <p class="danger">
+              "Don't make this alone: {warning(harm.week, harm.victim, verb: "would drop")}"
+            </p>
+          }
         }
-        <MakeButton step={only}>"Make only swap {number}"</MakeButton>
       </div>
-    } else if number > 1 {
-      <div class="alone"><p class="muted">"Only worth making after the swaps above."</p></div>
     }
   </li>
 }
@@ -93,9 +101,9 @@ view Outcome(step: Step) {
   }
 }
 
-fn warning(week: Int, setback: Shift) -> Text {
+fn warning(week: Int, setback: Shift, verb: Str = "drop") -> Text {
   figures = "from {oxygen_text(setback.was)} to {oxygen_text(setback.now)}"
-  "{setback.fish.with_commas()} fish drop {figures}{when(week)}, in {setback.cage.name()}."
+  "{setback.fish.with_commas()} fish {verb} {figures}{when(week)}, in {setback.cage.name()}."
 }
 
 fn when(week: Int) -> Text {
