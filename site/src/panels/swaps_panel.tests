@@ -6,7 +6,7 @@ import ../fixtures {
 }
 import ../map/frame { coordinates }
 import ../mooring { Mooring }
-import ../page_helpers { choose_week, map_levels, open_farm, saved_plan, stock_fields }
+import ../page_helpers { choose_week, enter, map_levels, open_farm, saved_plan, stock_fields }
 import ../sample { sample_farm }
 
 with test_tabs
@@ -468,4 +468,33 @@ test "on a phone, both of a card's buttons are whole and inside it" {
     button = tab.bounding_box(label)
     expect card.x < button.x and button.x + button.width < card.x + card.width
   }
+}
+
+test "a swap that cuts the sum by exactly 0.05 is listed, and one that cuts it by less isn't" {
+  set_time_limit(120s)
+  tab = open_tab("/")
+  for button in ["Plan", "Start an empty farm", "Add grid"] { tab.click(button) }
+
+  enter(tab, "Rows", "1")
+  enter(tab, "Cages in a row", "2")
+  tab.click("Currents")
+  enter(tab, "Speed", "2")
+  for (cage, fish) in [("A2", "107000"), ("A1", "152000")] {
+    tab.click("Open cage {cage}")
+    enter(tab, "Fish", fish)
+    enter(tab, "Mean weight", "350")
+  }
+
+  // From 0.30² to 0.20².
+  tab.click("Swaps")
+  expect tab.is_visible("Cage A1: Good, 5.62 mg/L in Summer drift")
+  expect tab.is_visible("Cage A2: Watch, 4.70 mg/L in Summer drift") and swaps(tab) == ["A1 ⇄ A2"]
+  expect tab.texts(css(".outcome")) == ["Then the lowest is 4.80, with 0 cages short."]
+
+  // From 0.29² to 0.19², which is a cut of 0.048.
+  tab.click("Open cage A1")
+  enter(tab, "Fish", "151000")
+  tab.click("Swaps")
+  expect tab.is_visible("Cage A2: Watch, 4.71 mg/L in Summer drift") and swaps(tab).is_empty()
+  expect tab.has_text(css(".panel .empty"), "No worthwhile swap was found.")
 }
