@@ -66,8 +66,9 @@ test "no swap lowers the worst cage's oxygen, or moves a stock again" (
   expect Set.of(steps.flat_map(step => [step.swap.first, step.swap.second])).size == 2 * steps.size
 }
 
-// The sum of the squares of each stocked cage's shortfall from 5 mg/L, in its worst week.
-fn shortfall(farm: Farm) -> F64 {
+// The sum of the squares of each stocked cage's shortfall from 5 mg/L, in its worst week. It's in
+// hundredths squared, so a cut of 0.05 is 500.
+fn shortfall(farm: Farm) -> Int {
   var gaps = List.filled(farm.cages().size, 0)
   for week in 0..=farm.growth.look_ahead {
     for k, verdict in rate_cages(farm.in_week(week)) {
@@ -75,7 +76,7 @@ fn shortfall(farm: Farm) -> F64 {
     }
   }
 
-  gaps.sum(gap => (F64(gap) / 100.0).powi(2))
+  gaps.sum(gap => gap * gap)
 }
 
 // Whether in some week a swap lowers the lowest cage, or endangers a stock.
@@ -115,14 +116,14 @@ test "the first swap is as good as any that a full search finds" (
       is_allowed = other.swap_stocks(swap) and not is_forbidden(farm, swap, other)
 
       // This allows for a gain that's too small to suggest, and for figures that are rounded.
-      if is_allowed and lowest(other) > lowest(farm) { expect suggested <= shortfall(other) + 0.1 }
+      if is_allowed and lowest(other) > lowest(farm) { expect suggested <= shortfall(other) + 1000 }
     }
   }
 }
 
 // The least shortfall that one swap can leave, of those that aren't forbidden and move no stock in
 // `moved`.
-fn least_shortfall(farm: Farm, moved: [CageId]) -> F64 {
+fn least_shortfall(farm: Farm, moved: [CageId]) -> Int {
   var least = shortfall(farm)
   ids = farm.cages().map(cage => cage.id).filter(id => not moved.has(id))
   for j, second in ids {
@@ -144,14 +145,12 @@ fn expect_best_swaps(start: Farm) {
   steps = steps_for(farm)
   for step in steps {
     expect not is_forbidden(farm, step.swap, step.after)
-    expect shortfall(step.after).is_near(least_shortfall(farm, moved), 1e-6)
+    expect shortfall(step.after) == least_shortfall(farm, moved) <= shortfall(farm) - 500
     farm = step.after
     moved.extend([step.swap.first, step.swap.second])
   }
 
-  if steps.size < 5 {
-    expect least_shortfall(farm, moved) > shortfall(farm) - 0.050001
-  }
+  if steps.size < 5 { expect least_shortfall(farm, moved) > shortfall(farm) - 500 }
 }
 
 type Slack = Speed where it <= 3.0
@@ -183,8 +182,8 @@ test "each of the sample farm's five swaps is worthwhile, and as good as a full 
   steps = steps_for(farm)
   expect steps.size == 5
   for step in steps {
-    expect shortfall(step.after) <= shortfall(farm) - 0.05
-    expect shortfall(step.after) <= least_shortfall(farm, moved) + 0.01
+    expect shortfall(step.after) <= shortfall(farm) - 500
+    expect shortfall(step.after) <= least_shortfall(farm, moved) + 100
     farm = step.after
     moved.extend([step.swap.first, step.swap.second])
   }
@@ -200,6 +199,22 @@ test "a swap that would barely help isn't suggested" {
 test "one cage in real trouble outweighs several that are a little short" {
   expect Outlook([3.0, 5.0, 5.0, 6.0]).strain.is_near(4.0, 1e-9)
   expect Outlook([4.25, 4.25, 4.25, 4.25]).strain.is_near(2.25, 1e-9)
+}
+
+fn outlook_of(figures: [Oxygen]) -> Outlook {
+  Outlook.over(List.filled_by(figures.size, i => (a(i + 1), figures[i])))
+}
+
+test "a rise is worthwhile just if it cuts the sum by 0.05, whatever the other cages have" (
+  others: [Oxygen; 4],
+) {
+  for was in 0..=500 {
+    for now in was..=min(was + 30, 510) {
+      cut = (500 - was).pow(2) - max(500 - now, 0).pow(2)
+      (before, after) = (outlook_of(others.list() + [was]), outlook_of(others.list() + [now]))
+      expect after.improves_on(before) == (cut >= 500)
+    }
+  }
 }
 
 test "the largest farm gets five swaps, and no more" {
@@ -335,10 +350,10 @@ fn expect_swaps_alone(farm: Farm) {
     cut = shortfall(farm) - shortfall(after)
     match suggestion.alone else continue {
       :worthwhile(alone) => {
-        expect cut > 0.049999 and not is_forbidden(farm, swap, after)
+        expect cut >= 500 and not is_forbidden(farm, swap, after)
         expect alone.swap == swap and alone.after == after
       }
-      :not_worthwhile => expect cut < 0.050001 and not is_forbidden(farm, swap, after)
+      :not_worthwhile => expect cut < 500 and not is_forbidden(farm, swap, after)
       :harmful(harm) => expect harm == first_harm(farm, swap, after)
     }
   }
@@ -366,7 +381,7 @@ test "a swap that would barely help alone isn't suggested alone" {
   farm = calm_sample(5.0, saturation: 70, toward: 60)
   fifth = suggestions_for(farm)[4]
   after = with_only(farm, fifth.step.swap)
-  expect (shortfall(farm) - shortfall(after)).is_near(0.034, 0.001)
+  expect 330 <= shortfall(farm) - shortfall(after) <= 350
   expect not is_forbidden(farm, fifth.step.swap, after) and fifth.alone is some(:not_worthwhile)
 }
 
@@ -381,7 +396,7 @@ test "nor is one that would do harm alone, however much it cuts the shortfall" {
 
   suggestion = suggestions_for(farm)[number - 1]
   after = with_only(farm, suggestion.step.swap)
-  expect shortfall(after) < shortfall(farm) - 0.05
+  expect shortfall(after) < shortfall(farm) - 500
   expect is_forbidden(farm, suggestion.step.swap, after)
   expect suggestion.alone is some(:harmful(harm))
     and harm == first_harm(farm, suggestion.step.swap, after)
