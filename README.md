@@ -68,7 +68,7 @@ Its constants are round planning figures that **haven't been checked against a r
 
 It leaves out eddies, water that goes round or under a net, and dead slack water: a current is at least 0.5 cm/s. The lease is a rectangle, and a plan has up to 120 cages and 8 currents. If two currents are equally bad, the first is named. Reshaping a grid keeps each stock in its row and column, but renumbers the cages.
 
-Swaps are chosen one at a time, to cut the sum of the squares of each stocked cage's shortfall from 5 mg/L, by each stock's lowest figure in any week. That may not reach the best possible arrangement.
+Swaps are chosen one at a time, to cut the sum of the squares of each stocked cage's shortfall from 5 mg/L, by each stock's lowest figure in any week. The sum is reckoned by the hundredths that are shown, and a cut of 0.05 or more is worthwhile. That may not reach the best possible arrangement.
 
 **The search's limit.** Every swap is tried on a farm of up to 25 cages, in every week. On a larger one, a quick guess ranks every swap by all of its weeks, and only the likeliest allowed ones are tried. A forbidden one takes no place among them. Beyond a look-ahead of 3 weeks there's time for fewer, down to about a quarter as many at 16. On 120 cages that's a few dozen, or as few as three if they're in single file. The guess is only rough where a strip runs out of oxygen altogether, so a large farm in slack water may not get the best swap, and its list may stop early.
 

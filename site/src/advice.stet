@@ -58,8 +58,11 @@ fn Outlook.after(weeks: [List<Shift>]) -> Outlook {
 }
 
 fn Outlook.improves_on(self, before: Outlook) -> Bool {
-  @lowest >= before.lowest and @strain <= before.strain - least_relief
+  @lowest >= before.lowest and is_worthwhile(before.strain - @strain)
 }
+
+// Squares of hundredths have four decimal places, so any beyond those are the floats' error.
+fn is_worthwhile(relief: F64) -> Bool { relief.round_to(4) >= least_relief }
 
 // `after` is the farm once this swap and any before it have been made, and `weeks` has what this
 // one does to each stock in each week.
@@ -218,7 +221,7 @@ fn best_step(farm: Farm, surveys: [List<Verdict>], made: [Swap]) -> (Step, List<
     is_new(step.swap, made) and is_harmless(farm, step.swap, step.after)
   }
 
-  if Outlook.of(surveys).strain < least_relief { return none }
+  if not is_worthwhile(Outlook.of(surveys).strain) { return none }
   for swap in shortlist(farm, made) {
     (judgment, outcome) = try_swap(farm, surveys, swap)
     if judgment is :worthwhile(step) { return (step, outcome) }

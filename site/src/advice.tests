@@ -217,6 +217,21 @@ test "a rise is worthwhile just if it cuts the sum by 0.05, whatever the other c
   }
 }
 
+test "so it is on the largest farm, however large the sum" (other: Oxygen) {
+  others = List.filled(119, other)
+  expect outlook_of(others + [480]).improves_on(outlook_of(others + [470]))
+  expect not outlook_of(others + [458]).improves_on(outlook_of(others + [453]))
+}
+
+test "the search is only skipped if the whole sum is under 0.05" {
+  for first in 450..=500 {
+    for second in 450..=500 {
+      sum = (500 - first).pow(2) + (500 - second).pow(2)
+      expect is_worthwhile(outlook_of([first, second]).strain) == (sum >= 500)
+    }
+  }
+}
+
 test "the largest farm gets five swaps, and no more" {
   set_time_limit(120s)
   farm = largest_farm()
