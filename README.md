@@ -4,7 +4,7 @@ A web page for the manager of a sea bass farm. It sends each typical current thr
 
     stet run --watch       # serves it, with Node 22.15 or later
     stet test              # runs the tests, some of them in Chromium
-    stet test --scripts    # also checks that the site can be released, with `chromium` on the PATH
+    stet test --scripts    # also tries a release, and presses during a pause, with `chromium` on the PATH
     stet prove             # proves the claims
     stet release           # writes the site to site/dist
 
@@ -18,11 +18,14 @@ It opens on an invented farm. For your own, choose **Plan → Start an empty far
 - **Currents** edits the current that's chosen above the map. That choice changes the water that's drawn, and never a rating. A name that another current has is refused, ignoring spaces at its ends. A saved plan that already has such a pair still opens, and can be edited.
 - **Swaps** lists up to five swaps, in order. A card makes its swap with those above it, or **only** its own, as one Undo step. The list is worked out afresh after every change.
 
-Two fingers zoom the map wherever they land, so long as one is on it, and never move or turn a grid. If the second lands during a drag, the grid goes back.
+Two fingers zoom the map wherever they land, so long as one is on it, and never move or turn a grid. If the second lands during a drag, the grid goes back. A finger on a grid still leaves any field, which saves what was typed there.
 
 A field takes numbers as English or Greek writes them: 120,000 or 120.000, and 3.5 or 3,5. An entry is saved at Enter, or when the field is left. If it can't use an entry, it says why and goes back to its value.
 
-A button makes the change that it showed when it was pressed, or none. If a click or a tap on a Make button, or on the dial's button, saves an entry that changes the plan, that's all it does, and the page says "The plan has changed, so that wasn't done. Check the new advice." So it is for **Start from this week**, if the entry cuts off the week that's shown. A press that begins before the new advice is on screen, as during a pause, does nothing and has no message. That holds for **Remove grid** and **Remove current** too, until the next one is on screen.
+The Make buttons, the dial's button, **Start from this week**, **Remove grid** and **Remove current** make the change that they showed when they were pressed, or none.
+
+- A click or a tap on one first saves any entry that's being typed. If that changes the plan, a Make button or the dial's does nothing more, and the page says "The plan has changed, so that wasn't done. Check the new advice." So does **Start from this week**, if the entry cuts off the week that's shown.
+- A press that begins before the button's new change is on screen, as during a pause, does nothing and has no message. Nor does the second half of a double click do anything.
 
 The browser keeps one plan, even if it crashes. The plan can be downloaded, opened and printed. A print has the map and every cage. While the Swaps panel is open it has that too: every card in order, without its buttons, or else the sentence that says why there's none. Undo lasts until a reload, or until another tab changes the plan.
 
@@ -101,6 +104,7 @@ Swaps, each against the plan just before it. That's today's plan for a swap alon
 - **A suggested swap moves whole stocks.** It exchanges the stocks of two different cages, with their harvest weeks, and changes nothing else, so the number of fish is unchanged. A swap alone exchanges the same two cages' stocks as its card, and no list moves a stock twice (advice.stet, farm.stet).
 - **A moved stock fits its new cage, in every week of the look-ahead.** A cage's capacity is its net's volume times the stocking limit, or up to a kilogram less (advice.stet, farm.stet).
 - **No suggested swap lowers the farm's lowest stocked cage, or leaves a stock newly Critical, or newly Low except in a rescue.** That holds in every week, for every stock, moved or not (advice.stet, setback.stet). A stock that's already Critical can still fall as far as the farm's lowest figure, and its card doesn't warn of that. The warnings of newly Low stocks are only tested.
+- **A later card with no "Don't make this alone" keeps those rules if it's made alone, on today's plan** (advice.stet). That a warning is deserved, and the week and the stock that it names, are only tested.
 - **A card's outcome, alone or with those above it, is that of the plan that it leaves.** The lowest figure is the least that any stocked cage has in any week, its week is the first with that figure, and the count is of the cages that are short in some week (advice.stet).
 
 The layout and the currents:
@@ -120,13 +124,14 @@ These are only tested.
 - The oxygen figures, against sums done by hand and a slow model that walks water among cages of any size, up to 1,400 m apart. The model shares the formulas for solubility and breathing, which only have worked examples.
 - Where each cage lies in every shape of grid, and the checks on the lease and on overlaps, against a model of the grids' corners.
 - That the forecast of each swap matches a full survey, and that the quick guess does while no strip runs dry. On farms of six cages and on the sample farm, in slack water and with growth and harvests too, each swap is as good as a full search of the allowed swaps finds, and a list only stops short if none of those is worthwhile.
-- Which swaps are offered alone, against a full survey of each on today's plan, on farms of six cages and on the sample farm.
+- Which swaps are offered alone or warned against, and what a warning names, against a full survey of each on today's plan, on farms of six cages and on the sample farm. That a cut of exactly 0.05 is worthwhile, against sums in whole numbers.
 - The dial's figures, marks and offer, against a full survey of every heading and week, on farms of six cages and on the sample farm.
-- All that the page shows and does, including the dial, choosing a week and starting from it, dragging, Undo, saving and files. That a save outlasts a crash was tried by hand, and a test only checks where it's kept. Every cage's rating and worst current are read back from the map, the table and its panel. The largest farm is checked to print whole, within the width of A4, and so are the swaps' cards, but not how a print is split into sheets. With a look-ahead, every column of the table is checked to be in view at 800 px.
+- All that the page shows and does, including the dial, choosing a week and starting from it, dragging, pinching, Undo, saving and files. That a save outlasts a crash was tried by hand, and a test only checks where it's kept. Every cage's rating and worst current are read back from the map, the table and its panel. The largest farm is checked to print whole, within the width of A4, and so are the swaps' cards, but not how a print is split into sheets. With a look-ahead, every column of the table is checked to be in view at 800 px.
+- That a press does nothing if it begins on older advice: after an entry, an Undo or another tab's save, and during a real pause on 120 cages (test/pause.mjs). Touches are emulated in Chromium, and haven't been tried on a real phone.
 - That a fresh copy, with an empty cache, can be built and released, and that the released site opens on the sample farm when it's served as plain files (test/release.mjs). The other tests of the page don't run on the released site.
 
 ## The code
 
-In site/src, the rules have no vars or views. The plan is in current, stock, growth, geometry, mooring, grid, cage and farm. The model is in flow, reading, survey and prospect, and the searches are in course, forecast, advice and turning. setback finds who a swap harms, and whether that's allowed. entry reads what's typed, plan and selection have the state (plan.farm is always today's, and plan.farm_in_week is only for showing), layout changes it, and map/, panels/ and the rest draw it.
+In site/src, the rules have no vars or views. The plan is in current, stock, growth, geometry, mooring, grid, cage and farm. The model is in flow, reading, survey and prospect, and the searches are in course, forecast, advice and turning. setback finds who a swap harms, and whether that's allowed. entry reads what's typed, plan and selection have the state (plan.farm is always today's, and plan.farm_in_week is only for showing), layout changes it, and map/, panels/ and the rest draw it. A button whose change depends on what's shown is a panels/change_button, and map/pinch hands zoomable the fingers that land on a grid.
 
 It uses Stet's look, data_table, zoomable, undo, uploads, icons, dialog, toasts, tabs, menus, tooltips and shortcuts. Fields are read by entry.stet with the fields module, since outside a form Stet's own reading doesn't give a type's sentence. It leaves out extra/panes, since the page scrolls as a whole and the side panel goes under the map on a phone. The dial names a shaded cage in its middle, and not in a tooltip, since a tooltip is hidden when moving the focus scrolls the page.
