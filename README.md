@@ -18,16 +18,16 @@ It opens on an invented farm. For your own, choose **Plan → Start an empty far
 - **Currents** edits the current that's chosen above the map. That choice changes the water that's drawn, and never a rating. A name that another current has is refused, ignoring spaces at its ends. A saved plan that already has such a pair still opens, and can be edited.
 - **Swaps** lists up to five swaps, in order. A card makes its swap with those above it, or **only** its own, as one Undo step. The list is worked out afresh after every change.
 
-Two fingers zoom the map wherever they land, so long as one is on it, and never move or turn a grid. If the second lands during a drag, the grid goes back. A finger on a grid still leaves any field, which saves what was typed there.
+A swipe on a grid, or an arrow key after clicking a cage, moves that grid. Two fingers zoom the map wherever they land, so long as one is on it, and never move or turn a grid. If the second lands during a drag, the grid goes back. A finger on a grid still leaves any field, which saves what was typed there.
 
-A field takes numbers as English or Greek writes them: 120,000 or 120.000, and 3.5 or 3,5. An entry is saved at Enter, or when the field is left. If it can't use an entry, it says why and goes back to its value.
+A field takes numbers as English or Greek writes them: 120,000 or 120.000, and 3.5 or 3,5. An entry is saved at Enter, or when the field is left. If it can't use an entry, it says why and goes back to its value. But a center, heading or shape that would cross the lease's edge isn't refused: it slides the grid back, with no message.
 
 The Make buttons, the dial's button, **Start from this week**, **Remove grid** and **Remove current** make the change that they showed when they were pressed, or none.
 
 - A click or a tap on one first saves any entry that's being typed. If that changes the plan, a Make button or the dial's does nothing more, and the page says "The plan has changed, so that wasn't done. Check the new advice." So does **Start from this week**, if the entry cuts off the week that's shown.
 - A press that begins before the button's new change is on screen, as during a pause, does nothing and has no message. Nor does the second half of a double click do anything.
 
-The browser keeps one plan, even if it crashes. The plan can be downloaded, opened and printed. A print has the map and every cage. While the Swaps panel is open it has that too: every card in order, without its buttons, or else the sentence that says why there's none. Undo lasts until a reload, or until another tab changes the plan.
+The browser keeps one plan, even if it crashes. The plan can be downloaded, opened and printed. A print has the map and every cage, though of a zoomed map it has only the part in view. While the Swaps panel is open it has that too: every card in order, without its buttons, or else the sentence that says why there's none. Undo lasts until a reload, or until another tab changes the plan.
 
 ## Looking ahead
 
@@ -36,7 +36,7 @@ The browser keeps one plan, even if it crashes. The plan can be downloaded, open
 - A stock may have a **Harvest week**, from 0 to 52. It's in the water through that week, and afterwards its cage is labeled Harvested, and keeps its net. The harvest week goes wherever the stock is moved or copied. Setting its fish to 0 clears it, and an empty cage can't be given one.
 - **Week shown** chooses the week for the map, the headline, the totals, the table, the Cage panel and the dial, on screen and in print. Fields still show and edit today's figures, and a stock is only copied to cages that are empty today. The choice isn't part of the plan, so a reload or another plan shows today. Shortening the look-ahead past it chooses the last week.
 - With a look-ahead, the table gives each cage's first week short and first week over capacity, and the headline counts the cages of each kind, today included. While a grid is dragged, these wait for it to be let go.
-- **Start from this week** makes the chosen week today, in one Undo step. Weights become that week's, harvested cages are emptied, and harvest weeks count down. The look-ahead keeps its length.
+- **Start from this week** makes the chosen week today, in one Undo step. Weights become that week's, harvested cages are emptied, and harvest weeks count down. The look-ahead keeps its length. Weights are rounded to the gram, so small fry may never grow if it's used a week at a time.
 
 ## What it advises
 
@@ -71,7 +71,7 @@ Its constants are round planning figures that **haven't been checked against a r
 
 It leaves out eddies, water that goes round or under a net, and dead slack water: a current is at least 0.5 cm/s. The lease is a rectangle, and a plan has up to 120 cages and 8 currents. If two currents are equally bad, the first is named. Reshaping a grid keeps each stock in its row and column, but renumbers the cages.
 
-Swaps are chosen one at a time, to cut the sum of the squares of each stocked cage's shortfall from 5 mg/L, by each stock's lowest figure in any week. The sum is reckoned by the hundredths that are shown, and a cut of 0.05 or more is worthwhile. That may not reach the best possible arrangement.
+Swaps are chosen one at a time, to cut the sum of the squares of each stocked cage's shortfall from 5 mg/L, by each stock's lowest figure in any week. The sum is reckoned by the hundredths that are shown, and a cut of 0.05 or more is worthwhile. That may not reach the best possible arrangement. No rule orders swaps that are equally good.
 
 **The search's limit.** Every swap is tried on a farm of up to 25 cages, in every week. On a larger one, a quick guess ranks every swap by all of its weeks, and only the likeliest allowed ones are tried. A forbidden one takes no place among them. Beyond a look-ahead of 3 weeks there's time for fewer, down to about a quarter as many at 16. On 120 cages that's a few dozen, or as few as three if they're in single file. The guess is only rough where a strip runs out of oxygen altogether, so a large farm in slack water may not get the best swap, and its list may stop early.
 
