@@ -75,6 +75,20 @@ pub fn largest_farm() -> Farm {
   farm
 }
 
+// 120 cages in the sample's currents, with a grid each of large, middling and small fish.
+pub fn three_ages_farm() -> Farm {
+  var farm = Farm("Three ages", Lease { width: 400, height: 600 }, sample_farm.currents)
+  for (letter, north, mean_grams) in [('A', 100, 300), ('B', 300, 150), ('C', 500, 30)] {
+    farm.moor(letter, Mooring { east: 200, north, rows: 4, columns: 10 })
+    for index in 0..40 {
+      pen = Pen { stock: Stock { fish: 120_000, mean_grams } }
+      farm.set_pen(CageId { grid: letter, index }, pen)
+    }
+  }
+
+  farm
+}
+
 pub fn set_harvest(edit farm: Farm, id: CageId, week: HarvestWeek) {
   var pen = farm.pen(id) else panic("there's no such cage")
   pen.stock.harvest = week

@@ -207,6 +207,21 @@ test "starting from a week is one step for Undo" {
   expect tab.is_disabled("Undo") and totals(tab)[0] == "2,230,000"
 }
 
+test "starting from a week rounds to the gram, so that small fry may not grow" {
+  set_time_limit(120s)
+  tab = open_tab("/")
+  tab.click("Site")
+  enter(tab, "Mean sea temperature", "16")
+  enter(tab, "Look ahead", "16")
+  tab.click("Open cage B6")
+  enter(tab, "Mean weight", "3")
+  choose_week(tab, 16)
+  expect tab.is_visible("160,000 fish of 16 g, at 5% of capacity.")
+  choose_week(tab, 1)
+  tab.click("Start from this week")
+  expect stock_fields(tab, "B6")[1] == "3" and stock_fields(tab, "B8")[1] == "309"
+}
+
 test "a plan that's opened shows today" {
   tab = open_farm(sample_ahead(8))
   choose_week(tab, 4)

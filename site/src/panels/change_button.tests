@@ -64,6 +64,22 @@ test "a press on the dial's button that saves a new gap turns nothing, and the n
   expect tab.value("Heading") == "150"
 }
 
+test "a press on Remove current saves an entry and then removes the current, as two steps" {
+  set_time_limit(120s)
+  tab = open_farm(sample_farm)
+  tab.click("Currents")
+  tab.type("Speed", "2")
+  tab.click("Remove current")
+  expect tab.count(css("[data-kind]")) == 0 and saved_plan(tab).currents.size == 3
+  expect tab.is_visible("The lowest is A6, with 5.06 mg/L in Dawn backflow.")
+  tab.click("Undo")
+  expect tab.value("Speed") == "2.0"
+  expect tab.is_visible("The lowest is A5, with 1.26 mg/L in August calm.")
+  tab.click("Undo")
+  expect tab.value("Speed") == "3.5"
+  expect tab.is_visible("The lowest is A5, with 3.23 mg/L in August calm.")
+}
+
 // Each is a panel, and a selector for one of its buttons that follow advice.
 const advice_buttons = [
   ("Swaps", ".swaps li:nth-child(1) button"),

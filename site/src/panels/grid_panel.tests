@@ -1,8 +1,8 @@
-import test_tabs { BrowserTab, css }
+import test_tabs { BrowserTab, css, open_tab }
 import ../current { Bearing, Speed }
 import ../fixtures { row_farm, row_of_three }
 import ../mooring { Lease, Mooring }
-import ../page_helpers { choose_week, enter, map_levels, open_farm, place_of }
+import ../page_helpers { choose_week, enter, map_levels, open_farm, place_of, saved_plan }
 import ../sample { sample_farm }
 
 with test_tabs
@@ -38,6 +38,15 @@ test "a grid is kept inside the lease" {
   enter(tab, "Cages in a row", "10")
   enter(tab, "Gap", "11")
   expect tab.is_visible("Grid A wouldn't fit in the lease.") and tab.value("Gap") == "10"
+}
+
+test "a center that's too near the edge is slid back with no message, as one step" {
+  tab = open_tab("/")
+  tab.click("Grid")
+  enter(tab, "Center, east", "10")
+  expect saved_plan(tab).grids['A'].mooring.east == 94 and tab.count(css("[data-kind]")) == 0
+  tab.click("Undo")
+  expect tab.value("Center, east") == "135" and tab.is_disabled("Undo")
 }
 
 test "shortening a row says how many fish went with its cages" {
@@ -147,6 +156,16 @@ test "the dial offers no heading if every other one shades, and says why" {
   expect tab.is_visible(no_offer) and not tab.has_text(css(".panel"), "Best on the dial")
 }
 
+test "a new farm's first grid has no dial until it has fish" {
+  tab = open_tab("/")
+  for button in ["Plan", "Start an empty farm", "Add grid"] { tab.click(button) }
+
+  expect tab.is_visible("There are no fish yet")
+  expect tab.is_visible("Choose a cage, and enter its stock.")
+  expect tab.is_visible("This needs some fish in the grid, and room to turn it.")
+  expect tab.count(css(".dial")) == 0
+}
+
 test "the dial leaves out the headings that have no room" {
   tab = open_grid()
   enter(tab, "Cages in a row", "10")
@@ -190,6 +209,17 @@ test "the dial passes over a heading that does harm in another week, and says so
   expect tab.texts(css(".vetoes"))
     == ["Another week rules out 270°: in week 4, B4 would drop from 4.46 to 3.94 mg/L."]
   expect not tab.is_visible(no_offer)
+}
+
+test "the dial explains the best heading that another week rules out, and lists the rest" {
+  set_time_limit(120s)
+  tab = open_dial("A", 100, 2.0)
+  enter(tab, "Look ahead", "8")
+  expect tab.is_visible("Best on the dial: 240°, with 4.68 mg/L")
+  expect tab.texts(css(".vetoes")) == [
+    "Another week rules out 345°: in week 3, B8 would drop from 4.30 to 3.95 mg/L. "
+      + "Also ruled out: 225°, 45°, 30°.",
+  ]
 }
 
 test "the dial has the chosen week's figures, and doesn't blame shade if no heading is better" {

@@ -2,7 +2,7 @@ import test_tabs { BrowserTab, css, open_tab }
 import ../current { Current, Saturation, Speed }
 import ../fixtures {
   a, b, calm_sample, eastward, exchanged, harvested_sample, pen_of, row_farm, row_of_three,
-  sample_ahead, set_harvest,
+  sample_ahead, set_harvest, three_ages_farm,
 }
 import ../map/frame { coordinates }
 import ../mooring { Mooring }
@@ -497,4 +497,28 @@ test "a swap that cuts the sum by exactly 0.05 is listed, and one that cuts it b
   tab.click("Swaps")
   expect tab.is_visible("Cage A2: Watch, 4.71 mg/L in Summer drift") and swaps(tab).is_empty()
   expect tab.has_text(css(".panel .empty"), "No worthwhile swap was found.")
+}
+
+test "a card warns against a swap that alone would only lower the farm's lowest" {
+  tab = open_farm(calm_sample(2.0, saturation: 80, toward: 105))
+  expect tab.is_visible("The lowest is A10, with 3.02 mg/L in August calm.")
+  expect swaps(tab) == ["A1 ⇄ B5", "A3 ⇄ A6"]
+  expect alone_lines(tab)[1]
+    == "Don't make this alone: 100,000 fish would drop from 3.03 to 3.01, in B8."
+}
+
+test "a farm of 120 cages gets five cards, and can have no more cages" {
+  set_time_limit(5m)
+  tab = open_farm(three_ages_farm())
+  expect swaps(tab) == ["A16 ⇄ C1", "A26 ⇄ C2", "A17 ⇄ C3", "A15 ⇄ C4", "A19 ⇄ C5"]
+  expect tab.texts(css(".outcome")) == [
+    "Then the lowest is 3.62, with 3 cages short.",
+    "Then the lowest is 3.92, with 2 cages short.",
+    "Then the lowest is 3.95, with 1 cage short.",
+    "Then the lowest is 3.95, with 1 cage short.",
+    "Then the lowest is 4.33, with 0 cages short.",
+  ]
+  tab.click("Grid")
+  tab.click("Add grid")
+  expect tab.is_visible("A plan can have up to 120 cages.")
 }
