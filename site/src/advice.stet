@@ -2,6 +2,7 @@
 import ./cage { CageId }
 import ./farm { Farm, Swap, is_safe_restocking, moves_whole_stocks, swap_lasts }
 import ./forecast { Forecast }
+import ./growth { Week }
 import ./reading { Oxygen, to_milligrams }
 import ./setback {
   Shift, are_allowed, end_as, find_victim, follow_stocks, goes_to, keep_the_lowest,
@@ -73,28 +74,29 @@ spec fn are_figures_of(weeks: [List<Shift>], farm: Farm) -> Bool {
   weeks.size == farm.growth.look_ahead + 1 and every week, shifts in weeks {
     farm.in_week(week) returns _
       and rate_cages(farm.in_week(week)) returns _
-      and end_as(shifts, rate_cages(farm.in_week(week)))
+      and end_as(shifts, week, rate_cages(farm.in_week(week)))
   }
 }
 
 // The lowest stock after this swap, in the first week that it's so low.
-pub fn Step.lowest(self) -> (Size, Shift)? {
+pub fn Step.lowest(self) -> Shift? {
   // The plan that the swap leaves has this figure in this week.
-  claim if result is some((week, lowest)) {
-    week <= @after.growth.look_ahead
-      and any it in rate_cages(@after.in_week(week)) { it.has_fish() and it.oxygen() == lowest.now }
+  claim if result is some(lowest) {
+    lowest.week <= @after.growth.look_ahead and any it in rate_cages(@after.in_week(lowest.week)) {
+      it.has_fish() and it.oxygen() == lowest.now
+    }
   }
 
   // None of its fish ever have less, or as little any sooner.
   claim every week in 0..=@after.growth.look_ahead {
     every it in rate_cages(@after.in_week(week)) {
       not it.has_fish()
-        or (result is some((first, lowest))
-          and (lowest.now < it.oxygen() or (lowest.now == it.oxygen() and first <= week)))
+        or (result is some(lowest)
+          and (lowest.now < it.oxygen() or (lowest.now == it.oxygen() and lowest.week <= week)))
     }
   }
 
-  dated(@weeks).min_by(it => (it.1.now, it.0))
+  @weeks.flat_map(shifts => shifts).min_by(it => (it.now, it.week))
 }
 
 pub fn Step.ever_short(self) -> Size {
@@ -118,36 +120,18 @@ spec fn is_ever_short(farm: Farm, id: CageId) -> Bool {
 }
 
 // Each stock that this swap leaves newly Low, in the first week that it does.
-pub fn Step.setbacks(self) -> List<(Size, Shift)> {
-  var found = List<(Size, Shift)>()
-  for (week, shift) in dated(@weeks) {
-    if shift.is_setback() and not found.any(it => it.1.cage == shift.cage) {
-      found.push((week, shift))
-    }
+pub fn Step.setbacks(self) -> List<Shift> {
+  var found = List<Shift>()
+  for shift in @weeks.flat_map(shifts => shifts) {
+    if shift.is_setback() and not found.any(it => it.cage == shift.cage) { found.push(shift) }
   }
 
   found
 }
 
-fn dated(weeks: [List<Shift>]) -> List<(Size, Shift)> {
-  claim every it in result { it.0 < weeks.size and weeks[it.0].has(it.1) }
-  claim every week, shifts in weeks {
-    every shift in shifts { result.has((week, shift)) }
-  }
-
-  var all = List<(Size, Shift)>()
-  for week, shifts in weeks {
-    for shift in shifts { all.push((week, shift)) }
-  }
-
-  all
-}
-
-// The first week in which a swap breaks a rule, and the stock that it then harms most.
-pub data Harm { week: Size, victim: Shift }
-
-// A swap that's forbidden is harmful, whether or not it would be worthwhile.
-pub type Judgment = worthwhile(Step) | not_worthwhile | harmful(Harm)
+// A swap that's forbidden is harmful, whether or not it would be worthwhile. Its victim is the
+// stock that it harms most, in the first week that it breaks a rule.
+pub type Judgment = worthwhile(Step) | not_worthwhile | harmful(victim: Shift)
 
 // `step` is a swap that follows those above it, and `alone` judges that swap with none of them
 // made. That's none for the first.
@@ -247,8 +231,8 @@ fn try_swap(farm: Farm, surveys: [List<Verdict>], swap: Swap) -> (Judgment, List
   var after = copy farm
   _ = after.swap_stocks(swap)
   outcome = rate_weeks(after)
-  weeks = check_weeks(farm, surveys, swap, after, outcome) catch harm {
-    return (:harmful(harm), outcome)
+  weeks = check_weeks(farm, surveys, swap, after, outcome) catch victim {
+    return (:harmful(victim), outcome)
   }
 
   if not Outlook.after(weeks).improves_on(Outlook.of(surveys)) { return (:not_worthwhile, outcome) }
@@ -274,10 +258,10 @@ fn check_weeks(
     // Each week is a pair of farms that differ by this swap, so the rules for one day apply to it.
     invariant every done in 0..week { spares_all(farm.in_week(done), swap, after.in_week(done)) }
 
-    shifts = follow_stocks(before, swap, outcome[week])
-    if find_victim(shifts) is some(victim) { fail Harm { week, victim } }
+    shifts = follow_stocks(week, before, swap, outcome[week])
+    if find_victim(shifts) is some(victim) { fail victim }
     proof swap_lasts(farm, swap, after, week)
-    proof all_are_spared(farm.in_week(week), swap, after.in_week(week))
+    proof all_are_spared(week, farm.in_week(week), swap, after.in_week(week))
     weeks.push(shifts)
   }
 
@@ -410,22 +394,22 @@ spec fn rescues_the_lowest(before: Farm, after: Farm) -> Bool {
 }
 
 // The checks see only each stock's two figures, and the rules are about the two farms.
-proof fn all_are_spared(before: Farm, swap: Swap, after: Farm) {
+proof fn all_are_spared(week: Week, before: Farm, swap: Swap, after: Farm) {
   require moves_whole_stocks(before, swap, after)
-  require are_allowed(follow_stocks(rate_cages(before), swap, rate_cages(after)))
-  require keep_the_lowest(follow_stocks(rate_cages(before), swap, rate_cages(after)))
+  require are_allowed(follow_stocks(week, rate_cages(before), swap, rate_cages(after)))
+  require keep_the_lowest(follow_stocks(week, rate_cages(before), swap, rate_cages(after)))
   claim spares_all(before, swap, after)
 
-  lowest_is_kept(before, swap, after)
-  well_fish_are_spared(before, swap, after)
+  lowest_is_kept(week, before, swap, after)
+  well_fish_are_spared(week, before, swap, after)
 }
 
-proof fn lowest_is_kept(before: Farm, swap: Swap, after: Farm) {
+proof fn lowest_is_kept(week: Week, before: Farm, swap: Swap, after: Farm) {
   require moves_whole_stocks(before, swap, after)
-  require keep_the_lowest(follow_stocks(rate_cages(before), swap, rate_cages(after)))
+  require keep_the_lowest(follow_stocks(week, rate_cages(before), swap, rate_cages(after)))
   claim spares_the_lowest(before, after)
 
-  spec followed = follow_stocks(rate_cages(before), swap, rate_cages(after))
+  spec followed = follow_stocks(week, rate_cages(before), swap, rate_cages(after))
   prove every was in rate_cages(before) { before.stock_in(was.cage.id) == was.cage.stock }
   prove every now in rate_cages(after) { after.stock_in(now.cage.id) == now.cage.stock }
   prove every low in followed {
@@ -433,12 +417,12 @@ proof fn lowest_is_kept(before: Farm, swap: Swap, after: Farm) {
   }
 }
 
-proof fn well_fish_are_spared(before: Farm, swap: Swap, after: Farm) {
+proof fn well_fish_are_spared(week: Week, before: Farm, swap: Swap, after: Farm) {
   require moves_whole_stocks(before, swap, after)
-  require are_allowed(follow_stocks(rate_cages(before), swap, rate_cages(after)))
+  require are_allowed(follow_stocks(week, rate_cages(before), swap, rate_cages(after)))
   claim spares_well_fish(before, swap, after)
 
-  spec followed = follow_stocks(rate_cages(before), swap, rate_cages(after))
+  spec followed = follow_stocks(week, rate_cages(before), swap, rate_cages(after))
   prove every was in rate_cages(before) { before.stock_in(was.cage.id) == was.cage.stock }
   prove every now in rate_cages(after) { after.stock_in(now.cage.id) == now.cage.stock }
 

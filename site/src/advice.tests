@@ -334,7 +334,7 @@ fn with_only(farm: Farm, swap: Swap) -> Farm {
 
 // In the first week that forbids a swap, the lowest of the stocks that are newly under 4 or 3 mg/L,
 // or under that week's lowest without it.
-fn first_harm(before: Farm, swap: Swap, after: Farm) -> Harm? {
+fn first_victim(before: Farm, swap: Swap, after: Farm) -> Shift? {
   for week in 0..=before.growth.look_ahead {
     (kept, changed) = (before.in_week(week), after.in_week(week))
     if lowest(changed) >= lowest(kept) and not endangers(kept, swap, changed) { continue }
@@ -345,11 +345,11 @@ fn first_harm(before: Farm, swap: Swap, after: Farm) -> Harm? {
       (cage, was, now) = (verdict.cage.id, had[verdict.cage.id], verdict.oxygen())
       is_harmed = now < 400 <= was or now < 300 <= was or now < lowest(kept)
       if is_harmed and (victim is not some(worst) or now < worst.now) {
-        victim = Shift { cage, fish: verdict.cage.stock.fish, was, now }
+        victim = Shift { week, cage, fish: verdict.cage.stock.fish, was, now }
       }
     }
 
-    return Harm { week, victim: victim else panic("a forbidden swap harms some stock") }
+    return victim else panic("a forbidden swap harms some stock")
   }
 
   none
@@ -369,7 +369,7 @@ fn expect_swaps_alone(farm: Farm) {
         expect alone.swap == swap and alone.after == after
       }
       :not_worthwhile => expect cut < 500 and not is_forbidden(farm, swap, after)
-      :harmful(harm) => expect harm == first_harm(farm, swap, after)
+      :harmful(victim) => expect victim == first_victim(farm, swap, after)
     }
   }
 }
@@ -413,6 +413,6 @@ test "nor is one that would do harm alone, however much it cuts the shortfall" {
   after = with_only(farm, suggestion.step.swap)
   expect shortfall(after) < shortfall(farm) - 500
   expect is_forbidden(farm, suggestion.step.swap, after)
-  expect suggestion.alone is some(:harmful(harm))
-    and harm == first_harm(farm, suggestion.step.swap, after)
+  expect suggestion.alone is some(:harmful(victim))
+    and victim == first_victim(farm, suggestion.step.swap, after)
 }

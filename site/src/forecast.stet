@@ -3,6 +3,7 @@ import ./cage { Cage }
 import ./course { Course }
 import ./farm { Farm }
 import ./flow { Flow }
+import ./growth { Week }
 import ./reading { Oxygen, to_oxygen }
 import ./setback { Shift, are_allowed, keep_the_lowest }
 import ./stock { Stock }
@@ -85,7 +86,7 @@ pub fn Forecast.leg_count(self) -> Int {
 
 // What would become of each stock in this week, if the cages at i and j swapped theirs today. Its
 // figures are rounded as a survey's are, so that the two judge a swap alike.
-pub fn Forecast.after_swap(self, week: Size, i: Size, j: Size) -> List<Shift> {
+pub fn Forecast.after_swap(self, week: Week, i: Size, j: Size) -> List<Shift> {
   @shifts_at(@stocked_after(week, i, j), week, i, j)
 }
 
@@ -118,7 +119,7 @@ pub fn Forecast.guess_after_swap(self, i: Size, j: Size) -> List<F64> {
 
 // Finds most forbidden swaps, and never an allowed one, by forecasting only the likeliest victims.
 // The lowest stock before the swap and after it are there to tell whether it could be a rescue.
-pub fn Forecast.rules_out(self, week: Size, i: Size, j: Size) -> Bool {
+pub fn Forecast.rules_out(self, week: Week, i: Size, j: Size) -> Bool {
   levels = @guess_levels(week, i, j)
   stocked = @stocked_after(week, i, j)
   lowest_before = stocked.min_by(k => @oxygen[week][origin(k, i, j)])
@@ -139,7 +140,7 @@ pub fn Forecast.permits(self, shifts: [Shift]) -> Bool {
 }
 
 // The position of each cage that would have fish.
-fn Forecast.stocked_after(self, week: Size, i: Size, j: Size) -> List<Size> {
+fn Forecast.stocked_after(self, week: Week, i: Size, j: Size) -> List<Size> {
   var stocked = List<Size>()
   for k in 0..@cages.size {
     if week < @stays[origin(k, i, j)] { stocked.push(k) }
@@ -148,7 +149,7 @@ fn Forecast.stocked_after(self, week: Size, i: Size, j: Size) -> List<Size> {
   stocked
 }
 
-fn Forecast.shifts_at(self, positions: [Size], week: Size, i: Size, j: Size) -> List<Shift> {
+fn Forecast.shifts_at(self, positions: [Size], week: Week, i: Size, j: Size) -> List<Shift> {
   var worst = List.filled(positions.size, F64.infinity())
   for response in @responses {
     var breaths = copy response.breaths[week]
@@ -165,15 +166,15 @@ fn Forecast.shifts_at(self, positions: [Size], week: Size, i: Size, j: Size) -> 
 }
 
 // For the stock that would be at k, if it had this many mg/L there.
-fn Forecast.shift(self, k: Size, week: Size, i: Size, j: Size, level: F64) -> Shift {
+fn Forecast.shift(self, k: Size, week: Week, i: Size, j: Size, level: F64) -> Shift {
   from = origin(k, i, j)
   fish = @stocks[week][from].fish
-  Shift { cage: @cages[k].id, fish, was: @oxygen[week][from], now: to_oxygen(level) }
+  Shift { week, cage: @cages[k].id, fish, was: @oxygen[week][from], now: to_oxygen(level) }
 }
 
 // The worst mg/L in every cage, if each loss is in proportion to what's breathed. That's right
 // unless a strip runs out of oxygen, and then it's only rough.
-fn Forecast.guess_levels(self, week: Size, i: Size, j: Size) -> List<F64> {
+fn Forecast.guess_levels(self, week: Week, i: Size, j: Size) -> List<F64> {
   var worst = List.filled(@cages.size, F64.infinity())
   for response in @responses {
     added = response.breaths[week][j] - response.breaths[week][i]

@@ -1,7 +1,7 @@
 import ./current { Bearing, Current, Speed }
 import ./farm { Mixing, Swap }
-import ./fixtures { eastward, growing_farm, mixed_farm, row_farm }
-import ./grid { Net, Pen }
+import ./fixtures { eastward, exchanged, growing_farm, mixed_farm, row_farm }
+import ./grid { Net }
 import ./reading { to_milligrams }
 import ./sample { sample_farm }
 import ./setback { follow_stocks }
@@ -15,13 +15,12 @@ fn with_more_currents(take farm: Farm, bearings: [Bearing]) -> Farm {
   farm
 }
 
-// What becomes of each stock, by a full survey, once the cages at i and j have swapped.
-fn survey_after_swap(farm: Farm, i: Size, j: Size) -> List<Shift> {
-  (first, second) = (farm.cages()[i], farm.cages()[j])
-  var swapped = copy farm
-  swapped.set_pen(first.id, Pen { net: first.net, stock: second.stock })
-  swapped.set_pen(second.id, Pen { net: second.net, stock: first.stock })
-  follow_stocks(rate_cages(farm), Swap { first: first.id, second: second.id }, rate_cages(swapped))
+// What becomes of each stock in a week, by a full survey, once the cages at i and j have swapped.
+fn survey_after_swap(today: Farm, i: Size, j: Size, week: Week = 0) -> List<Shift> {
+  farm = today.in_week(week)
+  (first, second) = (farm.cages()[i].id, farm.cages()[j].id)
+  after = exchanged(farm, [(first, second)])
+  follow_stocks(week, rate_cages(farm), Swap { first, second }, rate_cages(after))
 }
 
 test "the forecast of each swap is what a full survey then finds" (
@@ -104,7 +103,7 @@ test "each week's forecast is what a survey of that week finds, and the guess is
   forecast = Forecast(farm)
   for j in 0..6 {
     for i in 0..=j {
-      weeks = List.filled_by(5, week => survey_after_swap(farm.in_week(week), i, j))
+      weeks = List.filled_by(5, week => survey_after_swap(farm, i, j, week: week))
       for week, surveyed in weeks { expect forecast.after_swap(week, i, j) == surveyed }
 
       guessed = forecast.guess_after_swap(i, j)

@@ -1,14 +1,15 @@
 // A swap that helps the farm as a whole can still put some of its fish in danger.
 import ./cage { CageId }
 import ./farm { Farm, Swap }
+import ./growth { Week }
 import ./reading { Oxygen }
 import ./survey { Verdict, rate, rate_cages }
 
 // What a rescue has to add to the farm's lowest figure.
 const least_rescue = 10
 
-// What a change does to one stock. `cage` is where the fish are afterwards.
-pub data Shift { cage: CageId, fish: Int, was: Oxygen, now: Oxygen }
+// What a change does to one stock in one week. `cage` is where the fish are afterwards.
+pub data Shift { week: Week, cage: CageId, fish: Int, was: Oxygen, now: Oxygen }
 
 // Whether the stock is newly Low or newly Critical.
 pub fn Shift.is_setback(self) -> Bool {
@@ -17,8 +18,8 @@ pub fn Shift.is_setback(self) -> Bool {
   rate(@now) is :critical | :low and Int(rate(@now)) < Int(rate(@was))
 }
 
-// What a swap does to each stock, whether or not it's moved.
-pub fn follow_stocks(before: [Verdict], swap: Swap, after: [Verdict]) -> List<Shift> {
+// What a swap does to each stock, whether or not it's moved. Both surveys are of `week`.
+pub fn follow_stocks(week: Week, before: [Verdict], swap: Swap, after: [Verdict]) -> List<Shift> {
   claim every now in after {
     not now.has_fish() or any shift in result {
       shift.now == now.oxygen() and any was in before {
@@ -35,7 +36,7 @@ pub fn follow_stocks(before: [Verdict], swap: Swap, after: [Verdict]) -> List<Sh
     }
   }
 
-  claim end_as(result, after)
+  claim end_as(result, week, after)
 
   after.filter(it => it.has_fish()).map(now => {
     cage = now.cage.id
@@ -48,17 +49,17 @@ pub fn follow_stocks(before: [Verdict], swap: Swap, after: [Verdict]) -> List<Sh
     }
 
     was = before.first_where(it => it.cage.id == origin) else panic("a swap adds no cage")
-    Shift { cage, fish: now.cage.stock.fish, was: was.oxygen(), now: now.oxygen() }
+    Shift { week, cage, fish: now.cage.stock.fish, was: was.oxygen(), now: now.oxygen() }
   })
 }
 
-// The shifts end in just this survey's stocked cages, with its figures.
-pub spec fn end_as(shifts: [Shift], after: [Verdict]) -> Bool {
+// The shifts are of this week, and end in just its survey's stocked cages, with its figures.
+pub spec fn end_as(shifts: [Shift], week: Int, after: [Verdict]) -> Bool {
   (every now in after {
     not now.has_fish() or any it in shifts { it.cage == now.cage.id and it.now == now.oxygen() }
   })
     and every it in shifts {
-      any now in after {
+      it.week == week and any now in after {
         now.has_fish() and it.cage == now.cage.id and it.now == now.oxygen()
       }
     }

@@ -11,7 +11,7 @@ fn falls_into_danger(before: Farm, after: Farm) -> List<Shift> {
     fish = now.cage.stock.fish
     was = rate_cages(before).first_where(it => it.cage.stock.fish == fish) else panic("it's lost")
     if [400, 300].any(limit => now.oxygen() < limit <= was.oxygen()) {
-      falls.push(Shift { cage: now.cage.id, fish, was: was.oxygen(), now: now.oxygen() })
+      falls.push(Shift { week: 0, cage: now.cage.id, fish, was: was.oxygen(), now: now.oxygen() })
     }
   }
 
@@ -27,7 +27,7 @@ test "every stock that a swap leaves newly Low or Critical is found, and no othe
   var farm = mixed_farm(stocks, toward, mixing)
   farm.currents[0].speed = 1.0
   for step in suggestions_for(farm).map(it => it.step) {
-    expect follow_stocks(rate_cages(farm), step.swap, rate_cages(step.after))
+    expect follow_stocks(0, rate_cages(farm), step.swap, rate_cages(step.after))
         .filter(it => it.is_setback())
       == falls_into_danger(farm, step.after)
     farm = step.after
@@ -36,7 +36,7 @@ test "every stock that a swap leaves newly Low or Critical is found, and no othe
 
 // Each pair is a stock's figure before a swap, and after it.
 fn allows(stocks: [(Oxygen, Oxygen)]) -> Bool {
-  are_allowed(stocks.map(it => Shift { cage: a(1), fish: 1, was: it.0, now: it.1 }))
+  are_allowed(stocks.map(it => Shift { week: 0, cage: a(1), fish: 1, was: it.0, now: it.1 }))
 }
 
 test "a stock may fall within its rating, or to Watch, or rise to Low" {
@@ -58,7 +58,7 @@ test "nothing may leave a stock newly Critical" {
 
 // Each has a stock's cage after a swap, and its figures before and after.
 fn victim_of(stocks: [(CageId, Oxygen, Oxygen)]) -> CageId? {
-  find_victim(stocks.map(it => Shift { cage: it.0, fish: 1, was: it.1, now: it.2 }))?.cage
+  find_victim(stocks.map(it => Shift { week: 0, cage: it.0, fish: 1, was: it.1, now: it.2 }))?.cage
 }
 
 test "a forbidden swap's victim is the harmed stock that ends lowest, and an allowed one has none" {

@@ -16,8 +16,8 @@ const step_degrees = 15
 // there's no room for it at this heading. `shaded` is the lowest cage that the heading shades.
 pub data Trial { heading: Bearing, lowest: Oxygen? = none, shaded: Shift? = none }
 
-// A heading that looks better, but that does this harm in some week.
-pub data Veto { heading: Bearing, week: Week, harm: Shift }
+// A heading that looks better, but that harms this stock in another week.
+pub data Veto { heading: Bearing, victim: Shift }
 
 // The trials are of one week, and `has_higher` says if any beats the grid's lowest figure then.
 // `offer` is the heading to recommend, if there's one, and `vetoes` has those that it passes over
@@ -36,8 +36,10 @@ pub fn try_headings(farm: Farm, letter: Letter, shown_week: Week = 0) -> Dial {
 
   shown = farm.in_week(shown_week)
   before = rate_cages(shown)
-  trials =
-    List.filled_by(360 / step_degrees, i => try_heading(shown, before, letter, i * step_degrees))
+  trials = List.filled_by(360 / step_degrees, i => {
+    try_heading(shown_week, shown, before, letter, i * step_degrees)
+  })
+
   present = worst_off(before.filter(it => it.cage.id.grid == letter))?.oxygen() else 0
   higher = trials.filter(it => (it.lowest else 0) > present)
   helpful = higher.filter(it => it.shaded is none)
@@ -51,10 +53,10 @@ pub fn try_headings(farm: Farm, letter: Letter, shown_week: Week = 0) -> Dial {
     after = turned(farm, letter, trial.heading) else continue
 
     // The week that ruled out the last heading is the likeliest to rule out this one.
-    (week, harm) = find_harmful_week(farm, surveys, letter, after, vetoes.last()?.week else 0)
+    victim = find_victim(farm, surveys, letter, after, vetoes.last()?.victim.week else 0)
       else return Dial { trials, has_higher: true, offer: trial, vetoes }
 
-    vetoes.push(Veto { heading: trial.heading, week, harm })
+    vetoes.push(Veto { heading: trial.heading, victim })
   }
 
   Dial { trials, has_higher: true, vetoes }
@@ -68,7 +70,14 @@ fn turned(farm: Farm, letter: Letter, heading: Bearing) -> Farm? {
   after
 }
 
-fn try_heading(farm: Farm, before: [Verdict], letter: Letter, heading: Bearing) -> Trial {
+// `farm` is the plan as it is in `week`, and `before` is its survey.
+fn try_heading(
+  week: Week,
+  farm: Farm,
+  before: [Verdict],
+  letter: Letter,
+  heading: Bearing,
+) -> Trial {
   floor = worst_off(before)?.oxygen() else return Trial { heading }
   after = turned(farm, letter, heading) else return Trial { heading }
   cages = after.cages()
@@ -77,7 +86,7 @@ fn try_heading(farm: Farm, before: [Verdict], letter: Letter, heading: Bearing) 
   shifts = before.filter(it => it.has_fish() and it.cage.id.grid != letter).filter_map(was => {
     // Only a current that comes through the turned grid can have got worse.
     through = flows.filter(flow => own.any(it => flow.is_upstream(it, was.cage)))
-    shift_to(was, try through.map(flow => Reading.of(was.cage, cages, flow).oxygen).min())
+    shift_to(week, was, try through.map(flow => Reading.of(was.cage, cages, flow).oxygen).min())
   })
 
   Trial {
@@ -87,34 +96,33 @@ fn try_heading(farm: Farm, before: [Verdict], letter: Letter, heading: Bearing) 
   }
 }
 
-fn shift_to(was: Verdict, now: Oxygen) -> Shift {
-  Shift { cage: was.cage.id, fish: was.cage.stock.fish, was: was.oxygen(), now }
+fn shift_to(week: Week, was: Verdict, now: Oxygen) -> Shift {
+  Shift { week, cage: was.cage.id, fish: was.cage.stock.fish, was: was.oxygen(), now }
 }
 
-// Looks at the week that's `likeliest`, and then at the others in order.
-fn find_harmful_week(
+// A stock that a turn harms. This looks in the week that's `likeliest`, and then in the others in
+// order.
+fn find_victim(
   farm: Farm,
   surveys: [List<Verdict>],
   letter: Letter,
   after: Farm,
   likeliest: Week,
-) -> (Week, Shift)? {
+) -> Shift? {
   proved require are_surveys_of(surveys, farm)
   claim if result is none { is_harmless(farm, letter, after) }
 
-  if find_harm(surveys[likeliest], letter, rate_cages(after.in_week(likeliest))) is some(harm) {
-    return (likeliest, harm)
-  }
-
+  suspect =
+    find_victim_in(likeliest, surveys[likeliest], letter, rate_cages(after.in_week(likeliest)))
+  if suspect is not none { return suspect }
   for week, before in surveys {
     invariant every done in 0..week {
       is_unharmed(surveys[done], letter, rate_cages(after.in_week(done)))
     }
 
     if week == likeliest { continue }
-    if find_harm(before, letter, rate_cages(after.in_week(week))) is some(harm) {
-      return (week, harm)
-    }
+    victim = find_victim_in(week, before, letter, rate_cages(after.in_week(week)))
+    if victim is not none { return victim }
   }
 
   prove every week in 0..=farm.growth.look_ahead {
@@ -133,7 +141,7 @@ fn find_harmful_week(
 }
 
 // The lowest cage that a turn shades, or leaves below the farm's lowest.
-fn find_harm(before: [Verdict], letter: Letter, after: [Verdict]) -> Shift? {
+fn find_victim_in(week: Week, before: [Verdict], letter: Letter, after: [Verdict]) -> Shift? {
   claim if result is none { is_unharmed(before, letter, after) }
 
   stocked = after.filter(it => it.has_fish())
@@ -141,7 +149,7 @@ fn find_harm(before: [Verdict], letter: Letter, after: [Verdict]) -> Shift? {
   lowest = worst_off(before) else panic("a turn adds no fish")
   shifts = stocked.map(now => {
     was = before.first_where(it => it.cage.id == now.cage.id) else panic("a turn adds no cage")
-    shift_to(was, now.oxygen())
+    shift_to(week, was, now.oxygen())
   })
 
   harms =

@@ -86,7 +86,9 @@ fn expect_right_dial(today: Farm, letter: Letter, week: Week = 0) {
 
   expect dial.offer?.heading == best and dial.has_higher == has_higher
   expect dial.vetoes.map(it => Int(it.heading)) == passed_over
-  expect dial.vetoes.all(it => it.week != week and does_harm(today, letter, it.heading, it.week))
+  for veto in dial.vetoes {
+    expect veto.victim.week != week and does_harm(today, letter, veto.heading, veto.victim.week)
+  }
 }
 
 test "the dial agrees with a full survey of every heading" (

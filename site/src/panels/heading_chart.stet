@@ -84,10 +84,10 @@ pub view HeadingChart(letter: Letter, heading: Bearing) {
 }
 
 fn veto_text(vetoes: [Veto]) -> Text {
-  (best, harm) = (vetoes[0], vetoes[0].harm)
+  (heading, victim) = (vetoes[0].heading, vetoes[0].victim)
   others = vetoes[1..].map(it => "{it.heading}°").join(", ")
-  "Another week rules out {best.heading}°: in week {best.week}, {harm.cage.name()} would drop "
-    + "from {oxygen_text(harm.was)} to {oxygen_text(harm.now)} mg/L."
+  "Another week rules out {heading}°: in week {victim.week}, {victim.cage.name()} would drop "
+    + "from {oxygen_text(victim.was)} to {oxygen_text(victim.now)} mg/L."
     + if others.is_empty() { "" } else { " Also ruled out: {others}." }
 }
 

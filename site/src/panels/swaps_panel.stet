@@ -57,24 +57,22 @@ view SwapCard(number: Int, step: Step, alone: Judgment?) {
     <Move after={step.after} from={step.swap.first} to={step.swap.second}/>
     <Move after={step.after} from={step.swap.second} to={step.swap.first}/>
     <p class="outcome">"Then " <Outcome step={step}/></p>
-    for (week, setback) in step.setbacks() key setback.cage.name() {
-      <p class="setback danger">{warning(week, setback)}</p>
+    for setback in step.setbacks() key setback.cage.name() {
+      <p class="setback danger">{warning(setback)}</p>
     }
     if alone is some(judgment) {
       <div class="alone">
         match judgment {
           :worthwhile(only) => {
             <p>"Alone, " <Outcome step={only}/></p>
-            for (week, setback) in only.setbacks() key setback.cage.name() {
-              <p class="danger">"Alone, {warning(week, setback)}"</p>
+            for setback in only.setbacks() key setback.cage.name() {
+              <p class="danger">"Alone, {warning(setback)}"</p>
             }
             <MakeButton step={only}>"Make only swap {number}"</MakeButton>
           }
           :not_worthwhile => <p class="muted">"Only worth making after the swaps above."</p>
-          :harmful(harm) => {
-            <p class="danger">
-              "Don't make this alone: {warning(harm.week, harm.victim, verb: "would drop")}"
-            </p>
+          :harmful(victim) => {
+            <p class="danger">"Don't make this alone: {warning(victim, verb: "would drop")}"</p>
           }
         }
       </div>
@@ -94,16 +92,16 @@ view MakeButton(step: Step, children: view(), is_primary: Bool = false) {
 }
 
 view Outcome(step: Step) {
-  if step.lowest() is some((week, lowest)) {
+  if step.lowest() is some(lowest) {
     "the lowest is "
     <Level oxygen={lowest.now}/>
-    "{when(week)}, with {step.ever_short().with_noun("cage", "cages")} short."
+    "{when(lowest.week)}, with {step.ever_short().with_noun("cage", "cages")} short."
   }
 }
 
-fn warning(week: Int, setback: Shift, verb: Str = "drop") -> Text {
+fn warning(setback: Shift, verb: Str = "drop") -> Text {
   figures = "from {oxygen_text(setback.was)} to {oxygen_text(setback.now)}"
-  "{setback.fish.with_commas()} fish {verb} {figures}{when(week)}, in {setback.cage.name()}."
+  "{setback.fish.with_commas()} fish {verb} {figures}{when(setback.week)}, in {setback.cage.name()}."
 }
 
 fn when(week: Int) -> Text {
