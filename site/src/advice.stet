@@ -5,7 +5,7 @@ import ./forecast { Forecast }
 import ./growth { Week }
 import ./reading { Oxygen, to_milligrams }
 import ./setback {
-  Shift, are_allowed, end_as, find_victim, follow_stocks, goes_to, keep_the_lowest,
+  Shift, end_as, find_victim, follow_stocks, goes_to, is_allowed, keep_the_lowest, spare_well_fish,
   spares_the_lowest,
 }
 import ./survey { Rating, Surveyed, Verdict, are_surveys_of, rate, rate_cages, rate_weeks }
@@ -235,7 +235,8 @@ fn try_swap(farm: Farm, surveys: [List<Verdict>], swap: Swap) -> (Judgment, List
     return (:harmful(victim), outcome)
   }
 
-  if not Outlook.after(weeks).improves_on(Outlook.of(surveys)) { return (:not_worthwhile, outcome) }
+  relief = Outlook.of(surveys).strain - Outlook.after(weeks).strain
+  if not is_worthwhile(relief) { return (:not_worthwhile, outcome) }
   (:worthwhile(Step { swap, after, weeks }), outcome)
 }
 
@@ -283,11 +284,12 @@ fn shortlist(farm: Farm, made: [Swap], legs: Int = max_legs) -> List<Swap> {
 
     if tries_left == 0 { break }
 
-    // A forbidden swap doesn't use up a try, so that it can't crowd out an allowed one.
-    weeks = allowed_weeks(forecast, candidate.i, candidate.j) else continue
+    weeks = forecast_weeks(forecast, candidate.i, candidate.j) else continue
     tries_left -= 1
-    outlook = Outlook.after(weeks)
-    if outlook.improves_on(now) { found.push((candidate.swap, outlook.strain)) }
+    strain = Outlook.after(weeks).strain
+    if is_worthwhile(now.strain - strain) and weeks.all(shifts => is_allowed(shifts)) {
+      found.push((candidate.swap, strain))
+    }
   }
 
   found.sort_by(entry => entry.1)
@@ -302,20 +304,27 @@ fn tries(forecast: Forecast, legs: Int) -> Int {
   legs * paid_weeks / (forecast.leg_count() * weeks)
 }
 
-// The forecast of a swap in each week, or none if some week forbids it.
-fn allowed_weeks(forecast: Forecast, i: Size, j: Size) -> List<List<Shift>>? {
+// The forecast of a swap in each week, or none if some week shows that it doesn't count as a try.
+fn forecast_weeks(forecast: Forecast, i: Size, j: Size) -> List<List<Shift>>? {
   for week in 0..forecast.week_count() {
-    if forecast.rules_out(week, i, j) { return none }
+    if not counts_as_a_try(forecast, forecast.suspects(week, i, j)) { return none }
   }
 
   var weeks = List<List<Shift>>()
   for week in 0..forecast.week_count() {
     shifts = forecast.after_swap(week, i, j)
-    if not forecast.permits(shifts) { return none }
+    if not counts_as_a_try(forecast, shifts) { return none }
     weeks.push(shifts)
   }
 
   weeks
+}
+
+// A forbidden swap doesn't use up a try, so that it can't crowd out an allowed one. The exception
+// is one that only lowers the farm's lowest, with no look-ahead. That decides how far the search of
+// a large farm goes, and never what's allowed.
+fn counts_as_a_try(forecast: Forecast, shifts: [Shift]) -> Bool {
+  if forecast.week_count() == 1 { spare_well_fish(shifts) } else { is_allowed(shifts) }
 }
 
 // `i` and `j` are the positions of the swap's cages in the forecast.
@@ -396,7 +405,7 @@ spec fn rescues_the_lowest(before: Farm, after: Farm) -> Bool {
 // The checks see only each stock's two figures, and the rules are about the two farms.
 proof fn all_are_spared(week: Week, before: Farm, swap: Swap, after: Farm) {
   require moves_whole_stocks(before, swap, after)
-  require are_allowed(follow_stocks(week, rate_cages(before), swap, rate_cages(after)))
+  require spare_well_fish(follow_stocks(week, rate_cages(before), swap, rate_cages(after)))
   require keep_the_lowest(follow_stocks(week, rate_cages(before), swap, rate_cages(after)))
   claim spares_all(before, swap, after)
 
@@ -419,7 +428,7 @@ proof fn lowest_is_kept(week: Week, before: Farm, swap: Swap, after: Farm) {
 
 proof fn well_fish_are_spared(week: Week, before: Farm, swap: Swap, after: Farm) {
   require moves_whole_stocks(before, swap, after)
-  require are_allowed(follow_stocks(week, rate_cages(before), swap, rate_cages(after)))
+  require spare_well_fish(follow_stocks(week, rate_cages(before), swap, rate_cages(after)))
   claim spares_well_fish(before, swap, after)
 
   spec followed = follow_stocks(week, rate_cages(before), swap, rate_cages(after))

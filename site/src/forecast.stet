@@ -5,7 +5,7 @@ import ./farm { Farm }
 import ./flow { Flow }
 import ./growth { Week }
 import ./reading { Oxygen, to_oxygen }
-import ./setback { Shift, are_allowed, keep_the_lowest }
+import ./setback { Shift }
 import ./stock { Stock }
 
 // The mg an hour that a couple of fish breathe.
@@ -117,9 +117,9 @@ pub fn Forecast.guess_after_swap(self, i: Size, j: Size) -> List<F64> {
   @stocked_after(0, i, j).map(k => max(worst[k], 0.0))
 }
 
-// Finds most forbidden swaps, and never an allowed one, by forecasting only the likeliest victims.
-// The lowest stock before the swap and after it are there to tell whether it could be a rescue.
-pub fn Forecast.rules_out(self, week: Week, i: Size, j: Size) -> Bool {
+// The part of `after_swap` that's about the likeliest victims, which is far quicker. A rule that's
+// broken here is broken in the whole, since this has the lowest stock before the swap and after it.
+pub fn Forecast.suspects(self, week: Week, i: Size, j: Size) -> List<Shift> {
   levels = @guess_levels(week, i, j)
   stocked = @stocked_after(week, i, j)
   lowest_before = stocked.min_by(k => @oxygen[week][origin(k, i, j)])
@@ -130,13 +130,7 @@ pub fn Forecast.rules_out(self, week: Week, i: Size, j: Size) -> Bool {
     k == i or k == j or k == victim or k == lowest_before or k == lowest_after
   })
 
-  not @permits(@shifts_at(suspects, week, i, j))
-}
-
-// Whether a swap may do this in one week. The lowest figure over all the weeks is judged later,
-// with how much the swap helps, and with no look-ahead that's all there is to judge.
-pub fn Forecast.permits(self, shifts: [Shift]) -> Bool {
-  are_allowed(shifts) and (@week_count() == 1 or keep_the_lowest(shifts))
+  @shifts_at(suspects, week, i, j)
 }
 
 // The position of each cage that would have fish.

@@ -1,10 +1,9 @@
 import ./current { Bearing, Current, Speed }
 import ./farm { Mixing, Swap }
-import ./fixtures { eastward, exchanged, growing_farm, mixed_farm, row_farm }
+import ./fixtures { calm_sample, eastward, exchanged, growing_farm, mixed_farm, row_farm }
 import ./grid { Net }
 import ./reading { to_milligrams }
-import ./sample { sample_farm }
-import ./setback { follow_stocks }
+import ./setback { follow_stocks, is_allowed, spare_well_fish }
 import ./survey { rate_cages }
 
 fn with_more_currents(take farm: Farm, bearings: [Bearing]) -> Farm {
@@ -63,33 +62,32 @@ test "the forecast for water that runs dry is no oxygen, and never less" {
   expect Forecast(row_farm([2_000_000, 2_000_000, 1])).after_swap(0, 0, 1)[2].now == 0
 }
 
-// Whether `rules_out` says so of each swap, and whether a full survey does.
-fn forbidden_swaps(farm: Farm) -> List<(Bool, Bool)> {
+// Whether each swap breaks a rule by its suspects, and whether it does by a full survey.
+fn broken_by_each_swap(farm: Farm, rule: fn([Shift]) -> Bool) -> List<(Bool, Bool)> {
   forecast = Forecast(farm)
   var answers = List<(Bool, Bool)>()
   for j in 0..forecast.cages.size {
     for i in 0..j {
-      answers.push((forecast.rules_out(0, i, j), not are_allowed(survey_after_swap(farm, i, j))))
+      answers.push((not rule(forecast.suspects(0, i, j)), not rule(survey_after_swap(farm, i, j))))
     }
   }
 
   answers
 }
 
-test "no swap that's allowed is ruled out" (
+test "a swap's suspects never break a rule that the whole swap keeps" (
   pens: [(u8, u8, Net); 6],
   toward: Bearing,
   mixing: Mixing,
 ) {
   var farm = mixed_farm(pens, toward, mixing)
   farm.currents[0].speed = each(0.5, 2.0)
-  expect not forbidden_swaps(farm).has((true, false))
+  expect not broken_by_each_swap(farm, spare_well_fish).has((true, false))
+  expect not broken_by_each_swap(farm, is_allowed).has((true, false))
 }
 
-test "on the sample farm, just the forbidden swaps are ruled out" {
-  var farm = copy sample_farm
-  farm.currents[0].speed = each(1.0, 1.5, 3.5)
-  answers = forbidden_swaps(farm)
+test "on the sample farm, the suspects show every swap that endangers well fish, and no other" {
+  answers = broken_by_each_swap(calm_sample(each(1.0, 1.5, 3.5)), spare_well_fish)
   expect answers.has((true, true)) and answers.all(it => it.0 == it.1)
 }
 

@@ -1,4 +1,4 @@
-// A swap that helps the farm as a whole can still put some of its fish in danger.
+// The rules on harm. A swap or a turn that helps the farm as a whole can still endanger some fish.
 import ./cage { CageId }
 import ./farm { Farm, Swap }
 import ./growth { Week }
@@ -72,8 +72,11 @@ pub spec fn goes_to(swap: Swap, from: CageId, to: CageId) -> Bool {
     or (from == to and from != swap.first and from != swap.second)
 }
 
-// A swap may leave no stock newly Critical, and may leave some newly Low only as a rescue.
-pub fn are_allowed(shifts: [Shift]) -> Bool {
+// Whether a swap may do this in one week. It has to be allowed in every week.
+pub fn is_allowed(shifts: [Shift]) -> Bool { spare_well_fish(shifts) and keep_the_lowest(shifts) }
+
+// Whether no stock is newly Critical, and none is newly Low except in a rescue.
+pub fn spare_well_fish(shifts: [Shift]) -> Bool {
   spec rescues = any low in shifts {
     low.was < 300 and every it in shifts { it.now >= low.was + 10 }
   }
@@ -97,13 +100,19 @@ pub fn keep_the_lowest(shifts: [Shift]) -> Bool {
   shifts.all(it => it.now >= lowest)
 }
 
-// If a swap may not do this, the lowest of the stocks that it leaves newly Low, newly Critical or
-// below the lowest before it. Of equals, that's the first by grid and number.
+// The stock that a swap harms most, if it isn't allowed.
 pub fn find_victim(shifts: [Shift]) -> Shift? {
-  claim (result is none) == (are_allowed(shifts) and keep_the_lowest(shifts))
+  claim (result is none) == (spare_well_fish(shifts) and keep_the_lowest(shifts))
 
-  if are_allowed(shifts) and keep_the_lowest(shifts) { return none }
+  if is_allowed(shifts) { return none }
   lowest = shifts.min_by(it => it.was)?.was else panic("only a swap with fish can be forbidden")
+  most_harmed(shifts, lowest)
+}
+
+// A stock is harmed if it's newly Low or Critical, or below `lowest`, which is the farm's lowest
+// figure before the change. This is the one that ends lowest, and of equals the first by grid and
+// number.
+pub fn most_harmed(shifts: [Shift], lowest: Oxygen) -> Shift? {
   harmed = shifts.filter(it => it.is_setback() or it.now < lowest)
   harmed.min_by(it => (it.now, it.cage.grid, it.cage.index))
 }

@@ -35,9 +35,11 @@ test "every stock that a swap leaves newly Low or Critical is found, and no othe
 }
 
 // Each pair is a stock's figure before a swap, and after it.
-fn allows(stocks: [(Oxygen, Oxygen)]) -> Bool {
-  are_allowed(stocks.map(it => Shift { week: 0, cage: a(1), fish: 1, was: it.0, now: it.1 }))
+fn shifts_of(stocks: [(Oxygen, Oxygen)]) -> List<Shift> {
+  stocks.map(it => Shift { week: 0, cage: a(1), fish: 1, was: it.0, now: it.1 })
 }
+
+fn allows(stocks: [(Oxygen, Oxygen)]) -> Bool { is_allowed(shifts_of(stocks)) }
 
 test "a stock may fall within its rating, or to Watch, or rise to Low" {
   expect allows([]) and allows([(600, 400), (399, 300), (299, 100), (100, 300)])
@@ -54,6 +56,11 @@ test "a rescue lifts a Critical lowest figure by 0.10, and only it may leave a s
 test "nothing may leave a stock newly Critical" {
   expect allows([(100, 290), (500, 300)])
   expect not allows([(100, 290), (each(300, 500), 299)])
+}
+
+test "no stock may end below the lowest figure, even if its rating stays the same" {
+  expect allows([(450, 460), (490, 450)]) and not allows([(450, 460), (490, 449)])
+  expect spare_well_fish(shifts_of([(450, 460), (490, 449)]))
 }
 
 // Each has a stock's cage after a swap, and its figures before and after.

@@ -7,7 +7,7 @@ import ./flow { Flow }
 import ./growth { Week }
 import ./mooring { Mooring }
 import ./reading { Oxygen, Reading }
-import ./setback { Shift, spares_the_lowest }
+import ./setback { Shift, most_harmed, spares_the_lowest }
 import ./survey { Verdict, are_surveys_of, rate_cages, rate_weeks, worst_off }
 
 const step_degrees = 15
@@ -92,7 +92,7 @@ fn try_heading(
   Trial {
     heading,
     lowest: worst_off(own.map(it => Verdict.of(it, cages, after)))?.oxygen(),
-    shaded: shifts.filter(it => it.is_setback() or it.now < floor).min_by(it => it.now),
+    shaded: most_harmed(shifts, floor),
   }
 }
 
@@ -146,15 +146,14 @@ fn find_victim_in(week: Week, before: [Verdict], letter: Letter, after: [Verdict
 
   stocked = after.filter(it => it.has_fish())
   if stocked.is_empty() { return none }
-  lowest = worst_off(before) else panic("a turn adds no fish")
+  lowest = worst_off(before)?.oxygen() else panic("a turn adds no fish")
   shifts = stocked.map(now => {
     was = before.first_where(it => it.cage.id == now.cage.id) else panic("a turn adds no cage")
     shift_to(week, was, now.oxygen())
   })
 
-  harms =
-    shifts.filter(it => it.now < lowest.oxygen() or (it.cage.grid != letter and it.is_setback()))
-  harms.min_by(it => it.now)
+  // The turned grid's own stocks may be newly Low or Critical.
+  most_harmed(shifts.filter(it => it.cage.grid != letter or it.now < lowest), lowest)
 }
 
 // The rules hold in each week, against that same week without the turn.
