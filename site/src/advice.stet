@@ -2,12 +2,9 @@
 import ./cage { CageId }
 import ./farm { Farm, Swap, is_safe_restocking, moves_whole_stocks, swap_lasts }
 import ./forecast { Forecast }
-import ./growth { Week }
+import ./harmless { all_are_spared, is_harmless_swap, swap_spares_all }
 import ./reading { Oxygen, to_milligrams }
-import ./setback {
-  Shift, end_as, find_victim, follow_stocks, goes_to, is_allowed, keep_the_lowest, spare_well_fish,
-  spares_the_lowest,
-}
+import ./setback { Shift, are_setbacks_allowed, end_as, find_victim, follow_stocks, is_allowed }
 import ./survey { Rating, Surveyed, Verdict, are_surveys_of, rate, rate_cages, rate_weeks }
 
 // Moving fish stresses them and takes a crew's day, so only a few worthwhile swaps are suggested.
@@ -152,7 +149,11 @@ pub fn suggest_swaps(today: Surveyed) -> List<Suggestion> {
   }
 
   claim every i, it in result {
-    is_harmless(if i == 0 { farm } else { result[i - 1].step.after }, it.step.swap, it.step.after)
+    is_harmless_swap(
+      if i == 0 { farm } else { result[i - 1].step.after },
+      it.step.swap,
+      it.step.after,
+    )
   }
 
   // A swap that's made alone keeps the same rules, against today's plan.
@@ -161,7 +162,7 @@ pub fn suggest_swaps(today: Surveyed) -> List<Suggestion> {
       alone.swap == it.step.swap
         and moves_whole_stocks(farm, alone.swap, alone.after)
         and is_safe_restocking(farm, alone.after)
-        and is_harmless(farm, alone.swap, alone.after)
+        and is_harmless_swap(farm, alone.swap, alone.after)
     }
   }
 
@@ -169,7 +170,7 @@ pub fn suggest_swaps(today: Surveyed) -> List<Suggestion> {
   claim every i, it in result {
     i == 0
       or it.alone is some(:worthwhile(_) | :harmful(_))
-      or is_harmless(farm, it.step.swap, swapped(farm, it.step.swap))
+      or is_harmless_swap(farm, it.step.swap, swapped(farm, it.step.swap))
   }
 
   var found = List<Suggestion>()
@@ -202,7 +203,7 @@ fn best_step(farm: Farm, surveys: [List<Verdict>], made: [Swap]) -> (Step, List<
   }
 
   claim if result is some((step, _)) {
-    is_new(step.swap, made) and is_harmless(farm, step.swap, step.after)
+    is_new(step.swap, made) and is_harmless_swap(farm, step.swap, step.after)
   }
 
   if not is_worthwhile(Outlook.of(surveys).strain) { return none }
@@ -222,11 +223,11 @@ fn try_swap(farm: Farm, surveys: [List<Verdict>], swap: Swap) -> (Judgment, List
     step.swap == swap
       and is_safe_restocking(farm, step.after)
       and moves_whole_stocks(farm, swap, step.after)
-      and is_harmless(farm, swap, step.after)
+      and is_harmless_swap(farm, swap, step.after)
       and are_surveys_of(result.1, step.after)
   }
 
-  claim if result.0 is :not_worthwhile { is_harmless(farm, swap, swapped(farm, swap)) }
+  claim if result.0 is :not_worthwhile { is_harmless_swap(farm, swap, swapped(farm, swap)) }
 
   var after = copy farm
   _ = after.swap_stocks(swap)
@@ -251,13 +252,15 @@ fn check_weeks(
   proved require moves_whole_stocks(farm, swap, after)
   proved require are_surveys_of(surveys, farm) and are_surveys_of(outcome, after)
   claim if succeeds {
-    is_harmless(farm, swap, after) and are_figures_of(result, after)
+    is_harmless_swap(farm, swap, after) and are_figures_of(result, after)
   }
 
   var weeks = List<List<Shift>>()
   for week, before in surveys {
     // Each week is a pair of farms that differ by this swap, so the rules for one day apply to it.
-    invariant every done in 0..week { spares_all(farm.in_week(done), swap, after.in_week(done)) }
+    invariant every done in 0..week {
+      swap_spares_all(farm.in_week(done), swap, after.in_week(done))
+    }
 
     shifts = follow_stocks(week, before, swap, outcome[week])
     if find_victim(shifts) is some(victim) { fail victim }
@@ -324,7 +327,7 @@ fn forecast_weeks(forecast: Forecast, i: Size, j: Size) -> List<List<Shift>>? {
 // is one that only lowers the farm's lowest, with no look-ahead. That decides how far the search of
 // a large farm goes, and never what's allowed.
 fn counts_as_a_try(forecast: Forecast, shifts: [Shift]) -> Bool {
-  if forecast.week_count() == 1 { spare_well_fish(shifts) } else { is_allowed(shifts) }
+  if forecast.week_count() == 1 { are_setbacks_allowed(shifts) } else { is_allowed(shifts) }
 }
 
 // `i` and `j` are the positions of the swap's cages in the forecast.
@@ -367,77 +370,4 @@ spec fn are_separate(a: Swap, b: Swap) -> Bool {
 
 spec fn is_new(swap: Swap, made: [Swap]) -> Bool {
   swap.first != swap.second and every earlier in made { are_separate(earlier, swap) }
-}
-
-// The rules hold in each week, against that same week without the swap.
-spec fn is_harmless(before: Farm, swap: Swap, after: Farm) -> Bool {
-  opaque
-  every week in 0..=before.growth.look_ahead {
-    spares_all(before.in_week(week), swap, after.in_week(week))
-  }
-}
-
-spec fn spares_all(before: Farm, swap: Swap, after: Farm) -> Bool {
-  opaque
-  spares_the_lowest(before, after) and spares_well_fish(before, swap, after)
-}
-
-// No stock is newly under 3 mg/L, or newly under 4 except in a rescue, whether or not it's moved.
-spec fn spares_well_fish(before: Farm, swap: Swap, after: Farm) -> Bool {
-  every now in rate_cages(after) {
-    not now.has_fish() or any was in rate_cages(before) {
-      goes_to(swap, was.cage.id, now.cage.id)
-        and not (now.oxygen() < 300 <= was.oxygen())
-        and (not (now.oxygen() < 400 <= was.oxygen()) or rescues_the_lowest(before, after))
-    }
-  }
-}
-
-// Some fish were under 3 mg/L, and now all fish have at least 0.10 more than those had.
-spec fn rescues_the_lowest(before: Farm, after: Farm) -> Bool {
-  any was in rate_cages(before) {
-    was.has_fish()
-      and was.oxygen() < 300
-      and every now in rate_cages(after) { not now.has_fish() or now.oxygen() >= was.oxygen() + 10 }
-  }
-}
-
-// The checks see only each stock's two figures, and the rules are about the two farms.
-proof fn all_are_spared(week: Week, before: Farm, swap: Swap, after: Farm) {
-  require moves_whole_stocks(before, swap, after)
-  require spare_well_fish(follow_stocks(week, rate_cages(before), swap, rate_cages(after)))
-  require keep_the_lowest(follow_stocks(week, rate_cages(before), swap, rate_cages(after)))
-  claim spares_all(before, swap, after)
-
-  lowest_is_kept(week, before, swap, after)
-  well_fish_are_spared(week, before, swap, after)
-}
-
-proof fn lowest_is_kept(week: Week, before: Farm, swap: Swap, after: Farm) {
-  require moves_whole_stocks(before, swap, after)
-  require keep_the_lowest(follow_stocks(week, rate_cages(before), swap, rate_cages(after)))
-  claim spares_the_lowest(before, after)
-
-  spec followed = follow_stocks(week, rate_cages(before), swap, rate_cages(after))
-  prove every was in rate_cages(before) { before.stock_in(was.cage.id) == was.cage.stock }
-  prove every now in rate_cages(after) { after.stock_in(now.cage.id) == now.cage.stock }
-  prove every low in followed {
-    any was in rate_cages(before) { was.has_fish() and was.oxygen() == low.was }
-  }
-}
-
-proof fn well_fish_are_spared(week: Week, before: Farm, swap: Swap, after: Farm) {
-  require moves_whole_stocks(before, swap, after)
-  require spare_well_fish(follow_stocks(week, rate_cages(before), swap, rate_cages(after)))
-  claim spares_well_fish(before, swap, after)
-
-  spec followed = follow_stocks(week, rate_cages(before), swap, rate_cages(after))
-  prove every was in rate_cages(before) { before.stock_in(was.cage.id) == was.cage.stock }
-  prove every now in rate_cages(after) { after.stock_in(now.cage.id) == now.cage.stock }
-
-  prove every low in followed {
-    if low.was < 300 and every it in followed { it.now >= low.was + 10 } {
-      rescues_the_lowest(before, after)
-    }
-  }
 }

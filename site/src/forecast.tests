@@ -3,7 +3,7 @@ import ./farm { Mixing, Swap }
 import ./fixtures { calm_sample, eastward, exchanged, growing_farm, mixed_farm, row_farm }
 import ./grid { Net }
 import ./reading { to_milligrams }
-import ./setback { follow_stocks, is_allowed, spare_well_fish }
+import ./setback { follow_stocks, is_allowed, are_setbacks_allowed }
 import ./survey { rate_cages }
 
 fn with_more_currents(take farm: Farm, bearings: [Bearing]) -> Farm {
@@ -82,12 +82,12 @@ test "a swap's suspects never break a rule that the whole swap keeps" (
 ) {
   var farm = mixed_farm(pens, toward, mixing)
   farm.currents[0].speed = each(0.5, 2.0)
-  expect not broken_by_each_swap(farm, spare_well_fish).has((true, false))
+  expect not broken_by_each_swap(farm, are_setbacks_allowed).has((true, false))
   expect not broken_by_each_swap(farm, is_allowed).has((true, false))
 }
 
 test "on the sample farm, the suspects show every swap that endangers well fish, and no other" {
-  answers = broken_by_each_swap(calm_sample(each(1.0, 1.5, 3.5)), spare_well_fish)
+  answers = broken_by_each_swap(calm_sample(each(1.0, 1.5, 3.5)), are_setbacks_allowed)
   expect answers.has((true, true)) and answers.all(it => it.0 == it.1)
 }
 

@@ -73,10 +73,12 @@ pub spec fn goes_to(swap: Swap, from: CageId, to: CageId) -> Bool {
 }
 
 // Whether a swap may do this in one week. It has to be allowed in every week.
-pub fn is_allowed(shifts: [Shift]) -> Bool { spare_well_fish(shifts) and keep_the_lowest(shifts) }
+pub fn is_allowed(shifts: [Shift]) -> Bool {
+  are_setbacks_allowed(shifts) and is_lowest_kept(shifts)
+}
 
 // Whether no stock is newly Critical, and none is newly Low except in a rescue.
-pub fn spare_well_fish(shifts: [Shift]) -> Bool {
+pub fn are_setbacks_allowed(shifts: [Shift]) -> Bool {
   spec rescues = any low in shifts {
     low.was < 300 and every it in shifts { it.now >= low.was + 10 }
   }
@@ -91,7 +93,7 @@ pub fn spare_well_fish(shifts: [Shift]) -> Bool {
 }
 
 // Whether no stock ends up with less than the lowest one had.
-pub fn keep_the_lowest(shifts: [Shift]) -> Bool {
+pub fn is_lowest_kept(shifts: [Shift]) -> Bool {
   claim result == every it in shifts {
     any low in shifts { low.was <= it.now }
   }
@@ -102,7 +104,7 @@ pub fn keep_the_lowest(shifts: [Shift]) -> Bool {
 
 // The stock that a swap harms most, if it isn't allowed.
 pub fn find_victim(shifts: [Shift]) -> Shift? {
-  claim (result is none) == (spare_well_fish(shifts) and keep_the_lowest(shifts))
+  claim (result is none) == (are_setbacks_allowed(shifts) and is_lowest_kept(shifts))
 
   if is_allowed(shifts) { return none }
   lowest = shifts.min_by(it => it.was)?.was else panic("only a swap with fish can be forbidden")
@@ -115,12 +117,4 @@ pub fn find_victim(shifts: [Shift]) -> Shift? {
 pub fn most_harmed(shifts: [Shift], lowest: Oxygen) -> Shift? {
   harmed = shifts.filter(it => it.is_setback() or it.now < lowest)
   harmed.min_by(it => (it.now, it.cage.grid, it.cage.index))
-}
-
-// No fish end up with less oxygen than the worst-off had before.
-pub spec fn spares_the_lowest(before: Farm, after: Farm) -> Bool {
-  every now in rate_cages(after) {
-    not now.has_fish()
-      or any was in rate_cages(before) { was.has_fish() and was.oxygen() <= now.oxygen() }
-  }
 }

@@ -60,7 +60,7 @@ test "nothing may leave a stock newly Critical" {
 
 test "no stock may end below the lowest figure, even if its rating stays the same" {
   expect allows([(450, 460), (490, 450)]) and not allows([(450, 460), (490, 449)])
-  expect spare_well_fish(shifts_of([(450, 460), (490, 449)]))
+  expect are_setbacks_allowed(shifts_of([(450, 460), (490, 449)]))
 }
 
 // Each has a stock's cage after a swap, and its figures before and after.

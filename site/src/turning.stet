@@ -5,9 +5,10 @@ import ./current { Bearing }
 import ./farm { Farm }
 import ./flow { Flow }
 import ./growth { Week }
+import ./harmless { is_harmless_turn, turn_spares_all }
 import ./mooring { Mooring }
 import ./reading { Oxygen, Reading }
-import ./setback { Shift, most_harmed, spares_the_lowest }
+import ./setback { Shift, most_harmed }
 import ./survey { Verdict, are_surveys_of, rate_cages, rate_weeks, worst_off }
 
 const step_degrees = 15
@@ -31,7 +32,7 @@ pub data Dial {
 
 pub fn try_headings(farm: Farm, letter: Letter, shown_week: Week = 0) -> Dial {
   claim if result.offer is some(offer) {
-    turned(farm, letter, offer.heading) is some(after) and is_harmless(farm, letter, after)
+    turned(farm, letter, offer.heading) is some(after) and is_harmless_turn(farm, letter, after)
   }
 
   shown = farm.in_week(shown_week)
@@ -53,7 +54,7 @@ pub fn try_headings(farm: Farm, letter: Letter, shown_week: Week = 0) -> Dial {
     after = turned(farm, letter, trial.heading) else continue
 
     // The week that ruled out the last heading is the likeliest to rule out this one.
-    victim = find_victim(farm, surveys, letter, after, vetoes.last()?.victim.week else 0)
+    victim = victim_in_any_week(farm, surveys, letter, after, vetoes.last()?.victim.week else 0)
       else return Dial { trials, has_higher: true, offer: trial, vetoes }
 
     vetoes.push(Veto { heading: trial.heading, victim })
@@ -102,7 +103,7 @@ fn shift_to(week: Week, was: Verdict, now: Oxygen) -> Shift {
 
 // A stock that a turn harms. This looks in the week that's `likeliest`, and then in the others in
 // order.
-fn find_victim(
+fn victim_in_any_week(
   farm: Farm,
   surveys: [List<Verdict>],
   letter: Letter,
@@ -110,39 +111,34 @@ fn find_victim(
   likeliest: Week,
 ) -> Shift? {
   proved require are_surveys_of(surveys, farm)
-  claim if result is none { is_harmless(farm, letter, after) }
+  claim if result is none { is_harmless_turn(farm, letter, after) }
 
   suspect =
-    find_victim_in(likeliest, surveys[likeliest], letter, rate_cages(after.in_week(likeliest)))
+    victim_in_week(likeliest, surveys[likeliest], letter, rate_cages(after.in_week(likeliest)))
   if suspect is not none { return suspect }
   for week, before in surveys {
     invariant every done in 0..week {
-      is_unharmed(surveys[done], letter, rate_cages(after.in_week(done)))
+      turn_spares_all(surveys[done], letter, rate_cages(after.in_week(done)))
     }
 
     if week == likeliest { continue }
-    victim = find_victim_in(week, before, letter, rate_cages(after.in_week(week)))
+    victim = victim_in_week(week, before, letter, rate_cages(after.in_week(week)))
     if victim is not none { return victim }
   }
 
   prove every week in 0..=farm.growth.look_ahead {
-    spares_the_lowest(farm.in_week(week), after.in_week(week))
-      and spares_other_grids(
-        rate_cages(farm.in_week(week)),
-        letter,
-        rate_cages(after.in_week(week)),
-      )
+    turn_spares_all(rate_cages(farm.in_week(week)), letter, rate_cages(after.in_week(week)))
   } by {
     prove identical(surveys[week], rate_cages(farm.in_week(week)))
-    prove is_unharmed(surveys[week], letter, rate_cages(after.in_week(week)))
+    prove turn_spares_all(surveys[week], letter, rate_cages(after.in_week(week)))
   }
 
   none
 }
 
 // The lowest cage that a turn shades, or leaves below the farm's lowest.
-fn find_victim_in(week: Week, before: [Verdict], letter: Letter, after: [Verdict]) -> Shift? {
-  claim if result is none { is_unharmed(before, letter, after) }
+fn victim_in_week(week: Week, before: [Verdict], letter: Letter, after: [Verdict]) -> Shift? {
+  claim if result is none { turn_spares_all(before, letter, after) }
 
   stocked = after.filter(it => it.has_fish())
   if stocked.is_empty() { return none }
@@ -154,33 +150,4 @@ fn find_victim_in(week: Week, before: [Verdict], letter: Letter, after: [Verdict
 
   // The turned grid's own stocks may be newly Low or Critical.
   most_harmed(shifts.filter(it => it.cage.grid != letter or it.now < lowest), lowest)
-}
-
-// The rules hold in each week, against that same week without the turn.
-spec fn is_harmless(before: Farm, letter: Letter, after: Farm) -> Bool {
-  opaque
-  every week in 0..=before.growth.look_ahead {
-    spec kept = before.in_week(week)
-    spec changed = after.in_week(week)
-    spares_the_lowest(kept, changed)
-      and spares_other_grids(rate_cages(kept), letter, rate_cages(changed))
-  }
-}
-
-spec fn is_unharmed(before: [Verdict], letter: Letter, after: [Verdict]) -> Bool {
-  opaque
-  spares_other_grids(before, letter, after) and every now in after {
-    not now.has_fish() or any was in before { was.has_fish() and was.oxygen() <= now.oxygen() }
-  }
-}
-
-// No stock of another grid is newly under 4 mg/L, or newly under 3.
-spec fn spares_other_grids(before: [Verdict], letter: Letter, after: [Verdict]) -> Bool {
-  every now in after {
-    not now.has_fish() or now.cage.id.grid == letter or any was in before {
-      was.cage.id == now.cage.id
-        and not (now.oxygen() < 400 <= was.oxygen())
-        and not (now.oxygen() < 300 <= was.oxygen())
-    }
-  }
 }
