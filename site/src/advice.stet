@@ -3,13 +3,13 @@ import ./cage { CageId }
 import ./farm { Farm, Swap, is_safe_restocking, moves_whole_stocks, swap_lasts }
 import ./forecast { Forecast }
 import ./harmless { all_are_spared, is_harmless_swap, swap_spares_all }
-import ./reading { Oxygen, to_milligrams }
+import ./reading { to_milligrams, to_oxygen }
 import ./setback { Shift, are_setbacks_allowed, end_as, find_victim, follow_stocks, is_allowed }
-import ./survey { Rating, Surveyed, Verdict, are_surveys_of, rate, rate_cages, rate_weeks }
+import ./strain { is_worthwhile, strain_after_shifts, strain_in_surveys, strain_of_levels }
+import ./survey { Surveyed, Verdict, are_surveys_of, rate, rate_cages, rate_weeks }
 
 // Moving fish stresses them and takes a crew's day, so only a few worthwhile swaps are suggested.
 const max_swaps = 5
-const least_relief = 0.05
 
 // How many of the forecast's best swaps get a full survey, before the search gives up.
 const shortlist_size = 8
@@ -21,46 +21,6 @@ const small_farm = 25
 
 // A larger farm has only this many weeks' worth of legs, however far it looks ahead.
 const max_weeks_of_legs = 4
-
-// How a farm's fish fare, in mg/L. `strain` adds up the square of each stocked cage's shortfall
-// from Good, so that one cage in real trouble outweighs several that are a little short.
-data Outlook { lowest: F64, strain: F64 }
-
-fn Outlook.new(levels: [F64]) -> Outlook {
-  good = to_milligrams(Rating.good.least)
-  var outlook = Outlook { lowest: F64.infinity(), strain: 0.0 }
-  for level in levels {
-    outlook.lowest = min(outlook.lowest, level)
-    if level < good { outlook.strain += (good - level) * (good - level) }
-  }
-
-  outlook
-}
-
-// A stock counts once, by its lowest figure in any week.
-fn Outlook.over(figures: [(CageId, Oxygen)]) -> Outlook {
-  var lowest = Map<CageId, Oxygen>()
-  for (cage, oxygen) in figures { lowest[cage] = min(oxygen, lowest.get(cage) else oxygen) }
-
-  Outlook(lowest.values().map(to_milligrams))
-}
-
-fn Outlook.of(weeks: [List<Verdict>]) -> Outlook {
-  Outlook.over(
-    weeks.flat_map(week => week.filter(it => it.has_fish()).map(it => (it.cage.id, it.oxygen())))
-  )
-}
-
-fn Outlook.after(weeks: [List<Shift>]) -> Outlook {
-  Outlook.over(weeks.flat_map(week => week.map(it => (it.cage, it.now))))
-}
-
-fn Outlook.improves_on(self, before: Outlook) -> Bool {
-  @lowest >= before.lowest and is_worthwhile(before.strain - @strain)
-}
-
-// Squares of hundredths have four decimal places, so any beyond those are the floats' error.
-fn is_worthwhile(relief: F64) -> Bool { relief.round_to(4) >= least_relief }
 
 // `after` is the farm once this swap and any before it have been made, and `weeks` has what this
 // one does to each stock in each week.
@@ -206,7 +166,7 @@ fn best_step(farm: Farm, surveys: [List<Verdict>], made: [Swap]) -> (Step, List<
     is_new(step.swap, made) and is_harmless_swap(farm, step.swap, step.after)
   }
 
-  if not is_worthwhile(Outlook.of(surveys).strain) { return none }
+  if not is_worthwhile(strain_in_surveys(surveys)) { return none }
   for swap in shortlist(farm, made) {
     (judgment, outcome) = try_swap(farm, surveys, swap)
     if judgment is :worthwhile(step) { return (step, outcome) }
@@ -236,7 +196,7 @@ fn try_swap(farm: Farm, surveys: [List<Verdict>], swap: Swap) -> (Judgment, List
     return (:harmful(victim), outcome)
   }
 
-  relief = Outlook.of(surveys).strain - Outlook.after(weeks).strain
+  relief = strain_in_surveys(surveys) - strain_after_shifts(weeks)
   if not is_worthwhile(relief) { return (:not_worthwhile, outcome) }
   (:worthwhile(Step { swap, after, weeks }), outcome)
 }
@@ -277,9 +237,9 @@ fn shortlist(farm: Farm, made: [Swap], legs: Int = max_legs) -> List<Swap> {
   claim every swap in result { is_new(swap, made) }
 
   forecast = Forecast(farm)
-  now = Outlook.after(
-    List.filled_by(forecast.week_count(), week => forecast.after_swap(week, 0, 0))
-  )
+
+  // These are rounded as the forecast of a swap is.
+  now = strain_of_levels(forecast.levels_with_no_swap().map(it => to_milligrams(to_oxygen(it))))
   var tries_left = tries(forecast, legs)
   var found = List<(Swap, F64)>()
   for candidate in candidates(farm, forecast, made) {
@@ -289,8 +249,8 @@ fn shortlist(farm: Farm, made: [Swap], legs: Int = max_legs) -> List<Swap> {
 
     weeks = forecast_weeks(forecast, candidate.i, candidate.j) else continue
     tries_left -= 1
-    strain = Outlook.after(weeks).strain
-    if is_worthwhile(now.strain - strain) and weeks.all(shifts => is_allowed(shifts)) {
+    strain = strain_after_shifts(weeks)
+    if is_worthwhile(now - strain) and weeks.all(shifts => is_allowed(shifts)) {
       found.push((candidate.swap, strain))
     }
   }
@@ -330,8 +290,9 @@ fn counts_as_a_try(forecast: Forecast, shifts: [Shift]) -> Bool {
   if forecast.week_count() == 1 { are_setbacks_allowed(shifts) } else { is_allowed(shifts) }
 }
 
-// `i` and `j` are the positions of the swap's cages in the forecast.
-data Candidate { swap: Swap, i: Size, j: Size, guess: Outlook }
+// `i` and `j` are the positions of the swap's cages in the forecast. By the quick guess, it leaves
+// this strain, and is promising if that's worthwhile and the lowest figure doesn't fall.
+data Candidate { swap: Swap, i: Size, j: Size, strain: F64, is_promising: Bool }
 
 // Every swap whose stocks fit and haven't been moved yet, with the likeliest to help first.
 fn candidates(farm: Farm, forecast: Forecast, made: [Swap]) -> List<Candidate> {
@@ -339,6 +300,8 @@ fn candidates(farm: Farm, forecast: Forecast, made: [Swap]) -> List<Candidate> {
   claim every candidate in result { is_new(candidate.swap, made) }
 
   moved = Set.of(made.flat_map(swap => [swap.first, swap.second]))
+  now = forecast.levels_with_no_swap()
+  (strain_now, lowest_now) = (strain_of_levels(now), now.min() else 0.0)
   var found = List<Candidate>()
   for j, second in forecast.cages {
     invariant every candidate in found { is_new(candidate.swap, made) }
@@ -349,12 +312,14 @@ fn candidates(farm: Farm, forecast: Forecast, made: [Swap]) -> List<Candidate> {
 
       swap = Swap { first: first.id, second: second.id }
       if first.stock == second.stock or moved.has(first.id) or not farm.can_swap(swap) { continue }
-      found.push(Candidate { swap, i, j, guess: Outlook(forecast.guess_after_swap(i, j)) })
+      guess = forecast.guess_after_swap(i, j)
+      strain = strain_of_levels(guess)
+      is_promising = is_worthwhile(strain_now - strain) and guess.all(it => it >= lowest_now)
+      found.push(Candidate { swap, i, j, strain, is_promising })
     }
   }
 
-  now = Outlook(forecast.guess_after_swap(0, 0))
-  found.sort_by(it => (not it.guess.improves_on(now), it.guess.strain))
+  found.sort_by(it => (not it.is_promising, it.strain))
   found
 }
 

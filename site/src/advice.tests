@@ -196,42 +196,6 @@ test "a swap that would barely help isn't suggested" {
   expect least_shortfall(farm, []) < shortfall(farm) and swaps_for(farm).is_empty()
 }
 
-test "one cage in real trouble outweighs several that are a little short" {
-  expect Outlook([3.0, 5.0, 5.0, 6.0]).strain.is_near(4.0, 1e-9)
-  expect Outlook([4.25, 4.25, 4.25, 4.25]).strain.is_near(2.25, 1e-9)
-}
-
-fn outlook_of(figures: [Oxygen]) -> Outlook {
-  Outlook.over(List.filled_by(figures.size, i => (a(i + 1), figures[i])))
-}
-
-test "a rise is worthwhile just if it cuts the sum by 0.05, whatever the other cages have" (
-  others: [Oxygen; 4],
-) {
-  for was in 0..=500 {
-    for now in was..=min(was + 30, 510) {
-      cut = (500 - was).pow(2) - max(500 - now, 0).pow(2)
-      (before, after) = (outlook_of(others.list() + [was]), outlook_of(others.list() + [now]))
-      expect after.improves_on(before) == (cut >= 500)
-    }
-  }
-}
-
-test "so it is on the largest farm, however large the sum" (other: Oxygen) {
-  others = List.filled(119, other)
-  expect outlook_of(others + [480]).improves_on(outlook_of(others + [470]))
-  expect not outlook_of(others + [458]).improves_on(outlook_of(others + [453]))
-}
-
-test "the search is only skipped if the whole sum is under 0.05" {
-  for first in 450..=500 {
-    for second in 450..=500 {
-      sum = (500 - first).pow(2) + (500 - second).pow(2)
-      expect is_worthwhile(outlook_of([first, second]).strain) == (sum >= 500)
-    }
-  }
-}
-
 test "the largest farm gets five swaps, and no more" {
   set_time_limit(120s)
   farm = largest_farm()

@@ -90,7 +90,19 @@ pub fn Forecast.after_swap(self, week: Week, i: Size, j: Size) -> List<Shift> {
   @shifts_at(@stocked_after(week, i, j), week, i, j)
 }
 
-// A much quicker guess at the least mg/L that each stock would have in any week.
+// The least mg/L that each stock has in any week, as the farm is now.
+pub fn Forecast.levels_with_no_swap(self) -> List<F64> {
+  var levels = List<F64>()
+  for k, stay in @stays {
+    if stay == 0 { continue }
+    worst = @responses.map(it => it.floors[k]).min() else panic("there's always a current")
+    levels.push(max(worst, 0.0))
+  }
+
+  levels
+}
+
+// A much quicker guess than `after_swap`, at the least mg/L that each stock would have in any week.
 pub fn Forecast.guess_after_swap(self, i: Size, j: Size) -> List<F64> {
   var worst = List.filled(@cages.size, F64.infinity())
   for response in @responses {

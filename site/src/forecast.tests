@@ -99,6 +99,9 @@ test "each week's forecast is what a survey of that week finds, and the guess is
 ) {
   farm = growing_farm(mixed_farm(pens.map(it => (it.0 / 16, it.1, it.2)), toward, mixing), harvests)
   forecast = Forecast(farm)
+
+  // A cage that swaps with itself changes nothing.
+  expect forecast.levels_with_no_swap() == forecast.guess_after_swap(0, 0)
   for j in 0..6 {
     for i in 0..=j {
       weeks = List.filled_by(5, week => survey_after_swap(farm, i, j, week: week))
