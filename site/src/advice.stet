@@ -1,12 +1,13 @@
 // Suggests which stocks should swap places.
-import ./cage { CageId }
-import ./farm { Farm, Swap, is_safe_restocking, moves_whole_stocks, swap_lasts }
+import ./farm { Farm, Swap, is_safe_restocking, moves_whole_stocks }
 import ./forecast { Forecast }
-import ./harmless { all_are_spared, is_harmless_swap, swap_spares_all }
+import ./harmless { is_harmless_swap }
+import ./judgment { Judgment, judge_swap }
 import ./reading { to_milligrams, to_oxygen }
-import ./setback { Shift, are_setbacks_allowed, end_as, find_victim, follow_stocks, is_allowed }
+import ./setback { Shift, are_setbacks_allowed, is_allowed }
+import ./step { Step }
 import ./strain { is_worthwhile, strain_after_shifts, strain_in_surveys, strain_of_levels }
-import ./survey { Surveyed, Verdict, are_surveys_of, rate, rate_cages, rate_weeks }
+import ./survey { Surveyed }
 
 // Moving fish stresses them and takes a crew's day, so only a few worthwhile swaps are suggested.
 const max_swaps = 5
@@ -21,74 +22,6 @@ const small_farm = 25
 
 // A larger farm has only this many weeks' worth of legs, however far it looks ahead.
 const max_weeks_of_legs = 4
-
-// `after` is the farm once this swap and any before it have been made, and `weeks` has what this
-// one does to each stock in each week.
-pub type Step { pub readonly swap: Swap, pub readonly after: Farm, weeks: List<List<Shift>> }
-  claim are_figures_of(@weeks, @after)
-
-spec fn are_figures_of(weeks: [List<Shift>], farm: Farm) -> Bool {
-  weeks.size == farm.growth.look_ahead + 1 and every week, shifts in weeks {
-    farm.in_week(week) returns _
-      and rate_cages(farm.in_week(week)) returns _
-      and end_as(shifts, week, rate_cages(farm.in_week(week)))
-  }
-}
-
-// The lowest stock after this swap, in the first week that it's so low.
-pub fn Step.lowest(self) -> Shift? {
-  // The plan that the swap leaves has this figure in this week.
-  claim if result is some(lowest) {
-    lowest.week <= @after.growth.look_ahead and any it in rate_cages(@after.in_week(lowest.week)) {
-      it.has_fish() and it.oxygen() == lowest.now
-    }
-  }
-
-  // None of its fish ever have less, or as little any sooner.
-  claim every week in 0..=@after.growth.look_ahead {
-    every it in rate_cages(@after.in_week(week)) {
-      not it.has_fish()
-        or (result is some(lowest)
-          and (lowest.now < it.oxygen() or (lowest.now == it.oxygen() and lowest.week <= week)))
-    }
-  }
-
-  @weeks.flat_map(shifts => shifts).min_by(it => (it.now, it.week))
-}
-
-pub fn Step.ever_short(self) -> Size {
-  claim result == @after.cages().count(cage => is_ever_short(@after, cage.id))
-
-  cages = @after.cages()
-  proof count_same(cages, cage => @leaves_short(cage.id), cage => is_ever_short(@after, cage.id))
-  cages.count(cage => @leaves_short(cage.id))
-}
-
-fn Step.leaves_short(self, id: CageId) -> Bool {
-  claim result == is_ever_short(@after, id)
-
-  @weeks.any(week => week.any(it => it.cage == id and rate(it.now) is :critical | :low))
-}
-
-spec fn is_ever_short(farm: Farm, id: CageId) -> Bool {
-  any week in 0..=farm.growth.look_ahead {
-    any it in rate_cages(farm.in_week(week)) { it.cage.id == id and it.is_at_risk() }
-  }
-}
-
-// Each stock that this swap leaves newly Low, in the first week that it does.
-pub fn Step.setbacks(self) -> List<Shift> {
-  var found = List<Shift>()
-  for shift in @weeks.flat_map(shifts => shifts) {
-    if shift.is_setback() and not found.any(it => it.cage == shift.cage) { found.push(shift) }
-  }
-
-  found
-}
-
-// A swap that's forbidden is harmful, whether or not it would be worthwhile. Its victim is the
-// stock that it harms most, in the first week that it breaks a rule.
-pub type Judgment = worthwhile(Step) | not_worthwhile | harmful(victim: Shift)
 
 // `step` is a swap that follows those above it, and `alone` judges that swap with none of them
 // made. That's none for the first.
@@ -134,102 +67,53 @@ pub fn suggest_swaps(today: Surveyed) -> List<Suggestion> {
   }
 
   var found = List<Suggestion>()
-  var surveys = copy today.weeks
+  var latest = copy today
   while found.size < max_swaps {
-    latest = found.last()?.step.after else today.farm
-    (step, outcome) = best_step(latest, surveys, found.map(it => it.step.swap)) else break
+    (step, after) = best_step(latest, found.map(it => it.step.swap)) else break
 
     // No swap above has moved these two stocks, so they fit today too.
     alone = if found.is_empty() {
       none
     } else {
-      some(try_swap(today.farm, today.weeks, step.swap).0)
+      some(judge_swap(today, step.swap, survey_swapped(today.farm, step.swap)))
     }
 
     found.push(Suggestion { step, alone })
-    surveys = outcome
+    latest = after
   }
 
   found
 }
 
-// Also returns the surveys of the farm after the step, which the next step begins from.
-fn best_step(farm: Farm, surveys: [List<Verdict>], made: [Swap]) -> (Step, List<List<Verdict>>)? {
-  proved require are_surveys_of(surveys, farm)
-  claim if result is some((step, outcome)) {
-    is_safe_restocking(farm, step.after)
-      and moves_whole_stocks(farm, step.swap, step.after)
-      and are_surveys_of(outcome, step.after)
+// Also returns the surveys after the step, which the next step begins from.
+fn best_step(before: Surveyed, made: [Swap]) -> (Step, Surveyed)? {
+  claim if result is some((step, after)) {
+    identical(after.farm, step.after)
+      and is_safe_restocking(before.farm, step.after)
+      and moves_whole_stocks(before.farm, step.swap, step.after)
   }
 
   claim if result is some((step, _)) {
-    is_new(step.swap, made) and is_harmless_swap(farm, step.swap, step.after)
+    is_new(step.swap, made) and is_harmless_swap(before.farm, step.swap, step.after)
   }
 
-  if not is_worthwhile(strain_in_surveys(surveys)) { return none }
-  for swap in shortlist(farm, made) {
-    (judgment, outcome) = try_swap(farm, surveys, swap)
-    if judgment is :worthwhile(step) { return (step, outcome) }
+  if not is_worthwhile(strain_in_surveys(before.weeks)) { return none }
+  for swap in shortlist(before.farm, made) {
+    after = survey_swapped(before.farm, swap)
+    if judge_swap(before, swap, after) is :worthwhile(step) { return (step, after) }
   }
 
   none
 }
 
-// Makes a swap, and judges it. Also returns the surveys of every week after it.
-fn try_swap(farm: Farm, surveys: [List<Verdict>], swap: Swap) -> (Judgment, List<List<Verdict>>) {
+fn survey_swapped(farm: Farm, swap: Swap) -> Surveyed {
   require farm.can_swap(swap)
-  proved require are_surveys_of(surveys, farm)
-  claim if result.0 is :worthwhile(step) {
-    step.swap == swap
-      and is_safe_restocking(farm, step.after)
-      and moves_whole_stocks(farm, swap, step.after)
-      and is_harmless_swap(farm, swap, step.after)
-      and are_surveys_of(result.1, step.after)
-  }
-
-  claim if result.0 is :not_worthwhile { is_harmless_swap(farm, swap, swapped(farm, swap)) }
+  claim identical(result.farm, swapped(farm, swap))
+  claim is_safe_restocking(farm, result.farm) and moves_whole_stocks(farm, swap, result.farm)
 
   var after = copy farm
   _ = after.swap_stocks(swap)
-  outcome = rate_weeks(after)
-  weeks = check_weeks(farm, surveys, swap, after, outcome) catch victim {
-    return (:harmful(victim), outcome)
-  }
-
-  relief = strain_in_surveys(surveys) - strain_after_shifts(weeks)
-  if not is_worthwhile(relief) { return (:not_worthwhile, outcome) }
-  (:worthwhile(Step { swap, after, weeks }), outcome)
-}
-
-// What a swap does to each stock in each week. Fails at the first week that forbids it.
-fn check_weeks(
-  farm: Farm,
-  surveys: [List<Verdict>],
-  swap: Swap,
-  after: Farm,
-  outcome: [List<Verdict>],
-) -> List<List<Shift>> {
-  proved require moves_whole_stocks(farm, swap, after)
-  proved require are_surveys_of(surveys, farm) and are_surveys_of(outcome, after)
-  claim if succeeds {
-    is_harmless_swap(farm, swap, after) and are_figures_of(result, after)
-  }
-
-  var weeks = List<List<Shift>>()
-  for week, before in surveys {
-    // Each week is a pair of farms that differ by this swap, so the rules for one day apply to it.
-    invariant every done in 0..week {
-      swap_spares_all(farm.in_week(done), swap, after.in_week(done))
-    }
-
-    shifts = follow_stocks(week, before, swap, outcome[week])
-    if find_victim(shifts) is some(victim) { fail victim }
-    proof swap_lasts(farm, swap, after, week)
-    proof all_are_spared(week, farm.in_week(week), swap, after.in_week(week))
-    weeks.push(shifts)
-  }
-
-  weeks
+  Surveyed(after)
 }
 
 // The allowed swaps that help most by the forecast, with the best first.

@@ -1,3 +1,4 @@
+import ./cage { CageId }
 import ./current { Bearing, Current, Speed }
 import ./farm { Mixing }
 import ./fixtures {
@@ -8,7 +9,7 @@ import ./growth { Coefficient }
 import ./grid { Net, Pen }
 import ./mooring { Lease, Mooring }
 import ./sample { sample_farm }
-import ./survey { worst_off }
+import ./survey { rate_cages, worst_off }
 
 fn steps_for(farm: Farm) -> List<Step> { suggestions_for(farm).map(it => it.step) }
 fn swaps_for(farm: Farm) -> List<Swap> { steps_for(farm).map(step => step.swap) }

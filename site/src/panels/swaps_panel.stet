@@ -1,12 +1,13 @@
 // The suggested swaps, and what each would do.
 import icons { Icon }
-import ../advice { Judgment, Step }
 import ../cage { CageId }
 import ../farm { Farm }
+import ../judgment { Judgment }
 import ../level { Level }
 import ../plan
 import ../selection
 import ../setback { Shift }
+import ../step { Step }
 import ../wording { oxygen_text, tonnes_text }
 import ./change_button { ChangeButton }
 
