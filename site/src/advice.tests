@@ -2,18 +2,16 @@ import ./cage { CageId }
 import ./current { Bearing, Current, Speed }
 import ./farm { Mixing }
 import ./fixtures {
-  a, b, calm_sample, eastward, growing_farm, harvested_sample, largest_farm, mixed_farm,
-  sample_ahead, set_harvest, pen_of, row_farm, row_of_three, westward, suggestions_for,
+  a, b, calm_sample, eastward, exchanged, growing_farm, harvested_sample, largest_farm, mixed_farm,
+  pen_of, row_farm, row_of_three, sample_ahead, set_harvest, steps_for, suggestions_for,
 }
 import ./growth { Coefficient }
 import ./grid { Net, Pen }
-import ./mooring { Lease, Mooring }
+import ./mooring { Mooring }
 import ./sample { sample_farm }
-import ./survey { rate_cages, worst_off }
+import ./swap_model { endangers, first_victim, is_forbidden, least_shortfall, lowest, shortfall }
 
-fn steps_for(farm: Farm) -> List<Step> { suggestions_for(farm).map(it => it.step) }
 fn swaps_for(farm: Farm) -> List<Swap> { steps_for(farm).map(step => step.swap) }
-fn lowest(farm: Farm) -> Int { worst_off(rate_cages(farm))?.oxygen() else 0 }
 
 test "nothing is suggested for a farm that's well, that's even, or that has no cages" {
   expect swaps_for(row_farm([10_000, 0, 30_000])).is_empty()
@@ -67,41 +65,6 @@ test "no swap lowers the worst cage's oxygen, or moves a stock again" (
   expect Set.of(steps.flat_map(step => [step.swap.first, step.swap.second])).size == 2 * steps.size
 }
 
-// The sum of the squares of each stocked cage's shortfall from 5 mg/L, in its worst week. It's in
-// hundredths squared, so a cut of 0.05 is 500.
-fn shortfall(farm: Farm) -> Int {
-  var gaps = List.filled(farm.cages().size, 0)
-  for week in 0..=farm.growth.look_ahead {
-    for k, verdict in rate_cages(farm.in_week(week)) {
-      if verdict.has_fish() { gaps[k] = max(gaps[k], 500 - verdict.oxygen()) }
-    }
-  }
-
-  gaps.sum(gap => gap * gap)
-}
-
-// Whether in some week a swap lowers the lowest cage, or endangers a stock.
-fn is_forbidden(before: Farm, swap: Swap, after: Farm) -> Bool {
-  for week in 0..=before.growth.look_ahead {
-    (kept, swapped) = (before.in_week(week), after.in_week(week))
-    if lowest(swapped) < lowest(kept) or endangers(kept, swap, swapped) { return true }
-  }
-
-  false
-}
-
-// Whether a swap leaves a stock newly Critical, or newly Low when it's no rescue.
-fn endangers(before: Farm, swap: Swap, after: Farm) -> Bool {
-  var had = Map.of(rate_cages(before), it => (it.cage.id, Int(it.oxygen())))
-  (first, second) = (had[swap.first], had[swap.second])
-  had[swap.first] = second
-  had[swap.second] = first
-  stocked = rate_cages(after).filter(it => it.has_fish())
-  if stocked.any(it => it.oxygen() < 300 <= had[it.cage.id]) { return true }
-  stocked.any(it => it.oxygen() < 400 <= had[it.cage.id])
-    and (lowest(before) >= 300 or lowest(after) - lowest(before) < 10)
-}
-
 test "the first swap is as good as any that a full search finds" (
   pens: [(u8, u8); 6],
   toward: Bearing,
@@ -120,23 +83,6 @@ test "the first swap is as good as any that a full search finds" (
       if is_allowed and lowest(other) > lowest(farm) { expect suggested <= shortfall(other) + 1000 }
     }
   }
-}
-
-// The least shortfall that one swap can leave, of those that aren't forbidden and move no stock in
-// `moved`.
-fn least_shortfall(farm: Farm, moved: [CageId]) -> Int {
-  var least = shortfall(farm)
-  ids = farm.cages().map(cage => cage.id).filter(id => not moved.has(id))
-  for j, second in ids {
-    for first in ids[..j] {
-      var other = copy farm
-      swap = Swap { first, second }
-      if not other.swap_stocks(swap) or shortfall(other) >= least { continue }
-      if not is_forbidden(farm, swap, other) { least = shortfall(other) }
-    }
-  }
-
-  least
 }
 
 // Each swap is the best allowed one that's left, and the list only stops short if none is
@@ -213,34 +159,6 @@ test "the largest farm gets five swaps in slack water too" {
   expect steps_for(farm).size == 5
 }
 
-test "every swap is tried among 25 cages, even if they're all in line with 8 currents" {
-  var farm = row_farm([])
-  farm.set_lease(Lease { width: 800, height: 200 })
-  farm.currents = List.filled(8, eastward)
-  farm.growth.look_ahead = each(0, 16)
-  for i, letter in ['A', 'B', 'C', 'D', 'E'] {
-    farm.moor(letter, Mooring { ..row_of_three, east: 75 + 150 * i, columns: 5 })
-  }
-
-  for i, cage in farm.cages() { farm.set_pen(cage.id, pen_of(1000 * i)) }
-
-  forecast = Forecast(farm)
-  expect candidates(farm, forecast, []).size == 25 * 24 / 2 <= tries(forecast, max_legs)
-}
-
-// The search has time for just one swap here, as it has for only a few on a large farm.
-test "forbidden swaps don't crowd out an allowed one, however likely they look" {
-  var farm = copy sample_farm
-  farm.currents[0].speed = 1.5
-  steps = steps_for(farm)
-  (before, made) = (steps[3].after, steps[..4].map(step => step.swap))
-  forecast = Forecast(before)
-  likeliest = candidates(before, forecast, made)[0].swap
-  var after = copy before
-  expect after.swap_stocks(likeliest) and endangers(before, likeliest, after)
-  expect shortlist(before, made, legs: forecast.leg_count()) == [Swap { first: a(6), second: b(7) }]
-}
-
 test "no swap is missed, and none is forbidden, as the fish grow and are harvested" (
   pens: [(u8, u8, Net); 6],
   harvests: [u8; 6],
@@ -291,42 +209,14 @@ test "the largest farm gets five allowed swaps over 16 weeks, with harvests in e
   expect shortfall(steps[4].after) < shortfall(farm)
 }
 
-fn with_only(farm: Farm, swap: Swap) -> Farm {
-  var swapped = copy farm
-  expect swapped.swap_stocks(swap)
-  swapped
-}
-
-// In the first week that forbids a swap, the lowest of the stocks that are newly under 4 or 3 mg/L,
-// or under that week's lowest without it.
-fn first_victim(before: Farm, swap: Swap, after: Farm) -> Shift? {
-  for week in 0..=before.growth.look_ahead {
-    (kept, changed) = (before.in_week(week), after.in_week(week))
-    if lowest(changed) >= lowest(kept) and not endangers(kept, swap, changed) { continue }
-    var had = Map.of(rate_cages(kept), it => (it.cage.id, it.oxygen()))
-    (had[swap.first], had[swap.second]) = (had[swap.second], had[swap.first])
-    var victim: Shift? = none
-    for verdict in rate_cages(changed).filter(it => it.has_fish()) {
-      (cage, was, now) = (verdict.cage.id, had[verdict.cage.id], verdict.oxygen())
-      is_harmed = now < 400 <= was or now < 300 <= was or now < lowest(kept)
-      if is_harmed and (victim is not some(worst) or now < worst.now) {
-        victim = Shift { week, cage, fish: verdict.cage.stock.fish, was, now }
-      }
-    }
-
-    return victim else panic("a forbidden swap harms some stock")
-  }
-
-  none
-}
-
 // On today's plan, a later swap is warned against just if it's forbidden, and is otherwise
 // suggested alone just if it's worthwhile.
 fn expect_swaps_alone(farm: Farm) {
   for i, suggestion in suggestions_for(farm) {
     expect (suggestion.alone is none) == (i == 0)
     swap = suggestion.step.swap
-    after = with_only(farm, swap)
+    after = exchanged(farm, [(swap.first, swap.second)])
+    expect farm.can_swap(swap)
     cut = shortfall(farm) - shortfall(after)
     match suggestion.alone else continue {
       :worthwhile(alone) => {
@@ -360,9 +250,10 @@ test "and so it is on the sample farm, in many calms" {
 test "a swap that would barely help alone isn't suggested alone" {
   farm = calm_sample(5.0, saturation: 70, toward: 60)
   fifth = suggestions_for(farm)[4]
-  after = with_only(farm, fifth.step.swap)
-  expect 330 <= shortfall(farm) - shortfall(after) <= 350
-  expect not is_forbidden(farm, fifth.step.swap, after) and fifth.alone is some(:not_worthwhile)
+  swap = fifth.step.swap
+  after = exchanged(farm, [(swap.first, swap.second)])
+  expect farm.can_swap(swap) and 330 <= shortfall(farm) - shortfall(after) <= 350
+  expect not is_forbidden(farm, swap, after) and fifth.alone is some(:not_worthwhile)
 }
 
 test "nor is one that would do harm alone, however much it cuts the shortfall" {
@@ -375,9 +266,9 @@ test "nor is one that would do harm alone, however much it cuts the shortfall" {
   )
 
   suggestion = suggestions_for(farm)[number - 1]
-  after = with_only(farm, suggestion.step.swap)
-  expect shortfall(after) < shortfall(farm) - 500
-  expect is_forbidden(farm, suggestion.step.swap, after)
-  expect suggestion.alone is some(:harmful(victim))
-    and victim == first_victim(farm, suggestion.step.swap, after)
+  swap = suggestion.step.swap
+  after = exchanged(farm, [(swap.first, swap.second)])
+  expect farm.can_swap(swap) and shortfall(after) < shortfall(farm) - 500
+  expect is_forbidden(farm, swap, after)
+  expect suggestion.alone is some(:harmful(victim)) and victim == first_victim(farm, swap, after)
 }

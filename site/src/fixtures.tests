@@ -7,6 +7,7 @@ import ./grid { Net, Pen }
 import ./growth { Week }
 import ./mooring { Lease, Mooring }
 import ./sample { sample_farm }
+import ./step { Step }
 import ./stock { FishCount, HarvestWeek, Stock }
 import ./survey { Surveyed }
 
@@ -144,3 +145,4 @@ pub fn exchanged(take farm: Farm, pairs: [(CageId, CageId)]) -> Farm {
 }
 
 pub fn suggestions_for(farm: Farm) -> List<Suggestion> { suggest_swaps(Surveyed(farm)) }
+pub fn steps_for(farm: Farm) -> List<Step> { suggestions_for(farm).map(it => it.step) }

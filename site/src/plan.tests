@@ -1,6 +1,6 @@
 import json
 import test_tabs { css, open_tab }
-import ./fixtures { row_farm, suggestions_for }
+import ./fixtures { row_farm, steps_for }
 import ./page_helpers { enter, open_farm }
 
 with test_tabs
@@ -10,7 +10,7 @@ test "a change is kept where a crash can't take it" {
   tab = open_tab("/")
   tab.click("Make swap 1")
   expect json.try_decode<Farm>(tab.stored(:unsent, "farm") else "")
-    == suggestions_for(sample_farm)[0].step.after
+    == steps_for(sample_farm)[0].after
 }
 
 test "a plan that an earlier release saved opens, and can be changed and undone" {

@@ -1,6 +1,6 @@
 import ./current { Bearing }
 import ./farm { Farm, Mixing }
-import ./fixtures { a, b, mixed_farm, suggestions_for }
+import ./fixtures { a, b, mixed_farm, steps_for }
 import ./grid { Net }
 import ./survey { rate_cages }
 
@@ -26,7 +26,7 @@ test "every stock that a swap leaves newly Low or Critical is found, and no othe
   stocks = List.filled_by(6, i => (pens[i].0 / 12 * 6 + u8(i), u8(130), pens[i].1))
   var farm = mixed_farm(stocks, toward, mixing)
   farm.currents[0].speed = 1.0
-  for step in suggestions_for(farm).map(it => it.step) {
+  for step in steps_for(farm) {
     expect follow_stocks(0, rate_cages(farm), step.swap, rate_cages(step.after))
         .filter(it => it.is_setback())
       == falls_into_danger(farm, step.after)

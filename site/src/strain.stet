@@ -5,7 +5,7 @@ import ./reading { Oxygen, to_milligrams }
 import ./setback { Shift }
 import ./survey { Rating, Verdict }
 
-// Moving fish stresses them and takes a crew's day, so a swap has to cut the strain by this much.
+// Moving fish stresses them, so a swap has to cut the strain by this much.
 const least_relief = 0.05
 
 // Squares of hundredths have four decimal places, so any beyond those are the floats' error.
