@@ -5,18 +5,20 @@ import ./farm { Farm, max_cages }
 import ./plan
 import ./selection
 import ./survey { Rating, Verdict }
-import ./wording { oxygen_text, tonnes_text }
+import ./wording { oxygen_text, tonnes_text, week_suffix }
 
+// The table sorts by `rating`, so that harvested and empty cages come last together.
 data CageRow {
   name: Text,
   rating: Rating?,
-  is_harvested: Bool,
+  label: Text,
   oxygen: Int,
   worst_current: Text,
   upstream: Text,
   fish: Int,
   grams: Int,
   percent_full: Int,
+  is_over_capacity: Bool,
   first_short: Int?,
   first_over: Int?,
 }
@@ -31,17 +33,19 @@ fn row_of(verdict: Verdict, owner: Farm) -> CageRow {
   }
 
   stock = verdict.cage.stock
+  status = plan.status_of(verdict)
   course = verdict.readings[verdict.worst].losses.map(loss => loss.cage.name())
   CageRow {
     name: verdict.cage.id.name(),
-    rating: if verdict.has_fish() { verdict.rating() } else { none },
-    is_harvested: plan.is_harvested(verdict.cage.id),
+    rating: status.rating(),
+    label: status.label(),
     oxygen: verdict.oxygen(),
     worst_current: owner.currents[verdict.worst].name,
     upstream: if course.size == 1 { "Open sea" } else { course[..course.size - 1].join(", ") },
     fish: stock.fish,
     grams: stock.grams(),
     percent_full: owner.percent_full(verdict.cage),
+    is_over_capacity: owner.is_over_capacity(verdict.cage),
     first_short: ahead?.first_short,
     first_over: ahead?.first_over,
   }
@@ -79,9 +83,7 @@ pub view CageTable() {
   )
 
   <section class="cage-table" class.ahead={plan.look_ahead > 0}>
-    <h2>
-      "Each cage's worst current" if plan.look_ahead > 0 { " in week {plan.week}" }
-    </h2>
+    <h2>"Each cage's worst current{week_suffix(plan.week, plan.look_ahead)}"</h2>
     <data_table.Table table={@table} label="Cages" empty="There are no cages yet.">
       view cell(row, field) {
         match field {
@@ -92,11 +94,11 @@ pub view CageTable() {
           >
             {row.name}
           </button>
-          "rating" => <RatingBadge rating={row.rating} is_harvested={row.is_harvested}/>
+          "rating" => <RatingBadge rating={row.rating} label={row.label}/>
           "oxygen" => "{oxygen_text(row.oxygen)}"
           "fish" => "{row.fish.with_commas()}"
           "grams" => "{tonnes_text(row.grams)}"
-          "percent_full" => <span class.danger={row.percent_full > 100}>"{row.percent_full}%"</span>
+          "percent_full" => <span class.danger={row.is_over_capacity}>"{row.percent_full}%"</span>
           "first_short" => <FirstWeek week={row.first_short}/>
           "first_over" => <FirstWeek week={row.first_over}/>
           else => "{@table.cell_text(row, field)}"
@@ -106,14 +108,10 @@ pub view CageTable() {
   </section>
 }
 
-view RatingBadge(rating: Rating?, is_harvested: Bool) {
-  if rating is some(given) {
-    <span class="level rated-{given.name}">{given.label}</span>
-  } else {
-    <span class="muted">
-      if is_harvested { "Harvested" } else { "Empty" }
-    </span>
-  }
+view RatingBadge(rating: Rating?, label: Str) {
+  <span class={if rating is some(given) { "level rated-{given.name}" } else { "muted" }}>
+    {label}
+  </span>
 }
 
 view FirstWeek(week: Int?) {

@@ -1,5 +1,7 @@
 import test_tabs { BrowserTab, css, open_tab }
-import ./fixtures { harvested_sample, largest_farm, row_farm, sample_ahead }
+import ./fixtures {
+  a, eastward, harvested_sample, largest_farm, row_farm, row_of_three, sample_ahead, set_harvest,
+}
 import ./mooring { Mooring }
 import ./page_helpers { choose_week, enter, open_farm }
 
@@ -25,6 +27,17 @@ test "empty cages come last, even if their water is worse" {
   cells = open_farm(row_farm([100_000])).texts(css("tbody :is(td, th)"))
   expect cells[..2] == ["A1", "Good"] and cells[8..10] == ["A2", "Empty"]
   expect cells[4] == "Open sea"
+}
+
+test "harvested and empty cages sort together, after those with fish" {
+  var farm = row_farm([100_000, 0, 100_000])
+  farm.currents = [eastward]
+  farm.moor('B', Mooring { ..row_of_three, east: 200, columns: 1 })
+  farm.growth.look_ahead = 1
+  set_harvest(edit farm, a(3), 0)
+  tab = open_farm(farm)
+  choose_week(tab, 1)
+  expect tab.texts(css("tbody :is(.level, .muted)")) == ["Good", "Empty", "Harvested", "Empty"]
 }
 
 test "a printed plan lists the cages after the 25th" {

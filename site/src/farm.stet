@@ -75,6 +75,12 @@ pub fn Farm.capacity(self, id: CageId) -> Int {
   net_volume(grid.mooring.diameter, grid.mooring.depth) * @max_density
 }
 
+pub fn Farm.is_over_capacity(self, cage: Cage) -> Bool {
+  claim result == (cage.stock.fish * cage.stock.mean_grams > @capacity(cage.id))
+
+  cage.stock.grams() > @capacity(cage.id)
+}
+
 // This rounds up, so that a cage that's just over capacity doesn't read as 100%.
 pub fn Farm.percent_full(self, cage: Cage) -> Int {
   (cage.stock.grams() * 100).ceil_div(@capacity(cage.id))

@@ -3,13 +3,14 @@ import storage
 import extra/undo { History }
 import widgets/toasts
 import ./advice { suggest_swaps }
-import ./cage { CageId, Letter }
+import ./cage { Letter }
 import ./farm { Farm }
 import ./growth { Week }
 import ./mooring { Mooring }
 import ./prospect
 import ./sample { sample_farm }
-import ./survey { Surveyed, rate_cages }
+import ./status { Status }
+import ./survey { Surveyed, Verdict, rate_cages }
 
 var history = History<Farm>.new()
 
@@ -57,7 +58,7 @@ pub fn start_from_shown_week() {
   @chosen_week = 0
 }
 
-pub fn is_harvested(id: CageId) -> Bool { @farm.stock_in(id)?.is_harvested(@week) else false }
+pub fn status_of(verdict: Verdict) -> Status { Status.of(verdict, @farm, @week) }
 
 // Once another tab has saved, an Undo here would erase its work.
 fn forget_steps() {

@@ -1,7 +1,6 @@
 // How each cage fares over the look-ahead.
 import ./cage { CageId }
-import ./farm { Farm }
-import ./survey { Surveyed, Verdict, rate_cages }
+import ./survey { Surveyed, rate_cages }
 
 // Each week is none if it doesn't come within the look-ahead.
 pub data Prospect { cage: CageId, first_short: Size?, first_over: Size?, is_always_good: Bool }
@@ -17,7 +16,8 @@ pub fn prospects(surveyed: Surveyed) -> List<Prospect> {
       every verdict in rate_cages(farm.in_week(week)) {
         verdict.cage.id != it.cage
           or ((not verdict.is_at_risk() or (it.first_short is some(first) and first <= week))
-            and (not is_over(farm, verdict) or (it.first_over is some(first) and first <= week)))
+            and (not farm.is_over_capacity(verdict.cage)
+              or (it.first_over is some(first) and first <= week)))
       }
     }
   }
@@ -34,7 +34,7 @@ pub fn prospects(surveyed: Surveyed) -> List<Prospect> {
   claim every it in result {
     if it.first_over is some(first) {
       first <= farm.growth.look_ahead and any verdict in rate_cages(farm.in_week(first)) {
-        verdict.cage.id == it.cage and is_over(farm, verdict)
+        verdict.cage.id == it.cage and farm.is_over_capacity(verdict.cage)
       }
     }
   }
@@ -46,17 +46,10 @@ pub fn prospects(surveyed: Surveyed) -> List<Prospect> {
       week => week.any(it => it.cage.id == cage.id and it.is_at_risk())
     ),
     first_over: weeks.find_where(
-      week => week.any(it => it.cage.id == cage.id and is_over(surveyed.farm, it))
+      week => week.any(it => it.cage.id == cage.id and surveyed.farm.is_over_capacity(it.cage))
     ),
     is_always_good: weeks.all(week => {
       week.all(it => it.cage.id != cage.id or not it.has_fish() or it.rating() == :good)
     }),
   })
-}
-
-fn is_over(farm: Farm, verdict: Verdict) -> Bool {
-  claim result
-    == (verdict.cage.stock.fish * verdict.cage.stock.mean_grams > farm.capacity(verdict.cage.id))
-
-  verdict.cage.stock.grams() > farm.capacity(verdict.cage.id)
 }

@@ -58,10 +58,6 @@ pub fn Verdict.rating(self) -> Rating {
   rate(@oxygen())
 }
 
-pub fn Verdict.label(self) -> Text {
-  if @has_fish() { @rating().label } else { "Empty" }
-}
-
 pub fn rate_cages(farm: Farm) -> List<Verdict> {
   claim result.size == farm.cages().size
   claim every i, verdict in result {

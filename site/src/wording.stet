@@ -12,6 +12,12 @@ pub fn week_name(week: Int) -> Text {
   if week == 0 { "Week 0 (today)" } else { "Week {week}" }
 }
 
+// What follows a figure to say which week it's for. With no look-ahead there's only today.
+pub fn week_suffix(week: Int, look_ahead: Int) -> Text {
+  if look_ahead > 0 { " in week {week}" } else { "" }
+}
+
+expect week_suffix(0, 0) == "" and week_suffix(0, 1) == " in week 0"
 expect oxygen_text(405) == "4.05" and short_oxygen_text(496) == "4.9"
 
 expect [299, 300, 399, 400, 499, 500].map(oxygen => short_oxygen_text(oxygen))

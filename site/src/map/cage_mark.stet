@@ -1,18 +1,17 @@
 // A cage on the map. Its color and its figure are always those of its worst current.
 import ../current { Current }
+import ../status { Status }
 import ../survey { Verdict }
 import ../wording { oxygen_text, short_oxygen_text }
 import ./frame { coordinates }
 
 // It's drawn with a radius of 10, and then scaled.
-pub view CageMark(verdict: Verdict, worst: Current, is_harvested: Bool, ...g) {
+pub view CageMark(verdict: Verdict, worst: Current, status: Status, ...g) {
   live name = verdict.cage.id.name()
-  live summary = if verdict.has_fish() {
-    "{verdict.rating().label}, {oxygen_text(verdict.oxygen())} mg/L in {worst.name}"
-  } else if is_harvested {
-    "harvested"
+  live summary = if status is :rated(_) {
+    "{status.label()}, {oxygen_text(verdict.oxygen())} mg/L in {worst.name}"
   } else {
-    "empty"
+    status.label().lower_ascii()
   }
 
   <g
@@ -36,7 +35,7 @@ pub view CageMark(verdict: Verdict, worst: Current, is_harvested: Bool, ...g) {
         transform="rotate({worst.toward})"
       />
     } else {
-      <text class="cage-name" class.harvested={is_harvested} y="3.6">{@summary}</text>
+      <text class="cage-name" class.harvested={status == :harvested} y="3.6">{@summary}</text>
     }
   </g>
 }

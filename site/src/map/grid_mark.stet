@@ -29,7 +29,7 @@ pub view GridMark(letter: Letter, shape: Mooring, unit: F64) {
       <CageMark
         verdict={verdict}
         worst={plan.farm.currents[verdict.worst]}
-        is_harvested={plan.is_harvested(id)}
+        status={plan.status_of(verdict)}
         class.chosen={selection.course.last() == id}
         class.upstream={selection.course.has(id) and selection.course.last() != id}
         on.pointerdown={drag.grab(letter, :cage(id), event)}

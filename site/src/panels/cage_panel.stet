@@ -13,9 +13,8 @@ import ./field { Field }
 
 pub view CagePanel() {
   if selection.verdict is some(verdict) {
-    label = if plan.is_harvested(verdict.cage.id) { "Harvested" } else { verdict.label() }
     <header>
-      <h2>"Cage {verdict.cage.id.name()}: {label}"</h2>
+      <h2>"Cage {verdict.cage.id.name()}: {plan.status_of(verdict).label()}"</h2>
       <button
         class="small icon"
         aria-label="Previous cage"
@@ -120,7 +119,7 @@ view StockInWeek(cage: Cage) {
 
 view Load(cage: Cage) {
   live capacity = plan.farm.capacity(cage.id)
-  live is_over = cage.stock.grams() > @capacity
+  live is_over = plan.farm.is_over_capacity(cage)
 
   <div class="load" class.danger={@is_over}>
     <progress

@@ -7,7 +7,7 @@ import ../map/frame { coordinates }
 import ../plan
 import ../survey { rate }
 import ../turning { Trial, Veto, try_headings }
-import ../wording { oxygen_text, short_oxygen_text }
+import ../wording { oxygen_text, short_oxygen_text, week_suffix }
 import ./change_button { ChangeButton }
 
 // A fifteen-degree piece of the dial, at its top.
@@ -28,9 +28,7 @@ pub view HeadingChart(letter: Letter, heading: Bearing) {
   }
 
   <section>
-    <h3>
-      "Its lowest cage at each heading" if plan.look_ahead > 0 { " in week {plan.week}" } ", mg/L"
-    </h3>
+    <h3>"Its lowest cage at each heading{week_suffix(plan.week, plan.look_ahead)}, mg/L"</h3>
     if @dial.trials.any(trial => trial.lowest is not none) {
       <svg class="dial" viewBox="-143 -143 286 286" role="group" aria-label="Headings">
         for trial in @dial.trials key trial.heading {

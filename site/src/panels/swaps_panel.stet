@@ -8,7 +8,7 @@ import ../plan
 import ../selection
 import ../setback { Shift }
 import ../step { Step }
-import ../wording { oxygen_text, tonnes_text }
+import ../wording { oxygen_text, tonnes_text, week_suffix }
 import ./change_button { ChangeButton }
 
 pub view SwapsPanel() {
@@ -96,17 +96,15 @@ view Outcome(step: Step) {
   if step.lowest() is some(lowest) {
     "the lowest is "
     <Level oxygen={lowest.now}/>
-    "{when(lowest.week)}, with {step.ever_short().with_noun("cage", "cages")} short."
+    "{week_suffix(lowest.week, plan.look_ahead)}, "
+    "with {step.ever_short().with_noun("cage", "cages")} short."
   }
 }
 
 fn warning(setback: Shift, verb: Str = "drop") -> Text {
   figures = "from {oxygen_text(setback.was)} to {oxygen_text(setback.now)}"
-  "{setback.fish.with_commas()} fish {verb} {figures}{when(setback.week)}, in {setback.cage.name()}."
-}
-
-fn when(week: Int) -> Text {
-  if plan.look_ahead > 0 { " in week {week}" } else { "" }
+  when = week_suffix(setback.week, plan.look_ahead)
+  "{setback.fish.with_commas()} fish {verb} {figures}{when}, in {setback.cage.name()}."
 }
 
 view Move(after: Farm, from: CageId, to: CageId) {
