@@ -5,6 +5,7 @@ import ./cage_table { CageTable }
 import ./current_picker { CurrentPicker }
 import ./headline { Headline }
 import ./help { HelpDialog }
+import ./keys { ShortcutSheet, hear_key }
 import ./map/site_map { SiteMap }
 import ./panels/side_panel { SidePanel }
 import ./plan
@@ -12,7 +13,7 @@ import ./top_bar { TopBar }
 import ./week_picker { WeekPicker }
 
 view Page() {
-  <div class="app" on.keydown={help.hear_key(event)}>
+  <div class="app" on.keydown={hear_key(event)}>
     <TopBar/>
     <main>
       <section class="overview" aria-label="Site plan">
@@ -29,7 +30,7 @@ view Page() {
       <SidePanel/>
       <CageTable/>
     </main>
-    <HelpDialog/>
+    <HelpDialog><ShortcutSheet/></HelpDialog>
     <dialog.ConfirmDialog/>
     <toasts.ToastList/>
     <tooltips.Tooltips/>

@@ -72,6 +72,7 @@ test "keys undo, redo and open the help" {
   expect tab.is_disabled("Redo")
   tab.press("?")
   expect tab.has_text(css("dialog"), "90% if it's clean, 80% if it's fouled, 65% if it's clogged")
+  expect tab.has_text(css("dialog"), "Show this help")
 }
 
 test "every panel fits a phone" {

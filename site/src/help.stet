@@ -1,34 +1,13 @@
-// The keyboard's shortcuts, and a dialog that explains the page and its model.
+// A dialog that explains the page and its model.
 import widgets/dialog
-import widgets/shortcuts { Command }
 import ./grid { Net }
-import ./map/drag
-import ./plan
 
-type Shortcut = undo | redo | help
-
-const commands: List<Command<Shortcut>> = [
-  Command { id: Shortcut.undo, label: "Undo", keys: "mod+z" },
-  Command { id: Shortcut.redo, label: "Redo", keys: "mod+shift+z" },
-  Command { id: Shortcut.help, label: "Show this help", keys: "?" },
-]
-
-var listener = shortcuts.Listener()
 var is_open = false
 
 pub fn open() { @is_open = true }
 
-pub fn hear_key(event: KeyEvent) {
-  if event.key == "Escape" { drag.cancel() }
-  shortcut = @listener.press(event, commands) else return
-  match shortcut {
-    :undo => plan.step_back()
-    :redo => plan.step_forward()
-    :help => open()
-  }
-}
-
-pub view HelpDialog() {
+// `children` is shown at its end.
+pub view HelpDialog(children: view()) {
   live slowing =
     Net.all.map(net => "{(net.passes * 100.0).to_fixed(0)}% if it's {net.name}").join(", ")
 
@@ -64,6 +43,6 @@ pub view HelpDialog() {
       "These are round planning figures, which haven't been checked against a real farm. "
       "Use them to compare layouts, and trust your oxygen probes over them."
     </p>
-    <shortcuts.Sheet commands={commands}/>
+    children()
   </dialog.Dialog>
 }

@@ -116,4 +116,8 @@ pub fn try_mooring(letter: Letter, wanted: Mooring) -> Bool {
   true
 }
 
+pub fn save_draft() {
+  if @draft is some(moved) { save(moved) }
+}
+
 pub fn drop_draft() { @draft = none }

@@ -1,13 +1,12 @@
 // Moving and turning a grid with a pointer. Nothing is saved until it's let go.
-import browser
 import page
 import ../cage { CageId, Letter }
 import ../geometry { Point }
 import ../mooring { Mooring }
+import ../panels/field { leave_field }
 import ../plan
 import ../selection
 import ./frame { Frame }
-import ./pinch
 
 // A press that moves fewer pixels than this is a click.
 const slack = 4.0
@@ -32,11 +31,8 @@ task end_orphaned_drag {
 }
 
 pub fn grab(letter: Letter, grip: Grip, event: PointerEvent) {
-  if event.button != 0 or @hold is not none or pinch.is_pinching { return }
-
-  // Leaving a field saves its entry. A finger doesn't move the focus until it's lifted, and by then
-  // another panel has taken the field's place.
-  if document.active_element is some(focused) { focused.blur() }
+  if event.button != 0 or @hold is not none { return }
+  leave_field()
   @hold = Hold { letter, grip, pointer: event.id, origin: pixel_of(event) }
 }
 
@@ -52,7 +48,7 @@ pub fn follow(event: PointerEvent) {
 pub fn release(event: PointerEvent) {
   held = @hold else return
   if event.id != held.pointer { return }
-  plan.save(plan.farm)
+  plan.save_draft()
   cancel()
   match held.grip {
     :cage(id) if not held.has_moved => selection.show_cage(id)
@@ -60,6 +56,7 @@ pub fn release(event: PointerEvent) {
   }
 }
 
+// Lets go of any grid, which goes back to where it's saved.
 pub fn cancel() {
   @hold = none
   @blocked = none

@@ -6,8 +6,9 @@ import ../mooring { Mooring }
 import ../plan
 import ../selection
 import ./cage_mark { CageMark }
-import ./drag
+import ./drag { Grip }
 import ./frame { coordinates }
+import ./pinch
 
 pub view GridMark(letter: Letter, shape: Mooring, unit: F64) {
   <g
@@ -15,7 +16,7 @@ pub view GridMark(letter: Letter, shape: Mooring, unit: F64) {
     class.chosen={selection.panel == :grid and selection.letter == letter}
     on.pointerdown={
       event.stop_propagation()  // Otherwise the map would pan too.
-      drag.grab(letter, :ropes, event)
+      grab(letter, :ropes, event)
     }
     on.pointermove={drag.follow(event)}
     on.pointerup={drag.release(event)}
@@ -32,13 +33,18 @@ pub view GridMark(letter: Letter, shape: Mooring, unit: F64) {
         status={plan.status_of(verdict)}
         class.chosen={selection.course.last() == id}
         class.upstream={selection.course.has(id) and selection.course.last() != id}
-        on.pointerdown={drag.grab(letter, :cage(id), event)}
+        on.pointerdown={grab(letter, :cage(id), event)}
         on.click={if event.click_count == 0 { selection.show_cage(id) }}
         on.keydown.enter={selection.show_cage(id)}
         on.keydown.space.prevent={selection.show_cage(id)}
       />
     }
   </g>
+}
+
+// A finger that's part of a pinch zooms the map instead.
+fn grab(letter: Letter, grip: Grip, event: PointerEvent) {
+  if not pinch.is_pinching { drag.grab(letter, grip, event) }
 }
 
 // With this transform, a grid's center is the origin and its rows run upward.
@@ -66,7 +72,7 @@ view Handle(letter: Letter, shape: Mooring, unit: F64) {
     tabindex="0"
     aria-label="Turn or move grid {letter}"
     transform="{placement(shape)} translate(0 {-shape.outline().length / 2.0}) scale({unit})"
-    on.pointerdown={drag.grab(letter, :handle, event)}
+    on.pointerdown={grab(letter, :handle, event)}
     on.keydown.enter={selection.show_grid(letter)}
   >
     <line y2="-24"/>

@@ -1,11 +1,11 @@
 // Two fingers zoom the map, wherever they land. Zoomable only hears those that land on open water,
-// since one on a grid drags it. So when a second lands, this hands it the others.
+// since one on a grid drags it. So when a second lands, this ends any drag, and hands Zoomable the
+// fingers that it has missed.
 import browser
-import ../geometry { Point }
 import ./drag
 
-// `at` is in the window's pixels, and `is_heard` says whether Zoomable knows of the finger.
-data Finger { at: Point, is_on_map: Bool, is_heard: Bool }
+// `x` and `y` are in the window's pixels, and `is_heard` says whether Zoomable knows of the finger.
+data Finger { x: F64, y: F64, is_on_map: Bool, is_heard: Bool }
 
 var touching = Map<Int, Finger>()
 
@@ -28,7 +28,8 @@ fn note_landing(event: browser.PointerEvent) {
   // This is a landing from `hand_over`.
   if @touching.has(event.pointer_id) { return }
   @touching[event.pointer_id] = Finger {
-    at: pixel_of(event),
+    x: event.client_x,
+    y: event.client_y,
     is_on_map: is_inside(event, "#sea, .map button"),
     is_heard: is_inside(event, "#sea") and not is_inside(event, ".mooring"),
   }
@@ -36,19 +37,21 @@ fn note_landing(event: browser.PointerEvent) {
   if not @is_pinching { return }
   drag.cancel()
   for id, edit finger in @touching {
-    if not finger.is_heard { hand_over(id, finger.at) }
+    if not finger.is_heard { hand_over(id, finger.x, finger.y) }
     finger.is_heard = true
   }
 }
 
 fn note_move(event: browser.PointerEvent) {
-  if edit @touching.get(event.pointer_id) is some(finger) { finger.at = pixel_of(event) }
+  if edit @touching.get(event.pointer_id) is some(finger) {
+    (finger.x, finger.y) = (event.client_x, event.client_y)
+  }
 }
 
 fn note_lift(event: browser.PointerEvent) { _ = @touching.swap_remove(event.pointer_id) }
 
 // Makes it seem to Zoomable that this finger has just landed on open water.
-action hand_over(id: Int, at: Point) {
+action hand_over(id: Int, x: F64, y: F64) {
   overlap if running
 
   sea = document.get_element_by_id("sea") else panic("the map is always drawn")
@@ -60,14 +63,12 @@ action hand_over(id: Int, at: Point) {
     bubbles: true,
     pointer_type: "touch",
     pointer_id: id,
-    client_x: at.x,
-    client_y: at.y,
+    client_x: x,
+    client_y: y,
   )
 
   _ = await sea.dispatch_event(landing)
 }
-
-fn pixel_of(event: browser.PointerEvent) -> Point { Point { x: event.client_x, y: event.client_y } }
 
 fn is_inside(event: Event, selector: Str) -> Bool {
   event.target_element?.closest(selector) is not none

@@ -1,6 +1,6 @@
 // A button that makes the change that it showed when it was pressed, or none.
-import browser
 import widgets/toasts
+import ./field { leave_field }
 
 // A press is stale unless the button's present change was on screen when the press began.
 type Press = fresh | stale
@@ -20,6 +20,8 @@ pub view ChangeButton<T: Equal + Copy + Owned>(basis: T, children: view(), on.pr
     // A frame begins before it's painted, so only the one after it shows that this has been.
     _ = await Window.next_frame()
     @shown_at = await Window.next_frame()
+
+    // If the task ended here, `on_exit` would withdraw a basis that's still on screen.
     await until false
   }
 
@@ -29,6 +31,9 @@ pub view ChangeButton<T: Equal + Copy + Owned>(basis: T, children: view(), on.pr
     @shown_at = none
     if @press != :fresh { return }
     @press = :stale
+
+    // Someone whose press saved an entry wouldn't expect that to stop it. Any other change, such as
+    // an Undo or another tab's, stops a press with no message.
     if save_entry.running {
       toasts.show(
         "The plan has changed, so that wasn't done. Check the new advice.",
@@ -42,11 +47,12 @@ pub view ChangeButton<T: Equal + Copy + Owned>(basis: T, children: view(), on.pr
     if @shown_at is some(shown) and shown <= time { :fresh } else { :stale }
   }
 
-  // Leaving a field saves its entry. Whatever that changes is drawn before the next frame.
+  // This runs until the next frame, by when whatever the entry changes has been drawn. So if the
+  // basis is withdrawn while it's running, the entry is why.
   action save_entry() {
     restart if running
 
-    if document.active_element is some(focused) { focused.blur() }
+    leave_field()
     _ = await Window.next_frame()
   }
 

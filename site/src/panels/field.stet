@@ -1,3 +1,4 @@
+import browser
 import fields
 import widgets/toasts
 import ../entry { read_entry }
@@ -29,4 +30,10 @@ pub view Field<T: fields.Fields + Owned + Copy + Shown>(
       <span class="muted unit" aria-hidden="true">{unit}</span>
     </span>
   </label>
+}
+
+// Takes the focus from any field, which saves what's being typed there. A finger wouldn't do that
+// until it was lifted, and the field may have gone by then.
+pub fn leave_field() {
+  if document.active_element is some(focused) { focused.blur() }
 }
