@@ -34,14 +34,14 @@ fn row_of(verdict: Verdict, owner: Farm) -> CageRow {
 
   stock = verdict.cage.stock
   status = plan.status_of(verdict)
-  course = verdict.readings[verdict.worst].losses.map(loss => loss.cage.name())
+  upstream = verdict.readings[verdict.worst].upstream().map(id => id.name())
   CageRow {
     name: verdict.cage.id.name(),
     rating: status.rating(),
     label: status.label(),
     oxygen: verdict.oxygen(),
     worst_current: owner.currents[verdict.worst].name,
-    upstream: if course.size == 1 { "Open sea" } else { course[..course.size - 1].join(", ") },
+    upstream: if upstream.is_empty() { "Open sea" } else { upstream.join(", ") },
     fish: stock.fish,
     grams: stock.grams(),
     percent_full: owner.percent_full(verdict.cage),

@@ -8,7 +8,7 @@ import ./growth { Growth, Week }
 import ./mooring { Lease, Mooring }
 import ./stock { Stock }
 
-// These limits keep the search for swaps to a few seconds.
+// These limits bound the search for swaps. README.md gives its times, which reach about 16 s.
 pub const max_cages = 120
 pub const max_currents = 8
 

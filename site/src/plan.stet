@@ -31,7 +31,8 @@ pub live farm = @draft else @saved_farm
 pub live look_ahead = @saved_farm.growth.look_ahead
 pub live week: Week = min(@chosen_week, @look_ahead)
 
-// This is only for showing. Fields and changes use `farm`, which has today's stocks.
+// This is only for showing. Fields show `farm`, and `change` starts from `saved_farm`. Both of
+// those have today's stocks.
 pub live farm_in_week = @farm.in_week(@week)
 pub live verdicts = rate_cages(@farm_in_week)
 

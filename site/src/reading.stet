@@ -76,16 +76,16 @@ fn measure(cage: Cage, upstream: [Cage], flow: Flow) -> Reading {
   }
 
   target = flow.obstacle(cage)
-  course = flow.obstacles(upstream) + [target]
-  var strip = Strip { taken: List.filled(course.size, 0.0) }
-  var total = Strip { taken: List.filled(course.size, 0.0) }
+  obstacles = flow.obstacles(upstream) + [target]
+  var strip = Tally { taken: List.filled(obstacles.size, 0.0) }
+  var total = Tally { taken: List.filled(obstacles.size, 0.0) }
   for across in strip_lines(target) {
-    strip.send(flow, course, across)
+    strip.follow_line(flow, obstacles, across)
     total.add(strip)
   }
 
-  losses = List.filled_by(course.size, i => {
-    Loss { cage: course[i].id, amount: total.taken[i] / total.meters }
+  losses = List.filled_by(obstacles.size, i => {
+    Loss { cage: obstacles[i].id, amount: total.taken[i] / total.meters }
   })
 
   Reading {
@@ -95,19 +95,19 @@ fn measure(cage: Cage, upstream: [Cage], flow: Flow) -> Reading {
   }
 }
 
-// A strip inside the last cage of its course. `meters` is its length in that cage, and
-// `taken` is what it's missing because of each cage.
-type Strip { meters: F64 = 0.0, pace: F64 = 0.0, taken: List<F64> }
+// What one strip has met by the time it's in the last of its obstacles, or the sum for several.
+// `meters` is its length in that cage, and `taken` is what it's missing because of each cage.
+type Tally { meters: F64 = 0.0, pace: F64 = 0.0, taken: List<F64> }
 
-// One Strip is used for each line in turn, since a list for each took half of a survey's time.
-fn Strip.send(edit self, flow: Flow, course: [Obstacle], across: F64) {
+// One Tally is used for each line in turn, since a list for each took half of a survey's time.
+fn Tally.follow_line(edit self, flow: Flow, obstacles: [Obstacle], across: F64) {
   @taken.fill(0.0)
   var water = Water {}
   var last_exit: F64? = none
 
   // The losses so far all fade alike, so each is kept relative to this, and faded once at the end.
   var fade = 1.0
-  for i, obstacle in course {
+  for i, obstacle in obstacles {
     (entry, exit) = obstacle.chord(across) else continue
     fade *= water.drift(flow, entry - (last_exit else entry))
 
@@ -116,7 +116,7 @@ fn Strip.send(edit self, flow: Flow, course: [Obstacle], across: F64) {
     @pace = water.pace
     lost_before = water.lost
     lost_on_average = water.pass_fish(flow, obstacle, @meters)
-    lost = if i == course.size - 1 { lost_on_average } else { water.lost - lost_before }
+    lost = if i == obstacles.size - 1 { lost_on_average } else { water.lost - lost_before }
     @taken[i] = lost / fade
     water.pass_net(obstacle)
     last_exit = exit
@@ -127,11 +127,14 @@ fn Strip.send(edit self, flow: Flow, course: [Obstacle], across: F64) {
 
 // A strip through the middle of a cage has more of its fish than one at the edge, so it counts
 // more.
-fn Strip.add(edit self, strip: Strip) {
+fn Tally.add(edit self, strip: Tally) {
   @meters += strip.meters
   @pace += strip.pace * strip.meters
   for i, amount in strip.taken { @taken[i] += amount * strip.meters }
 }
+
+// The cages that the water meets before this one, in order.
+pub fn Reading.upstream(self) -> List<CageId> { @losses[..@losses.size - 1].map(loss => loss.cage) }
 
 pub data BudgetLine { cage: CageId, taken: Int, left: Oxygen }
 

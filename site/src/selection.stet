@@ -27,9 +27,11 @@ pub live verdict =
 
 pub live letter: Letter? = @verdict?.cage.id.grid
 
-// The cages that the water meets on its way to the one that's open, which comes last.
-pub live course: List<CageId> = if @panel == :cage and @verdict is some(open) {
-  open.readings[@current_index].losses.map(loss => loss.cage)
+// The cage whose panel is showing, and those that the chosen current meets on its way there.
+pub live open_cage: CageId? = if @panel == :cage { @verdict?.cage.id } else { none }
+
+pub live upstream: List<CageId> = if @panel == :cage and @verdict is some(open) {
+  open.readings[@current_index].upstream()
 } else {
   []
 }

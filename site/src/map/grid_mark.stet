@@ -31,8 +31,8 @@ pub view GridMark(letter: Letter, shape: Mooring, unit: F64) {
         verdict={verdict}
         worst={plan.farm.currents[verdict.worst]}
         status={plan.status_of(verdict)}
-        class.chosen={selection.course.last() == id}
-        class.upstream={selection.course.has(id) and selection.course.last() != id}
+        class.chosen={selection.open_cage == id}
+        class.upstream={selection.upstream.has(id)}
         on.pointerdown={grab(letter, :cage(id), event)}
         on.click={if event.click_count == 0 { selection.show_cage(id) }}
         on.keydown.enter={selection.show_cage(id)}

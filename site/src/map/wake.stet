@@ -11,7 +11,7 @@ pub data Trail { across: F64, stretches: List<Stretch> }
 pub fn trail_width(shown: Frame) -> F64 { 3.0 * shown.unit() }
 
 pub fn trails(cages: [Cage], flow: Flow, shown: Frame) -> List<Trail> {
-  course = flow.obstacles(cages)
+  obstacles = flow.obstacles(cages)
   reach = shown.width.hypot(shown.height) / 2.0
   count = (2.0 * reach / trail_width(shown)).to_int_clamped(0, 1000)
   middle = flow.along(shown.center)
@@ -19,16 +19,16 @@ pub fn trails(cages: [Cage], flow: Flow, shown: Frame) -> List<Trail> {
     // The strips begin at uneven places off the map, so that their dashes don't line up.
     start = middle - reach - F64(i * i * 37 % 101) * shown.unit()
     across = flow.across(shown.center) - reach + F64(i) * trail_width(shown)
-    follow(flow, course, across, start, middle + reach)
+    follow(flow, obstacles, across, start, middle + reach)
   })
 }
 
-fn follow(flow: Flow, course: [Obstacle], across: F64, start: F64, end: F64) -> Trail {
+fn follow(flow: Flow, obstacles: [Obstacle], across: F64, start: F64, end: F64) -> Trail {
   step = (end - start) / 150.0
   var trail = Trail { across, stretches: [] }
   var water = Water {}
   var at = start
-  for obstacle in course {
+  for obstacle in obstacles {
     (entry, exit) = obstacle.chord(across) else continue
     trail.drift(edit water, flow, at, entry, step)
     water.pass_net(obstacle)

@@ -83,6 +83,7 @@ test "a cage is flagged from the first fish that's over its capacity" {
 test "the map marks the cages that are upstream of the open one, in the chosen current" {
   tab = open_cage([100_000, 100_000, 200_000], "A1")
   expect tab.texts(css(".cage.upstream .cage-name")) == ["A2", "A3"]
+  expect tab.texts(css(".cage.chosen .cage-name")) == ["A1"]
   tab.click(css(".reading-name", text: "Eastward"))
   expect tab.count(css(".cage.upstream")) == 0
 }
