@@ -56,6 +56,11 @@ pub fn suggest_swaps(today: Surveyed) -> List<Suggestion> {
   var found = List<Suggestion>()
   var latest = copy today
   while found.size < max_swaps {
+    invariant identical(
+      latest.farm,
+      if found.is_empty() { farm } else { found[found.size - 1].step.after },
+    )
+
     (step, after) = best_step(latest, found.map(it => it.step.swap)) else break
 
     // No swap above has moved these two stocks, so they fit today too.
