@@ -116,8 +116,7 @@ test "no swap is missed in slack water, behind any nets" (
 
 test "no swap is missed on the sample farm, as its calm slackens and its nets foul" {
   set_time_limit(120s)
-  var farm = copy sample_farm
-  farm.currents[0].speed = each(0.5, 1.0, 3.5)
+  var farm = calm_sample(each(0.5, 1.0, 3.5))
   net = each(Net.clean, Net.clogged)
   for cage in farm.cages() { farm.set_pen(cage.id, Pen { net, stock: cage.stock }) }
 
@@ -183,16 +182,15 @@ test "with a look-ahead, the sample farm's swaps are as good as a full search fi
 }
 
 test "a swap that's harmless today and in the last week is forbidden by a week between" {
-  var farm = sample_ahead(8)
-  farm.currents[0].speed = 2.5
+  var farm = calm_sample(2.5, weeks: 8)
   set_harvest(edit farm, a(4), 1)
   expect swaps_for(farm).map(it => (it.first, it.second))
     == [(a(8), b(3)), (a(3), b(6)), (a(6), b(1)), (a(2), b(2))]
 
   steps = steps_for(farm)
   (before, swap) = (steps[2].after, Swap { first: a(1), second: a(4) })
-  var after = copy before
-  expect after.swap_stocks(swap) and shortfall(after) < shortfall(steps[3].after)
+  after = exchanged(before, [(a(1), a(4))])
+  expect before.can_swap(swap) and shortfall(after) < shortfall(steps[3].after)
   expect [0, 2, 8].map(week => endangers(before.in_week(week), swap, after.in_week(week)))
     == [false, true, false]
 }

@@ -1,6 +1,6 @@
 import test_tabs { css, open_tab }
 import ./fixtures { harvested_sample, row_farm }
-import ./page_helpers { choose_week, enter, map_levels, open_farm }
+import ./page_helpers { choose_week, enter, map_levels, open_farm, totals }
 
 with test_tabs
 
@@ -8,7 +8,7 @@ test "a first visit shows the sample farm" {
   tab = open_tab("/")
   expect tab.is_visible("Ormos Galini (sample)")
   expect tab.count(css(".cage")) == 18
-  expect tab.texts(css(".totals dd"))[0] == "2,230,000"
+  expect totals(tab)[0] == "2,230,000"
   expect tab.is_visible("2 cages of 17 run short of oxygen")
   expect tab.is_visible("The lowest is A5, with 3.23 mg/L in August calm.")
 }
@@ -23,7 +23,7 @@ test "the map and the headline rate each cage by its own worst current" {
   expect tab.attribute(css("[data-cage=A3] .worst-arrow"), "transform") == "rotate(90)"
   expect tab.is_visible("1 cage of 3 runs short of oxygen")
   expect tab.is_visible("The lowest is A3, with 3.80 mg/L in Eastward.")
-  expect tab.texts(css(".totals dd")) == ["400,000", "120.0 t", "200,000"]
+  expect totals(tab) == ["400,000", "120.0 t", "200,000"]
 }
 
 test "a cage that's on Watch isn't called short" {

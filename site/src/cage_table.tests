@@ -3,7 +3,7 @@ import ./fixtures {
   a, eastward, harvested_sample, largest_farm, row_farm, row_of_three, sample_ahead, set_harvest,
 }
 import ./mooring { Mooring }
-import ./page_helpers { choose_week, enter, open_farm }
+import ./page_helpers { choose_week, enter, open_farm, print_on_a4 }
 
 with test_tabs
 
@@ -57,8 +57,7 @@ test "the largest farm is printed whole, within the width of an A4 sheet" {
   }
 
   tab = open_farm(farm)
-  tab.resize(718, 1000)  // That's 190 mm.
-  tab.set_printing(true)
+  print_on_a4(tab)
   expect tab.texts(css("tbody .link")).sorted() == farm.cages().map(cage => cage.id.name()).sorted()
   expect tab.count(css(".cage")) == 120 and tab.texts(css(".current-picker strong")).size == 8
   expect not tab.overflows_horizontally(css("html, .cage-table, .current-picker strong"))

@@ -1,17 +1,12 @@
 import test_tabs { BrowserTab, css, open_tab }
 import ./fixtures { row_farm }
-import ./page_helpers { enter, map_levels, open_farm }
+import ./page_helpers { enter, map_levels, open_farm, open_plan_file, totals }
 
 with test_tabs
 
 fn choose(tab: BrowserTab, item: Str) {
   tab.click("Plan")
   tab.click(item)
-}
-
-fn open_text(tab: BrowserTab, text: Str) {
-  tab.add_file("plan.json", "application/json", text.bytes)
-  tab.type(css("input[type=file]"), "plan.json")
 }
 
 test "a farm is built from nothing, and outlasts a reload" {
@@ -22,7 +17,7 @@ test "a farm is built from nothing, and outlasts a reload" {
   enter(tab, "Fish", "80000")
   tab.click("Stock 5 empty cages of grid A like this")
   tab.reload()
-  expect tab.texts(css(".totals dd")) == ["480,000", "120.0 t", "0"]
+  expect totals(tab) == ["480,000", "120.0 t", "0"]
 }
 
 test "a plan that's downloaded can be opened again, and isn't replaced without asking" {
@@ -33,13 +28,13 @@ test "a plan that's downloaded can be opened again, and isn't replaced without a
   choose(tab, "Load the sample farm")
   tab.click("Replace")
   expect map_levels(tab).size == 17
-  open_text(tab, tab.downloads()[0].text())
+  open_plan_file(tab, tab.downloads()[0].text())
   expect map_levels(tab) == ["4.7", "4.9", "3.8"]
 }
 
 test "a file that isn't a sound plan changes nothing" {
   tab = open_tab("/")
-  open_text(tab, each("hello", json.encode(row_farm([5])).replace(`"fish":5`, `"fish":-5`)))
+  open_plan_file(tab, each("hello", json.encode(row_farm([5])).replace(`"fish":5`, `"fish":-5`)))
   expect tab.is_visible("That file isn't a plan from this page, or it's damaged.")
   expect tab.is_disabled("Undo")
 }

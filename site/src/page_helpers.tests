@@ -14,6 +14,23 @@ pub fn saved_plan(tab: BrowserTab) -> Farm {
   json.decode<Farm>(tab.stored(:unsent, "farm") else panic("nothing is saved"))
 }
 
+pub fn open_plan_file(tab: BrowserTab, text: Str) {
+  tab.add_file("plan.json", "application/json", text.bytes)
+  tab.type(css("input[type=file]"), "plan.json")
+}
+
+// Lays the page out as a print, on the 190 mm between an A4 sheet's margins.
+pub fn print_on_a4(tab: BrowserTab) {
+  tab.resize(718, 1000)
+  tab.set_printing(true)
+}
+
+// The headline's fish, biomass and fish that are short.
+pub fn totals(tab: BrowserTab) -> List<Text> { tab.texts(css(".totals dd")) }
+
+// Each card's heading, such as "A4 ⇄ B3".
+pub fn swaps(tab: BrowserTab) -> List<Text> { tab.texts(css(".swaps h3")) }
+
 // The figure on each stocked cage of the map.
 pub fn map_levels(tab: BrowserTab) -> List<Text> { tab.texts(css(".cage-level")) }
 

@@ -1,7 +1,7 @@
 import json
 import test_tabs { css, open_tab }
 import ./fixtures { row_farm, steps_for }
-import ./page_helpers { enter, open_farm }
+import ./page_helpers { enter, open_farm, saved_plan, totals }
 
 with test_tabs
 
@@ -9,8 +9,7 @@ with test_tabs
 test "a change is kept where a crash can't take it" {
   tab = open_tab("/")
   tab.click("Make swap 1")
-  expect json.try_decode<Farm>(tab.stored(:unsent, "farm") else "")
-    == steps_for(sample_farm)[0].after
+  expect saved_plan(tab) == steps_for(sample_farm)[0].after
 }
 
 test "a plan that an earlier release saved opens, and can be changed and undone" {
@@ -23,7 +22,7 @@ test "a plan that an earlier release saved opens, and can be changed and undone"
   expect tab.value("Fish") == "7"
   tab.click("Redo")
   tab.reload()
-  expect tab.is_visible("Test farm") and tab.texts(css(".totals dd"))[0] == "8"
+  expect tab.is_visible("Test farm") and totals(tab)[0] == "8"
 }
 
 test "a damaged plan is reported, whichever release saved it, and no older one is passed off as it" {
@@ -42,11 +41,11 @@ test "changes that can't be saved stay on the page, and are saved with the next 
   tab.click("Cage")
   enter(tab, "Fish", "100000")
   enter(tab, "Mean weight", "400")
-  expect tab.texts(css(".totals dd"))[..2] == ["100,000", "40.0 t"]
+  expect totals(tab)[..2] == ["100,000", "40.0 t"]
   tab.set_storage_full(false)
   tab.type("Net", "Fouled")
   tab.reload()
-  expect tab.texts(css(".totals dd"))[..2] == ["100,000", "40.0 t"]
+  expect totals(tab)[..2] == ["100,000", "40.0 t"]
 }
 
 test "a tab that has missed another's save doesn't write over it" {
@@ -54,10 +53,10 @@ test "a tab that has missed another's save doesn't write over it" {
   tab.click("Site")
   tab.store(:unsent, "farm", json.encode(row_farm([7])), is_heard: false)
   enter(tab, "Farm name", "Mine")
-  expect tab.texts(css(".totals dd"))[0] == "7" and tab.is_disabled("Undo")
+  expect totals(tab)[0] == "7" and tab.is_disabled("Undo")
   expect tab.is_visible("Another tab has changed the plan, so that wasn't saved. Try it again.")
   tab.reload()
-  expect tab.texts(css(".totals dd"))[0] == "7"
+  expect totals(tab)[0] == "7"
 }
 
 test "a change is saved over a damaged plan, whose text is kept" {

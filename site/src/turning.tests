@@ -2,11 +2,10 @@ import ./cage { CageId }
 import ./current { Current }
 import ./farm { Mixing }
 import ./fixtures {
-  a, b, eastward, growing_farm, harvested_sample, mixed_farm, pen_of, row_farm, row_of_three,
-  set_harvest,
+  a, b, calm_sample, eastward, growing_farm, harvested_sample, mixed_farm, pen_of, row_farm,
+  row_of_three, set_harvest,
 }
 import ./grid { Net }
-import ./sample { sample_farm }
 
 fn lowest_on_dial(farm: Farm, letter: Letter, heading: Int) -> Int? {
   try_headings(farm, letter).trials.first_where(trial => trial.heading == heading)?.lowest
@@ -104,9 +103,7 @@ test "the dial agrees with a full survey of every heading" (
 
 test "it does on the sample farm too, as its calm turns and slackens" {
   set_time_limit(120s)
-  var farm = copy sample_farm
-  farm.currents[0].toward = each(105, 120, 290)
-  farm.currents[0].speed = each(0.5, 1.5, 2.5)
+  farm = calm_sample(each(0.5, 1.5, 2.5), toward: each(105, 120, 290))
   expect_right_dial(farm, each('A', 'B'))
 }
 

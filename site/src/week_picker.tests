@@ -1,9 +1,11 @@
 import json
 import test_tabs { BrowserTab, css, open_tab }
-import ./farm { Farm }
 import ./fixtures { a, b, harvested_sample, row_farm, sample_ahead, set_harvest }
 import ./grid { Pen }
-import ./page_helpers { choose_week, enter, map_levels, open_farm, stock_fields }
+import ./page_helpers {
+  choose_week, enter, map_levels, open_farm, open_plan_file, print_on_a4, saved_plan, stock_fields,
+  swaps, totals,
+}
 import ./sample { sample_farm }
 import ./stock { Stock }
 
@@ -36,7 +38,6 @@ test "the growth settings are saved, and can be undone" {
 }
 
 fn week_shown(tab: BrowserTab) -> List<Text> { tab.texts(css(".week-name")) }
-fn totals(tab: BrowserTab) -> List<Text> { tab.texts(css(".totals dd")) }
 
 test "in week 8 the sample farm has grown, and its fields still have today's figures" {
   set_time_limit(120s)
@@ -130,7 +131,7 @@ test "choosing a week never changes the plan, and edits in it are to today's fig
   var expected = harvested_sample()
   expected.set_pen(a(1), Pen { net: :fouled, stock: Stock { fish: 150_000, mean_grams: 60 } })
   expected.set_pen(b(3), Pen { stock: Stock { fish: 160_000, mean_grams: 25 } })
-  expect json.try_decode<Farm>(tab.stored(:unsent, "farm") else "") == expected
+  expect saved_plan(tab) == expected
   expect week_shown(tab) == ["Week 8"]
 }
 
@@ -158,11 +159,9 @@ test "a print names its week, and fits the width of A4" {
   set_time_limit(120s)
   tab = open_farm(sample_ahead(8))
   choose_week(tab, 8)
-  tab.resize(718, 1000)  // That's 190 mm.
-  tab.set_printing(true)
+  print_on_a4(tab)
   expect week_shown(tab) == ["Week 8"] and tab.is_visible("Each cage's worst current in week 8")
-  expect tab.has_text(css(".swaps-weeks"), "Swaps are made today.")
-    and tab.texts(css(".swaps h3")).size == 5
+  expect tab.has_text(css(".swaps-weeks"), "Swaps are made today.") and swaps(tab).size == 5
   expect tab.texts(css(".week-picker button")).is_empty()
   expect not tab.overflows_horizontally(css("html, .week-picker, .cage-table, .side-panel"))
 }
@@ -194,8 +193,7 @@ test "starting from a week makes it today, which outlasts a reload and a downloa
     tab.click(button)
   }
 
-  tab.add_file("plan.json", "application/json", tab.downloads()[0].text().bytes)
-  tab.type(css("input[type=file]"), "plan.json")
+  open_plan_file(tab, tab.downloads()[0].text())
   expect_week_4_as_today(tab)
 }
 
@@ -203,7 +201,7 @@ test "starting from a week is one step for Undo" {
   set_time_limit(120s)
   tab = start_from_week_4()
   tab.click("Undo")
-  expect json.try_decode<Farm>(tab.stored(:unsent, "farm") else "") == harvested_sample()
+  expect saved_plan(tab) == harvested_sample()
   expect tab.is_disabled("Undo") and totals(tab)[0] == "2,230,000"
 }
 
@@ -225,8 +223,7 @@ test "starting from a week rounds to the gram, so that small fry may not grow" {
 test "a plan that's opened shows today" {
   tab = open_farm(sample_ahead(8))
   choose_week(tab, 4)
-  tab.add_file("plan.json", "application/json", json.encode(harvested_sample()).bytes)
-  tab.type(css("input[type=file]"), "plan.json")
+  open_plan_file(tab, json.encode(harvested_sample()))
   tab.click("Replace")
   expect week_shown(tab) == ["Week 0 (today)"]
 }

@@ -1,7 +1,7 @@
 import json
 import test_tabs { BrowserTab, css, wait }
 import ../fixtures { row_farm, row_of_three }
-import ../page_helpers { choose_week, map_levels, open_farm, place_of }
+import ../page_helpers { choose_week, map_levels, open_farm, place_of, totals }
 
 with test_tabs
 
@@ -73,7 +73,7 @@ test "a click opens a cage, and keeps what was being typed for the last one" {
   expect tab.is_disabled("Undo")
   tab.type("Fish", "5")
   tab.click(css("[data-cage=A3]"))
-  expect tab.value("Fish") == "200000" and tab.texts(css(".totals dd"))[0] == "300,005"
+  expect tab.value("Fish") == "200000" and totals(tab)[0] == "300,005"
 }
 
 test "so does a tap" {
@@ -81,7 +81,7 @@ test "so does a tap" {
   tab.tap(css("[data-cage=A1]"))
   tab.type("Fish", "5")
   tab.tap(css("[data-cage=A3]"))
-  expect tab.value("Fish") == "200000" and tab.texts(css(".totals dd"))[0] == "300,005"
+  expect tab.value("Fish") == "200000" and totals(tab)[0] == "300,005"
 }
 
 test "a grid stays under the pointer when the map is zoomed in" {
@@ -130,7 +130,7 @@ test "a drag doesn't erase what another tab saves meanwhile" {
   tab.store(:unsent, "farm", json.encode(theirs))
   tab.pointer_up()
   tab.reload()
-  expect tab.texts(css(".totals dd"))[0] == "7"
+  expect totals(tab)[0] == "7"
 }
 
 test "a drag in a later week shows that week's figures, and saves today's stocks" {

@@ -2,7 +2,7 @@ import test_tabs { BrowserTab, css }
 import ../fixtures { a, row_farm, row_of_three }
 import ../grid { Pen }
 import ../mooring { Mooring }
-import ../page_helpers { enter, map_levels, open_farm }
+import ../page_helpers { enter, map_levels, open_farm, totals }
 
 with test_tabs
 
@@ -58,7 +58,7 @@ test "a count that's still being typed stays with its own cage" {
 test "a stock is copied only to the empty cages" {
   tab = open_cage([100_000, 50_000], "A1")
   tab.click("Stock 1 empty cage of grid A like this")
-  expect tab.texts(css(".totals dd"))[0] == "250,000"
+  expect totals(tab)[0] == "250,000"
 }
 
 test "a stock that's copied stays in its grid, and leaves the nets alone" {
@@ -68,7 +68,7 @@ test "a stock that's copied stays in its grid, and leaves the nets alone" {
   tab = open_farm(farm)
   tab.click("Open cage A1")
   tab.click("Stock 1 empty cage of grid A like this")
-  expect tab.texts(css(".totals dd"))[0] == "250,000"
+  expect totals(tab)[0] == "250,000"
   expect tab.count(css("[data-cage=A3] .net-clogged")) == 1
 }
 

@@ -1,7 +1,7 @@
 import json
 import test_tabs { BrowserTab, css, wait }
 import ../fixtures { a, b, exchanged, sample_ahead }
-import ../page_helpers { choose_week, enter, open_farm, saved_plan }
+import ../page_helpers { choose_week, enter, open_farm, saved_plan, swaps }
 import ../sample { sample_farm }
 
 with test_tabs
@@ -28,17 +28,15 @@ fn press(tab: BrowserTab, pointer: Pointer, button: Str) {
   wait(1s)
 }
 
-fn second_card(tab: BrowserTab) -> Text { tab.texts(css(".swaps h3"))[1] }
-
 test "a press that saves a new look-ahead moves no fish, and the next one does" {
   set_time_limit(5m)
   pointer = each(Pointer.all)
   tab = open_farm(sample_ahead(4))
-  expect second_card(tab) == "A9 ⇄ B6"
+  expect swaps(tab)[1] == "A9 ⇄ B6"
   tab.type("Look ahead", "8")
   press(tab, pointer, each("Make only swap 2", "Make swap 1", "Make swaps 1–3"))
   expect saved_plan(tab) == sample_ahead(8) and tab.is_visible(not_done)
-  expect tab.value("Look ahead") == "8" and second_card(tab) == "A8 ⇄ B6"
+  expect tab.value("Look ahead") == "8" and swaps(tab)[1] == "A8 ⇄ B6"
   press(tab, pointer, "Make only swap 2")
   expect saved_plan(tab) == exchanged(sample_ahead(8), [(a(8), b(6))])
 }

@@ -3,7 +3,7 @@ import random
 import test_tabs { BrowserTab, css, open_tab }
 import unicode
 import ../fixtures { row_farm }
-import ../page_helpers { enter, map_levels, open_farm }
+import ../page_helpers { enter, map_levels, open_farm, open_plan_file }
 import ../sample { sample_farm }
 
 with test_tabs
@@ -63,8 +63,7 @@ test "a name that another current has is refused, whatever spaces are at its end
 test "a plan file in which two currents have one name opens, and either can be edited" {
   tab = open_tab("/")
   text = json.encode(sample_farm).replace("August calm", "Meltemi")
-  tab.add_file("plan.json", "application/json", text.bytes)
-  tab.type(css("input[type=file]"), "plan.json")
+  open_plan_file(tab, text)
   expect names(tab) == ["Meltemi", "Dawn backflow", "Sea breeze", "Meltemi"]
   index = each(0, 3)
   tab.click("Currents")

@@ -1,7 +1,7 @@
 import test_tabs { BrowserTab, css, open_tab, wait }
 import ../fixtures { row_farm, row_of_three }
 import ../mooring { Mooring }
-import ../page_helpers { enter, open_farm }
+import ../page_helpers { enter, open_farm, totals }
 
 with test_tabs
 
@@ -98,7 +98,7 @@ test "too many fish are refused, and then a count with a Greek thousands mark is
   expect_refusal(tab, "Cage", "Fish", "3000000", "Enter from 0 to 2,000,000 fish.")
   expect tab.value("Fish") == "150000"
   enter(tab, "Fish", "120.000")
-  expect tab.value("Fish") == "120000" and tab.texts(css(".totals dd"))[0] == "2,200,000"
+  expect tab.value("Fish") == "120000" and totals(tab)[0] == "2,200,000"
 }
 
 // Each is a panel, one of its fields, an entry for it, and how that's written in the saved plan.

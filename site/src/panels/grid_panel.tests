@@ -1,9 +1,8 @@
 import test_tabs { BrowserTab, css, open_tab }
 import ../current { Bearing, Speed }
-import ../fixtures { row_farm, row_of_three }
+import ../fixtures { calm_sample, row_farm, row_of_three }
 import ../mooring { Lease, Mooring }
 import ../page_helpers { choose_week, enter, map_levels, open_farm, place_of, saved_plan }
-import ../sample { sample_farm }
 
 with test_tabs
 
@@ -85,10 +84,7 @@ test "the dial shows what each heading would give, and turns the grid to it" {
 
 // A grid of the sample farm, with its August calm changed.
 fn open_dial(letter: Str, toward: Bearing, speed: Speed) -> BrowserTab {
-  var farm = copy sample_farm
-  farm.currents[0].toward = toward
-  farm.currents[0].speed = speed
-  tab = open_farm(farm)
+  tab = open_farm(calm_sample(speed, toward: toward))
   tab.click("Grid")
   tab.click(css(".segmented button", text: letter))
   tab

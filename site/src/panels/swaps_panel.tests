@@ -6,7 +6,9 @@ import ../fixtures {
 }
 import ../map/frame { coordinates }
 import ../mooring { Mooring }
-import ../page_helpers { choose_week, enter, map_levels, open_farm, saved_plan, stock_fields }
+import ../page_helpers {
+  choose_week, enter, map_levels, open_farm, print_on_a4, saved_plan, stock_fields, swaps, totals,
+}
 import ../sample { sample_farm }
 
 with test_tabs
@@ -16,7 +18,7 @@ test "a swap does what its card says, and can be undone" {
   farm.moor('B', Mooring { ..row_of_three, north: 30, columns: 1, depth: 12 })
   farm.set_pen(b(1), pen_of(10_000))
   tab = open_farm(farm)
-  expect tab.texts(css(".swaps h3")) == ["A2 ⇄ B1"]
+  expect swaps(tab) == ["A2 ⇄ B1"]
   expect tab.texts(css(".move span"))
     == ["150,000 fish, A2 to B1:", "45.0 t of 56.5 t", "10,000 fish, B1 to A2:", "3.0 t of 47.1 t"]
   expect tab.attribute(css(".swap-arc path"), "d") == "M 106.4 -89.3 Q 121 -65 106.4 -40.7"
@@ -25,7 +27,7 @@ test "a swap does what its card says, and can be undone" {
   expect tab.texts(css(".outcome")) == ["Then the lowest is 4.78, with 0 cages short."]
   tab.click("Make swap 1")
   expect tab.is_visible("The lowest is A3, with 4.78 mg/L in Eastward.")
-  expect tab.texts(css(".totals dd")) == ["360,000", "108.0 t", "0"]
+  expect totals(tab) == ["360,000", "108.0 t", "0"]
   tab.click("Undo")
   expect tab.is_visible("The lowest is A3, with 3.87 mg/L in Eastward.")
   tab.click("Redo")
@@ -38,7 +40,7 @@ test "several swaps are one step, and give what the last of them promised" {
   promised = tab.texts(css(".outcome .level"))[1]
   tab.click("Make swaps 1–2")
   expect tab.has_text(css(".headline p"), "with {promised} mg/L")
-  expect tab.texts(css(".totals dd"))[0] == "2,230,000"
+  expect totals(tab)[0] == "2,230,000"
   tab.click("Undo")
   expect tab.is_disabled("Undo")
 }
@@ -98,7 +100,6 @@ fn open_calm(speed: Speed, saturation: Saturation = 96) -> BrowserTab {
   open_farm(calm_sample(speed, saturation))
 }
 
-fn swaps(tab: BrowserTab) -> List<Text> { tab.texts(css(".swaps h3")) }
 fn lowest_after_each(tab: BrowserTab) -> List<Text> { tab.texts(css(".outcome .level")) }
 
 fn warnings(tab: BrowserTab) -> List<Text> {
@@ -150,8 +151,7 @@ test "the page says so if a swap can't be saved" {
 test "a print has the cards while the Swaps panel is open, and not otherwise" {
   set_time_limit(120s)
   tab = open_calm(1.5)
-  tab.resize(718, 1000)  // That's 190 mm.
-  tab.set_printing(true)
+  print_on_a4(tab)
   expect swaps(tab) == ["A4 ⇄ B3", "A9 ⇄ B1", "A7 ⇄ B6", "A3 ⇄ B2", "A6 ⇄ B7"]
   expect tab.texts(css(".setback")) == [
     "160,000 fish drop from 5.94 to 3.12, in A9.",
@@ -180,8 +180,7 @@ test "whatever the Swaps panel says is printed, in order and within A4, with no 
 
   on_screen = panel_lines(tab)
   expect on_screen.size >= 2 and tab.texts(css(".side-panel button")).size >= 5
-  tab.resize(718, 1000)
-  tab.set_printing(true)
+  print_on_a4(tab)
   expect panel_lines(tab) == on_screen and tab.texts(css(".side-panel button")).is_empty()
   expect not tab.overflows_horizontally(css("html, .side-panel, .panel"))
   expect tab.is_visible(css("#sea")) and tab.is_visible(css(".cage-table"))
@@ -237,9 +236,7 @@ test "a stock that's harvested in time can move, and takes its harvest week with
 
 test "a card warns of each newly Low stock once, with its first week" {
   set_time_limit(120s)
-  var farm = sample_ahead(4)
-  farm.currents[0].speed = 1.5
-  tab = open_farm(farm)
+  tab = open_farm(calm_sample(1.5, weeks: 4))
   expect swaps(tab) == ["A9 ⇄ B3", "A3 ⇄ B1", "A4 ⇄ B6", "A7 ⇄ B2", "A2 ⇄ B4"]
   expect warnings(tab) == [
     "",
@@ -306,7 +303,7 @@ test "each card after the first also suggests its swap alone" {
 
 fn expect_only_swap_3(tab: BrowserTab) {
   expect saved_plan(tab) == exchanged(calm_sample(4.5), [(a(3), b(1))])
-  expect tab.texts(css(".totals dd"))[0] == "2,230,000"
+  expect totals(tab)[0] == "2,230,000"
   expect tab.is_visible("The lowest is A10, with 4.16 mg/L in August calm.")
   expect swaps(tab) == ["A9 ⇄ B3", "A4 ⇄ B6"]
   expect stock_fields(tab, "A3") == ["160000", "25", ""] and tab.value("Net") == "fouled"
@@ -448,8 +445,7 @@ test "a print has each swap's line alone, or its warning, and no buttons" {
   set_time_limit(120s)
   tab = open_farm(sample_ahead(4))
   on_screen = alone_lines(tab)
-  tab.resize(718, 1000)  // That's 190 mm.
-  tab.set_printing(true)
+  print_on_a4(tab)
   expect alone_lines(tab) == on_screen and buttons(tab).is_empty()
   expect on_screen.count(line => line.starts_with("Alone")) == 3
   expect on_screen[4]
