@@ -65,26 +65,6 @@ test "no swap lowers the worst cage's oxygen, or moves a stock again" (
   expect Set.of(steps.flat_map(step => [step.swap.first, step.swap.second])).size == 2 * steps.size
 }
 
-test "the first swap is as good as any that a full search finds" (
-  pens: [(u8, u8); 6],
-  toward: Bearing,
-  mixing: Mixing,
-) {
-  farm = mixed_farm(pens.map(pen => (pen.0 / 2, pen.1, Net.clean)), toward, mixing)
-  suggested = shortfall(steps_for(farm).first()?.after else farm)
-  cages = farm.cages()
-  for j, second in cages {
-    for first in cages[..j] {
-      var other = copy farm
-      swap = Swap { first: first.id, second: second.id }
-      is_allowed = other.swap_stocks(swap) and not is_forbidden(farm, swap, other)
-
-      // This allows for a gain that's too small to suggest, and for figures that are rounded.
-      if is_allowed and lowest(other) > lowest(farm) { expect suggested <= shortfall(other) + 1000 }
-    }
-  }
-}
-
 // Each swap is the best allowed one that's left, and the list only stops short if none is
 // worthwhile.
 fn expect_best_swaps(start: Farm) {
@@ -98,6 +78,14 @@ fn expect_best_swaps(start: Farm) {
   }
 
   if steps.size < 5 { expect least_shortfall(farm, moved) > shortfall(farm) - 500 }
+}
+
+test "no swap is missed in ordinary currents, behind clean nets" (
+  pens: [(u8, u8); 6],
+  toward: Bearing,
+  mixing: Mixing,
+) {
+  expect_best_swaps(mixed_farm(pens.map(pen => (pen.0 / 2, pen.1, Net.clean)), toward, mixing))
 }
 
 type Slack = Speed where it <= 3.0
@@ -123,16 +111,9 @@ test "no swap is missed on the sample farm, as its calm slackens and its nets fo
   expect_best_swaps(farm)
 }
 
-test "each of the sample farm's five swaps is worthwhile, and as good as a full search finds" {
-  var farm = copy sample_farm, moved = List<CageId>()
-  steps = steps_for(farm)
-  expect steps.size == 5
-  for step in steps {
-    expect shortfall(step.after) <= shortfall(farm) - 500
-    expect shortfall(step.after) <= least_shortfall(farm, moved) + 100
-    farm = step.after
-    moved.extend([step.swap.first, step.swap.second])
-  }
+test "the sample farm gets five swaps, and none is missed" {
+  expect steps_for(sample_farm).size == 5
+  expect_best_swaps(sample_farm)
 }
 
 test "a swap that would barely help isn't suggested" {
@@ -150,7 +131,7 @@ test "the largest farm gets five swaps, and no more" {
   expect shortfall(steps[4].after) < shortfall(farm)
 }
 
-test "the largest farm gets five swaps in slack water too" {
+test "the largest farm gets five swaps in slack water" {
   set_time_limit(120s)
   var farm = largest_farm()
   for edit current in farm.currents { current.speed = 0.5 }
@@ -240,7 +221,7 @@ test "a swap is suggested alone just if it's worthwhile and allowed on today's p
   expect_swaps_alone(if each(false, true) { growing_farm(farm, harvests) } else { farm })
 }
 
-test "and so it is on the sample farm, in many calms" {
+test "on the sample farm, in many calms, each swap alone is judged as a full survey judges it" {
   set_time_limit(120s)
   expect_swaps_alone(calm_sample(each(1.0, 2.0, 3.5), each(80, 96), each(75, 105), each(0, 4)))
 }
@@ -254,7 +235,7 @@ test "a swap that would barely help alone isn't suggested alone" {
   expect not is_forbidden(farm, swap, after) and fifth.alone is some(:not_worthwhile)
 }
 
-test "nor is one that would do harm alone, however much it cuts the shortfall" {
+test "a swap that would do harm alone is warned against, however much it cuts the shortfall" {
   (farm, number) = each(
     (calm_sample(3.5), 5),  // A stock would drop from 5.81 to 3.96, with no cage Critical.
     (calm_sample(1.0), 4),  // A stock would drop from 5.07 to 1.34.

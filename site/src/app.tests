@@ -91,7 +91,7 @@ test "random use doesn't break the page" {
   open_tab("/").run_random_steps(80)
 }
 
-test "nor does it in a later week, with harvests" {
+test "random use doesn't break the page in a later week, with harvests" {
   set_time_limit(5m)
   tab = open_farm(harvested_sample())
   choose_week(tab, 5)

@@ -120,7 +120,7 @@ test "in a window 800 px wide, every column is in view, however the table is sor
   expect_every_column_in_view(tab)
 }
 
-test "and so it is on the largest farm, with the longest names" {
+test "at 800 px, every column is in view on the largest farm, with the longest names" {
   set_time_limit(5m)
   var farm = largest_farm()
   farm.growth.look_ahead = 1

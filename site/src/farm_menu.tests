@@ -46,7 +46,7 @@ test "the page says so if the saved plan can't be read" {
   expect tab.is_visible("Your saved plan couldn't be read, so this is the sample farm.")
 }
 
-test "a layout that has no fish yet isn't replaced without asking either" {
+test "a layout that has no fish yet isn't replaced without asking" {
   tab = open_farm(row_farm([]))
   choose(tab, "Load the sample farm")
   tab.click("Cancel")

@@ -40,7 +40,7 @@ test "the forecast of each swap is what a full survey then finds" (
 }
 
 // These stocks are light enough that no strip runs dry, which is where the guess is exact.
-test "so is the quick guess, while there's oxygen left" (
+test "the quick guess at each swap is what a full survey finds, while there's oxygen left" (
   pens: [(u8, u8, Net); 6],
   toward: Bearing,
   more_bearings: List<Bearing>,

@@ -101,7 +101,7 @@ test "the dial agrees with a full survey of every heading" (
   expect_right_dial(farm, each('A', 'B'))
 }
 
-test "it does on the sample farm too, as its calm turns and slackens" {
+test "the sample farm's dial agrees with a full survey, as its calm turns and slackens" {
   set_time_limit(120s)
   farm = calm_sample(each(0.5, 1.5, 2.5), toward: each(105, 120, 290))
   expect_right_dial(farm, each('A', 'B'))
@@ -137,7 +137,7 @@ test "in any week the dial agrees with a full survey of every heading and week" 
   expect_right_dial(farm, each('A', 'B'), week: Int(week % 5))
 }
 
-test "it does on the sample farm too, as its stocks are harvested" {
+test "the sample farm's dial agrees with a full survey, as its stocks are harvested" {
   set_time_limit(120s)
   var farm = harvested_sample()
   farm.currents[0].toward = each(105, 290)

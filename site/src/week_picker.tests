@@ -145,7 +145,7 @@ test "shortening the look-ahead past the chosen week chooses the last, which the
   expect week_shown(tab) == ["Week 5"] and tab.value("Week shown") == "5"
 }
 
-test "so does another tab that shortens it" {
+test "a tab shows the last week if another shortens the look-ahead past its chosen week" {
   set_time_limit(120s)
   (first, second) = (open_farm(sample_ahead(8)), open_tab("/"))
   choose_week(first, 7)

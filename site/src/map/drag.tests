@@ -76,7 +76,7 @@ test "a click opens a cage, and keeps what was being typed for the last one" {
   expect tab.value("Fish") == "200000" and totals(tab)[0] == "300,005"
 }
 
-test "so does a tap" {
+test "a tap opens a cage, and keeps what was being typed for the last one" {
   tab = open_site()
   tab.tap(css("[data-cage=A1]"))
   tab.type("Fish", "5")

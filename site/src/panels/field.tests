@@ -64,7 +64,7 @@ test "a figure that's out of range is refused with its range" {
   }
 }
 
-test "other mistakes are explained too" {
+test "an entry that's blank, malformed or far out of range is refused with its reason" {
   tab = open_farm(row_farm([100_000]))
   for (panel, label, text, reason) in mistakes { expect_refusal(tab, panel, label, text, reason) }
 }

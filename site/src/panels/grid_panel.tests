@@ -230,7 +230,7 @@ test "the dial has the chosen week's figures, and doesn't blame shade if no head
   expect not tab.has_text(css(".panel"), "shad")
 }
 
-test "nor does it with no look-ahead" {
+test "with no look-ahead, the dial doesn't blame shade if no heading is better" {
   tab = open_grid()
   tab.click("Best on the dial: 0°, with 5.24 mg/L")
   expect tab.is_visible("No heading on the dial is better.") and not tab.is_visible(no_offer)

@@ -186,7 +186,7 @@ test "whatever the Swaps panel says is printed, in order and within A4, with no 
   expect tab.is_visible(css("#sea")) and tab.is_visible(css(".cage-table"))
 }
 
-test "no other panel is printed" {
+test "no panel but Swaps is printed" {
   set_time_limit(120s)
   tab = open_tab("/")
   for panel in ["Cage", "Grid", "Currents", "Site"] {
@@ -396,7 +396,7 @@ test "a swap that would harm fish alone is only offered after those above it, wi
   expect buttons(tab)[5..] == ["Make swaps 1–4", "Make swaps 1–5", "Make only swap 5"]
 }
 
-test "so is one that would leave fish newly Low alone, with no cage Critical" {
+test "a card warns against a swap that would leave fish newly Low alone, with no cage Critical" {
   tab = open_tab("/")
   expect swaps(tab)[4] == "A10 ⇄ B4" and not buttons(tab).has("Make only swap 5")
   expect alone_lines(tab)[4]
