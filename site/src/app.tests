@@ -1,6 +1,6 @@
 import test_tabs { css, open_tab }
 import ./fixtures { harvested_sample, row_farm }
-import ./page_helpers { choose_week, enter, map_levels, open_farm, totals }
+import ./page_helpers { choose_week, enter, map_levels, open_farm, swaps, totals }
 
 with test_tabs
 
@@ -11,6 +11,18 @@ test "a first visit shows the sample farm" {
   expect totals(tab)[0] == "2,230,000"
   expect tab.is_visible("2 cages of 17 run short of oxygen")
   expect tab.is_visible("The lowest is A5, with 3.23 mg/L in August calm.")
+}
+
+test "the example in README.md runs as it's shown" {
+  tab = open_tab("/")
+  expect swaps(tab)[0] == "A4 ⇄ B3" and tab.is_visible("Cage B3: empty")
+  expect tab.texts(css(".swaps li:first-child .move span"))[0] == "110,000 fish, A4 to B3:"
+  expect tab.texts(css(".outcome"))[0] == "Then the lowest is 3.60, with 1 cage short."
+  tab.click("Make swap 1")
+  expect tab.is_visible("1 cage of 17 runs short of oxygen") and totals(tab)[0] == "2,230,000"
+  expect tab.is_visible("The lowest is A10, with 3.60 mg/L in August calm.")
+  tab.click("Undo")
+  expect tab.is_visible("2 cages of 17 run short of oxygen")
 }
 
 // Westward, A1 has 5.77 - 0.52 - 0.32 - 0.20. Eastward, A3 has 5.77 - 0.52 - 0.65 - 0.80.

@@ -8,7 +8,7 @@ import ./growth { Growth, Week }
 import ./mooring { Lease, Mooring }
 import ./stock { Stock }
 
-// These limits bound the search for swaps. README.md gives its times, which reach about 16 s.
+// These limits bound the search for swaps. It can still take about 16 s (see README.md).
 pub const max_cages = 120
 pub const max_currents = 8
 
