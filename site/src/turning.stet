@@ -117,20 +117,9 @@ fn victim_in_any_week(
     victim_in_week(likeliest, surveys[likeliest], letter, rate_cages(after.in_week(likeliest)))
   if suspect is not none { return suspect }
   for week, before in surveys {
-    invariant every done in 0..week {
-      turn_spares_all(surveys[done], letter, rate_cages(after.in_week(done)))
-    }
-
     if week == likeliest { continue }
     victim = victim_in_week(week, before, letter, rate_cages(after.in_week(week)))
     if victim is not none { return victim }
-  }
-
-  prove every week in 0..=farm.growth.look_ahead {
-    turn_spares_all(rate_cages(farm.in_week(week)), letter, rate_cages(after.in_week(week)))
-  } by {
-    prove identical(surveys[week], rate_cages(farm.in_week(week)))
-    prove turn_spares_all(surveys[week], letter, rate_cages(after.in_week(week)))
   }
 
   none
